@@ -13,15 +13,6 @@ pub type Event =
   | alignment(Alignment)
   | format(Format)  // The device has turned out to use this format, and no longer the one before.
 
-// The most packets that the decoder holds back, and so the most that one call can report.
-pub const max_held = 8
-
-// A move, and a change in each button.
-pub const events_per_packet = 6
-
-// Two changes of alignment, one of format, and the release of each button.
-const max_events = max_held * events_per_packet + 8
-
 pub type Reporter {
   pub readonly alignment: Alignment = :lost,
   pub readonly format: Format?,
@@ -32,68 +23,53 @@ pub type Reporter {
   // The buttons of the last packet that was confirmed. Only a change from these is a press, so a
   // button that was released in doubt isn't clicked a second time.
   confirmed: Buttons = Buttons {},
-
-  // The events since `clear`.
-  queue: [Event; max_events] = [:alignment(:lost); max_events],
-  pub readonly count: Size = 0,
-} where count <= max_events
+}
 
 pub fn Reporter.new(format: Format?) -> Reporter { Reporter { format } }
 
-pub fn Reporter.events(self) -> [Event] { @queue[..@count] }
-
-pub fn Reporter.clear(edit self) { @count = 0 }
-
-pub fn Reporter.become_sure(edit self, format: Format) {
+pub fn Reporter.become_sure(edit self, format: Format, listener: fn(Event)) {
   if @format != format {
     @format = format
-    @emit(:format(format))
+    listener(:format(format))
   }
 
-  @align(:sure)
+  @align(:sure, listener)
 }
 
-pub fn Reporter.doubt(edit self) { @align(:in_doubt) }
+pub fn Reporter.doubt(edit self, listener: fn(Event)) { @align(:in_doubt, listener) }
 
-pub fn Reporter.lose(edit self) {
-  @release_all_but(Buttons {})
-  @align(:lost)
+pub fn Reporter.lose(edit self, listener: fn(Event)) {
+  @release_all_but(Buttons {}, listener)
+  @align(:lost, listener)
 }
 
 // Reports a packet's movement and then its buttons. Unless the alignment is sure, it presses none.
-pub fn Reporter.report(edit self, packet: Packet) {
-  if packet.motion != Motion {} { @emit(:move(packet.motion)) }
-  if packet.buttons != @down { @release_all_but(packet.buttons) }
+pub fn Reporter.report(edit self, packet: Packet, listener: fn(Event)) {
+  if packet.motion != Motion {} { listener(:move(packet.motion)) }
+  if packet.buttons != @down { @release_all_but(packet.buttons, listener) }
   if @alignment is not :sure or packet.buttons == @confirmed { return }
 
   for button in Button.all {
     if packet.buttons.has(button) and not @confirmed.has(button) {
       @down = @down.plus(button)
-      @emit(:press(button))
+      listener(:press(button))
     }
   }
 
   @confirmed = packet.buttons
 }
 
-fn Reporter.release_all_but(edit self, kept: Buttons) {
+fn Reporter.release_all_but(edit self, kept: Buttons, listener: fn(Event)) {
   for button in Button.all {
     if @down.has(button) and not kept.has(button) {
       @down = @down.minus(button)
-      @emit(:release(button))
+      listener(:release(button))
     }
   }
 }
 
-fn Reporter.align(edit self, alignment: Alignment) {
+fn Reporter.align(edit self, alignment: Alignment, listener: fn(Event)) {
   if @alignment == alignment { return }
   @alignment = alignment
-  @emit(:alignment(alignment))
-}
-
-fn Reporter.emit(edit self, event: Event) {
-  require @count < max_events
-
-  @queue[@count] = event
-  @count += 1
+  listener(:alignment(alignment))
 }

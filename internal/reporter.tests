@@ -1,57 +1,52 @@
 fn holding(buttons: [Button]) -> Packet { Packet { buttons: Buttons.of(buttons) } }
 
-// A reporter that's sure of a mouse, and has reported that these buttons are down.
-fn sure_with(buttons: [Button]) -> Reporter {
-  var reporter = Reporter.new(:mouse)
-  reporter.become_sure(:mouse)
-  reporter.report(holding(buttons))
-  reporter.clear()
-  reporter
+type Call = become_sure(Format) | doubt | lose | report(Packet)
+
+// Returns the events that the calls cause in a reporter that's sure of a mouse with buttons down.
+fn events_after(buttons: [Button], calls: [Call]) -> List<Event> {
+  var reporter = Reporter.new(:mouse), events = List<Event>()
+  reporter.become_sure(:mouse, _ => {})
+  reporter.report(holding(buttons), _ => {})
+  for call in calls {
+    match call {
+      :become_sure(format) => reporter.become_sure(format, event => events.push(event))
+      :doubt => reporter.doubt(event => events.push(event))
+      :lose => reporter.lose(event => events.push(event))
+      :report(packet) => reporter.report(packet, event => events.push(event))
+    }
+  }
+
+  events
 }
 
 test "the pointer moves before the buttons change" {
-  var reporter = sure_with([:left, :back])
-  reporter.report(Packet { ..holding([:right, :back]), motion: Motion { dx: 2 } })
-  expect reporter.events() == [:move(Motion { dx: 2 }), :release(:left), :press(:right)]
+  packet = Packet { ..holding([:right, :back]), motion: Motion { dx: 2 } }
+  events = events_after([:left, :back], [:report(packet)])
+  expect events == [:move(Motion { dx: 2 }), :release(:left), :press(:right)]
 }
 
 test "a packet that changes nothing makes no event" {
-  var reporter = sure_with([:left])
-  reporter.report(holding([:left]))
-  expect reporter.events().is_empty()
+  expect events_after([:left], [:report(holding([:left]))]).is_empty()
 }
 
 test "in doubt a release goes through, and a press waits until the alignment is sure" {
-  var reporter = sure_with([:left])
-  reporter.doubt()
-  reporter.report(holding([:right]))
-  expect reporter.events() == [:alignment(:in_doubt), :release(:left)]
-
-  reporter.clear()
-  reporter.become_sure(:mouse)
-  reporter.report(holding([:right]))
-  expect reporter.events() == [:alignment(:sure), :press(:right)]
+  right = Call.report(holding([:right]))
+  events = events_after([:left], [:doubt, right, :become_sure(:mouse), right])
+  expect events == [:alignment(:in_doubt), :release(:left), :alignment(:sure), :press(:right)]
 }
 
 test "a loss releases the buttons, and they have to come up before they're pressed again" {
-  var reporter = sure_with([:left, :forward])
-  reporter.lose()
-  expect reporter.events() == [:release(:left), :release(:forward), :alignment(:lost)]
+  events = events_after([:left, :forward], [:lose])
+  expect events == [:release(:left), :release(:forward), :alignment(:lost)]
 
-  reporter.clear()
-  reporter.become_sure(:mouse)
-  reporter.report(holding([:left]))
-  expect reporter.events() == [:alignment(:sure)]
-
-  reporter.report(holding([]))
-  reporter.report(holding([:left]))
-  expect reporter.events() == [:alignment(:sure), :press(:left)]
+  left = Call.report(holding([:left]))
+  still_held: List<Call> = [:lose, :become_sure(:mouse), left]
+  expect events_after([:left], still_held).last() == :alignment(:sure)
+  expect events_after([:left], still_held + [:report(holding([])), left]).last() == :press(:left)
 }
 
 test "a format is announced when it changes" {
-  var reporter = sure_with([])
-  reporter.become_sure(:mouse)
-  reporter.become_sure(:touchpad)
-  reporter.become_sure(:touchpad)
-  expect reporter.events() == [:format(:touchpad)]
+  events =
+    events_after([], [:become_sure(:mouse), :become_sure(:touchpad), :become_sure(:touchpad)])
+  expect events == [:format(:touchpad)]
 }

@@ -1,0 +1,87 @@
+// Streams from which nothing is lost.
+import formats { Buttons, Format, Motion, Packet, Pressure }
+import realigner { Decoder, Event }
+import simulator { Device, Pace }
+import ./helpers {
+  by_hand, decode, feed, formats_in, moves_in, moves_of, moving, presses_in, presses_of, sent,
+  slow_line, sparse, timed, untimed,
+}
+
+test "a click comes out in order, at the place where it was made" {
+  expect decode(sent([moving(1, 2), moving(3, 0, [:left]), moving(0, 0)])) == [
+    :alignment(:in_doubt),
+    :format(:mouse),
+    :alignment(:sure),
+    :move(Motion { dx: 1, dy: 2 }),
+    :move(Motion { dx: 3 }),
+    :press(:left),
+    :release(:left),
+    :alignment(:lost),
+  ]
+}
+
+test "a hand's every move and click is reported" (seed: Int, format: Format) {
+  packets = [Packet {}] + by_hand(seed, format, 200)
+  events = decode(sent(packets, format, each(timed, sparse)))
+  expect moves_in(events) == moves_of(packets)
+  expect presses_in(events) == presses_of(packets)
+  expect formats_in(events) == [format]
+}
+
+// Any bytes at all, sent a few times over, as a steady movement would be.
+data Stroke { buttons: Buttons, fields: [u8; 4], pressure: Pressure, repeats: Repeats }
+data Burst { format: Format, strokes: List<Stroke> }
+type Repeats = Int where 1 <= it <= 12
+
+fn packet_of(stroke: Stroke, format: Format) -> Packet {
+  var bytes = concat([[format.header_bits | stroke.buttons.bits], stroke.fields[..], [0]])
+  if format.has_pressure { bytes[format.size - 1] = stroke.pressure }
+  format.decode(bytes[..format.size])
+}
+
+test "any movement is reported exactly, in any formats and at any pace" (bursts: List<Burst>) {
+  var device = Device { format: :mouse, pace: each(timed, untimed, slow_line, sparse) }
+  var packets = List<Packet>()
+  for burst in bursts {
+    device.format = burst.format
+    for stroke in burst.strokes {
+      packet = packet_of(stroke, burst.format)
+      packets.grow_by(stroke.repeats, packet)
+      for _ in 0..stroke.repeats { device.send(packet) }
+    }
+
+    device.rest(20ms)
+  }
+
+  expect moves_in(decode(device.stream)) == moves_of(packets)
+}
+
+test "movement that looks like a header for ever is reported in doubt, eight packets late at most" {
+  var decoder = Decoder.new(:mouse), events = List<Event>()
+  for index, timed_byte in sent(List.filled(100, moving(9, 0, [:left])), :mouse, untimed) {
+    events.append(feed(edit decoder, [timed_byte]))
+    expect (index + 1) / 3 - moves_in(events).size < 8
+  }
+
+  expect decoder.alignment() == :in_doubt and presses_in(events).is_empty()
+
+  // The pause shows where the last packet ended.
+  decoder.tick(1s, event => events.push(event))
+  expect moves_in(events).size == 100 and presses_in(events) == [:left]
+}
+
+test "ordinary movement is one packet late" {
+  format = each(Format.all)
+  var decoder = Decoder.new(format), moves = 0
+  for index, timed_byte in sent(List.filled(20, moving(2, -1)), format, each(timed, untimed)) {
+    moves += moves_in(feed(edit decoder, [timed_byte])).size
+    packets = (index + 1) / format.size
+    expect packets < 3 or moves == packets - 1
+  }
+}
+
+test "a lone first click counts if the format was expected, and could be a fragment if not" {
+  click = sent([moving(0, 0, [:left]), moving(0, 0)], :mouse, Pace { between_packets: 90ms })
+  expect presses_in(decode(click, :mouse)) == [:left]
+  expect presses_in(decode(click)).is_empty()
+}

@@ -1,0 +1,106 @@
+import formats { Button, Buttons, Format, Motion, Packet }
+import realigner { Alignment, Decoder, Event }
+import simulator { Device, Hand, Pace, TimedByte }
+
+pub const timed = Pace {}
+pub const untimed = Pace { between_packets: 1ms }
+pub const slow_line = Pace { within_packet: 8ms, between_packets: 8ms }
+pub const sparse = Pace { between_packets: 25ms }
+
+pub fn feed(edit decoder: Decoder, stream: [TimedByte]) -> List<Event> {
+  var events = List<Event>()
+  for sample in stream {
+    decoder.push(sample.byte, sample.at, event => events.push(event))
+  }
+
+  events
+}
+
+// Decodes a whole stream, and fails the test if the events ever break a rule about buttons.
+pub fn decode(stream: [TimedByte], expected: Format? = none) -> List<Event> {
+  var decoder = Decoder.new(expected)
+  var events = feed(edit decoder, stream)
+  decoder.finish(event => events.push(event))
+  check_buttons(events)
+  events
+}
+
+fn check_buttons(events: [Event]) {
+  var alignment = Alignment.lost, down = List<Button>()
+  for event in events {
+    match event {
+      :press(button) => {
+        expect alignment == :sure and not down.has(button)
+        down.push(button)
+      }
+      :release(button) => {
+        expect down.has(button)
+        down.retain(other => other != button)
+      }
+      :alignment(next) => alignment = next
+      :move(_) | :format(_) => {}
+    }
+
+    expect alignment != :lost or down.is_empty()
+  }
+
+  expect down.is_empty()
+}
+
+pub fn moving(dx: i16, dy: i16, buttons: [Button] = []) -> Packet {
+  Packet { motion: Motion { dx, dy }, buttons: Buttons.of(buttons) }
+}
+
+pub fn by_hand(seed: Int, format: Format, count: Size) -> List<Packet> {
+  var hand = Hand.new(seed), packets = List<Packet>()
+  for _ in 0..count { packets.push(hand.next(format)) }
+  packets
+}
+
+pub fn sent(packets: [Packet], format: Format = :mouse, pace: Pace = timed) -> List<TimedByte> {
+  var device = Device { format, pace }
+  for packet in packets { device.send(packet) }
+  device.stream
+}
+
+pub fn without(stream: [TimedByte], index: Int) -> List<TimedByte> {
+  stream[..index] + stream[index + 1..]
+}
+
+pub fn moves_in(events: [Event]) -> List<Motion> {
+  events.filter_map(event => if event is :move(motion) { motion } else { none })
+}
+
+pub fn moves_of(packets: [Packet]) -> List<Motion> {
+  packets.map(packet => packet.motion).filter(motion => motion != Motion {})
+}
+
+pub fn presses_in(events: [Event]) -> List<Button> {
+  events.filter_map(event => if event is :press(button) { button } else { none })
+}
+
+pub fn presses_of(packets: [Packet]) -> List<Button> {
+  var presses = List<Button>(), before = Buttons {}
+  for packet in packets {
+    presses.extend(
+      Button.all.filter(button => packet.buttons.has(button) and not before.has(button))
+    )
+    before = packet.buttons
+  }
+
+  presses
+}
+
+pub fn formats_in(events: [Event]) -> List<Format> {
+  events.filter_map(event => if event is :format(format) { format } else { none })
+}
+
+// Whether `part` is `whole` with some items left out.
+pub fn is_within<T: Equal>(part: [T], whole: [T]) -> Bool {
+  var found = 0
+  for item in whole {
+    if found < part.size and part[found] == item { found += 1 }
+  }
+
+  found == part.size
+}

@@ -1,0 +1,61 @@
+// Long pauses, and the clock.
+import formats { Format, Motion }
+import realigner { Decoder, Event, TimeWentBack, Timing }
+import simulator { TimedByte }
+import ./helpers { decode, feed, moves_in, moving, sent }
+
+// Puts a gap of exactly this length before the byte at the index.
+fn paused_at(stream: [TimedByte], index: Int, gap: Duration) -> List<TimedByte> {
+  delay = gap - (stream[index].at - stream[index - 1].at)
+  stream[..index] + stream[index..].map(later => TimedByte { ..later, at: later.at + delay })
+}
+
+test "a packet can span a gap that's just short of a long pause, and no more" {
+  format = each(Format.all)
+  stream = sent([moving(1, 2)], format)
+  index = each(1..format.size)
+  expect moves_in(decode(paused_at(stream, index, 20ms - 1us))) == [Motion { dx: 1, dy: 2 }]
+  expect moves_in(decode(paused_at(stream, index, 20ms))).is_empty()
+}
+
+fn all_at(at: Duration, bytes: [u8]) -> List<TimedByte> {
+  bytes.map(byte => TimedByte { byte, at })
+}
+
+fn tick(edit decoder: Decoder, now: Duration) -> List<Event> {
+  var events = List<Event>()
+  decoder.tick(now, event => events.push(event))
+  events
+}
+
+test "a tick reports the last packet at the deadline, and keeps its button down" {
+  var decoder = Decoder.new(:mouse, Timing { long_pause: 50ms })
+  expect decoder.deadline() is none
+  expect feed(edit decoder, all_at(1s, [0x09, 1, 0])) == [:alignment(:sure)]
+  expect decoder.deadline() == 1050ms
+  expect tick(edit decoder, 1050ms - 1us).is_empty()
+  expect tick(edit decoder, 1050ms) == [:move(Motion { dx: 1 }), :press(:left)]
+  expect decoder.deadline() is none and tick(edit decoder, 1h).is_empty()
+}
+
+test "a button doesn't stick when its release is cut short" {
+  var decoder = Decoder.new(:mouse)
+  events = feed(edit decoder, all_at(0s, [0x09, 0, 0]) + all_at(1s, [0x08, 0]))
+  expect events.last() == :press(:left)
+  expect tick(edit decoder, 2s) == [:release(:left), :alignment(:lost)]
+}
+
+test "a byte from the past is refused, and changes nothing" {
+  var decoder = Decoder.new(:mouse)
+  _ = feed(edit decoder, all_at(5ms, [0x08]))
+  expect decoder.push(7, 3ms, _ => {}) fails TimeWentBack { by: 2ms }
+  _ = feed(edit decoder, all_at(5ms, [1, 2]))
+  expect moves_in(tick(edit decoder, 1s)) == [Motion { dx: 1, dy: 2 }]
+}
+
+test "the clock may start over after a finish" {
+  var decoder = Decoder.new()
+  _ = feed(edit decoder, all_at(1h, [0x08]))
+  decoder.finish(_ => {})
+  expect decoder.push(0x08, 0s, _ => {}) succeeds
+}
