@@ -13,9 +13,10 @@ pub module
 
 must not panic
 
+pub const min_packet_size = 3
 pub const max_packet_size = 6
 
-pub type PacketSize = Int where 3 <= it <= max_packet_size
+pub type PacketSize = Int where min_packet_size <= it <= max_packet_size
 
 // A packet's first byte is its header, and the bits in header_mask are fixed.
 pub table Format | size: PacketSize | header_bits: u8 | has_scroll: Bool | has_pressure: Bool {

@@ -4,12 +4,15 @@
 // has lost a byte can look perfect, so each is held back until later bytes vouch for it. That's a
 // trial: all readings are scored afresh from a packet boundary, and if the decoder's own clearly
 // wins, the packets from before that boundary are reported. Most trials last one packet.
+//
+// When the reading breaks, the decoder searches: it keeps the bytes until one reading leads, and
+// then follows that one from where the search began. It too has to win a trial.
 
 pub module
 
-import ./formats { Format, Packet, max_packet_size }
+import ./formats { Format, Packet, max_packet_size, min_packet_size }
 import ./internal/reporter { Reporter }
-import ./internal/scores { Scores, max_run }
+import ./internal/scores { Reading, Scores, max_run }
 
 pub type Event = reporter.Event
 pub type Alignment = reporter.Alignment
@@ -28,6 +31,9 @@ TimeWentBack is Shown {
 
 // What a reading has to show in a trial: its head start over other formats, and its least score.
 table Trust | head_start: Int | min_score: Int {
+  // A search found it. Nothing of it is reported unless it wins its first trial.
+  guessed   | 0               | 16
+
   // It began after a long pause, in a format that the device wasn't using.
   new       | 0               | 16
 
@@ -43,6 +49,9 @@ type Track { format: Format, trust: Trust }
 const max_trial_packets = max_run / max_packet_size
 const max_held = 2 * max_trial_packets
 
+// The packets in a search's bytes have to leave room in `held` for a trial, however short they are.
+const max_search = (max_held - 2) * min_packet_size
+
 pub type Decoder {
   timing: Timing,
 
@@ -51,7 +60,7 @@ pub type Decoder {
 
   // The reading that's being followed, if any, and the bytes that aren't yet part of a packet.
   track: Track? = none,
-  bytes: [u8; max_packet_size] = [0; max_packet_size],
+  bytes: [u8; max_search] = [0; max_search],
   byte_count: Size = 0,
 
   // The packets that haven't been reported. The current trial began after the first `waiting`.
@@ -86,13 +95,15 @@ pub fn Decoder.push(edit self, byte: u8, at: Duration, listener: fn(Event)) fail
 
   @last_byte = at
   if @track is some(track) and not track.format.allows(@byte_count, byte) { @lose(listener) }
-  track = @track else return
 
   if gap >= @timing.short_pause { @scores.add_short_pause() }
   @scores.add(byte)
   @bytes[@byte_count] = byte
   @byte_count += 1
-  if @byte_count == track.format.size { @end_packet(track, listener) }
+  match @track {
+    some(track) => if @byte_count == track.format.size { @end_packet(track, listener) }
+    none => @search(listener)
+  }
 }
 
 // When to call `tick`, unless another byte comes first.
@@ -128,10 +139,12 @@ fn Decoder.end_burst(edit self, listener: fn(Event)) {
   if @byte_count > 0 { return @lose(listener) }
 
   @scores.add_long_pause()
-  if not @judge(track, listener) and track.trust is :new {
+  if not @judge(track, listener) {
+    if track.trust is :guessed { return @lose(listener) }
+
     // A slow device pauses after each packet, and one short packet could always be the end of a
     // longer one. So a format that has filled one burst gets the benefit of the doubt in the next.
-    @track = Track { ..track, trust: :familiar }
+    if track.trust is :new { @track = Track { ..track, trust: :familiar } }
   }
 
   @waiting = @held_count
@@ -139,15 +152,16 @@ fn Decoder.end_burst(edit self, listener: fn(Event)) {
 }
 
 fn Decoder.end_packet(edit self, track: Track, listener: fn(Event)) {
-  @held[@held_count] = track.format.decode(@bytes[..@byte_count])
-  @held_count += 1
+  @hold(track.format.decode(@bytes[..@byte_count]))
   @byte_count = 0
 
   if @judge(track, listener) {
     @next_trial(listener)
   } else if @scores.is_out_of_step(track.format) {
     @lose(listener)
-  } else if @held_count - @waiting == max_trial_packets {
+  } else if @held_count - @waiting == max_trial_packets or @held_count == max_held {
+    if track.trust is :guessed { return @lose(listener) }
+
     // The stream may well be clean, so its movement can't be dropped, and has waited long enough.
     if track.trust is :familiar { @track = Track { ..track, trust: :settled } }
     @next_trial(listener)
@@ -157,7 +171,7 @@ fn Decoder.end_packet(edit self, track: Track, listener: fn(Event)) {
 // Returns whether the reading has won its trial, and tells the reporter.
 fn Decoder.judge(edit self, track: Track, listener: fn(Event)) -> Bool {
   if not @scores.confirms(track.format, track.trust.head_start, track.trust.min_score) {
-    @reporter.doubt(listener)
+    if track.trust is not :guessed { @reporter.doubt(listener) }
     return false
   }
 
@@ -175,7 +189,29 @@ fn Decoder.next_trial(edit self, listener: fn(Event)) {
   @scores.restart()
 }
 
-// Gives up the reading, along with the packets that nothing has vouched for.
+fn Decoder.search(edit self, listener: fn(Event)) {
+  if @scores.leader() is some(reading) {
+    @follow(reading)
+  } else if @scores.rules_out_all() or @byte_count == max_search {
+    @lose(listener)
+  }
+}
+
+fn Decoder.follow(edit self, reading: Reading) {
+  Reading { format, start } = reading
+  for at in start..@byte_count by format.size { @hold(format.decode(@bytes[at..at + format.size])) }
+  @track = Track { format, trust: :guessed }
+  @byte_count = 0
+  @waiting = @held_count
+  @scores.restart()
+}
+
+fn Decoder.hold(edit self, packet: Packet) {
+  @held[@held_count] = packet
+  @held_count += 1
+}
+
+// Gives up the reading, along with the packets that nothing has vouched for, and starts a search.
 fn Decoder.lose(edit self, listener: fn(Event)) {
   @reporter.lose(listener)
   @track = none

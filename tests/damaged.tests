@@ -1,0 +1,69 @@
+// Streams that lose bytes.
+import formats { Format, Motion }
+import realigner { Decoder }
+import ./helpers {
+  by_hand, decode, feed, formats_in, is_within, moves_in, moves_of, moving, presses_in, presses_of,
+  sent, slow_line, sparse, timed, untimed, without,
+}
+
+test "a lost byte ends a drag, and costs three packets" {
+  var packets = List.filled_by(8, i => moving(i16(i), 1, [:left]))
+  events = decode(without(sent(packets), 3 * 3 + 1), :mouse)
+  expect events[1..] == [
+    :move(Motion { dx: 0, dy: 1 }),
+    :press(:left),
+    :move(Motion { dx: 1, dy: 1 }),
+    :alignment(:in_doubt),
+    :release(:left),
+    :alignment(:lost),
+    :alignment(:sure),
+    :move(Motion { dx: 5, dy: 1 }),
+    :move(Motion { dx: 6, dy: 1 }),
+    :move(Motion { dx: 7, dy: 1 }),
+    :alignment(:lost),
+  ]
+}
+
+test "whichever byte is lost, nothing false is reported and little is missed" (seed: Int) {
+  format = each(Format.all)
+  packets = by_hand(seed, format, 40)
+  stream = sent(packets, format)
+  for index in 5 * format.size..30 * format.size {
+    events = decode(without(stream, index))
+    expect is_within(moves_in(events), moves_of(packets))
+    expect is_within(presses_in(events), presses_of(packets))
+    expect moves_in(events).size >= moves_of(packets).size - 8
+    expect formats_in(events) == [format]
+  }
+}
+
+test "at any pace, one lost byte never causes a click" (seed: Int, format: Format) {
+  packets = by_hand(seed, format, 25)
+  stream = sent(packets, format, each(timed, untimed, slow_line, sparse))
+  for index in 0..stream.size {
+    expect is_within(presses_in(decode(without(stream, index))), presses_of(packets))
+  }
+}
+
+// Once these are misaligned, dx passes for a header with the right button down, in every packet.
+const mimics = [moving(1, 0), moving(1, 0), moving(1, 0)] + List.filled(40, moving(10, 1))
+
+test "pauses displace an alignment that no fixed bit contradicts" {
+  events = decode(without(sent(mimics), each(30..33)))
+  expect presses_in(events).is_empty()
+  expect is_within(moves_in(events), moves_of(mimics)) and moves_in(events).size >= 35
+}
+
+test "without pauses, that alignment stays in doubt and clicks nothing" {
+  var decoder = Decoder.new()
+  events = feed(edit decoder, without(sent(mimics, :mouse, untimed), each(30..33)))
+  expect presses_in(events).is_empty() and decoder.alignment() == :in_doubt
+}
+
+test "a stream can be joined in the middle of a packet" (seed: Int, format: Format) {
+  packets = by_hand(seed, format, 30)
+  events = decode(sent(packets, format)[each(1..format.size)..])
+  expect is_within(moves_in(events), moves_of(packets))
+  expect moves_in(events).size >= moves_of(packets).size - 8
+  expect formats_in(events) == [format]
+}
