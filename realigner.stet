@@ -199,7 +199,13 @@ fn Decoder.search(edit self, listener: fn(Event)) {
 
 fn Decoder.follow(edit self, reading: Reading) {
   Reading { format, start } = reading
-  for at in start..@byte_count by format.size { @hold(format.decode(@bytes[at..at + format.size])) }
+  for at in start..@byte_count by format.size {
+    // The trial will only vouch for the alignment after these packets, and another byte may have
+    // been lost among them. So their movement is kept, but not what they say of the buttons.
+    packet = format.decode(@bytes[at..at + format.size])
+    @hold(Packet { ..packet, buttons: @reporter.confirmed })
+  }
+
   @track = Track { format, trust: :guessed }
   @byte_count = 0
   @waiting = @held_count

@@ -22,7 +22,7 @@ pub type Reporter {
 
   // The buttons of the last packet that was confirmed. Only a change from these is a press, so a
   // button that was released in doubt isn't clicked a second time.
-  confirmed: Buttons = Buttons {},
+  pub readonly confirmed: Buttons = Buttons {},
 }
 
 pub fn Reporter.new(format: Format?) -> Reporter { Reporter { format } }

@@ -121,7 +121,13 @@ pub fn Scores.add_long_pause(edit self) {
 // doubt on a reading but never proves one.
 pub fn Scores.confirms(self, format: Format, head_start: Int, min_score: Int) -> Bool {
   lane = lane_at(format, 0)
-  if not @is_alive(lane) or @score(lane) < min_score { return false }
+  if not @is_alive(lane) { return false }
+
+  // Pauses inside its packets count against it, even if they suit no rival that's left, since a
+  // second lost byte can rule out the true reading. If every byte has a pause, none counts for it.
+  var inside = u8(0)
+  for offset in 1..row_size { inside = max(inside, @pauses[lane + offset]) }
+  if inside > @pauses[lane] or @score(lane) - pause_score * Int(inside) < min_score { return false }
 
   @all_rivals(lane, rival => {
     lead = min(@score(lane) - @score(rival), pause_score * (Int(@pauses[lane]) - @pauses[rival]))

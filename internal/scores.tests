@@ -56,3 +56,8 @@ test "the leader is found from the middle of a packet" {
   expect scored("02 00 40 01 02 00").leader() == Reading { format: :wheel_mouse, start: 2 }
   expect scored("00 00 00 00 00 00").rules_out_all()
 }
+
+test "pauses inside a reading's packets count against it, though no rival is left" {
+  expect scored(", 08 01 02").confirms(:mouse, 16, 4)
+  expect not scored("08 01 , 02").confirms(:mouse, 16, 4)
+}

@@ -1,6 +1,8 @@
 // Streams that lose bytes.
 import formats { Format, Motion }
+import random
 import realigner { Decoder }
+import simulator { TimedByte }
 import ./helpers {
   by_hand, decode, feed, formats_in, is_within, moves_in, moves_of, moving, presses_in, presses_of,
   sent, slow_line, sparse, timed, untimed, without,
@@ -66,4 +68,25 @@ test "a stream can be joined in the middle of a packet" (seed: Int, format: Form
   expect is_within(moves_in(events), moves_of(packets))
   expect moves_in(events).size >= moves_of(packets).size - 8
   expect formats_in(events) == [format]
+}
+
+// The second loss can rule out the true reading, or make a wrong one right from then on.
+test "two lost bytes don't turn steady movement into a click" {
+  format = each(Format.all)
+  mimic = i16(i8.wrap(format.header_bits | 2))
+  stream =
+    sent(List.filled(14, each(moving(1, mimic), moving(mimic, 1), moving(mimic, mimic))), format)
+  for first in 4 * format.size..5 * format.size {
+    for second in first..stream.size - 1 {
+      expect presses_in(decode(without(without(stream, first), second))).is_empty()
+    }
+  }
+}
+
+test "noise clicks nothing" {
+  var rng = random.new(1)
+  gap = each(1ms, 8ms)
+  noise = rng.bytes(20_000)
+  stream = List.filled_by(noise.size, i => TimedByte { byte: noise[i], at: gap * i })
+  expect presses_in(decode(stream)).is_empty()
 }
