@@ -49,8 +49,9 @@ type Track { format: Format, trust: Trust }
 const max_trial_packets = max_run / max_packet_size
 const max_held = 2 * max_trial_packets
 
-// The packets in a search's bytes have to leave room in `held` for a trial, however short they are.
-const max_search = (max_held - 2) * min_packet_size
+// A search has to leave room in `held` for a trial of two packets.
+const max_waiting = max_held - 2
+const max_search = max_waiting * min_packet_size
 
 pub type Decoder {
   timing: Timing,
@@ -94,7 +95,14 @@ pub fn Decoder.push(edit self, byte: u8, at: Duration, listener: fn(Event)) fail
   }
 
   @last_byte = at
-  if @track is some(track) and not track.format.allows(@byte_count, byte) { @lose(listener) }
+  if @track is some(track) and not track.format.allows(@byte_count, byte) {
+    if @byte_count == 0 and track.trust is :settled {
+      // The format may have changed, in which case the held packets are good. The search will tell.
+      @begin_search(listener)
+    } else {
+      @lose(listener)
+    }
+  }
 
   if gap >= @timing.short_pause { @scores.add_short_pause() }
   @scores.add(byte)
@@ -199,12 +207,14 @@ fn Decoder.search(edit self, listener: fn(Event)) {
 
 fn Decoder.follow(edit self, reading: Reading) {
   Reading { format, start } = reading
-  for at in start..@byte_count by format.size {
-    // The trial will only vouch for the alignment after these packets, and another byte may have
-    // been lost among them. So their movement is kept, but not what they say of the buttons.
-    packet = format.decode(@bytes[at..at + format.size])
-    @hold(Packet { ..packet, buttons: @reporter.confirmed })
-  }
+
+  // If the new reading begins just where the old one ended, no byte was lost between them.
+  if start > 0 or @held_count + @byte_count / format.size > max_waiting { @held_count = 0 }
+  for at in start..@byte_count by format.size { @hold(format.decode(@bytes[at..at + format.size])) }
+
+  // The trial will only vouch for the alignment after these packets, and another byte may have been
+  // lost among them. So their movement is kept, but not what they say of the buttons.
+  for edit packet in @held[..@held_count] { packet.buttons = @reporter.confirmed }
 
   @track = Track { format, trust: :guessed }
   @byte_count = 0
@@ -217,12 +227,16 @@ fn Decoder.hold(edit self, packet: Packet) {
   @held_count += 1
 }
 
-// Gives up the reading, along with the packets that nothing has vouched for, and starts a search.
+// Gives up the reading, along with the packets that nothing has vouched for.
 fn Decoder.lose(edit self, listener: fn(Event)) {
+  @held_count = 0
+  @begin_search(listener)
+}
+
+fn Decoder.begin_search(edit self, listener: fn(Event)) {
   @reporter.lose(listener)
   @track = none
   @byte_count = 0
-  @held_count = 0
   @waiting = 0
   @scores.restart()
 }

@@ -1,0 +1,56 @@
+// Devices that change their format with no pause to show it.
+import formats { Format, Packet }
+import simulator { Device, Pace, TimedByte }
+import ./helpers {
+  by_hand, decode, formats_in, is_within, moves_in, moves_of, moving, presses_in, presses_of, sent,
+  timed, untimed, without,
+}
+
+fn switching(
+  from: Format,
+  before: [Packet],
+  to: Format,
+  after: [Packet],
+  pace: Pace,
+) -> List<TimedByte> {
+  var device = Device { format: from, pace }
+  for packet in before { device.send(packet) }
+  device.format = to
+  for packet in after { device.send(packet) }
+  device.stream
+}
+
+test "a change of format is announced, and costs none of a gentle movement" {
+  (from, to) = (each(Format.all), each(Format.all))
+  packets = List.filled_by(24, i => moving(i16(i % 5), -2))
+  events = decode(switching(from, packets[..12], to, packets[12..], each(timed, untimed)))
+  expect formats_in(events) == if from == to { [from] } else { [from, to] }
+  expect moves_in(events) == moves_of(packets)
+}
+
+test "a change of format ends a drag" {
+  drag = List.filled(8, moving(1, 1, [:left]))
+  events = decode(switching(:mouse, drag, :touchpad, drag, timed))
+  expect events.filter(event => event is not :move(_) | :alignment(_))
+    == [:format(:mouse), :press(:left), :release(:left), :format(:touchpad)]
+}
+
+test "a change is noticed whatever the hand is doing, even if a byte is lost" (
+  seed: Int,
+  from: Format,
+  to: Format,
+) {
+  (before, after) = (by_hand(seed, from, 20), by_hand(seed ^ 1, to, 20))
+  stream = switching(from, before, to, after, timed)
+  for lost in 18 * from.size..20 * from.size + 2 * to.size {
+    events = decode(without(stream, lost))
+    expect formats_in(events) == if from == to { [from] } else { [from, to] }
+    expect is_within(presses_in(events), presses_of(before + after))
+    expect moves_in(events).size >= moves_of(before + after).size - 16
+  }
+}
+
+test "the end of a packet isn't taken for a shorter format that then changed" {
+  packets = by_hand(9, :fine_touchpad, 30)
+  expect is_within(moves_in(decode(sent(packets, :fine_touchpad)[3..])), moves_of(packets))
+}
