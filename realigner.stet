@@ -104,8 +104,7 @@ pub fn Decoder.push(edit self, byte: u8, at: Duration, listener: fn(Event)) fail
     }
   }
 
-  if gap >= @timing.short_pause { @scores.add_short_pause() }
-  @scores.add(byte)
+  @scores.add(byte, follows_pause: gap >= @timing.short_pause)
   @bytes[@byte_count] = byte
   @byte_count += 1
   match @track {

@@ -49,9 +49,10 @@ pub fn Scores.new() -> Scores { Scores {} }
 // Begins a new run, in which every reading is possible again.
 pub fn Scores.restart(edit self) { self = Scores { recent: @recent } }
 
-pub fn Scores.add(edit self, byte: u8) {
+pub fn Scores.add(edit self, byte: u8, follows_pause: Bool) {
   require @size < max_run
 
+  if follows_pause { @count_pause() }
   @score_as(:mouse, byte)
   @score_as(:wheel_mouse, byte)
   @score_as(:touchpad, byte)
@@ -101,8 +102,8 @@ fn for_signed_bytes(score_for_magnitude: fn(u8) -> i8) -> [i8; 256] {
   scores
 }
 
-// A short pause suggests that the next byte begins a packet.
-pub fn Scores.add_short_pause(edit self) {
+// A pause suggests that the next byte begins a packet.
+fn Scores.count_pause(edit self) {
   for format in Format.all { @pauses[lane_at(format, @size)] += 1 }
 }
 
@@ -111,7 +112,7 @@ pub fn Scores.add_long_pause(edit self) {
   var between_packets = u32(0)
   for format in Format.all { between_packets |= u32(1) << lane_at(format, @size) }
   @alive &= between_packets
-  @add_short_pause()
+  @count_pause()
 }
 
 // Whether the run shows that it begins with a packet of this format. That reading has to score at

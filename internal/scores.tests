@@ -1,12 +1,19 @@
+import arrays
+import random
+
+data NotARun {}
+
 // Scores bytes in hex, where a comma stands for a short pause.
 fn scored(run: Str) -> Scores {
-  var scores = Scores.new()
+  var scores = Scores.new(), follows_pause = false
   for word in run.words() {
-    if word == "," {
-      scores.add_short_pause()
-    } else {
-      scores.add(u8(word.parse_digits(16) else panic("not hex")))
+    if word != "," {
+      byte = u8.of(word.parse_digits(16) else fail NotARun {}) else fail NotARun {}
+      if scores.size == max_run { fail NotARun {} }
+      scores.add(byte, follows_pause)
     }
+
+    follows_pause = word == ","
   }
 
   scores
@@ -60,4 +67,122 @@ test "the leader is found from the middle of a packet" {
 test "pauses inside a reading's packets count against it, though no rival is left" {
   expect scored(", 08 01 02").confirms(:mouse, 16, 4)
   expect not scored("08 01 , 02").confirms(:mouse, 16, 4)
+}
+
+// The plain version, which scores each reading by itself from the whole run.
+
+data Sample { byte: u8, follows_pause: Bool }
+data Run { before: [u8; 6], samples: List<Sample>, ends_in_long_pause: Bool }
+data Fit { reading: Reading, is_possible: Bool, pauses: Int, score: Int }
+
+fn plain_data_score(byte: u8, earlier: u8) -> Int {
+  speed = Int(i8.wrap(byte)).abs()
+  change = Int(i8.wrap(Int(byte) - earlier)).abs()
+  if speed == 0 or change == 0 { return 5 }
+  if change <= 3 { return 3 }
+  if speed <= 3 or change <= 8 { return 2 }
+  if speed <= 15 { 0 } else { -1 }
+}
+
+fn plain_fit(run: Run, reading: Reading) -> Fit {
+  Reading { format, start } = reading
+  bytes = concat([run.before[..], run.samples.map(sample => sample.byte)])
+  var is_possible = true, pauses = 0, score = 0
+  for at, sample in run.samples {
+    offset = (at - start).floor_mod(format.size)
+    earlier = bytes[run.before.size + at - format.size]
+    if not format.allows(offset, sample.byte) { is_possible = false }
+    if offset == 0 {
+      score += if sample.byte == earlier { 7 } else { 2 }
+      pauses += Int(sample.follows_pause)
+    } else {
+      score += plain_data_score(sample.byte, earlier)
+    }
+  }
+
+  if run.ends_in_long_pause {
+    if (run.samples.size - start) % format.size == 0 { pauses += 1 } else { is_possible = false }
+  }
+
+  Fit { reading, is_possible, pauses, score: score + 6 * pauses }
+}
+
+fn plain_fits(run: Run) -> List<Fit> {
+  Format.all.flat_map(format => {
+    List.filled_by(format.size, start => plain_fit(run, Reading { format, start }))
+  })
+}
+
+fn rivals_of(own: Fit, fits: [Fit]) -> List<Fit> {
+  fits.filter(fit => fit.is_possible and fit.reading != own.reading)
+}
+
+fn plain_confirms(own: Fit, fits: [Fit], head_start: Int, min_score: Int) -> Bool {
+  format = own.reading.format
+  shifted = fits.filter(fit => fit.reading.format == format and fit.reading != own.reading)
+  is_in_step =
+    shifted.all(fit => fit.pauses <= own.pauses and own.score - 6 * fit.pauses >= min_score)
+  own.is_possible and is_in_step and rivals_of(own, fits).all(rival => {
+    needed = if rival.reading.format == format { 8 } else { 8 - head_start }
+    own.score - rival.score >= needed and 6 * (own.pauses - rival.pauses) >= needed
+  })
+}
+
+fn plain_leader(fits: [Fit], size: Int) -> Reading? {
+  fits.first_where(fit => {
+    Reading { format, start } = fit.reading
+    fit.is_possible
+      and size > start
+      and (size - start) % format.size == 0
+      and rivals_of(fit, fits).all(rival => fit.score - rival.score >= 8)
+  })?.reading
+}
+
+// Something like packets of some format, since random bytes would soon rule out every reading.
+fn random_run(edit rng: random.Rng) -> Run {
+  format = Format.all[rng.below(4)]
+  (start, size) = (rng.below(2) * rng.below(format.size), rng.below(max_run + 1))
+  likely = [u8(0), 0xfe, 0x09, 0x41, format.header_bits, u8(rng.below(256))]
+  data_byte = likely[rng.below(likely.size)]
+  pause_offset = rng.below(format.size + 1)
+
+  var samples = List<Sample>()
+  for at in 0..size {
+    offset = (at + start) % format.size
+    byte = if offset == 0 { format.header_bits } else { data_byte +% u8(rng.below(4).pow(2)) }
+    samples.push(Sample {
+      byte: if rng.below(12) == 0 { u8(rng.below(256)) } else { byte },
+      follows_pause: (offset == pause_offset) != (rng.below(10) == 0),
+    })
+  }
+
+  before = arrays.map([0; 6], _ => likely[rng.below(likely.size)])
+  Run { before, samples, ends_in_long_pause: rng.below(4) == 0 }
+}
+
+test "the scores agree with the plain version" (seed: Int) {
+  var rng = random.new(seed)
+  for _ in 0..100 {
+    run = random_run(edit rng)
+    var scores = Scores.new()
+    for byte in run.before { scores.add(byte, true) }
+    scores.restart()
+    for sample in run.samples { scores.add(sample.byte, sample.follows_pause) }
+    if run.ends_in_long_pause { scores.add_long_pause() }
+
+    fits = plain_fits(run)
+    expect scores.leader() == plain_leader(fits, run.samples.size)
+    expect scores.rules_out_all() == fits.all(fit => not fit.is_possible)
+    for own in fits.filter(fit => fit.reading.start == 0) {
+      format = own.reading.format
+      for (head_start, min_score) in [(0, 16), (16, 16), (16, 4)] {
+        expected = plain_confirms(own, fits, head_start, min_score)
+        expect scores.confirms(format, head_start, min_score) == expected
+      }
+
+      expect scores.is_out_of_step(format) == rivals_of(own, fits).any(rival => {
+        rival.reading.format == format and rival.pauses >= own.pauses + 3
+      })
+    }
+  }
 }
