@@ -30,18 +30,18 @@ TimeWentBack is Shown {
 }
 
 // What a reading has to show in a trial: its head start over other formats, and its least score.
-table Trust | head_start: Int | min_score: Int {
+table Trust | head_start: u8 | min_score: u8 {
   // A search found it. Nothing of it is reported unless it wins its first trial.
-  guessed   | 0               | 16
+  guessed   | 0              | 16
 
   // It began after a long pause, in a format that the device wasn't using.
-  new       | 0               | 16
+  new       | 0              | 16
 
   // It began after a long pause, in the format that the device was using.
-  familiar  | 16              | 16
+  familiar  | 16             | 16
 
   // It has won a trial, or was familiar and lasted through one.
-  settled   | 16              | 4
+  settled   | 16             | 4
 }
 
 type Track { format: Format, trust: Trust }

@@ -1,9 +1,10 @@
 // Scores every way of reading a short run of bytes: each format, at each alignment.
 //
 // A score is the evidence, in bits, that the run is such packets and not noise. One wrong fixed bit
-// rules a reading out. A byte is a header in just one reading of each format, and data in the rest,
-// so the score for data is kept once for each format, and a byte updates only four readings.
+// rules a reading out. A reading's whole state is a bit and two bytes, and the bytes of one
+// format's readings share a word, so that a single addition updates them all.
 
+import arrays
 import ../formats { Format, max_packet_size }
 
 // The longest run that can be scored.
@@ -22,23 +23,23 @@ const pauses_to_overrule = 3
 // A reading whose first packet begins `start` bytes into the run.
 pub data Reading { format: Format, start: Int } where 0 <= start < format.size
 
-// A reading's place in the arrays. Each format has a row of eight, of which it uses the first few.
-type Lane = Int where 0 <= it < lane_count
+// A reading's number, which is `8 * Int(format) + start`.
+type Lane = Int where 0 <= it < 32
 
-const row_size = 8
-const lane_count = 4 * row_size
-const all_lanes = u32(Format.all.sum(format => row_of(format)))
+// A word for each format, with a byte for each of its readings. No run is long enough to fill a
+// byte, so the arithmetic on these words needs no test for overflow.
+type Rows = [u64; 4]
+
+// A byte's score, plus one so that it's never negative.
+type Points = u8 where it <= 8
 
 pub type Scores {
   pub readonly size: Size = 0,
 
-  // A bit for each reading that isn't ruled out.
+  // A bit for each lane that isn't ruled out.
   alive: u32 = all_lanes,
-  pauses: [u8; lane_count] = [0; lane_count],
-
-  // A format's score if every byte were data, and what each reading's headers add to that.
-  as_data: [i16; 4] = [0; 4],
-  as_headers: [i16; lane_count] = [0; lane_count],
+  points: Rows = [0; 4],
+  pauses: Rows = [0; 4],
 
   // The last eight bytes, with the latest lowest. They may be from before the run.
   recent: u64 = 0,
@@ -52,106 +53,79 @@ pub fn Scores.restart(edit self) { self = Scores { recent: @recent } }
 pub fn Scores.add(edit self, byte: u8, follows_pause: Bool) {
   require @size < max_run
 
+  here = boundaries[@size]
+  @alive &= ~(here.lanes & bad_as_header[byte])
+  @alive &= ~(boundaries[@size + 1].lanes & bad_as_last[byte])
   if follows_pause { @count_pause() }
-  @score_as(:mouse, byte)
-  @score_as(:wheel_mouse, byte)
-  @score_as(:touchpad, byte)
-  @score_as(:fine_touchpad, byte)
+  @add_points(:mouse, byte, here.ones)
+  @add_points(:wheel_mouse, byte, here.ones)
+  @add_points(:touchpad, byte, here.ones)
+  @add_points(:fine_touchpad, byte, here.ones)
   @recent = (@recent <<% 8) | byte
   @size += 1
 }
 
-inline fn Scores.score_as(edit self, format: Format, byte: u8) {
-  begins = lane_at(format, @size)
-  ends = lane_at(format, @size + 1)
-  @alive &= ~(u32(not format.is_header(byte)) << begins)
-  @alive &= ~(u32(not format.is_last_byte(byte)) << ends)
-
+// The byte is a header in one of the format's readings, and data in the rest.
+inline fn Scores.add_points(edit self, format: Format, byte: u8, header_ones: Rows) {
   // This is the same field of the packet before.
   earlier = u8.wrap(@recent >> (8 * (format.size - 1)))
-  as_data = max(speed_scores[byte], change_scores[byte -% earlier])
-  as_header: i8 = if byte == earlier { 7 } else { 2 }  // Buttons seldom change.
-  @as_data[Int(format)] += as_data
-  @as_headers[begins] += i16(as_header) - as_data
-}
+  as_data = max(speed_points[byte], change_points[byte -% earlier])
+  as_header: Points = if byte == earlier { 8 } else { 3 }  // Buttons seldom change.
 
-// A hand moves slowly, or else at about the speed that it had a packet ago.
-table score_for_speed(speed: u8) -> i8 {
-  0      => 5
-  1..=3  => 2
-  4..=15 => 0
-  else   => -1
-}
-
-table score_for_change(change: u8) -> i8 {
-  0     => 5
-  1..=3 => 3
-  4..=8 => 2
-  else  => -1
-}
-
-const speed_scores = for_signed_bytes(speed => score_for_speed(speed))
-const change_scores = for_signed_bytes(change => score_for_change(change))
-
-fn for_signed_bytes(score_for_magnitude: fn(u8) -> i8) -> [i8; 256] {
-  var scores = [i8(0); 256]
-  for byte in 0..256 {
-    scores[byte] = score_for_magnitude(u8(min(byte, 256 - byte)))
-  }
-
-  scores
+  header = header_ones[Int(format)]
+  @points[Int(format)] +%= (header *% as_header) +% ((one_in_each_byte ^ header) *% as_data)
 }
 
 // A pause suggests that the next byte begins a packet.
-fn Scores.count_pause(edit self) {
-  for format in Format.all { @pauses[lane_at(format, @size)] += 1 }
+inline fn Scores.count_pause(edit self) {
+  for row, one in boundaries[@size].ones { @pauses[row] +%= one }
 }
 
 // A long pause rules out each reading that's partway through a packet.
 pub fn Scores.add_long_pause(edit self) {
-  var between_packets = u32(0)
-  for format in Format.all { between_packets |= u32(1) << lane_at(format, @size) }
-  @alive &= between_packets
+  @alive &= boundaries[@size].lanes
   @count_pause()
 }
 
 // Whether the run shows that it begins with a packet of this format. That reading has to score at
 // least `min_score`, and lead every other, with a head start over those of other formats.
 //
-// It also has to lead on pauses alone. Movement can be chosen to look like anything, so it may cast
-// doubt on a reading but never proves one.
-pub fn Scores.confirms(self, format: Format, head_start: Int, min_score: Int) -> Bool {
-  lane = lane_at(format, 0)
+// It also has to lead on pauses alone. Movement can look like anything, so it may cast doubt on a
+// reading but never proves one.
+pub fn Scores.confirms(self, format: Format, head_start: u8, min_score: u8) -> Bool {
+  lane = 8 * Int(format)
   if not @is_alive(lane) { return false }
+  (score, pauses) = (@score(lane), byte_of(@pauses, lane))
 
   // Pauses inside its packets count against it, even if they suit no rival that's left, since a
   // second lost byte can rule out the true reading. If every byte has a pause, none counts for it.
-  var inside = u8(0)
-  for offset in 1..row_size { inside = max(inside, @pauses[lane + offset]) }
-  if inside > @pauses[lane] or @score(lane) - pause_score * Int(inside) < min_score { return false }
+  inside = largest_byte(@pauses[Int(format)] >> 8)
+  if inside > pauses or score - pause_score * inside < min_score { return false }
 
   @all_rivals(lane, rival => {
-    lead = min(@score(lane) - @score(rival), pause_score * (Int(@pauses[lane]) - @pauses[rival]))
-    lead + (if rival / row_size == Int(format) { 0 } else { head_start }) >= margin
+    lead = min(score - @score(rival), pause_score * (pauses - byte_of(@pauses, rival)))
+    lead + (if rival / 8 == Int(format) { 0 } else { head_start }) >= margin
   })
 }
 
 // Whether the pauses keep falling inside the packets of the reading that begins the run, and
 // between those of another alignment.
 pub fn Scores.is_out_of_step(self, format: Format) -> Bool {
-  lane = lane_at(format, 0)
+  lane = 8 * Int(format)
   not @all_rivals(lane, rival => {
-    rival / row_size != Int(format) or Int(@pauses[rival]) - @pauses[lane] < pauses_to_overrule
+    lead = byte_of(@pauses, rival) - byte_of(@pauses, lane)
+    rival / 8 != Int(format) or lead < pauses_to_overrule
   })
 }
 
 // Returns the reading that has just completed a packet and clearly leads all the others, if any.
 pub fn Scores.leader(self) -> Reading? {
   for format in Format.all {
-    lane = lane_at(format, @size)
-    if @size < format.size or not @is_alive(lane) { continue }
-    if @all_rivals(lane, rival => @score(lane) - @score(rival) >= margin) {
-      return Reading { format, start: @size % format.size }
+    if @size < format.size { break }
+    start = @size % format.size
+    lane = 8 * Int(format) + start
+    if @is_alive(lane) and @all_rivals(lane, rival => @score(lane) - @score(rival) >= margin) {
+      return Reading { format, start }
     }
   }
 
@@ -163,7 +137,7 @@ pub fn Scores.rules_out_all(self) -> Bool { @alive == 0 }
 fn Scores.is_alive(self, lane: Lane) -> Bool { ((@alive >> lane) & 1) == 1 }
 
 fn Scores.score(self, lane: Lane) -> Int {
-  Int(@as_data[lane / row_size]) + @as_headers[lane] + pause_score * Int(@pauses[lane])
+  byte_of(@points, lane) - @size + pause_score * byte_of(@pauses, lane)
 }
 
 // Whether the test holds for every other reading that isn't ruled out.
@@ -179,9 +153,70 @@ fn Scores.all_rivals(self, lane: Lane, test: fn(Lane) -> Bool) -> Bool {
   true
 }
 
-// The reading of this format in which a packet begins at this position of the run.
-inline fn lane_at(format: Format, position: Size) -> Lane {
-  row_size * Int(format) + position % format.size
+fn byte_of(rows: Rows, lane: Lane) -> Int { u8.wrap(rows[lane / 8] >> (8 * (lane % 8))) }
+
+fn largest_byte(word: u64) -> Int {
+  var largest = u8(0), rest = word
+  while rest != 0 {
+    largest = max(largest, u8.wrap(rest))
+    rest >>= 8
+  }
+
+  largest
 }
 
-fn row_of(format: Format) -> u32 { ((u32(1) << format.size) - 1) << (row_size * Int(format)) }
+// A hand moves slowly, or else at about the speed that it had a packet ago.
+table points_for_speed(speed: u8) -> Points {
+  0      => 6
+  1..=3  => 3
+  4..=15 => 1
+  else   => 0
+}
+
+table points_for_change(change: u8) -> Points {
+  0     => 6
+  1..=3 => 4
+  4..=8 => 3
+  else  => 0
+}
+
+// The rest of this file is lookup tables, which are worked out when the program is built.
+
+const speed_points = for_each_byte(byte => points_for_speed(magnitude(byte)))
+const change_points = for_each_byte(byte => points_for_change(magnitude(byte)))
+
+// The lanes of the formats in which a byte has the wrong fixed bits.
+const bad_as_header = for_each_byte(byte => lanes_of(format => not format.is_header(byte)))
+const bad_as_last = for_each_byte(byte => lanes_of(format => not format.is_last_byte(byte)))
+
+const all_lanes = lanes_of(_ => true)
+const one_in_each_byte: u64 = 0x0101_0101_0101_0101
+
+// The readings in which a packet begins at some position of the run, as bits and as bytes.
+data Boundary { lanes: u32, ones: Rows }
+
+const boundaries: [Boundary; max_run + 1] = arrays.filled_by(position => boundary_at(position))
+
+fn boundary_at(position: Size) -> Boundary {
+  var boundary = Boundary { lanes: 0, ones: [0; 4] }
+  for format in Format.all {
+    start = position % format.size
+    boundary.lanes |= u32(1) << (8 * Int(format) + start)
+    boundary.ones[Int(format)] = u64(1) << (8 * start)
+  }
+
+  boundary
+}
+
+fn lanes_of(is_chosen: fn(Format) -> Bool) -> u32 {
+  var lanes = u32(0)
+  for format in Format.all {
+    if is_chosen(format) { lanes |= ((u32(1) << format.size) - 1) << (8 * Int(format)) }
+  }
+
+  lanes
+}
+
+fn for_each_byte<T: Plain>(value: fn(u8) -> T) -> [T; 256] { arrays.filled_by(n => value(u8(n))) }
+
+fn magnitude(byte: u8) -> u8 { min(byte, 0 -% byte) }

@@ -175,7 +175,7 @@ test "the scores agree with the plain version" (seed: Int) {
     expect scores.rules_out_all() == fits.all(fit => not fit.is_possible)
     for own in fits.filter(fit => fit.reading.start == 0) {
       format = own.reading.format
-      for (head_start, min_score) in [(0, 16), (16, 16), (16, 4)] {
+      for (head_start, min_score) in [(u8(0), u8(16)), (16, 16), (16, 4)] {
         expected = plain_confirms(own, fits, head_start, min_score)
         expect scores.confirms(format, head_start, min_score) == expected
       }
@@ -185,4 +185,12 @@ test "the scores agree with the plain version" (seed: Int) {
       })
     }
   }
+}
+
+test "the highest score that a run can reach doesn't spill into the next lane" {
+  var scores = Scores.new()
+  for _ in 0..6 { scores.add(0x08, false) }
+  scores.restart()
+  for _ in 0..max_run { scores.add(0x08, true) }
+  for start in 0..3 { expect scores.score(start) == 8 * 7 + 16 * 5 + 8 * 6 }
 }
