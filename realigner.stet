@@ -1,18 +1,13 @@
-// Finds the packets in a pointing device's unmarked byte stream, and turns them into events.
+// Finds the packets in a pointing device's unmarked byte stream, and turns them into events. It
+// recovers from lost bytes, and notices a change of format.
 //
-// The decoder follows one reading of the stream, which is a format and an alignment. A packet that
-// has lost a byte can look perfect, so each is held back until later bytes vouch for it. That's a
-// trial: all readings are scored afresh from a packet boundary, and if the decoder's own clearly
-// wins, the packets from before that boundary are reported. Most trials last one packet.
-//
-// When the reading breaks, the decoder searches: it keeps the bytes until one reading leads, and
-// then follows that one from where the search began. It too has to win a trial.
+// This file keeps the time, and internal/tracker.stet explains how the packets are found.
 
 pub module
 
-import ./formats { Format, Packet, max_packet_size, min_packet_size }
-import ./internal/reporter { Reporter }
-import ./internal/scores { Reading, Scores, max_run }
+import ./formats { Format }
+import ./internal/reporter
+import ./internal/tracker { Tracker }
 
 pub type Event = reporter.Event
 pub type Alignment = reporter.Alignment
@@ -29,59 +24,23 @@ TimeWentBack is Shown {
   fn text(self) -> Text { "a byte is timed {@by} before the one that it follows" }
 }
 
-// What a reading has to show in a trial: its head start over other formats, and its least score.
-table Trust | head_start: u8 | min_score: u8 {
-  // A search found it. Nothing of it is reported unless it wins its first trial.
-  guessed   | 0              | 16
-
-  // It began after a long pause, in a format that the device wasn't using.
-  new       | 0              | 16
-
-  // It began after a long pause, in the format that the device was using.
-  familiar  | 16             | 16
-
-  // It has won a trial, or was familiar and lasted through one.
-  settled   | 16             | 4
-}
-
-type Track { format: Format, trust: Trust }
-
-const max_trial_packets = max_run / max_packet_size
-const max_held = 2 * max_trial_packets
-
-// A search has to leave room in `held` for a trial of two packets.
-const max_waiting = max_held - 2
-const max_search = max_waiting * min_packet_size
-
 pub type Decoder {
   timing: Timing,
 
   // When the last byte came, or none if a long pause has passed since.
   last_byte: Duration? = none,
-
-  // The reading that's being followed, if any, and the bytes that aren't yet part of a packet.
-  track: Track? = none,
-  bytes: [u8; max_search] = [0; max_search],
-  byte_count: Size = 0,
-
-  // The packets that haven't been reported. The current trial began after the first `waiting`.
-  held: [Packet; max_held] = [Packet {}; max_held],
-  held_count: Size = 0,
-  waiting: Size = 0,
-
-  scores: Scores = Scores.new(),
-  reporter: Reporter,
+  tracker: Tracker,
 }
 
 // If you know the format that the device starts in, pass it, and its very first click will count.
 pub fn Decoder.new(expected: Format? = none, timing: Timing = Timing {}) -> Decoder {
-  Decoder { timing, reporter: Reporter.new(expected) }
+  Decoder { timing, tracker: Tracker.new(expected) }
 }
 
-pub fn Decoder.alignment(self) -> Alignment { @reporter.alignment }
+pub fn Decoder.alignment(self) -> Alignment { @tracker.reporter.alignment }
 
 // The format that was last confirmed, or else the expected one.
-pub fn Decoder.format(self) -> Format? { @reporter.format }
+pub fn Decoder.format(self) -> Format? { @tracker.reporter.format }
 
 // Takes a byte and the time that it came, counted from any origin. The listener is called with
 // each event that's ready.
@@ -91,26 +50,11 @@ pub fn Decoder.push(edit self, byte: u8, at: Duration, listener: fn(Event)) fail
 
   if gap >= @timing.long_pause {
     @end_burst(listener)
-    @begin_burst(byte, listener)
+    @tracker.begin_burst(byte, listener)
   }
 
   @last_byte = at
-  if @track is some(track) and not track.format.allows(@byte_count, byte) {
-    if @byte_count == 0 and track.trust is :settled {
-      // The format may have changed, in which case the held packets are good. The search will tell.
-      @begin_search(listener)
-    } else {
-      @lose(listener)
-    }
-  }
-
-  @scores.add(byte, follows_pause: gap >= @timing.short_pause)
-  @bytes[@byte_count] = byte
-  @byte_count += 1
-  match @track {
-    some(track) => if @byte_count == track.format.size { @end_packet(track, listener) }
-    none => @search(listener)
-  }
+  @tracker.add(byte, follows_pause: gap >= @timing.short_pause, listener)
 }
 
 // When to call `tick`, unless another byte comes first.
@@ -126,116 +70,9 @@ pub fn Decoder.tick(edit self, now: Duration, listener: fn(Event)) {
 // decoder is used again, its clock may start over.
 pub fn Decoder.finish(edit self, listener: fn(Event)) {
   @end_burst(listener)
-  @lose(listener)
+  @tracker.lose(listener)
 }
 
-// The first byte after a long pause is presumed to be a header, and so it tells the format.
-fn Decoder.begin_burst(edit self, byte: u8, listener: fn(Event)) {
-  if @track is some(track) and track.format.is_header(byte) { return }
-  @lose(listener)
-  format = Format.with_header(byte) else return
-  @track = Track { format, trust: if @reporter.format == format { :familiar } else { :new } }
-}
-
-// A long pause either breaks a packet, or ends the trial with a verdict on every packet that's
-// held.
 fn Decoder.end_burst(edit self, listener: fn(Event)) {
-  if @last_byte is none { return }
-  @last_byte = none
-  track = @track else return @lose(listener)
-  if @byte_count > 0 { return @lose(listener) }
-
-  @scores.add_long_pause()
-  if not @judge(track, listener) {
-    if track.trust is :guessed { return @lose(listener) }
-
-    // A slow device pauses after each packet, and one short packet could always be the end of a
-    // longer one. So a format that has filled one burst gets the benefit of the doubt in the next.
-    if track.trust is :new { @track = Track { ..track, trust: :familiar } }
-  }
-
-  @waiting = @held_count
-  @next_trial(listener)
-}
-
-fn Decoder.end_packet(edit self, track: Track, listener: fn(Event)) {
-  @hold(track.format.decode(@bytes[..@byte_count]))
-  @byte_count = 0
-
-  if @judge(track, listener) {
-    @next_trial(listener)
-  } else if @scores.is_out_of_step(track.format) {
-    @lose(listener)
-  } else if @held_count - @waiting == max_trial_packets or @held_count == max_held {
-    if track.trust is :guessed { return @lose(listener) }
-
-    // The stream may well be clean, so its movement can't be dropped, and has waited long enough.
-    if track.trust is :familiar { @track = Track { ..track, trust: :settled } }
-    @next_trial(listener)
-  }
-}
-
-// Returns whether the reading has won its trial, and tells the reporter.
-fn Decoder.judge(edit self, track: Track, listener: fn(Event)) -> Bool {
-  if not @scores.confirms(track.format, track.trust.head_start, track.trust.min_score) {
-    if track.trust is not :guessed { @reporter.doubt(listener) }
-    return false
-  }
-
-  @track = Track { ..track, trust: :settled }
-  @reporter.become_sure(track.format, listener)
-  true
-}
-
-// Reports the packets that were waiting for this trial. Its own packets wait for the next.
-fn Decoder.next_trial(edit self, listener: fn(Event)) {
-  for packet in @held[..@waiting] { @reporter.report(packet, listener) }
-  @held_count -= @waiting
-  for i in 0..@held_count { @held[i] = @held[@waiting + i] }
-  @waiting = @held_count
-  @scores.restart()
-}
-
-fn Decoder.search(edit self, listener: fn(Event)) {
-  if @scores.leader() is some(reading) {
-    @follow(reading)
-  } else if @scores.rules_out_all() or @byte_count == max_search {
-    @lose(listener)
-  }
-}
-
-fn Decoder.follow(edit self, reading: Reading) {
-  Reading { format, start } = reading
-
-  // If the new reading begins just where the old one ended, no byte was lost between them.
-  if start > 0 or @held_count + @byte_count / format.size > max_waiting { @held_count = 0 }
-  for at in start..@byte_count by format.size { @hold(format.decode(@bytes[at..at + format.size])) }
-
-  // The trial will only vouch for the alignment after these packets, and another byte may have been
-  // lost among them. So their movement is kept, but not what they say of the buttons.
-  for edit packet in @held[..@held_count] { packet.buttons = @reporter.confirmed }
-
-  @track = Track { format, trust: :guessed }
-  @byte_count = 0
-  @waiting = @held_count
-  @scores.restart()
-}
-
-fn Decoder.hold(edit self, packet: Packet) {
-  @held[@held_count] = packet
-  @held_count += 1
-}
-
-// Gives up the reading, along with the packets that nothing has vouched for.
-fn Decoder.lose(edit self, listener: fn(Event)) {
-  @held_count = 0
-  @begin_search(listener)
-}
-
-fn Decoder.begin_search(edit self, listener: fn(Event)) {
-  @reporter.lose(listener)
-  @track = none
-  @byte_count = 0
-  @waiting = 0
-  @scores.restart()
+  if @last_byte.take() is not none { @tracker.end_burst(listener) }
 }
