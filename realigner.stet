@@ -31,6 +31,8 @@ pub type Decoder {
   last_byte: Duration? = none,
   tracker: Tracker,
 }
+  claim @tracker.is_valid()
+  claim @last_byte is not none or @tracker.is_empty()
 
 // If you know the format that the device starts in, pass it, and its very first click will count.
 pub fn Decoder.new(expected: Format? = none, timing: Timing = Timing {}) -> Decoder {
@@ -45,6 +47,12 @@ pub fn Decoder.format(self) -> Format? { @tracker.reporter.format }
 // Takes a byte and the time that it came, counted from any origin. The listener is called with
 // each event that's ready.
 pub fn Decoder.push(edit self, byte: u8, at: Duration, listener: fn(Event)) fails TimeWentBack {
+  claim fails == (old @last_byte is some(last) and at < last)
+  claim if fails { identical(self, old self) }
+
+  // Nothing from before a long pause is left to join the byte in a packet.
+  claim if (old self).has_paused(at) { @tracker.has_at_most(byte) }
+
   gap = if @last_byte is some(last) { at - last } else { @timing.long_pause }
   if gap < 0s { fail TimeWentBack { by: -gap } }
 
@@ -63,16 +71,27 @@ pub fn Decoder.deadline(self) -> Duration? { (try @last_byte) + @timing.long_pau
 // Says that no byte has come up to this time. After a long pause, it reports all that was held
 // back.
 pub fn Decoder.tick(edit self, now: Duration, listener: fn(Event)) {
-  if @deadline() is some(deadline) and now >= deadline { @end_burst(listener) }
+  claim if (old self).has_paused(now) { @tracker.is_empty() }
+
+  if @last_byte is some(last) and now - last >= @timing.long_pause { @end_burst(listener) }
 }
 
 // Says that the device is gone. It reports all that was held back, and releases the buttons. If the
 // decoder is used again, its clock may start over.
 pub fn Decoder.finish(edit self, listener: fn(Event)) {
+  claim @alignment() is :lost
+
   @end_burst(listener)
   @tracker.lose(listener)
 }
 
 fn Decoder.end_burst(edit self, listener: fn(Event)) {
   if @last_byte.take() is not none { @tracker.end_burst(listener) }
+}
+
+spec fn Decoder.has_paused(self, now: Duration) -> Bool {
+  match @last_byte {
+    some(last) => now - last >= @timing.long_pause
+    none => true
+  }
 }

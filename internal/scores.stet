@@ -120,6 +120,10 @@ pub fn Scores.is_out_of_step(self, format: Format) -> Bool {
 
 // Returns the reading that has just completed a packet and clearly leads all the others, if any.
 pub fn Scores.leader(self) -> Reading? {
+  claim if result is some(reading) {
+    @size >= reading.format.size and reading.start == @size % reading.format.size
+  }
+
   for format in Format.all {
     if @size < format.size { break }
     start = @size % format.size

@@ -9,7 +9,7 @@
 // then follows that one from where the search began. It too has to win a trial.
 
 import ../formats { Format, Packet, max_packet_size, min_packet_size }
-import ./reporter { Event, Reporter }
+import ./reporter { Alignment, Event, Reporter }
 import ./scores { Reading, Scores, max_run }
 
 // What a reading has to show in a trial: its head start over other formats, and its least score.
@@ -51,10 +51,17 @@ pub type Tracker {
   pub readonly reporter: Reporter,
 }
 
-pub fn Tracker.new(expected: Format?) -> Tracker { Tracker { reporter: Reporter.new(expected) } }
+pub fn Tracker.new(expected: Format?) -> Tracker {
+  claim result.is_valid() and result.is_empty()
+
+  Tracker { reporter: Reporter.new(expected) }
+}
 
 // The first byte after a long pause is presumed to be a header, and so it tells the format.
 pub fn Tracker.begin_burst(edit self, byte: u8, listener: fn(Event)) {
+  proved require @is_valid() and @is_empty()
+  claim @is_valid() and @is_empty()
+
   if @track is some(track) and track.format.is_header(byte) { return }
   @lose(listener)
   format = Format.with_header(byte) else return
@@ -62,6 +69,10 @@ pub fn Tracker.begin_burst(edit self, byte: u8, listener: fn(Event)) {
 }
 
 pub fn Tracker.add(edit self, byte: u8, follows_pause: Bool, listener: fn(Event)) {
+  proved require @is_valid()
+  claim @is_valid()
+  claim if (old self).is_empty() { @has_at_most(byte) }
+
   if @track is some(track) and not track.format.allows(@byte_count, byte) {
     if @byte_count == 0 and track.trust is :settled {
       // The format may have changed, in which case the held packets are good. The search will tell.
@@ -83,6 +94,9 @@ pub fn Tracker.add(edit self, byte: u8, follows_pause: Bool, listener: fn(Event)
 // A long pause either breaks a packet, or ends the trial with a verdict on every packet that's
 // held.
 pub fn Tracker.end_burst(edit self, listener: fn(Event)) {
+  proved require @is_valid()
+  claim @is_valid() and @is_empty()
+
   track = @track else return @lose(listener)
   if @byte_count > 0 { return @lose(listener) }
 
@@ -100,6 +114,9 @@ pub fn Tracker.end_burst(edit self, listener: fn(Event)) {
 }
 
 fn Tracker.end_packet(edit self, track: Track, listener: fn(Event)) {
+  proved require @track == track and @is_valid_after_byte() and @byte_count == track.format.size
+  claim @is_valid()
+
   @hold(track.format.decode(@bytes[..@byte_count]))
   @byte_count = 0
 
@@ -118,6 +135,18 @@ fn Tracker.end_packet(edit self, track: Track, listener: fn(Event)) {
 
 // Returns whether the reading has won its trial, and tells the reporter.
 fn Tracker.judge(edit self, track: Track, listener: fn(Event)) -> Bool {
+  claim result
+    == (old @scores).confirms(track.format, track.trust.head_start, track.trust.min_score)
+  claim @track == if result { some(Track { ..track, trust: :settled }) } else { old @track }
+  claim @reporter.alignment
+    == if result {
+      Alignment.sure
+    } else if track.trust is :guessed {
+      old @reporter.alignment
+    } else {
+      :in_doubt
+    }
+
   if not @scores.confirms(track.format, track.trust.head_start, track.trust.min_score) {
     if track.trust is not :guessed { @reporter.doubt(listener) }
     return false
@@ -130,6 +159,11 @@ fn Tracker.judge(edit self, track: Track, listener: fn(Event)) -> Bool {
 
 // Reports the packets that were waiting for this trial. Its own packets wait for the next.
 fn Tracker.next_trial(edit self, listener: fn(Event)) {
+  proved require @waiting <= @held_count <= max_held
+  claim @held_count == old @held_count - old @waiting
+  claim @waiting == @held_count and @scores.size == 0
+  claim @reporter.alignment == old @reporter.alignment
+
   for packet in @held[..@waiting] { @reporter.report(packet, listener) }
   @held_count -= @waiting
   for i in 0..@held_count { @held[i] = @held[@waiting + i] }
@@ -138,6 +172,10 @@ fn Tracker.next_trial(edit self, listener: fn(Event)) {
 }
 
 fn Tracker.search(edit self, listener: fn(Event)) {
+  proved require @track is none and @is_valid_after_byte()
+  claim @is_valid()
+  claim if old @byte_count == 1 { @is_empty() or identical(self, old self) }
+
   if @scores.leader() is some(reading) {
     @follow(reading)
   } else if @scores.rules_out_all() or @byte_count == max_search {
@@ -146,6 +184,10 @@ fn Tracker.search(edit self, listener: fn(Event)) {
 }
 
 fn Tracker.follow(edit self, reading: Reading) {
+  proved require @byte_count <= max_search and reading.start == @byte_count % reading.format.size
+  proved require @held_count < max_held
+  claim @held_count <= max_waiting
+
   Reading { format, start } = reading
   packet_count = @byte_count / format.size
 
@@ -173,14 +215,49 @@ fn Tracker.hold(edit self, packet: Packet) {
 
 // Gives up the reading, along with the packets that nothing has vouched for.
 pub fn Tracker.lose(edit self, listener: fn(Event)) {
+  claim @is_valid() and @is_empty() and @reporter.alignment is :lost
+
   @held_count = 0
   @begin_search(listener)
 }
 
 fn Tracker.begin_search(edit self, listener: fn(Event)) {
+  claim @reporter.alignment is :lost
+    and @track is none
+    and @byte_count == 0
+    and @waiting == 0
+    and @scores.size == 0
+
   @reporter.lose(listener)
   @track = none
   @byte_count = 0
   @waiting = 0
   @scores.restart()
+}
+
+// The claims above are written in terms of these definitions, which are never compiled.
+
+pub spec fn Tracker.is_valid(self) -> Bool {
+  @is_valid_after_byte() and @byte_count < (@track?.format.size else max_search)
+}
+
+// The byte that has just been added may have filled a packet or a search.
+spec fn Tracker.is_valid_after_byte(self) -> Bool {
+  on_trial = @held_count - @waiting
+  is_lost = @reporter.alignment is :lost
+  @held_count < max_held and @byte_count <= max_search and match @track {
+    some(track) => {
+      0 <= on_trial < max_trial_packets
+        and @scores.size == on_trial * track.format.size + @byte_count
+        and (is_lost or track.trust is not :guessed)
+    }
+    none => @scores.size == @byte_count and @waiting == 0 and is_lost
+  }
+}
+
+pub spec fn Tracker.is_empty(self) -> Bool { @held_count == 0 and @byte_count == 0 }
+
+// Whether nothing but this byte is left to be reported or made into a packet.
+pub spec fn Tracker.has_at_most(self, byte: u8) -> Bool {
+  @held_count == 0 and (@byte_count == 0 or (@byte_count == 1 and @bytes[0] == byte))
 }
