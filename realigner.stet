@@ -6,6 +6,7 @@
 pub module
 
 import ./formats { Format }
+import ./internal/distance { Distance }
 import ./internal/reporter
 import ./internal/tracker { Tracker }
 
@@ -25,17 +26,19 @@ TimeWentBack is Shown {
 }
 
 pub type Decoder {
-  timing: Timing,
+  internal readonly timing: Timing,
 
   // When the last byte came, or none if a long pause has passed since.
-  last_byte: Duration? = none,
-  tracker: Tracker,
+  internal readonly last_byte: Duration? = none,
+  internal readonly tracker: Tracker,
 }
   claim @tracker.is_valid()
   claim @last_byte is not none or @tracker.is_empty()
 
 // If you know the format that the device starts in, pass it, and its very first click will count.
 pub fn Decoder.new(expected: Format? = none, timing: Timing = Timing {}) -> Decoder {
+  claim result.is_between_packets() and result.taken() == Distance.of([])
+
   Decoder { timing, tracker: Tracker.new(expected) }
 }
 
@@ -48,10 +51,15 @@ pub fn Decoder.format(self) -> Format? { @tracker.reporter.format }
 // each event that's ready.
 pub fn Decoder.push(edit self, byte: u8, at: Duration, listener: fn(Event)) fails TimeWentBack {
   claim fails == (old @last_byte is some(last) and at < last)
-  claim if fails { identical(self, old self) }
+  claim if fails { identical(self, old self) } else { @last_byte == at and @timing == old @timing }
 
   // Nothing from before a long pause is left to join the byte in a packet.
   claim if (old self).has_paused(at) { @tracker.has_at_most(byte) }
+
+  // A byte of a clean stream is always accepted.
+  claim if (old self).format_of(byte, at) is some(format) and (old self).expects(format, byte, at) {
+    @tracker.has_taken(old @tracker, format, byte)
+  }
 
   gap = if @last_byte is some(last) { at - last } else { @timing.long_pause }
   if gap < 0s { fail TimeWentBack { by: -gap } }
@@ -72,6 +80,9 @@ pub fn Decoder.deadline(self) -> Duration? { (try @last_byte) + @timing.long_pau
 // back.
 pub fn Decoder.tick(edit self, now: Duration, listener: fn(Event)) {
   claim if (old self).has_paused(now) { @tracker.is_empty() }
+  claim if (old self).is_between_packets() {
+    @is_between_packets() and @taken() == (old self).taken()
+  }
 
   if @last_byte is some(last) and now - last >= @timing.long_pause { @end_burst(listener) }
 }
@@ -80,6 +91,7 @@ pub fn Decoder.tick(edit self, now: Duration, listener: fn(Event)) {
 // decoder is used again, its clock may start over.
 pub fn Decoder.finish(edit self, listener: fn(Event)) {
   claim @alignment() is :lost
+  claim if (old self).is_between_packets() { @moved() == (old self).taken() }
 
   @end_burst(listener)
   @tracker.lose(listener)
@@ -89,9 +101,27 @@ fn Decoder.end_burst(edit self, listener: fn(Event)) {
   if @last_byte.take() is not none { @tracker.end_burst(listener) }
 }
 
-spec fn Decoder.has_paused(self, now: Duration) -> Bool {
+internal spec fn Decoder.has_paused(self, now: Duration) -> Bool {
   match @last_byte {
     some(last) => now - last >= @timing.long_pause
     none => true
   }
 }
+
+spec fn Decoder.format_of(self, byte: u8, at: Duration) -> Format? {
+  if @has_paused(at) { Format.with_header(byte) } else { @tracker.format() }
+}
+
+spec fn Decoder.expects(self, format: Format, byte: u8, at: Duration) -> Bool {
+  match @last_byte {
+    some(last) => at >= last and @tracker.expects(format, byte, at - last >= @timing.short_pause)
+    none => @tracker.expects(format, byte, true)
+  }
+}
+
+internal spec fn Decoder.is_between_packets(self) -> Bool {
+  @tracker.is_clean() and @tracker.pending().size == 0
+}
+
+internal spec fn Decoder.taken(self) -> Distance { @tracker.taken() }
+internal spec fn Decoder.moved(self) -> Distance { @tracker.reporter.moved }

@@ -2,6 +2,7 @@
 // the rest of the decoder believes.
 
 import ../formats { Button, Buttons, Format, Motion, Packet }
+import ./distance { Distance }
 
 // Whether the decoder knows where the packets begin. It starts as lost.
 pub type Alignment = sure | in_doubt | lost
@@ -18,6 +19,7 @@ pub type Reporter {
   pub readonly alignment: Alignment = :lost,
   pub readonly format: Format?,
   pub readonly down: Buttons = Buttons {},
+  pub readonly moved: ProofOnly<Distance> = proof_only(Distance { dx: 0, dy: 0, scroll: 0 }),
 
   // The buttons of the last packet that was confirmed. Only a change from these is a press, so a
   // button that was released in doubt isn't clicked a second time.
@@ -30,6 +32,7 @@ pub fn Reporter.new(format: Format?) -> Reporter { Reporter { format } }
 
 pub fn Reporter.become_sure(edit self, format: Format, listener: fn(Event)) {
   claim @alignment is :sure and @format == format
+  claim @moved == old @moved
 
   if @format != format { @emit(:format(format), listener) }
   if @alignment is not :sure { @emit(:alignment(:sure), listener) }
@@ -37,12 +40,14 @@ pub fn Reporter.become_sure(edit self, format: Format, listener: fn(Event)) {
 
 pub fn Reporter.doubt(edit self, listener: fn(Event)) {
   claim @alignment is :in_doubt
+  claim @moved == old @moved
 
   if @alignment is not :in_doubt { @emit(:alignment(:in_doubt), listener) }
 }
 
 pub fn Reporter.lose(edit self, listener: fn(Event)) {
   claim @alignment is :lost
+  claim @moved == old @moved
 
   if @alignment is :lost { return }
   @release_all_but(Buttons {}, listener)
@@ -51,7 +56,7 @@ pub fn Reporter.lose(edit self, listener: fn(Event)) {
 
 // Reports a packet's movement and then its buttons. Unless the alignment is sure, it presses none.
 pub fn Reporter.report(edit self, packet: Packet, listener: fn(Event)) {
-  claim @alignment == old @alignment
+  claim @alignment == old @alignment and @moved == (old @moved).after(packet.motion)
   claim every button: Button {
     is_new = @alignment is :sure and not (old @confirmed).has(button)
     @down.has(button) == (packet.buttons.has(button) and (is_new or (old @down).has(button)))
@@ -72,6 +77,8 @@ fn Reporter.release_all_but(edit self, kept: Buttons, listener: fn(Event)) {
     @down.has(button) == ((old @down).has(button) and kept.has(button))
   }
 
+  claim @moved == old @moved
+
   for button in Button.all {
     if @down.has(button) and not kept.has(button) { @emit(:release(button), listener) }
   }
@@ -82,7 +89,7 @@ fn Reporter.emit(edit self, event: Event, listener: fn(Event)) {
   proved require @may_emit(event)
 
   match event {
-    :move(_) => {}
+    :move(motion) => @moved = proof_only(@moved.after(motion))
     :press(button) => @down = @down.plus(button)
     :release(button) => @down = @down.minus(button)
     :alignment(alignment) => @alignment = alignment

@@ -52,6 +52,10 @@ pub fn Scores.restart(edit self) { self = Scores { recent: @recent } }
 
 pub fn Scores.add(edit self, byte: u8, follows_pause: Bool) {
   require @size < max_run
+  claim every format: Format {
+    is_inside = follows_pause and old @size % format.size != 0
+    if (old self).is_in_step(format) and not is_inside { @is_in_step(format) }
+  }
 
   here = boundaries[@size]
   @alive &= ~(here.lanes & bad_as_header[byte])
@@ -111,12 +115,19 @@ pub fn Scores.confirms(self, format: Format, head_start: u8, min_score: u8) -> B
 // Whether the pauses keep falling inside the packets of the reading that begins the run, and
 // between those of another alignment.
 pub fn Scores.is_out_of_step(self, format: Format) -> Bool {
+  claim if @is_in_step(format) { not result }
+
+  if (@pauses[Int(format)] >> 8) == 0 { return false }
   lane = 8 * Int(format)
   not @all_rivals(lane, rival => {
     lead = byte_of(@pauses, rival) - byte_of(@pauses, lane)
     rival / 8 != Int(format) or lead < pauses_to_overrule
   })
 }
+
+// Whether every pause has fallen between the packets of the reading that begins the run. Its count
+// is the lowest byte of its format's word, so the other bytes are then zero.
+pub spec fn Scores.is_in_step(self, format: Format) -> Bool { @pauses[Int(format)] <= @size }
 
 // Returns the reading that has just completed a packet and clearly leads all the others, if any.
 pub fn Scores.leader(self) -> Reading? {

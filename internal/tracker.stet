@@ -9,6 +9,7 @@
 // then follows that one from where the search began. It too has to win a trial.
 
 import ../formats { Format, Packet, max_packet_size, min_packet_size }
+import ./distance { Distance }
 import ./reporter { Alignment, Event, Reporter }
 import ./scores { Reading, Scores, max_run }
 
@@ -52,7 +53,7 @@ pub type Tracker {
 }
 
 pub fn Tracker.new(expected: Format?) -> Tracker {
-  claim result.is_valid() and result.is_empty()
+  claim result.is_valid() and result.is_empty() and result.is_clean()
 
   Tracker { reporter: Reporter.new(expected) }
 }
@@ -61,6 +62,8 @@ pub fn Tracker.new(expected: Format?) -> Tracker {
 pub fn Tracker.begin_burst(edit self, byte: u8, listener: fn(Event)) {
   proved require @is_valid() and @is_empty()
   claim @is_valid() and @is_empty()
+  claim @taken() == (old self).taken()
+  claim if (old self).is_clean() { @is_clean() and @format() == Format.with_header(byte) }
 
   if @track is some(track) and track.format.is_header(byte) { return }
   @lose(listener)
@@ -72,6 +75,9 @@ pub fn Tracker.add(edit self, byte: u8, follows_pause: Bool, listener: fn(Event)
   proved require @is_valid()
   claim @is_valid()
   claim if (old self).is_empty() { @has_at_most(byte) }
+  claim if (old self).format() is some(format) and (old self).expects(format, byte, follows_pause) {
+    @has_taken(old self, format, byte)
+  }
 
   if @track is some(track) and not track.format.allows(@byte_count, byte) {
     if @byte_count == 0 and track.trust is :settled {
@@ -96,6 +102,9 @@ pub fn Tracker.add(edit self, byte: u8, follows_pause: Bool, listener: fn(Event)
 pub fn Tracker.end_burst(edit self, listener: fn(Event)) {
   proved require @is_valid()
   claim @is_valid() and @is_empty()
+  claim if (old self).is_clean() and (old self).pending().size == 0 {
+    @is_clean() and @taken() == (old self).taken()
+  }
 
   track = @track else return @lose(listener)
   if @byte_count > 0 { return @lose(listener) }
@@ -116,6 +125,12 @@ pub fn Tracker.end_burst(edit self, listener: fn(Event)) {
 fn Tracker.end_packet(edit self, track: Track, listener: fn(Event)) {
   proved require @track == track and @is_valid_after_byte() and @byte_count == track.format.size
   claim @is_valid()
+  claim if (old self).is_clean() {
+    @is_clean()
+      and @format() == track.format
+      and @byte_count == 0
+      and @taken() == (old self).taken().after(track.format.decode((old self).pending()).motion)
+  }
 
   @hold(track.format.decode(@bytes[..@byte_count]))
   @byte_count = 0
@@ -147,6 +162,8 @@ fn Tracker.judge(edit self, track: Track, listener: fn(Event)) -> Bool {
       :in_doubt
     }
 
+  claim @reporter.moved == old @reporter.moved
+
   if not @scores.confirms(track.format, track.trust.head_start, track.trust.min_score) {
     if track.trust is not :guessed { @reporter.doubt(listener) }
     return false
@@ -163,10 +180,20 @@ fn Tracker.next_trial(edit self, listener: fn(Event)) {
   claim @held_count == old @held_count - old @waiting
   claim @waiting == @held_count and @scores.size == 0
   claim @reporter.alignment == old @reporter.alignment
+  claim @taken() == (old self).taken()
+  claim every format: Format { @scores.is_in_step(format) }
 
-  for packet in @held[..@waiting] { @reporter.report(packet, listener) }
+  for index, packet in @held[..@waiting] {
+    invariant @reporter.moved == (old @reporter.moved).plus(Distance.of(@held[..index]))
+
+    @reporter.report(packet, listener)
+  }
+
+  spec kept = @held[@waiting..@held_count]
+  prove @held[..@held_count] == @held[..@waiting] + kept
   @held_count -= @waiting
   for i in 0..@held_count { @held[i] = @held[@waiting + i] }
+  prove @held[..@held_count] == kept
   @waiting = @held_count
   @scores.restart()
 }
@@ -209,6 +236,9 @@ fn Tracker.follow(edit self, reading: Reading) {
 }
 
 fn Tracker.hold(edit self, packet: Packet) {
+  proved require @held_count < max_held
+  claim @held_count == old @held_count + 1 and @taken() == (old self).taken().after(packet.motion)
+
   @held[@held_count] = packet
   @held_count += 1
 }
@@ -216,6 +246,8 @@ fn Tracker.hold(edit self, packet: Packet) {
 // Gives up the reading, along with the packets that nothing has vouched for.
 pub fn Tracker.lose(edit self, listener: fn(Event)) {
   claim @is_valid() and @is_empty() and @reporter.alignment is :lost
+  claim @track is none and @reporter.moved == old @reporter.moved
+  claim every format: Format { @scores.is_in_step(format) }
 
   @held_count = 0
   @begin_search(listener)
@@ -227,6 +259,8 @@ fn Tracker.begin_search(edit self, listener: fn(Event)) {
     and @byte_count == 0
     and @waiting == 0
     and @scores.size == 0
+  claim @reporter.moved == old @reporter.moved
+  claim every format: Format { @scores.is_in_step(format) }
 
   @reporter.lose(listener)
   @track = none
@@ -260,4 +294,39 @@ pub spec fn Tracker.is_empty(self) -> Bool { @held_count == 0 and @byte_count ==
 // Whether nothing but this byte is left to be reported or made into a packet.
 pub spec fn Tracker.has_at_most(self, byte: u8) -> Bool {
   @held_count == 0 and (@byte_count == 0 or (@byte_count == 1 and @bytes[0] == byte))
+}
+
+pub spec fn Tracker.format(self) -> Format? { @track?.format }
+
+// The bytes so far of the next packet.
+pub spec fn Tracker.pending(self) -> [u8] { @bytes[..min(@byte_count, max_search)] }
+
+// All the movement that has been reported or is held.
+pub spec fn Tracker.taken(self) -> Distance {
+  @reporter.moved.plus(Distance.of(@held[..min(@held_count, max_held)]))
+}
+
+// Whether the tracker is as a clean stream leaves it.
+pub spec fn Tracker.is_clean(self) -> Bool {
+  match @track {
+    some(track) => track.trust is not :guessed and @scores.is_in_step(track.format)
+    none => @is_empty()
+  }
+}
+
+// Whether a clean stream in this format could go on with this byte.
+pub spec fn Tracker.expects(self, format: Format, byte: u8, follows_pause: Bool) -> Bool {
+  @is_clean() and format.allows(@byte_count, byte) and (@byte_count == 0 or not follows_pause)
+}
+
+// Whether the byte has joined its packet, and a packet that it completed has been taken.
+pub spec fn Tracker.has_taken(self, before: Tracker, format: Format, byte: u8) -> Bool {
+  bytes = before.pending() + [byte]
+  @is_clean()
+    and @format() == format
+    and if bytes.size == format.size {
+      @pending().size == 0 and @taken() == before.taken().after(format.decode(bytes).motion)
+    } else {
+      @pending() == bytes and @taken() == before.taken()
+    }
 }
