@@ -101,6 +101,8 @@ fn Decoder.end_burst(edit self, listener: fn(Event)) {
   if @last_byte.take() is not none { @tracker.end_burst(listener) }
 }
 
+// The claims here and in proved.stet are written in terms of these, which are never compiled.
+
 internal spec fn Decoder.has_paused(self, now: Duration) -> Bool {
   match @last_byte {
     some(last) => now - last >= @timing.long_pause

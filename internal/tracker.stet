@@ -10,7 +10,7 @@
 
 import ../formats { Format, Packet, max_packet_size, min_packet_size }
 import ./distance { Distance }
-import ./reporter { Alignment, Event, Reporter }
+import ./reporter { Event, Reporter }
 import ./scores { Reading, Scores, max_run }
 
 // What a reading has to show in a trial: its head start over other formats, and its least score.
@@ -150,19 +150,16 @@ fn Tracker.end_packet(edit self, track: Track, listener: fn(Event)) {
 
 // Returns whether the reading has won its trial, and tells the reporter.
 fn Tracker.judge(edit self, track: Track, listener: fn(Event)) -> Bool {
-  claim result
-    == (old @scores).confirms(track.format, track.trust.head_start, track.trust.min_score)
+  claim result == @scores.confirms(track.format, track.trust.head_start, track.trust.min_score)
   claim @track == if result { some(Track { ..track, trust: :settled }) } else { old @track }
-  claim @reporter.alignment
-    == if result {
-      Alignment.sure
-    } else if track.trust is :guessed {
-      old @reporter.alignment
-    } else {
-      :in_doubt
-    }
-
   claim @reporter.moved == old @reporter.moved
+  claim if result {
+    @reporter.alignment is :sure
+  } else if track.trust is :guessed {
+    @reporter.alignment == old @reporter.alignment
+  } else {
+    @reporter.alignment is :in_doubt
+  }
 
   if not @scores.confirms(track.format, track.trust.head_start, track.trust.min_score) {
     if track.trust is not :guessed { @reporter.doubt(listener) }
@@ -254,12 +251,8 @@ pub fn Tracker.lose(edit self, listener: fn(Event)) {
 }
 
 fn Tracker.begin_search(edit self, listener: fn(Event)) {
-  claim @reporter.alignment is :lost
-    and @track is none
-    and @byte_count == 0
-    and @waiting == 0
-    and @scores.size == 0
-  claim @reporter.moved == old @reporter.moved
+  claim @track is none and @byte_count == 0 and @waiting == 0 and @scores.size == 0
+  claim @reporter.alignment is :lost and @reporter.moved == old @reporter.moved
   claim every format: Format { @scores.is_in_step(format) }
 
   @reporter.lose(listener)
