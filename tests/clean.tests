@@ -1,7 +1,7 @@
 // Streams from which nothing is lost.
 import formats { Buttons, Format, Motion, Packet, Pressure }
-import realigner { Decoder, Event }
-import simulator { Device, Pace }
+import realigner { Decoder, Event, Timing }
+import simulator { Device, Pace, TimedByte }
 import ./helpers {
   by_hand, decode, feed, formats_in, moves_in, moves_of, moving, presses_in, presses_of, sent,
   slow_line, sparse, timed, untimed,
@@ -84,4 +84,26 @@ test "a lone first click counts if the format was expected, and could be a fragm
   click = sent([moving(0, 0, [:left]), moving(0, 0)], :mouse, Pace { between_packets: 90ms })
   expect presses_in(decode(click, :mouse)) == [:left]
   expect presses_in(decode(click)).is_empty()
+}
+
+test "timestamps from a coarse clock cost no movement" (seed: Int, format: Format) {
+  packets = by_hand(seed, format, 200)
+  step = each(2ms, 3ms, 4ms, 5ms)
+  stream = sent(packets, format).map(sample => TimedByte { ..sample, at: sample.at.round_up(step) })
+  expect moves_in(decode(stream)) == moves_of(packets)
+}
+
+test "a host that reads in batches can turn short pauses off" (seed: Int, format: Format) {
+  packets = by_hand(seed, format, 200)
+  var decoder = Decoder.new(timing: Timing { short_pause: 20ms, long_pause: 20ms })
+  period = (5 + format.size) * 1ms
+
+  // Each batch ends just after a header.
+  stream = sent(packets, format).map(sample => {
+    TimedByte { ..sample, at: (sample.at - 6ms).round_up(period) }
+  })
+
+  var events = feed(edit decoder, stream)
+  decoder.finish(event => events.push(event))
+  expect moves_in(events) == moves_of(packets)
 }

@@ -25,7 +25,7 @@ pub fn decode(stream: [TimedByte], expected: Format? = none) -> List<Event> {
   events
 }
 
-fn check_buttons(events: [Event]) {
+pub fn check_buttons(events: [Event]) {
   var alignment = Alignment.lost, down = List<Button>()
   for event in events {
     match event {
