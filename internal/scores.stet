@@ -4,7 +4,6 @@
 // rules a reading out. A reading's whole state is a bit and two bytes, and the bytes of one
 // format's readings share a word, so that a single addition updates them all.
 
-import arrays
 import ../formats { Format, max_packet_size }
 
 // The longest run that can be scored.
@@ -210,17 +209,19 @@ const one_in_each_byte: u64 = 0x0101_0101_0101_0101
 // The readings in which a packet begins at some position of the run, as bits and as bytes.
 data Boundary { lanes: u32, ones: Rows }
 
-const boundaries: [Boundary; max_run + 1] = arrays.filled_by(position => boundary_at(position))
+const boundaries = all_boundaries()
 
-fn boundary_at(position: Size) -> Boundary {
-  var boundary = Boundary { lanes: 0, ones: [0; 4] }
-  for format in Format.all {
-    start = position % format.size
-    boundary.lanes |= u32(1) << (8 * Int(format) + start)
-    boundary.ones[Int(format)] = u64(1) << (8 * start)
+fn all_boundaries() -> [Boundary; max_run + 1] {
+  var all = [Boundary { lanes: 0, ones: [0; 4] }; max_run + 1]
+  for position in 0..=max_run {
+    for format in Format.all {
+      start = position % format.size
+      all[position].lanes |= u32(1) << (8 * Int(format) + start)
+      all[position].ones[Int(format)] = u64(1) << (8 * start)
+    }
   }
 
-  boundary
+  all
 }
 
 fn lanes_of(is_chosen: fn(Format) -> Bool) -> u32 {
@@ -232,6 +233,10 @@ fn lanes_of(is_chosen: fn(Format) -> Bool) -> u32 {
   lanes
 }
 
-fn for_each_byte<T: Plain>(value: fn(u8) -> T) -> [T; 256] { arrays.filled_by(n => value(u8(n))) }
+fn for_each_byte<T: Plain>(value: fn(u8) -> T) -> [T; 256] {
+  var values = [value(0); 256]
+  for byte in 1..256 { values[byte] = value(u8(byte)) }
+  values
+}
 
 fn magnitude(byte: u8) -> u8 { min(byte, 0 -% byte) }

@@ -1,4 +1,3 @@
-import arrays
 import random
 
 data NotARun {}
@@ -156,7 +155,8 @@ fn random_run(edit rng: random.Rng) -> Run {
     })
   }
 
-  before = arrays.map([0; 6], _ => likely[rng.below(likely.size)])
+  var before = [u8(0); 6]
+  for edit byte in before { byte = likely[rng.below(likely.size)] }
   Run { before, samples, ends_in_long_pause: rng.below(4) == 0 }
 }
 
