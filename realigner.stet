@@ -33,6 +33,7 @@ pub type Decoder {
   internal readonly tracker: Tracker,
 }
   claim @tracker.is_valid()
+  claim @tracker.holds_at_most(packets: 7, bytes: 17)
   claim @last_byte is not none or @tracker.is_empty()
 
 // If you know the format that the device starts in, pass it, and its very first click will count.
@@ -54,7 +55,7 @@ pub fn Decoder.push(edit self, byte: u8, at: Duration, listener: fn(Event)) fail
   claim if fails { identical(self, old self) } else { @last_byte == at and @timing == old @timing }
 
   // Nothing from before a long pause is left to join the byte in a packet.
-  claim if (old self).has_paused(at) { @tracker.has_at_most(byte) }
+  claim if (old self).has_paused(at) { @tracker.holds_only(byte) }
 
   // A byte of a clean stream is always accepted.
   claim if (old self).format_of(byte, at) is some(format) and (old self).expects(format, byte, at) {

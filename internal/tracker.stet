@@ -74,7 +74,7 @@ pub fn Tracker.begin_burst(edit self, byte: u8, listener: fn(Event)) {
 pub fn Tracker.add(edit self, byte: u8, follows_pause: Bool, listener: fn(Event)) {
   proved require @is_valid()
   claim @is_valid()
-  claim if (old self).is_empty() { @has_at_most(byte) }
+  claim if (old self).is_empty() { @holds_only(byte) }
   claim if (old self).format() is some(format) and (old self).expects(format, byte, follows_pause) {
     @has_taken(old self, format, byte)
   }
@@ -284,8 +284,12 @@ spec fn Tracker.is_valid_after_byte(self) -> Bool {
 
 pub spec fn Tracker.is_empty(self) -> Bool { @held_count == 0 and @byte_count == 0 }
 
+pub spec fn Tracker.holds_at_most(self, packets: Int, bytes: Int) -> Bool {
+  @held_count <= packets and @byte_count <= bytes
+}
+
 // Whether nothing but this byte is left to be reported or made into a packet.
-pub spec fn Tracker.has_at_most(self, byte: u8) -> Bool {
+pub spec fn Tracker.holds_only(self, byte: u8) -> Bool {
   @held_count == 0 and (@byte_count == 0 or (@byte_count == 1 and @bytes[0] == byte))
 }
 
