@@ -1,0 +1,68 @@
+// Strokes whose beginning is missing, and whole ones that look like them.
+import formats { Format, Motion, Packet }
+import realigner { Event }
+import simulator { Device, Pace, TimedByte }
+import ./helpers {
+  decode, formats_in, moves_in, moves_of, moving, presses_in, sent, timed, untimed,
+}
+
+fn steady(format: Format, dx: i16, dy: i16, count: Size) -> List<Packet> {
+  List.filled(count, Packet {
+    ..moving(dx, dy),
+    pressure: if format.has_pressure { 69 } else { 0 },
+  })
+}
+
+// Ten packets of 1,0 in the format `before`, a rest, and the stroke without its first bytes.
+fn after_rest(
+  before: Format,
+  format: Format,
+  stroke: [Packet],
+  missing: Size,
+  pace: Pace = timed,
+) -> List<TimedByte> {
+  var device = Device { format: before, pace }
+  for packet in steady(before, 1, 0, 10) { device.send(packet) }
+  device.rest(500ms)
+  device.format = format
+  for packet in stroke { device.send(packet) }
+  device.stream[..10 * before.size] + device.stream[10 * before.size + missing..]
+}
+
+const first_ten = List.filled(10, Motion { dx: 1 })
+
+fn check_steady_stroke(format: Format, dx: i16, dy: i16) {
+  events = decode(after_rest(format, format, steady(format, dx, dy, 40), missing: 1), format)
+  moves = moves_in(events)
+  expect moves[..10] == first_ten
+  expect moves[10..].all(motion => motion == Motion { dx, dy })
+  expect if (dx, dy) == (0, 0) { moves.size == 10 } else { 32 <= moves.size - 10 <= 39 }
+  expect presses_in(events).is_empty() and formats_in(events).is_empty()
+}
+
+test "a mouse that loses a stroke's first byte isn't read as a fine touchpad" {
+  check_steady_stroke(:mouse, -10, -1)
+}
+
+test "a fine touchpad that loses a stroke's first byte doesn't scroll" {
+  check_steady_stroke(:fine_touchpad, 103, 66)
+}
+
+test "a stroke can lose its first byte at any steady speed" {
+  (format, dy) = (each(Format.all), each(-40, -10, -1, 0, 3, 10, 40, 66))
+  for dx in -127..=127 { check_steady_stroke(format, i16(dx), i16(dy)) }
+}
+
+test "a moving mouse can be joined at a packet's last byte" {
+  events = decode(sent(steady(:mouse, 1, -10, 40))[2..])
+  moves = moves_in(events)
+  expect moves.all(motion => motion == Motion { dx: 1, dy: -10 }) and 32 <= moves.size <= 39
+  expect presses_in(events).is_empty() and formats_in(events) == [:mouse]
+}
+
+test "a real fine touchpad that sends a damaged mouse's bytes is reported exactly" {
+  stroke = List.filled(20, Format.fine_touchpad.decode([0xf6, 0xff, 0x08, 0xf6, 0xff, 0x08]))
+  stream = after_rest(:mouse, :fine_touchpad, stroke, missing: 0, each(timed, untimed))
+  expect moves_in(decode(stream, :mouse))
+    == first_ten + List.filled(20, Motion { dx: 2303, dy: -10 })
+}
