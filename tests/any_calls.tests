@@ -1,9 +1,9 @@
 // Whatever a caller does, and whatever came before.
 import formats { Format }
 import realigner { Decoder, Event }
-import simulator { TimedByte }
 import ./helpers {
-  by_hand, check_buttons, decode, feed, moves_in, moves_of, sent, sparse, timed, untimed, without,
+  after, by_hand, check_buttons, decode, feed, moves_in, moves_of, sent, sparse, timed, untimed,
+  without,
 }
 
 type Gap = Int where 0 <= it <= 25
@@ -39,10 +39,6 @@ test "the rules about buttons always hold, and a long pause puts everything righ
   decoder.finish(event => later.push(event))
   expect moves_in(later) == moves_of(packets)
   check_buttons(events + later)
-}
-
-fn after(start: Duration, stream: [TimedByte]) -> List<TimedByte> {
-  stream.map(sample => TimedByte { ..sample, at: start + sample.at })
 }
 
 test "ticks bring events forward, and never change them" (seed: Int, format: Format, lost: u8) {

@@ -67,6 +67,16 @@ pub fn without(stream: [TimedByte], index: Int) -> List<TimedByte> {
   stream[..index] + stream[index + 1..]
 }
 
+pub fn after(start: Duration, stream: [TimedByte]) -> List<TimedByte> {
+  stream.map(sample => TimedByte { ..sample, at: start + sample.at })
+}
+
+// Puts a gap of exactly this length before the byte at the index.
+pub fn paused_at(stream: [TimedByte], index: Int, gap: Duration) -> List<TimedByte> {
+  delay = gap - (stream[index].at - stream[index - 1].at)
+  stream[..index] + stream[index..].map(later => TimedByte { ..later, at: later.at + delay })
+}
+
 pub fn moves_in(events: [Event]) -> List<Motion> {
   events.filter_map(event => if event is :move(motion) { motion } else { none })
 }

@@ -2,13 +2,7 @@
 import formats { Format, Motion }
 import realigner { Decoder, Event, TimeWentBack, Timing }
 import simulator { TimedByte }
-import ./helpers { decode, feed, moves_in, moving, sent }
-
-// Puts a gap of exactly this length before the byte at the index.
-fn paused_at(stream: [TimedByte], index: Int, gap: Duration) -> List<TimedByte> {
-  delay = gap - (stream[index].at - stream[index - 1].at)
-  stream[..index] + stream[index..].map(later => TimedByte { ..later, at: later.at + delay })
-}
+import ./helpers { decode, feed, moves_in, moving, paused_at, sent }
 
 test "a packet can span a gap that's just short of a long pause, and no more" {
   format = each(Format.all)
