@@ -1,14 +1,12 @@
 # Notes
 
 ## Open questions
-- **What is a clean stream?** The same bytes can be a damaged stream of gentle movement or a whole
-  stream of wild movement, and SPEC.md wants the second reported exactly. So odd movement only ever
-  raises doubt. Here a stream is clean if it's made of whole packets, changes format only across a
-  long pause, has no long pause inside a packet, and its short pauses don't keep falling inside
-  packets instead of between them. That last case looks exactly like a lost byte, and is taken for
-  one if another alignment fits the fixed bits and three more of the pauses.
-- **Is a button pressed again once the alignment is back?** No. It was released when the alignment
-  was lost, and pressing it again would be a click that nobody made. It has to be seen up first.
+- **Is a very short stroke damaged or clean, when it could be either?** A stroke of two or three
+  packets that's missing its start can have exactly the bytes and times of a clean burst in another
+  format, with one or two pauses inside its packets. The mouse's `88 01, 08 88 01` is also one
+  touchpad packet with a hiccup. Rules 3 and 7 can't both hold there. For now the burst is clean if
+  it's in the format that the decoder knows, and is reported in doubt. Otherwise it's dropped. So
+  both rules hold whenever the device uses the format that was expected or last seen.
 
 ## Rules that must always hold
 1. Nothing is clicked while the decoder isn't sure where the packets begin.
@@ -18,8 +16,17 @@
 5. After a lost byte or a change of format, the mouse soon works again by itself.
 6. The pointer never lags by more than a few packets, and no byte takes more than a fixed amount of
    work.
+7. With pauses between packets, one lost byte in a stroke never moves the pointer in a way that I
+   didn't, wherever in the stroke it falls. A lone packet is the exception.
 
 ## Other rules
+- A stream is clean if it's made of whole packets, changes format only across a long pause, has no
+  long pause inside a packet, and its short pauses don't keep falling inside packets instead of
+  between them. Odd movement only ever raises doubt.
+- Pauses that keep falling inside packets are taken for a lost byte, whichever format they suit
+  instead. That's when another alignment fits the fixed bits and three more of the pauses, or when
+  three pauses in a row, with no others among them, each begin a packet of any one format.
+- A button that a loss released has to be seen up before it's pressed again.
 - A packet's movement is reported before its buttons, and releases come before presses.
 - A packet with no movement makes no move event. A touchpad's pressure isn't reported.
 - A release is reported even in doubt. A press that was withheld comes once the decoder is sure, if
@@ -30,6 +37,7 @@
 - If a device's first packet stands alone and its format wasn't expected, its movement counts, but
   its press may be withheld, since it could be the end of a longer packet.
 - Packets that are held back when the alignment is lost are dropped, unless a new format turns out to
-  begin exactly where they ended. So are those of a search that a long pause cuts short.
+  begin exactly where they ended, and they couldn't be the end of its first packet. So are those of a
+  search that a long pause cuts short.
 - A gap of exactly the short or the long pause counts as that pause.
 - A byte that's timed before the previous one is refused and changes nothing. Equal times are fine.

@@ -16,8 +16,8 @@ const pause_score = 6
 // host.
 const margin = 8
 
-// The lead in pauses by which another alignment can displace one whose fixed bits are still right.
-const pauses_to_overrule = 3
+// The lead in pauses by which another reading can displace one whose fixed bits are still right.
+pub const pauses_to_overrule = 3
 
 // A reading whose first packet begins `start` bytes into the run.
 pub data Reading { format: Format, start: Int } where 0 <= start < format.size

@@ -7,10 +7,14 @@
 //
 // When the reading breaks, the tracker searches: it keeps the bytes until one reading leads, and
 // then follows that one from where the search began. It too has to win a trial.
+//
+// Fixed bits can stay right for ever in a wrong reading, and even in a wrong format. So when pauses
+// fall where the tracker doesn't expect them, it also follows the rival reading that they suggest.
 
 import ../formats { Format, Packet, max_packet_size, min_packet_size }
 import ./distance { Distance }
 import ./reporter { Event, Reporter }
+import ./rival { Opening, Rival }
 import ./scores { Reading, Scores, max_run }
 
 // What a reading has to show in a trial: its head start over other formats, and its least score.
@@ -49,6 +53,7 @@ pub type Tracker {
   waiting: Size = 0,
 
   scores: Scores = Scores.new(),
+  rival: Rival = :absent,
   pub readonly reporter: Reporter,
 }
 
@@ -58,17 +63,21 @@ pub fn Tracker.new(expected: Format?) -> Tracker {
   Tracker { reporter: Reporter.new(expected) }
 }
 
-// The first byte after a long pause is presumed to be a header, and so it tells the format.
+// The first byte after a long pause is presumed to be a header, and so it tells the format. The
+// header may have been lost, though, which the rival will show.
 pub fn Tracker.begin_burst(edit self, byte: u8, listener: fn(Event)) {
   proved require @is_valid() and @is_empty()
   claim @is_valid() and @is_empty()
   claim @taken() == (old self).taken()
   claim if (old self).is_clean() { @is_clean() and @format() == Format.with_header(byte) }
 
-  if @track is some(track) and track.format.is_header(byte) { return }
-  @lose(listener)
-  format = Format.with_header(byte) else return
-  @track = Track { format, trust: if @reporter.format == format { :familiar } else { :new } }
+  if not (@track is some(track) and track.format.is_header(byte)) {
+    @lose(listener)
+    format = Format.with_header(byte) else return
+    @track = Track { format, trust: if @reporter.format == format { :familiar } else { :new } }
+  }
+
+  @rival = :opening(Opening {})
 }
 
 pub fn Tracker.add(edit self, byte: u8, follows_pause: Bool, listener: fn(Event)) {
@@ -79,8 +88,11 @@ pub fn Tracker.add(edit self, byte: u8, follows_pause: Bool, listener: fn(Event)
     @has_taken(old self, format, byte)
   }
 
+  @rival = @rival.after(byte, follows_pause, is_expected: @trusts_as_header(byte))
+  if follows_pause and @rival.winner() is some(format) { @yield_to(format, listener) }
+
   if @track is some(track) and not track.format.allows(@byte_count, byte) {
-    if @byte_count == 0 and track.trust is :settled {
+    if @byte_count == 0 and track.trust is :settled and not @rival.fits_burst() {
       // The format may have changed, in which case the held packets are good. The search will tell.
       @begin_search(listener)
     } else {
@@ -97,6 +109,20 @@ pub fn Tracker.add(edit self, byte: u8, follows_pause: Bool, listener: fn(Event)
   }
 }
 
+fn Tracker.trusts_as_header(self, byte: u8) -> Bool {
+  track = @track else return false
+  @byte_count == 0 and track.trust is not :guessed and track.format.is_header(byte)
+}
+
+// The pauses have shown that the next byte begins a packet of this format.
+fn Tracker.yield_to(edit self, format: Format, listener: fn(Event)) {
+  proved require @is_valid()
+  claim @is_valid()
+  claim if (old self).is_empty() { @is_empty() }
+
+  if @track is some(track) and (@byte_count > 0 or track.format != format) { @lose(listener) }
+}
+
 // A long pause either breaks a packet, or ends the trial with a verdict on every packet that's
 // held.
 pub fn Tracker.end_burst(edit self, listener: fn(Event)) {
@@ -110,8 +136,13 @@ pub fn Tracker.end_burst(edit self, listener: fn(Event)) {
   if @byte_count > 0 { return @lose(listener) }
 
   @scores.add_long_pause()
+  @rival = @rival.after_long_pause()
   if not @judge(track, listener) {
     if track.trust is :guessed { return @lose(listener) }
+
+    // This burst has either lost its beginning, or is whole and had a hiccup or two. It's only
+    // taken for whole if that needs no new format.
+    if track.trust is :new and @rival.fits_burst() { return @lose(listener) }
 
     // A slow device pauses after each packet, and one short packet could always be the end of a
     // longer one. So a format that has filled one burst gets the benefit of the doubt in the next.
@@ -144,13 +175,16 @@ fn Tracker.end_packet(edit self, track: Track, listener: fn(Event)) {
 
     // The stream may well be clean, so its movement can't be dropped, and has waited long enough.
     if track.trust is :familiar { @track = Track { ..track, trust: :settled } }
+
+    // A rival with longer packets may need one more trial to reach its third pause.
+    if @rival.fits_burst() and @held_count < max_held { @waiting = 0 }
     @next_trial(listener)
   }
 }
 
 // Returns whether the reading has won its trial, and tells the reporter.
 fn Tracker.judge(edit self, track: Track, listener: fn(Event)) -> Bool {
-  claim result == @scores.confirms(track.format, track.trust.head_start, track.trust.min_score)
+  claim result == @has_won(track)
   claim @track == if result { some(Track { ..track, trust: :settled }) } else { old @track }
   claim @reporter.moved == old @reporter.moved
   claim if result {
@@ -161,7 +195,7 @@ fn Tracker.judge(edit self, track: Track, listener: fn(Event)) -> Bool {
     @reporter.alignment is :in_doubt
   }
 
-  if not @scores.confirms(track.format, track.trust.head_start, track.trust.min_score) {
+  if not @has_won(track) {
     if track.trust is not :guessed { @reporter.doubt(listener) }
     return false
   }
@@ -169,6 +203,11 @@ fn Tracker.judge(edit self, track: Track, listener: fn(Event)) -> Bool {
   @track = Track { ..track, trust: :settled }
   @reporter.become_sure(track.format, listener)
   true
+}
+
+fn Tracker.has_won(self, track: Track) -> Bool {
+  not @rival.fits_burst()
+    and @scores.confirms(track.format, track.trust.head_start, track.trust.min_score)
 }
 
 // Reports the packets that were waiting for this trial. Its own packets wait for the next.
@@ -257,6 +296,7 @@ fn Tracker.begin_search(edit self, listener: fn(Event)) {
 
   @reporter.lose(listener)
   @track = none
+  @rival = @rival.after_loss()
   @byte_count = 0
   @waiting = 0
   @scores.restart()
@@ -306,7 +346,9 @@ pub spec fn Tracker.taken(self) -> Distance {
 // Whether the tracker is as a clean stream leaves it.
 pub spec fn Tracker.is_clean(self) -> Bool {
   match @track {
-    some(track) => track.trust is not :guessed and @scores.is_in_step(track.format)
+    some(track) => {
+      track.trust is not :guessed and @scores.is_in_step(track.format) and @rival is not :streak(_)
+    }
     none => @is_empty()
   }
 }

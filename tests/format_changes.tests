@@ -54,3 +54,11 @@ test "the end of a packet isn't taken for a shorter format that then changed" {
   packets = by_hand(9, :fine_touchpad, 30)
   expect is_within(moves_in(decode(sent(packets, :fine_touchpad)[3..])), moves_of(packets))
 }
+
+// Without its first header, the mouse's stream has all the fine touchpad's fixed bits.
+test "pauses that suit another format displace the old one" {
+  (before, after) = (List.filled(10, moving(1, 0)), List.filled(40, moving(-10, -1)))
+  events = decode(without(switching(:fine_touchpad, before, :mouse, after, timed), 10 * 6))
+  expect is_within(moves_in(events), moves_of(before + after)) and moves_in(events).size >= 42
+  expect formats_in(events) == [:fine_touchpad, :mouse]
+}

@@ -66,3 +66,28 @@ test "a real fine touchpad that sends a damaged mouse's bytes is reported exactl
   expect moves_in(decode(stream, :mouse))
     == first_ten + List.filled(20, Motion { dx: 2303, dy: -10 })
 }
+
+// Without their first byte, these are one packet of a touchpad and two of a wheel mouse.
+test "a stroke that ends before its third pause isn't read as a new format" {
+  stroke = each(steady(:mouse, -120, 1, 2), steady(:mouse, 66, 66, 3))
+  expect moves_in(decode(after_rest(:mouse, :mouse, stroke, missing: 1))) == first_ten
+}
+
+test "those bytes count as a hiccup in the format that's known, but click nothing" {
+  events = decode(sent(steady(:mouse, -119, 1, 2))[1..], :touchpad)
+  expect moves_in(events) == [Motion { dx: 1, dy: 8, scroll: -119 }]
+  expect presses_in(events).is_empty()
+}
+
+test "a new format's first packet, without its header, isn't the old format's last" {
+  stroke = steady(:wheel_mouse, 8, 1, 10)
+  events = decode(after_rest(:mouse, :wheel_mouse, stroke, missing: 1), :mouse)
+  expect moves_in(events) == first_ten + moves_of(stroke[1..])
+}
+
+// As a mouse's, these bytes win one trial and outlast another before their third pause comes.
+test "the old format's packets wait for a new, longer format to show its pauses" {
+  stroke = steady(:fine_touchpad, 8, 0x0800, 10)
+  moves = moves_in(decode(after_rest(:mouse, :fine_touchpad, stroke, missing: 1), :mouse))
+  expect moves == first_ten + moves_of(stroke[3..])
+}

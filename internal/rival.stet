@@ -1,0 +1,76 @@
+// Follows the packets that the pauses suggest, for as long as the tracker doesn't trust those.
+//
+// A trial can be too short to see three pauses of a longer format, so the rival outlives trials. It
+// has to fit exactly, with a pause before each of its packets and none inside them, because a slow
+// line or a coarse clock has pauses that suit many readings.
+
+import ../formats { Format, max_packet_size }
+import ./scores { pauses_to_overrule }
+
+pub type Rival = absent | opening(Opening) | streak(Streak)
+
+// The bytes before a burst's first short pause, while they're few enough to be a packet's end.
+pub data Opening { size: Size = 0, last: u8 = 0 }
+
+// Packets in a row that each follow a pause, the last of which has `byte_count` bytes so far. They
+// fit the burst if all that came before them could be the end of such a packet.
+pub data Streak { format: Format, pauses: Size, byte_count: Size, fits_burst: Bool }
+
+// `is_expected` says whether the tracker trusts this byte to be a header.
+pub fn Rival.after(self, byte: u8, follows_pause: Bool, is_expected: Bool) -> Rival {
+  // Only a pause that the tracker didn't expect can start a streak.
+  claim if self is not :streak(_) and (is_expected or not follows_pause) {
+    result is not :streak(_)
+  }
+
+  match self {
+    :opening(Opening { size, .. }) if size == 0 or not follows_pause => {
+      if size >= max_packet_size - 1 { return :absent }
+      :opening(Opening { size: size + 1, last: byte })
+    }
+    _ if follows_pause => if is_expected { :absent } else { @after_pause(byte) }
+    :streak(streak) if streak.goes_on_with(byte) => {
+      :streak(Streak { ..streak, byte_count: streak.byte_count + 1 })
+    }
+    else => :absent
+  }
+}
+
+fn Rival.after_pause(self, byte: u8) -> Rival {
+  format = Format.with_header(byte) else return :absent
+  if self is :streak(streak) and streak.format == format and streak.is_whole() {
+    pauses = min(streak.pauses + 1, pauses_to_overrule)
+    return :streak(Streak { ..streak, pauses, byte_count: 1 })
+  }
+
+  fits_burst = self is :opening(opening) and opening.could_end(format)
+  :streak(Streak { format, pauses: 1, byte_count: 1, fits_burst })
+}
+
+pub fn Rival.after_long_pause(self) -> Rival {
+  if self is :streak(streak) and streak.is_whole() { self } else { :absent }
+}
+
+// The tracker has dropped the burst's opening, so it no longer matters what that was.
+pub fn Rival.after_loss(self) -> Rival {
+  if self is :streak(streak) { :streak(Streak { ..streak, fits_burst: false }) } else { :absent }
+}
+
+// The rival's format, once it has had enough pauses to displace any other reading.
+pub fn Rival.winner(self) -> Format? {
+  if self is :streak(streak) and streak.pauses == pauses_to_overrule { streak.format } else { none }
+}
+
+// Whether the whole burst so far is just what a device would send if its first packet had lost its
+// beginning.
+pub fn Rival.fits_burst(self) -> Bool { self is :streak(streak) and streak.fits_burst }
+
+fn Opening.could_end(self, format: Format) -> Bool {
+  @size < format.size and format.is_last_byte(@last)
+}
+
+fn Streak.is_whole(self) -> Bool { @byte_count == @format.size }
+
+fn Streak.goes_on_with(self, byte: u8) -> Bool {
+  @byte_count < @format.size and @format.allows(@byte_count, byte)
+}
