@@ -3,7 +3,8 @@ import formats { Format, Motion, Packet }
 import realigner { Event }
 import simulator { Device, Pace, TimedByte }
 import ./helpers {
-  decode, formats_in, moves_in, moves_of, moving, presses_in, sent, timed, untimed,
+  decode, formats_in, is_within, moves_in, moves_of, moving, presses_in, sent, timed, untimed,
+  without,
 }
 
 fn steady(format: Format, dx: i16, dy: i16, count: Size) -> List<Packet> {
@@ -90,4 +91,11 @@ test "the old format's packets wait for a new, longer format to show its pauses"
   stroke = steady(:fine_touchpad, 8, 0x0800, 10)
   moves = moves_in(decode(after_rest(:mouse, :fine_touchpad, stroke, missing: 1), :mouse))
   expect moves == first_ten + moves_of(stroke[3..])
+}
+
+// Every other dy passes for a fine touchpad's header, and in that format the movement is steady.
+test "a stroke that wobbles is found again, whichever of its first bytes is lost" {
+  stroke = List.filled_by(40, i => if i % 2 == 0 { moving(0, -64) } else { moving(-82, -14) })
+  moves = moves_in(decode(without(sent(stroke), each(0..6)), :mouse))
+  expect is_within(moves, moves_of(stroke)) and moves.size >= 32
 }
