@@ -132,6 +132,31 @@ test "a stroke that loses any later byte reports nothing false" (seed: Int) {
   }
 }
 
+test "a stroke that's missing the start of its first packet loses at most eight" (seed: Int) {
+  var rng = random.new(seed)
+  for _ in 0..200 {
+    scene = any_scene(edit rng)
+    stream = scene.stream()
+    for missing in 1..scene.format.size {
+      expect moves_in(scene.decode(stream[missing..])).size >= moves_of(scene.packets).size - 8
+    }
+  }
+}
+
+// Seven may be held in doubt, one is damaged, two pass before the third pause, and the stroke may
+// end three packets into the new reading's trial.
+test "a stroke that loses any later byte loses at most 13 packets" (seed: Int) {
+  var rng = random.new(seed)
+  for _ in 0..20 {
+    scene = any_scene(edit rng)
+    stream = scene.stream()
+    for lost in 1..stream.size {
+      events = scene.decode(without(stream, lost))
+      expect moves_in(events).size >= moves_of(scene.packets).size - 13
+    }
+  }
+}
+
 // A host's hiccup mustn't be taken for a lost byte.
 test "a whole stroke is reported exactly, even with two pauses inside its packets" (seed: Int) {
   var rng = random.new(seed)
