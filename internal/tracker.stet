@@ -15,14 +15,16 @@ import ../formats { Format, Packet, max_packet_size, min_packet_size }
 import ./distance { Distance }
 import ./reporter { Event, Reporter }
 import ./rival { Opening, Rival }
-import ./scores { Reading, Scores, max_run }
+import ./scores { Reading, Scores, max_run, pauses_to_overrule }
 
 // What a reading has to show in a trial: its head start over other formats, and its least score.
 table Trust | head_start: u8 | min_score: u8 {
-  // A search found it. Nothing of it is reported unless it wins its first trial.
+  // A search or the rival found it. Nothing of it is reported unless it wins its first trial, or
+  // the pauses bear it out.
   guessed   | 0              | 16
 
-  // It began after a long pause, in a format that the device wasn't using.
+  // It began after a long pause, in a format that the device wasn't using. Or it's a guess that
+  // only the pauses bear out.
   new       | 0              | 16
 
   // It began after a long pause, in the format that the device was using.
@@ -120,7 +122,15 @@ fn Tracker.yield_to(edit self, format: Format, listener: fn(Event)) {
   claim @is_valid()
   claim if (old self).is_empty() { @is_empty() }
 
-  if @track is some(track) and (@byte_count > 0 or track.format != format) { @lose(listener) }
+  // A search's packets are kept if the rival has seen them all.
+  if @track is none and @byte_count < pauses_to_overrule * format.size {
+    @follow(Reading { format, start: @byte_count % format.size })
+  }
+
+  guess = Track { format, trust: :guessed }
+  if @track == guess and @byte_count == 0 { return }
+  @lose(listener)
+  @track = guess
 }
 
 // A long pause either breaks a packet, or ends the trial with a verdict on every packet that's
@@ -171,7 +181,13 @@ fn Tracker.end_packet(edit self, track: Track, listener: fn(Event)) {
   } else if @scores.is_out_of_step(track.format) {
     @lose(listener)
   } else if @held_count - @waiting == max_trial_packets or @held_count == max_held {
-    if track.trust is :guessed { return @lose(listener) }
+    if track.trust is :guessed {
+      if @rival.winner() != track.format { return @lose(listener) }
+
+      // Odd movement can keep a right guess from ever winning, and it mustn't stop the pointer.
+      @track = Track { ..track, trust: :new }
+      @reporter.doubt(listener)
+    }
 
     // The stream may well be clean, so its movement can't be dropped, and has waited long enough.
     if track.trust is :familiar { @track = Track { ..track, trust: :settled } }
