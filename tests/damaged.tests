@@ -4,8 +4,8 @@ import random
 import realigner { Decoder }
 import simulator { TimedByte }
 import ./helpers {
-  by_hand, decode, feed, formats_in, is_within, moves_in, moves_of, moving, presses_in, presses_of,
-  sent, slow_line, sparse, timed, untimed, without,
+  by_hand, decode, feed, formats_in, is_within, moves_in, moves_of, moving, paused_at, presses_in,
+  presses_of, sent, slow_line, sparse, timed, untimed, without,
 }
 
 test "a lost byte ends a drag, and costs three packets" {
@@ -52,6 +52,14 @@ const mimics = [moving(1, 0), moving(1, 0), moving(1, 0)] + List.filled(40, movi
 
 test "pauses displace an alignment that no fixed bit contradicts" {
   events = decode(without(sent(mimics), each(30..33)))
+  expect presses_in(events).is_empty()
+  expect is_within(moves_in(events), moves_of(mimics)) and moves_in(events).size >= 35
+}
+
+test "they do so even if each packet has a second pause inside it" {
+  var stream = sent(mimics)
+  for index in 35..stream.size by 3 { stream = paused_at(stream, index, 4ms) }
+  events = decode(without(stream, 32))
   expect presses_in(events).is_empty()
   expect is_within(moves_in(events), moves_of(mimics)) and moves_in(events).size >= 35
 }

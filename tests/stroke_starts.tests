@@ -99,3 +99,11 @@ test "a stroke that wobbles is found again, whichever of its first bytes is lost
   moves = moves_in(decode(without(sent(stroke), each(0..6)), :mouse))
   expect is_within(moves, moves_of(stroke)) and moves.size >= 32
 }
+
+// This is the example in README.md.
+test "without pauses, the damaged mouse can't be told from that fine touchpad" {
+  stream = after_rest(:mouse, :mouse, steady(:mouse, -10, -1, 40), missing: 1, untimed)
+  events = decode(stream, :mouse)
+  expect moves_in(events) == first_ten + List.filled(12, Motion { dx: 2303, dy: -10 })
+  expect presses_in(events).is_empty()
+}
