@@ -90,8 +90,12 @@ pub fn Tracker.add(edit self, byte: u8, follows_pause: Bool, listener: fn(Event)
     @has_taken(old self, format, byte)
   }
 
-  @rival = @rival.after(byte, follows_pause, is_expected: @trusts_as_header(byte))
-  if follows_pause and @rival.winner() is some(format) { @yield_to(format, listener) }
+  // There's usually no rival, and then only a pause that's unexpected can start one.
+  is_expected = follows_pause and @trusts_as_header(byte)
+  if @rival is not :absent or (follows_pause and not is_expected) {
+    @rival = @rival.after(byte, follows_pause, is_expected)
+    if follows_pause and @rival.winner() is some(format) { @yield_to(format, listener) }
+  }
 
   if @track is some(track) and not track.format.allows(@byte_count, byte) {
     if @byte_count == 0 and track.trust is :settled and not @rival.fits_burst() {
