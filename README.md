@@ -43,6 +43,8 @@ The module `formats` has the four invented formats, of 3 to 6 bytes with 3 or 4 
 ## How it works
 Each of the 18 formats and alignments has a bit and two bytes of state, which score its fixed bits, its pauses and how plausible its movement is. A packet is held back until the bytes after it show that the alignment was still right. That usually takes one more packet, or a long pause. If there's no verdict within seven more at most, its movement is reported in doubt, and it presses nothing.
 
+The first byte after a long pause is presumed to be a header. Whenever a short pause falls where no packet was expected, the decoder also follows the packets that the pauses suggest, in whichever format, and goes over to them at the third such pause in a row.
+
 A byte took about 20 to 40 ns on a shared server, over ten million bytes of each kind of stream. To time it, run `stet build bench/main.stet -o tmp/bench && tmp/bench`.
 
 ## What's proved
@@ -54,7 +56,10 @@ A byte took about 20 to 40 ns on a shared server, over ten million bytes of each
 - Every packet that fits a format reads back as it was written.
 
 ## What's only tested
-- One lost byte never causes a click, at any position and any of four paces. With pauses between packets, it causes no false movement, and costs at most eight packets, typically three.
+- Where a device pauses between its packets and not inside them, one lost byte causes no false movement, no click and no false format event, wherever in a stroke it falls. Nor does joining a stroke partway through a packet. That goes for any movement and format, on a new decoder or a used one, apart from the lone packets and very short strokes below.
+- Such a loss typically costs three packets. It costs at most eight at the start of a stroke, or anywhere in a simulated hand's. Later in a stroke that's wild enough to keep the decoder in doubt, it can cost 13.
+- One lost byte causes no click in a simulated hand's stream, at any position and any of four paces.
+- One or two short pauses inside packets cost no movement, apart from the very short strokes below.
 - A change of format is noticed, with or without a pause, and even if a byte is lost too.
 - With pauses between packets, every click of a simulated hand is reported.
 - Ordinary movement is one packet late, and ticks change only when events come.
@@ -63,6 +68,8 @@ A byte took about 20 to 40 ns on a shared server, over ten million bytes of each
 ## What it can't tell
 Some damaged streams are, byte for byte, clean streams of some other movement.
 - Without pauses between packets, a steady movement can look like a header. The decoder stays in doubt while that lasts, and a click that's over by then is missed. That was 8% of a simulated mouse's clicks. If a byte is lost just then, the pointer moves the wrong way until the speed changes, but nothing is clicked.
-- A lone packet that has lost its header can look like one of a shorter format, and then its movement is misread.
-- Several bytes lost close together can cause a false click. With 1% of all bytes lost, a simulation had fewer than one for every thousand losses.
+- Where nothing in the timing tells the packets apart, a stroke that's missing its start can be a clean stream of another format, and is reported as one. The pointer can then go up to 32,768 along each axis for every six bytes, or scroll, for as long as the bytes fit that format, so the total has no limit. For example, 40 mouse packets of -10,-1 that lose their first byte come out as twelve moves of 2303,-10, which is over 27,000 to the right. It can click too, mostly when the stroke is short or the decoder last knew that other format.
+- A lone packet that has lost its header can look like one of a shorter format, and then its movement is misread. So can the first packet of a format that changes with no long pause.
+- A stroke of two or three packets that's missing its start can be, even in its timing, a whole one of another format with a pause or two inside its packets. If that other format is the one that the decoder knows, it's reported as whole, which moves the pointer wrongly for up to five packets but clicks nothing. Otherwise it's dropped, even if it was whole.
+- Several bytes lost close together can cause a false click. With 1% of all bytes lost, a simulated mouse had fewer than one for every thousand losses if it paused between packets, and three if it didn't.
 - There's no checksum, so a flipped bit that isn't a fixed one goes unnoticed.
