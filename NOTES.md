@@ -26,8 +26,8 @@
 - Pauses that keep falling inside packets are taken for a lost byte, whichever format they suit
   instead. That's when another alignment fits the fixed bits and three more of the pauses, or when
   three pauses in a row, with no others among them, each begin a packet of any one format.
-- The packets that those three pauses begin are then followed, however odd their movement. Until
-  they're confirmed, it's reported in doubt.
+- After three such pauses in a row, the packets that they suggest are followed, however odd their
+  movement. Until they're confirmed, it's reported in doubt.
 - With pauses between packets, a stroke that's missing the start of its first packet loses at most
   eight packets.
 - A button that a loss released has to be seen up before it's pressed again.

@@ -57,7 +57,7 @@ A byte took about 20 to 40 ns on a shared server, over ten million bytes of each
 
 ## What's only tested
 - Where a device pauses between its packets and not inside them, one lost byte causes no false movement, no click and no false format event, wherever in a stroke it falls. Nor does joining a stroke partway through a packet. That goes for any movement and format, on a new decoder or a used one, apart from the lone packets and very short strokes below.
-- Such a loss typically costs three packets. It costs at most eight at the start of a stroke, or anywhere in a simulated hand's. Later in a stroke that's wild enough to keep the decoder in doubt, it can cost 13.
+- Such a loss typically costs three packets. It costs at most eight at the start of a stroke, or anywhere in a simulated hand's. Later in a stroke that's wild enough to keep the decoder in doubt, it can cost up to 13.
 - One lost byte causes no click in a simulated hand's stream, at any position and any of four paces.
 - One or two short pauses inside packets cost no movement, apart from the very short strokes below.
 - A change of format is noticed, with or without a pause, and even if a byte is lost too.
