@@ -4,7 +4,7 @@ import ./formats { Format, Packet, max_packet_size }
 import ./internal/distance { Distance }
 import ./realigner { Decoder, Timing }
 
-pub type Call = push(u8, Duration) | tick(Duration) | finish
+pub type Call = push(u8, Duration) | tick(Duration) | finish | deadline | alignment | format
 
 pub fn make_any_calls(expected: Format?, timing: Timing, calls: [Call]) {
   claim never panics
@@ -17,6 +17,9 @@ pub fn make_any_calls(expected: Format?, timing: Timing, calls: [Call]) {
       :push(byte, at) => decoder.push(byte, at, _ => {}) catch _ {}
       :tick(now) => decoder.tick(now, _ => {})
       :finish => decoder.finish(_ => {})
+      :deadline => _ = decoder.deadline()
+      :alignment => _ = decoder.alignment()
+      :format => _ = decoder.format()
     }
   }
 }

@@ -75,7 +75,18 @@ pub fn Decoder.push(edit self, byte: u8, at: Duration, listener: fn(Event)) fail
 }
 
 // When to call `tick`, unless another byte comes first.
-pub fn Decoder.deadline(self) -> Duration? { (try @last_byte) + @timing.long_pause }
+pub fn Decoder.deadline(self) -> Duration? {
+  // It's the first time at which a tick reports all that's held back, unless that's past the end of
+  // a Duration's range.
+  claim match result {
+    some(deadline) => every now: Duration {
+      deadline.micros() == 1 << 60 or @has_paused(now) == (now >= deadline)
+    }
+    none => @tracker.is_empty()
+  }
+
+  (try @last_byte) + @timing.long_pause
+}
 
 // Says that no byte has come up to this time. After a long pause, it reports all that was held
 // back.
