@@ -1,5 +1,6 @@
 // This file is only here for its proofs, and the package's users can't import it. Its claims aren't
 // on the decoder's own methods, because there they would bind each user's listener too.
+import cost
 import ./formats { Format, Packet, max_packet_size }
 import ./internal/distance { Distance }
 import ./realigner { Decoder, Timing }
@@ -12,15 +13,21 @@ pub fn make_any_calls(expected: Format?, timing: Timing, calls: [Call]) {
   claim terminates
 
   var decoder = Decoder.new(expected, timing)
-  for call in calls {
-    match call {
-      :push(byte, at) => decoder.push(byte, at, _ => {}) catch _ {}
-      :tick(now) => decoder.tick(now, _ => {})
-      :finish => decoder.finish(_ => {})
-      :deadline => _ = decoder.deadline()
-      :alignment => _ = decoder.alignment()
-      :format => _ = decoder.format()
-    }
+  for call in calls { make_call(edit decoder, call) }
+}
+
+// No call takes more than a fixed amount of work, whatever state the decoder is in. A step is about
+// one pass of a loop.
+fn make_call(edit decoder: Decoder, call: Call) {
+  claim cost.steps() <= 500
+
+  match call {
+    :push(byte, at) => decoder.push(byte, at, _ => {}) catch _ {}
+    :tick(now) => decoder.tick(now, _ => {})
+    :finish => decoder.finish(_ => {})
+    :deadline => _ = decoder.deadline()
+    :alignment => _ = decoder.alignment()
+    :format => _ = decoder.format()
   }
 }
 

@@ -4,6 +4,7 @@
 // rules a reading out. A reading's whole state is a bit and two bytes, and the bytes of one
 // format's readings share a word, so that a single addition updates them all.
 
+import cost
 import ../formats { Format, max_packet_size }
 
 // The longest run that can be scored.
@@ -96,6 +97,8 @@ pub fn Scores.add_long_pause(edit self) {
 // It also has to lead on pauses alone. Movement can look like anything, so it may cast doubt on a
 // reading but never proves one.
 pub fn Scores.confirms(self, format: Format, head_start: u8, min_score: u8) -> Bool {
+  claim cost.steps() <= 96
+
   lane = 8 * Int(format)
   if not @is_alive(lane) { return false }
   (score, pauses) = (@score(lane), byte_of(@pauses, lane))
@@ -115,6 +118,7 @@ pub fn Scores.confirms(self, format: Format, head_start: u8, min_score: u8) -> B
 // between those of another alignment.
 pub fn Scores.is_out_of_step(self, format: Format) -> Bool {
   claim if @is_in_step(format) { not result }
+  claim cost.steps() <= 32
 
   if (@pauses[Int(format)] >> 8) == 0 { return false }
   lane = 8 * Int(format)
@@ -134,7 +138,11 @@ pub fn Scores.leader(self) -> Reading? {
     @size >= reading.format.size and reading.start == @size % reading.format.size
   }
 
-  for format in Format.all {
+  claim cost.steps() <= 4 * 33
+
+  for index, format in Format.all {
+    invariant cost.steps() <= 33 * index
+
     if @size < format.size { break }
     start = @size % format.size
     lane = 8 * Int(format) + start
@@ -156,9 +164,11 @@ fn Scores.score(self, lane: Lane) -> Int {
 
 // Whether the test holds for every other reading that isn't ruled out.
 fn Scores.all_rivals(self, lane: Lane, test: fn(Lane) -> Bool) -> Bool {
+  claim cost.steps() <= 32
+
   var rivals = @alive & ~(u32(1) << lane)
   while rivals != 0 {
-    decreases rivals
+    decreases rivals.count_ones()
 
     if not test(rivals.trailing_zeros()) { return false }
     rivals &= rivals - 1
