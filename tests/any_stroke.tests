@@ -173,3 +173,26 @@ test "a whole stroke is reported exactly, even with two pauses inside its packet
     expect moves_in(scene.decode(stream)) == moves_of(scene.packets)
   }
 }
+
+// Two pauses come close together, as often as a clean stream is sure to be allowed them.
+test "a whole stroke is reported exactly, wherever the odd pause falls inside a packet" (
+  seed: Int,
+) {
+  var rng = random.new(seed)
+  for _ in 0..100 {
+    var scene = any_scene(edit rng)
+    scene.pace = (paces[..] + [untimed])[rng.below(paces.size + 1)]
+    var stream = scene.stream(), first = rng.between(1, stream.size - 1)
+    apart = rng.between(1, 12)
+    for index in first..stream.size {
+      if (index - first) % 24 == 0 or (index - first) % 24 == apart {
+        stream = paused_at(stream, index, [3ms, 5ms, 19ms][rng.below(3)])
+      }
+    }
+
+    events = scene.decode(stream)
+    scene.check_clicks_and_format(events)
+    if scene.pace == untimed and stream.size < 18 and scene.known != scene.format { continue }
+    expect moves_in(events) == moves_of(scene.packets)
+  }
+}
