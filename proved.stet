@@ -1,7 +1,11 @@
 // This file is only here for its proofs, and the package's users can't import it. Its claims aren't
 // on the decoder's own methods, because there they would bind each user's listener too.
+
+part proofs/hiccups
+
 import cost
 import ./formats { Format, Packet, max_packet_size }
+import ./internal/burst { Burst }
 import ./internal/distance { Distance }
 import ./realigner { Decoder, Timing }
 
@@ -31,13 +35,13 @@ fn make_call(edit decoder: Decoder, call: Call) {
   }
 }
 
-// How a packet is sent: its format, and the time of each of its bytes.
-pub data Sending { format: Format, times: [Duration; max_packet_size] }
+// How a packet is sent: its format, the time of each of its bytes, and any tick just before it.
+pub data Sending { format: Format, times: [Duration; max_packet_size], tick: Duration? }
 
 spec fn Sending.last_time(self) -> Duration { @times[@format.size - 1] }
 
 spec fn Sending.is_unbroken(self, timing: Timing) -> Bool {
-  every i in 1..@format.size { 0s <= @times[i] - @times[i - 1] < timing.short_pause }
+  every i in 1..@format.size { 0s <= @times[i] - @times[i - 1] < timing.long_pause }
 }
 
 spec fn Sending.may_follow(self, before: Sending, timing: Timing) -> Bool {
@@ -45,7 +49,48 @@ spec fn Sending.may_follow(self, before: Sending, timing: Timing) -> Bool {
   gap >= if @format == before.format { 0s } else { timing.long_pause }
 }
 
-// The move events of a clean stream add up to what was sent, whatever its packets hold.
+spec fn Sending.follows_rest(self, before: Sending, timing: Timing) -> Bool {
+  @times[0] - before.last_time() >= timing.long_pause
+}
+
+// The burst after the packet's header, given the packet before it and the burst up to there.
+spec fn Sending.burst_after_header(
+  self,
+  previous: Sending?,
+  burst: Burst,
+  expected: Format?,
+  timing: Timing,
+) -> Burst {
+  before = previous else return Burst { is_new_format: @format != expected, size: 1 }
+  if @follows_rest(before, timing) {
+    return Burst { is_new_format: @format != before.format, size: 1 }
+  }
+
+  burst.after(@times[0] - before.last_time() >= timing.short_pause, is_header: true)
+}
+
+// The burst after the packet's first `count` bytes, given what it was after the header.
+spec fn Sending.burst_after(self, count: Int, at_header: Burst, timing: Timing) -> Burst {
+  if count <= 1 or count > max_packet_size { return at_header }
+  follows_pause = @times[count - 1] - @times[count - 2] >= timing.short_pause
+  @burst_after(count - 1, at_header, timing).after(follows_pause, is_header: false)
+}
+
+// The burst that the last of these packets is in, up to that packet's end.
+spec fn last_burst(expected: Format?, timing: Timing, sendings: [Sending]) -> Burst {
+  sending = sendings.last() else return Burst { is_new_format: false }
+  earlier = sendings[..sendings.size - 1]
+  at_header = sending.burst_after_header(
+    earlier.last(),
+    last_burst(expected, timing, earlier),
+    expected,
+    timing,
+  )
+  sending.burst_after(sending.format.size, at_header, timing)
+}
+
+// The move events of a clean stream add up to what was sent, whatever its packets hold, and with or
+// without ticks between them.
 pub fn decode_clean_stream(
   expected: Format?,
   timing: Timing,
@@ -57,6 +102,15 @@ pub fn decode_clean_stream(
     sending.format.can_carry(packets[i])
       and sending.is_unbroken(timing)
       and (i == 0 or sending.may_follow(sendings[i - 1], timing))
+      and (sending.tick else sending.times[0]) <= sending.times[0]
+  }
+
+  // It may have short pauses inside its packets, but no three within 24 bytes of a burst. Nor may
+  // it have a very short burst, in a new format, that those make look damaged.
+  proved require every count in 1..=sendings.size {
+    burst = last_burst(expected, timing, sendings[..count])
+    ends = count == sendings.size or sendings[count].follows_rest(sendings[count - 1], timing)
+    not burst.is_crowded and not (ends and burst.could_be_damaged())
   }
 
   claim succeeds and result.moved() == Distance.of(packets)
@@ -65,13 +119,25 @@ pub fn decode_clean_stream(
   for i, sending in sendings {
     invariant decoder.timing == timing and decoder.is_between_packets()
     invariant decoder.taken() == Distance.of(packets[..i])
+    invariant decoder.tracker.burst == last_burst(expected, timing, sendings[..i])
     invariant if i == 0 {
-      decoder.last_byte is none
+      decoder.last_byte is none and decoder.tracker.last_format() == expected
     } else {
       decoder.last_byte == sendings[i - 1].last_time()
         and decoder.tracker.format() == sendings[i - 1].format
     }
 
+    prove not last_burst(expected, timing, sendings[..i + 1]).is_crowded
+    prove sendings[..i + 1][..i] == sendings[..i]
+    prove if decoder.has_paused(sending.times[0]) { decoder.may_rest() }
+    spec at_header = sending.header_seen_by(decoder)
+    prove last_burst(expected, timing, sendings[..i + 1])
+      == sending.burst_after(sending.format.size, at_header, timing)
+    if sending.tick is some(now) {
+      decoder.tick(now, _ => {})
+    }
+
+    prove sending.header_seen_by(decoder) == at_header
     send(edit decoder, sending.format.encode(packets[i]), sending)
   }
 
@@ -79,27 +145,66 @@ pub fn decode_clean_stream(
   decoder
 }
 
+spec fn Sending.header_seen_by(self, decoder: Decoder) -> Burst {
+  decoder.burst_after(@format.header_bits, @times[0])
+}
+
 fn send(edit decoder: Decoder, bytes: [u8], sending: Sending) {
+  spec at_header = sending.header_seen_by(old decoder)
+  spec burst = sending.burst_after(sending.format.size, at_header, old decoder.timing)
+
   proved require bytes.size == sending.format.size and sending.is_unbroken(decoder.timing)
   proved require every offset, byte in bytes { sending.format.allows(offset, byte) }
   proved require decoder.is_between_packets()
-  proved require decoder.has_paused(sending.times[0]) or decoder.tracker.format() == sending.format
+  proved require if decoder.has_paused(sending.times[0]) {
+    decoder.may_rest()
+  } else {
+    decoder.tracker.format() == sending.format
+  }
+
   proved require if decoder.last_byte is some(last) { sending.times[0] >= last }
+  proved require not burst.is_crowded
 
   claim succeeds and decoder.is_between_packets() and decoder.timing == old decoder.timing
   claim decoder.last_byte == sending.last_time() and decoder.tracker.format() == sending.format
   claim decoder.taken() == (old decoder).taken().after(sending.format.decode(bytes).motion)
+  claim decoder.tracker.burst == burst
 
+  proof crowding_lasts(sending, sending.format.size, at_header, decoder.timing)
+  prove decoder.burst_after(bytes[0], sending.times[0]) == at_header
+  prove not sending.burst_after(1, at_header, decoder.timing).is_crowded
   decoder.push(bytes[0], sending.times[0], _ => {})
   last = bytes.size - 1
   for i in 1..last {
     invariant decoder.timing == old decoder.timing and decoder.last_byte == sending.times[i - 1]
     invariant decoder.tracker.is_clean() and decoder.tracker.format() == sending.format
     invariant decoder.tracker.pending() == bytes[..i] and decoder.taken() == (old decoder).taken()
+    invariant decoder.tracker.burst == sending.burst_after(i, at_header, decoder.timing)
 
+    prove not sending.burst_after(i + 1, at_header, decoder.timing).is_crowded
     decoder.push(bytes[i], sending.times[i], _ => {})
   }
 
   prove decoder.tracker.pending() + [bytes[last]] == bytes
   decoder.push(bytes[last], sending.times[last], _ => {})
+}
+
+// The limits on pauses are in terms of Burst, so a slip there could quietly leave most streams out.
+// This says without it that a stream with no hiccup meets both, and that any two aren't a crowd.
+pub proof fn limits_allow_few_hiccups(expected: Format?, timing: Timing, sendings: [Sending]) {
+  spec hiccups = sendings.sum(sending => sending.hiccups(sending.format.size, timing))
+  spec burst = last_burst(expected, timing, sendings)
+
+  claim if hiccups == 0 { not burst.could_be_damaged() }
+  claim if hiccups <= 2 { not burst.is_crowded }
+
+  stream_counts_hiccups(expected, timing, sendings)
+}
+
+// How many short pauses there are among the packet's first `count` bytes.
+spec fn Sending.hiccups(self, count: Int, timing: Timing) -> Int {
+  claim result >= 0
+
+  if count <= 1 or count > max_packet_size { return 0 }
+  @hiccups(count - 1, timing) + Int(@times[count - 1] - @times[count - 2] >= timing.short_pause)
 }

@@ -6,6 +6,7 @@
 pub module
 
 import ./formats { Format }
+import ./internal/burst { Burst }
 import ./internal/distance { Distance }
 import ./internal/reporter
 import ./internal/tracker { Tracker }
@@ -34,11 +35,11 @@ pub type Decoder {
 }
   claim @tracker.is_valid()
   claim @tracker.holds_at_most(packets: 7, bytes: 17)
-  claim @last_byte is not none or @tracker.is_empty()
+  claim @last_byte is not none or @tracker.is_at_rest()
 
 // If you know the format that the device starts in, pass it, and its very first click will count.
 pub fn Decoder.new(expected: Format? = none, timing: Timing = Timing {}) -> Decoder {
-  claim result.is_between_packets() and result.taken() == Distance.of([])
+  claim result.may_rest() and result.taken() == Distance.of([])
 
   Decoder { timing, tracker: Tracker.new(expected) }
 }
@@ -60,6 +61,7 @@ pub fn Decoder.push(edit self, byte: u8, at: Duration, listener: fn(Event)) fail
   // A byte of a clean stream is always accepted.
   claim if (old self).format_of(byte, at) is some(format) and (old self).expects(format, byte, at) {
     @tracker.has_taken(old @tracker, format, byte)
+      and @tracker.burst == (old self).burst_after(byte, at)
   }
 
   gap = if @last_byte is some(last) { at - last } else { @timing.long_pause }
@@ -92,8 +94,11 @@ pub fn Decoder.deadline(self) -> Duration? {
 // back.
 pub fn Decoder.tick(edit self, now: Duration, listener: fn(Event)) {
   claim if (old self).has_paused(now) { @tracker.is_empty() }
-  claim if (old self).is_between_packets() {
-    @is_between_packets() and @taken() == (old self).taken()
+  claim if not (old self).has_paused(now) { identical(self, old self) }
+  claim if (old self).may_rest() {
+    @may_rest()
+      and @taken() == (old self).taken()
+      and @tracker.last_format() == (old @tracker).last_format()
   }
 
   if @last_byte is some(last) and now - last >= @timing.long_pause { @end_burst(listener) }
@@ -103,7 +108,7 @@ pub fn Decoder.tick(edit self, now: Duration, listener: fn(Event)) {
 // decoder is used again, its clock may start over.
 pub fn Decoder.finish(edit self, listener: fn(Event)) {
   claim @alignment() is :lost
-  claim if (old self).is_between_packets() { @moved() == (old self).taken() }
+  claim if (old self).may_rest() { @moved() == (old self).taken() }
 
   @end_burst(listener)
   @tracker.lose(listener)
@@ -128,10 +133,24 @@ spec fn Decoder.format_of(self, byte: u8, at: Duration) -> Format? {
 
 spec fn Decoder.expects(self, format: Format, byte: u8, at: Duration) -> Bool {
   match @last_byte {
-    some(last) => at >= last and @tracker.expects(format, byte, at - last >= @timing.short_pause)
-    none => @tracker.expects(format, byte, true)
+    some(last) if not @has_paused(at) => {
+      at >= last and @tracker.expects(format, byte, at - last >= @timing.short_pause)
+    }
+    else => @may_rest()
   }
 }
+
+internal spec fn Decoder.burst_after(self, byte: u8, at: Duration) -> Burst {
+  match @last_byte {
+    some(last) if not @has_paused(at) => {
+      @tracker.burst.after(at - last >= @timing.short_pause, @tracker.pending().size == 0)
+    }
+    else => @tracker.next_burst(byte).after(follows_pause: true, is_header: true)
+  }
+}
+
+// Whether a clean stream could end here, or have a long pause.
+internal spec fn Decoder.may_rest(self) -> Bool { @tracker.may_end_burst() }
 
 internal spec fn Decoder.is_between_packets(self) -> Bool {
   @tracker.is_clean() and @tracker.pending().size == 0

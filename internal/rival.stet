@@ -5,6 +5,7 @@
 // line or a coarse clock has pauses that suit many readings.
 
 import ../formats { Format, max_packet_size }
+import ./burst { Burst }
 import ./scores { pauses_to_overrule }
 
 pub type Rival = absent | opening(Opening) | streak(Streak)
@@ -64,6 +65,24 @@ pub fn Rival.winner(self) -> Format? {
 // Whether the whole burst so far is just what a device would send if its first packet had lost its
 // beginning.
 pub fn Rival.fits_burst(self) -> Bool { self is :streak(streak) and streak.fits_burst }
+
+// Whether the rival has had nothing to go on but the burst's last two hiccups.
+pub spec fn Rival.rests_on_hiccups(self, burst: Burst) -> Bool {
+  match self {
+    :absent => true
+    :opening(opening) => opening.size == burst.size and not burst.has_pause_between_packets
+    :streak(Streak { format, pauses, byte_count, fits_burst }) => {
+      start = if pauses == 1 { burst.last_hiccup } else { burst.earlier_hiccup }
+      1 <= pauses <= 2
+        and byte_count == burst.size - burst.last_hiccup
+        and byte_count <= format.size
+        and burst.last_hiccup - start <= format.size
+        and if fits_burst {
+          start < format.size and burst.has_early_hiccup and not burst.has_pause_between_packets
+        }
+    }
+  }
+}
 
 fn Opening.could_end(self, format: Format) -> Bool {
   @size < format.size and format.is_last_byte(@last)

@@ -54,7 +54,10 @@ pub fn Scores.add(edit self, byte: u8, follows_pause: Bool) {
   require @size < max_run
   claim every format: Format {
     is_inside = follows_pause and old @size % format.size != 0
-    if (old self).is_in_step(format) and not is_inside { @is_in_step(format) }
+    if (old self).has_exact_counts(format) {
+      @has_exact_counts(format)
+        and @most_inside(format) <= (old self).most_inside(format) + Int(is_inside)
+    }
   }
 
   here = boundaries[@size]
@@ -82,7 +85,26 @@ inline fn Scores.add_points(edit self, format: Format, byte: u8, header_ones: Ro
 
 // A pause suggests that the next byte begins a packet.
 inline fn Scores.count_pause(edit self) {
+  claim every format: Format {
+    (before, after) = (old @pauses[Int(format)], @pauses[Int(format)])
+    has_counted(before, after, @size % format.size)
+  }
+
+  spec before = @pauses
   for row, one in boundaries[@size].ones { @pauses[row] +%= one }
+  prove every format: Format {
+    has_counted(before[Int(format)], @pauses[Int(format)], @size % format.size)
+  } by {
+    prove boundaries[@size].ones[Int(format)] == u64(1) << (8 * (@size % format.size)) by {
+      cases format
+    }
+
+    prove @pauses[Int(format)] == before[Int(format)] +% boundaries[@size].ones[Int(format)] by {
+      cases format
+    }
+
+    counts_one(before[Int(format)], @size % format.size)
+  }
 }
 
 // A long pause rules out each reading that's partway through a packet.
@@ -117,7 +139,7 @@ pub fn Scores.confirms(self, format: Format, head_start: u8, min_score: u8) -> B
 // Whether the pauses keep falling inside the packets of the reading that begins the run, and
 // between those of another alignment.
 pub fn Scores.is_out_of_step(self, format: Format) -> Bool {
-  claim if @is_in_step(format) { not result }
+  claim if @most_inside(format) <= 2 { not result }
   claim cost.steps() <= 32
 
   if (@pauses[Int(format)] >> 8) == 0 { return false }
@@ -128,9 +150,50 @@ pub fn Scores.is_out_of_step(self, format: Format) -> Bool {
   })
 }
 
-// Whether every pause has fallen between the packets of the reading that begins the run. Its count
-// is the lowest byte of its format's word, so the other bytes are then zero.
-pub spec fn Scores.is_in_step(self, format: Format) -> Bool { @pauses[Int(format)] <= @size }
+// The most pauses at any one offset inside the packets of the reading that begins the run.
+pub spec fn Scores.most_inside(self, format: Format) -> Int {
+  most_above_first(@pauses[Int(format)])
+}
+
+// Whether none of the format's counts of pauses is high enough to spill into the next.
+pub spec fn Scores.has_exact_counts(self, format: Format) -> Bool {
+  byte_at(@pauses[Int(format)], 0) <= @size and @most_inside(format) <= @size
+}
+
+pub spec fn Scores.is_fresh(self) -> Bool { @size == 0 and @pauses == [0; 4] }
+
+spec fn most_above_first(word: u64) -> Int {
+  opaque
+
+  max(
+    max(max(byte_at(word, 1), byte_at(word, 2)), max(byte_at(word, 3), byte_at(word, 4))),
+    max(max(byte_at(word, 5), byte_at(word, 6)), byte_at(word, 7)),
+  )
+}
+
+// Whether the word's counts have grown by no more than one pause at this offset.
+spec fn has_counted(before: u64, after: u64, offset: Int) -> Bool {
+  if byte_at(before, 0) <= max_run and most_above_first(before) <= max_run {
+    byte_at(after, 0) <= byte_at(before, 0) + 1
+      and most_above_first(after) <= most_above_first(before) + Int(offset != 0)
+  }
+}
+
+proof fn counts_one(word: u64, offset: Int) {
+  require 0 <= offset < max_packet_size
+  claim has_counted(word, word +% (u64(1) << (8 * offset)), offset)
+
+  after = word +% (u64(1) << (8 * offset))
+  if byte_at(word, offset) <= max_run {
+    prove every i in 0..8 { byte_at(after, i) == byte_at(word, i) + Int(i == offset) } by bits
+  }
+}
+
+spec fn byte_at(word: u64, index: Int) -> Int {
+  require 0 <= index < 8
+
+  u8.wrap(word >> (8 * index))
+}
 
 // Returns the reading that has just completed a packet and clearly leads all the others, if any.
 pub fn Scores.leader(self) -> Reading? {

@@ -12,6 +12,7 @@
 // fall where the tracker doesn't expect them, it also follows the rival reading that they suggest.
 
 import ../formats { Format, Packet, max_packet_size, min_packet_size }
+import ./burst { Burst }
 import ./distance { Distance }
 import ./reporter { Event, Reporter }
 import ./rival { Opening, Rival }
@@ -57,10 +58,11 @@ pub type Tracker {
   scores: Scores = Scores.new(),
   rival: Rival = :absent,
   pub readonly reporter: Reporter,
+  pub readonly burst: ProofOnly<Burst> = proof_only(Burst { is_new_format: false }),
 }
 
 pub fn Tracker.new(expected: Format?) -> Tracker {
-  claim result.is_valid() and result.is_empty() and result.is_clean()
+  claim result.is_valid() and result.is_at_rest() and result.is_clean()
 
   Tracker { reporter: Reporter.new(expected) }
 }
@@ -68,11 +70,12 @@ pub fn Tracker.new(expected: Format?) -> Tracker {
 // The first byte after a long pause is presumed to be a header, and so it tells the format. The
 // header may have been lost, though, which the rival will show.
 pub fn Tracker.begin_burst(edit self, byte: u8, listener: fn(Event)) {
-  proved require @is_valid() and @is_empty()
+  proved require @is_valid() and @is_at_rest()
   claim @is_valid() and @is_empty()
-  claim @taken() == (old self).taken()
+  claim @taken() == (old self).taken() and @burst == (old self).next_burst(byte)
   claim if (old self).is_clean() { @is_clean() and @format() == Format.with_header(byte) }
 
+  @burst = proof_only(@next_burst(byte))
   if not (@track is some(track) and track.format.is_header(byte)) {
     @lose(listener)
     format = Format.with_header(byte) else return
@@ -90,10 +93,19 @@ pub fn Tracker.add(edit self, byte: u8, follows_pause: Bool, listener: fn(Event)
     @has_taken(old self, format, byte)
   }
 
+  claim @burst == (old @burst).after(follows_pause, is_header: old @byte_count == 0)
+
+  spec is_expected_byte = @format() is some(format) and @expects(format, byte, follows_pause)
+  spec burst_before = @burst
+  @burst = proof_only(@burst.after(follows_pause, is_header: @byte_count == 0))
+
   // There's usually no rival, and then only a pause that's unexpected can start one.
   is_expected = follows_pause and @trusts_as_header(byte)
   if @rival is not :absent or (follows_pause and not is_expected) {
+    prove if is_expected_byte { is_expected == (follows_pause and @byte_count == 0) }
     @rival = @rival.after(byte, follows_pause, is_expected)
+    prove if is_expected_byte { @rival.rests_on_hiccups(@burst) }
+    prove if is_expected_byte { @rival.winner() is none }
     if follows_pause and @rival.winner() is some(format) { @yield_to(format, listener) }
   }
 
@@ -109,6 +121,17 @@ pub fn Tracker.add(edit self, byte: u8, follows_pause: Bool, listener: fn(Event)
   @scores.add(byte, follows_pause)
   @bytes[@byte_count] = byte
   @byte_count += 1
+  prove if is_expected_byte { @track == old @track and @byte_count == old @byte_count + 1 }
+  prove if is_expected_byte { @rival.rests_on_hiccups(@burst) }
+  prove if is_expected_byte and @format() is some(format) {
+    old @scores.size % format.size == old @byte_count
+  }
+
+  prove if is_expected_byte and @format() is some(format) {
+    @scores.most_inside(format) <= @burst.hiccups_in_last(@scores.size)
+  }
+
+  prove if is_expected_byte { @is_clean() }
   match @track {
     some(track) => if @byte_count == track.format.size { @end_packet(track, listener) }
     none => @search(listener)
@@ -141,9 +164,9 @@ fn Tracker.yield_to(edit self, format: Format, listener: fn(Event)) {
 // held.
 pub fn Tracker.end_burst(edit self, listener: fn(Event)) {
   proved require @is_valid()
-  claim @is_valid() and @is_empty()
-  claim if (old self).is_clean() and (old self).pending().size == 0 {
-    @is_clean() and @taken() == (old self).taken()
+  claim @is_valid() and @is_at_rest()
+  claim if (old self).may_end_burst() {
+    @is_clean() and @taken() == (old self).taken() and @last_format() == (old self).last_format()
   }
 
   track = @track else return @lose(listener)
@@ -234,10 +257,9 @@ fn Tracker.has_won(self, track: Track) -> Bool {
 fn Tracker.next_trial(edit self, listener: fn(Event)) {
   proved require @waiting <= @held_count <= max_held
   claim @held_count == old @held_count - old @waiting
-  claim @waiting == @held_count and @scores.size == 0
+  claim @waiting == @held_count and @scores.is_fresh()
   claim @reporter.alignment == old @reporter.alignment
   claim @taken() == (old self).taken()
-  claim every format: Format { @scores.is_in_step(format) }
 
   for index, packet in @held[..@waiting] {
     invariant @reporter.moved == (old @reporter.moved).plus(Distance.of(@held[..index]))
@@ -301,18 +323,16 @@ fn Tracker.hold(edit self, packet: Packet) {
 
 // Gives up the reading, along with the packets that nothing has vouched for.
 pub fn Tracker.lose(edit self, listener: fn(Event)) {
-  claim @is_valid() and @is_empty() and @reporter.alignment is :lost
+  claim @is_valid() and @is_at_rest() and @reporter.alignment is :lost
   claim @track is none and @reporter.moved == old @reporter.moved
-  claim every format: Format { @scores.is_in_step(format) }
 
   @held_count = 0
   @begin_search(listener)
 }
 
 fn Tracker.begin_search(edit self, listener: fn(Event)) {
-  claim @track is none and @byte_count == 0 and @waiting == 0 and @scores.size == 0
+  claim @track is none and @byte_count == 0 and @waiting == 0 and @scores.is_fresh()
   claim @reporter.alignment is :lost and @reporter.moved == old @reporter.moved
-  claim every format: Format { @scores.is_in_step(format) }
 
   @reporter.lose(listener)
   @track = none
@@ -344,6 +364,11 @@ spec fn Tracker.is_valid_after_byte(self) -> Bool {
 
 pub spec fn Tracker.is_empty(self) -> Bool { @held_count == 0 and @byte_count == 0 }
 
+// Whether the tracker is as a long pause leaves it.
+pub spec fn Tracker.is_at_rest(self) -> Bool {
+  @is_empty() and @scores.is_fresh() and @track?.trust != Trust.new
+}
+
 pub spec fn Tracker.holds_at_most(self, packets: Int, bytes: Int) -> Bool {
   @held_count <= packets and @byte_count <= bytes
 }
@@ -354,6 +379,13 @@ pub spec fn Tracker.holds_only(self, byte: u8) -> Bool {
 }
 
 pub spec fn Tracker.format(self) -> Format? { @track?.format }
+
+// In a clean stream, this is the format of the last burst, or before that the expected one.
+pub spec fn Tracker.last_format(self) -> Format? { @format() else @reporter.format }
+
+pub spec fn Tracker.next_burst(self, header: u8) -> Burst {
+  Burst { is_new_format: Format.with_header(header) != @last_format() }
+}
 
 // The bytes so far of the next packet.
 pub spec fn Tracker.pending(self) -> [u8] { @bytes[..min(@byte_count, max_search)] }
@@ -367,7 +399,13 @@ pub spec fn Tracker.taken(self) -> Distance {
 pub spec fn Tracker.is_clean(self) -> Bool {
   match @track {
     some(track) => {
-      track.trust is not :guessed and @scores.is_in_step(track.format) and @rival is not :streak(_)
+      track.trust is not :guessed
+        and (track.trust is not :new or @burst.is_new_format)
+        and @burst.earlier_hiccup <= @burst.last_hiccup < @burst.size
+        and @burst.size >= @byte_count
+        and @scores.has_exact_counts(track.format)
+        and @scores.most_inside(track.format) <= @burst.hiccups_in_last(@scores.size)
+        and @rival.rests_on_hiccups(@burst)
     }
     none => @is_empty()
   }
@@ -375,7 +413,14 @@ pub spec fn Tracker.is_clean(self) -> Bool {
 
 // Whether a clean stream in this format could go on with this byte.
 pub spec fn Tracker.expects(self, format: Format, byte: u8, follows_pause: Bool) -> Bool {
-  @is_clean() and format.allows(@byte_count, byte) and (@byte_count == 0 or not follows_pause)
+  @is_clean()
+    and format.allows(@byte_count, byte)
+    and not @burst.after(follows_pause, is_header: @byte_count == 0).is_crowded
+}
+
+// Whether a clean stream could have a long pause here.
+pub spec fn Tracker.may_end_burst(self) -> Bool {
+  @is_clean() and @byte_count == 0 and not @burst.could_be_damaged()
 }
 
 // Whether the byte has joined its packet, and a packet that it completed has been taken.
