@@ -95,13 +95,7 @@ inline fn Scores.count_pause(edit self) {
   prove every format: Format {
     has_counted(before[Int(format)], @pauses[Int(format)], @size % format.size)
   } by {
-    prove boundaries[@size].ones[Int(format)] == u64(1) << (8 * (@size % format.size)) by {
-      cases format
-    }
-
-    prove @pauses[Int(format)] == before[Int(format)] +% boundaries[@size].ones[Int(format)] by {
-      cases format
-    }
+    prove boundaries[@size].ones[Int(format)] == u64(1) << (8 * (@size % format.size))
 
     counts_one(before[Int(format)], @size % format.size)
   }
@@ -203,9 +197,7 @@ pub fn Scores.leader(self) -> Reading? {
 
   claim cost.steps() <= 4 * 33
 
-  for index, format in Format.all {
-    invariant cost.steps() <= 33 * index
-
+  for format in Format.all {
     if @size < format.size { break }
     start = @size % format.size
     lane = 8 * Int(format) + start

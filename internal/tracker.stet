@@ -95,17 +95,16 @@ pub fn Tracker.add(edit self, byte: u8, follows_pause: Bool, listener: fn(Event)
 
   claim @burst == (old @burst).after(follows_pause, is_header: old @byte_count == 0)
 
-  spec is_expected_byte = @format() is some(format) and @expects(format, byte, follows_pause)
+  spec stays_clean = @format() is some(format) and @expects(format, byte, follows_pause)
   spec burst_before = @burst
   @burst = proof_only(@burst.after(follows_pause, is_header: @byte_count == 0))
 
   // There's usually no rival, and then only a pause that's unexpected can start one.
   is_expected = follows_pause and @trusts_as_header(byte)
   if @rival is not :absent or (follows_pause and not is_expected) {
-    prove if is_expected_byte { is_expected == (follows_pause and @byte_count == 0) }
     @rival = @rival.after(byte, follows_pause, is_expected)
-    prove if is_expected_byte { @rival.rests_on_hiccups(@burst) }
-    prove if is_expected_byte { @rival.winner() is none }
+    prove if stays_clean { @rival.rests_on_hiccups(@burst) }
+    prove if stays_clean { @rival.winner() is none }
     if follows_pause and @rival.winner() is some(format) { @yield_to(format, listener) }
   }
 
@@ -121,17 +120,16 @@ pub fn Tracker.add(edit self, byte: u8, follows_pause: Bool, listener: fn(Event)
   @scores.add(byte, follows_pause)
   @bytes[@byte_count] = byte
   @byte_count += 1
-  prove if is_expected_byte { @track == old @track and @byte_count == old @byte_count + 1 }
-  prove if is_expected_byte { @rival.rests_on_hiccups(@burst) }
-  prove if is_expected_byte and @format() is some(format) {
+  prove if stays_clean { @track == old @track and @byte_count == old @byte_count + 1 }
+  prove if stays_clean and @format() is some(format) {
     old @scores.size % format.size == old @byte_count
   }
 
-  prove if is_expected_byte and @format() is some(format) {
+  prove if stays_clean and @format() is some(format) {
     @scores.most_inside(format) <= @burst.hiccups_in_last(@scores.size)
   }
 
-  prove if is_expected_byte { @is_clean() }
+  prove if stays_clean { @is_clean() }
   match @track {
     some(track) => if @byte_count == track.format.size { @end_packet(track, listener) }
     none => @search(listener)

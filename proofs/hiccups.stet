@@ -18,29 +18,5 @@ proof fn stream_counts_hiccups(expected: Format?, timing: Timing, sendings: [Sen
   if sendings.last() is some(last) {
     earlier = sendings[..sendings.size - 1]
     stream_counts_hiccups(expected, timing, earlier)
-    before = earlier.sum(sending => sending.hiccups(sending.format.size, timing))
-    at_header = last.burst_after_header(
-      earlier.last(),
-      last_burst(expected, timing, earlier),
-      expected,
-      timing,
-    )
-    packet_counts_hiccups(last, last.format.size, at_header, timing, before)
-  }
-}
-
-proof fn packet_counts_hiccups(
-  sending: Sending,
-  count: Int,
-  at_header: Burst,
-  timing: Timing,
-  before: Int,
-) {
-  require 1 <= count <= max_packet_size and before >= 0 and at_header.has_had_at_most(before)
-  claim sending.burst_after(count, at_header, timing)
-    .has_had_at_most(before + sending.hiccups(count, timing))
-
-  if count > 1 {
-    packet_counts_hiccups(sending, count - 1, at_header, timing, before)
   }
 }
