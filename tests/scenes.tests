@@ -1,0 +1,95 @@
+// Draws awkward strokes, and the decoders that they're sent to.
+import formats { Format, Packet }
+import random
+import realigner { Decoder, Event }
+import simulator { Pace, TimedByte }
+import ./helpers { after, by_hand, feed, moving, sent, timed }
+
+type History = fresh | expecting(Format) | rested(Format) | finished(Format)
+
+fn History.known_format(self) -> Format? {
+  match self {
+    :fresh => none
+    :expecting(format) | :rested(format) | :finished(format) => format
+  }
+}
+
+// A decoder that has had this history, all within the first second.
+fn History.decoder(self) -> Decoder {
+  var decoder = Decoder.new(if self is :expecting(format) { format } else { none })
+  if self is :rested(format) | :finished(format) {
+    _ = feed(edit decoder, sent(List.filled(10, moving(1, 0)), format))
+    if self is :rested(_) {
+      decoder.tick(1s, _ => {})
+    } else {
+      decoder.finish(_ => {})
+    }
+  }
+
+  decoder
+}
+
+// A decoder, and the stroke that's about to be sent to it.
+pub data Scene {
+  decoder: Decoder,
+  known: Format?,
+  format: Format,
+  packets: List<Packet>,
+  pace: Pace,
+}
+
+// These include the nearest that gaps can come to being taken for another kind.
+pub const paces = [
+  timed,
+  Pace { within_packet: 2ms, between_packets: 3ms },
+  Pace { within_packet: 0ms, between_packets: 19ms },
+]
+
+// The stroke has at least two packets, since a lone one can be misread.
+pub fn any_scene(edit rng: random.Rng) -> Scene {
+  (format, other) = (Format.all[rng.below(4)], Format.all[rng.below(4)])
+  history = [History.fresh, :expecting(other), :rested(other), :finished(other)][rng.below(4)]
+  size = if rng.chance(0.5) { rng.between(2, 5) } else { rng.between(6, 20) }
+  Scene {
+    decoder: history.decoder(),
+    known: history.known_format(),
+    format,
+    packets: any_stroke(edit rng, format, size),
+    pace: paces[rng.below(paces.size)],
+  }
+}
+
+// A hand in full swing, or a few awkward packets over and over.
+pub fn any_stroke(edit rng: random.Rng, format: Format, size: Size) -> List<Packet> {
+  if rng.chance(0.2) {
+    return copy by_hand(rng.below(1 << 30), format, 20 + size)[20..]
+  }
+
+  mimicked = Format.all[rng.below(4)]
+  var cycle = List<Packet>()
+  for _ in 0..[1, 1, 2, 3, size][rng.below(5)] {
+    cycle.push(awkward_packet(edit rng, format, mimicked))
+  }
+
+  List.filled_by(size, i => cycle[i % cycle.size])
+}
+
+// Most of its bytes pass for headers of the mimicked format, which keeps a wrong reading alive.
+fn awkward_packet(edit rng: random.Rng, format: Format, mimicked: Format) -> Packet {
+  var bytes: List<u8> = [format.header_bits | u8(rng.chance(0.2))]
+  for _ in 1..format.size {
+    byte = u8(rng.below(256))
+    bytes.push(if rng.chance(0.7) { mimicked.header_bits | (byte & 0x37) } else { byte })
+  }
+
+  format.decode(bytes)
+}
+
+pub fn Scene.stream(self) -> List<TimedByte> { after(1s, sent(@packets, @format, @pace)) }
+
+pub fn Scene.decode(self, stream: [TimedByte]) -> List<Event> {
+  var decoder = copy @decoder
+  var events = feed(edit decoder, stream)
+  decoder.finish(event => events.push(event))
+  events
+}
