@@ -22,25 +22,36 @@ pub type Reporter {
   pub readonly moved: ProofOnly<Distance> = proof_only(Distance { dx: 0, dy: 0, scroll: 0 }),
 
   // The buttons of the last packet that was confirmed. Only a change from these is a press, so a
-  // button that was released in doubt isn't clicked a second time.
+  // button that a loss released isn't clicked a second time.
   pub readonly confirmed: Buttons = Buttons {},
+
+  // The buttons that have been seen up in doubt. That counts if the alignment turns out to be
+  // right, and is forgotten if it's lost, since those packets may have been misread.
+  lifted: Buttons = Buttons {},
 }
   claim every button: Button { not (@alignment is :lost and @down.has(button)) }
   claim every button: Button { @confirmed.has(button) or not @down.has(button) }
+  claim every button: Button { not (@lifted.has(button) and @down.has(button)) }
+  claim @alignment is :in_doubt or @lifted == Buttons {}
 
 pub fn Reporter.new(format: Format?) -> Reporter { Reporter { format } }
 
 pub fn Reporter.become_sure(edit self, format: Format, listener: fn(Event)) {
   claim @alignment is :sure and @format == format
   claim @moved == old @moved
+  claim every button: Button { @is_barred(button) == (old self).is_barred(button) }
 
   if @format != format { @emit(:format(format), listener) }
-  if @alignment is not :sure { @emit(:alignment(:sure), listener) }
+  if @alignment is :sure { return }
+  @confirmed = Buttons { bits: @confirmed.bits & ~@lifted.bits }
+  @lifted = Buttons {}
+  @emit(:alignment(:sure), listener)
 }
 
 pub fn Reporter.doubt(edit self, listener: fn(Event)) {
   claim @alignment is :in_doubt
   claim @moved == old @moved
+  claim every button: Button { @is_barred(button) == (old self).is_barred(button) }
 
   if @alignment is not :in_doubt { @emit(:alignment(:in_doubt), listener) }
 }
@@ -48,8 +59,10 @@ pub fn Reporter.doubt(edit self, listener: fn(Event)) {
 pub fn Reporter.lose(edit self, listener: fn(Event)) {
   claim @alignment is :lost
   claim @moved == old @moved
+  claim every button: Button { @is_barred(button) == (old @confirmed).has(button) }
 
   if @alignment is :lost { return }
+  @lifted = Buttons {}
   @release_all_but(Buttons {}, listener)
   @emit(:alignment(:lost), listener)
 }
@@ -62,8 +75,21 @@ pub fn Reporter.report(edit self, packet: Packet, listener: fn(Event)) {
     @down.has(button) == (packet.buttons.has(button) and (is_new or (old @down).has(button)))
   }
 
+  // Doubt never costs a button that's still down. Only a loss bars one, until it's seen up.
+  claim every button: Button {
+    stays_barred = (old self).is_barred(button) and packet.buttons.has(button)
+    (@alignment is :lost or @is_barred(button) == stays_barred)
+      and if @alignment is :sure {
+        @down.has(button) == (packet.buttons.has(button) and not stays_barred)
+      }
+  }
+
   if packet.motion != Motion {} { @emit(:move(packet.motion), listener) }
   if packet.buttons != @down { @release_all_but(packet.buttons, listener) }
+  if @alignment is :in_doubt {
+    @lifted = Buttons { bits: @lifted.bits | (@confirmed.bits & ~packet.buttons.bits) }
+  }
+
   if @alignment is not :sure or packet.buttons == @confirmed { return }
 
   before = replace(edit @confirmed, packet.buttons)
@@ -77,7 +103,7 @@ fn Reporter.release_all_but(edit self, kept: Buttons, listener: fn(Event)) {
     @down.has(button) == ((old @down).has(button) and kept.has(button))
   }
 
-  claim @moved == old @moved
+  claim @moved == old @moved and @alignment == old @alignment
 
   for button in Button.all {
     if @down.has(button) and not kept.has(button) { @emit(:release(button), listener) }
@@ -99,11 +125,17 @@ fn Reporter.emit(edit self, event: Event, listener: fn(Event)) {
   listener(event)
 }
 
+// Whether the button has to be seen up before it can be pressed.
+pub spec fn Reporter.is_barred(self, button: Button) -> Bool {
+  @confirmed.has(button) and not @down.has(button) and not @lifted.has(button)
+}
+
 spec fn Reporter.may_emit(self, event: Event) -> Bool {
   match event {
     :press(button) => @alignment is :sure and @confirmed.has(button) and not @down.has(button)
     :release(button) => @down.has(button)
-    :alignment(:lost) => every button: Button { not @down.has(button) }
-    :move(_) | :alignment(_) | :format(_) => true
+    :alignment(:lost) => @lifted == Buttons {} and every button: Button { not @down.has(button) }
+    :alignment(:sure) => @lifted == Buttons {}
+    :move(_) | :alignment(:in_doubt) | :format(_) => true
   }
 }

@@ -45,6 +45,12 @@ test "a loss releases the buttons, and they have to come up before they're press
   expect events_after([:left], still_held + [:report(holding([])), left]).last() == :press(:left)
 }
 
+test "a button that was only seen up in an alignment that's then lost isn't pressed again" {
+  left = Call.report(holding([:left]))
+  misread: List<Call> = [:doubt, :report(holding([])), :lose, :become_sure(:mouse), left]
+  expect events_after([:left], misread).last() == :alignment(:sure)
+}
+
 test "a format is announced when it changes" {
   events =
     events_after([], [:become_sure(:mouse), :become_sure(:touchpad), :become_sure(:touchpad)])

@@ -1,5 +1,5 @@
 // Draws awkward strokes, and the decoders that they're sent to.
-import formats { Format, Packet }
+import formats { Button, Buttons, Format, Packet }
 import random
 import realigner { Decoder, Event }
 import simulator { Pace, TimedByte }
@@ -92,4 +92,24 @@ pub fn Scene.decode(self, stream: [TimedByte]) -> List<Event> {
   var events = feed(edit decoder, stream)
   decoder.finish(event => events.push(event))
   events
+}
+
+// Gives the stroke clicks, drags and chords, which carry on from the buttons that are held.
+pub fn with_any_buttons(
+  edit rng: random.Rng,
+  stroke: [Packet],
+  edit held: Buttons,
+) -> List<Packet> {
+  rate = [0.05, 0.2, 0.5][rng.below(3)]
+  var packets = List<Packet>()
+  for packet in stroke {
+    if rng.chance(rate) {
+      button = if rng.chance(0.6) { Button.left } else { Button.all[rng.below(Button.all.size)] }
+      held = if held.has(button) { held.minus(button) } else { held.plus(button) }
+    }
+
+    packets.push(Packet { ..packet, buttons: held })
+  }
+
+  packets
 }

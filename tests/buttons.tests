@@ -1,0 +1,98 @@
+// Presses that are withheld in doubt, in streams from which nothing is lost.
+import formats { Button, Buttons, Motion, Packet }
+import random
+import realigner { Alignment, Decoder, Event }
+import simulator { Device }
+import ./helpers { decode, feed, moving, sent, slow_line, sparse, timed, untimed }
+import ./scenes { any_scene, any_stroke, with_any_buttons }
+
+// What a listener knows. Every packet moves, so each move event says which is being reported.
+data Screen {
+  packets: List<Packet> = [],
+  reported: Size = 0,
+  alignment: Alignment,
+  down: Buttons = Buttons {},
+  expected_down: Buttons = Buttons {},
+  late_presses: Size = 0,
+}
+
+// When it's sure, the buttons are just the packet's. In doubt, they only come up.
+fn Screen.check(edit self, events: [Event]) {
+  for event in events {
+    match event {
+      :move(motion) => {
+        expect @down == @expected_down
+        packet = @packets[@reported]
+        expect motion == packet.motion
+        allowed = if @alignment is :sure { packet.buttons } else { @down }
+        @expected_down = Buttons { bits: packet.buttons.bits & allowed.bits }
+        @reported += 1
+      }
+      :press(button) => {
+        @down = @down.plus(button)
+        @late_presses += Int(@reported > 1 and @packets[@reported - 2].buttons.has(button))
+      }
+      :release(button) => @down = @down.minus(button)
+      :alignment(alignment) => @alignment = alignment
+      :format(_) => {}
+    }
+  }
+
+  expect @down == @expected_down
+}
+
+test "a withheld press comes with the first packet that's sure, if it's still down" (seed: Int) {
+  var rng = random.new(seed), late_presses = 0
+  for _ in 0..100 {
+    scene = any_scene(edit rng)
+    var decoder = copy scene.decoder, screen = Screen { alignment: scene.decoder.alignment() }
+    var device = Device { format: scene.format, now: 1s }
+    var held = Buttons {}
+    for _ in 0..3 {
+      device.pace = [timed, untimed, slow_line, sparse][rng.below(4)]
+      stroke = any_stroke(edit rng, scene.format, rng.between(1, 30))
+      for drawn in with_any_buttons(edit rng, stroke, edit held) {
+        packet = Packet {
+          ..drawn,
+          motion: if drawn.motion == Motion {} { Motion { dx: 1 } } else { drawn.motion },
+        }
+
+        screen.packets.push(packet)
+        device.send(packet)
+      }
+
+      var events = feed(edit decoder, replace(edit device.stream, []))
+      device.rest(1s)
+      decoder.tick(device.now, event => events.push(event))
+      screen.check(events)
+      expect screen.reported == screen.packets.size
+      expect decoder.alignment() is not :sure or screen.down == held
+    }
+
+    late_presses += screen.late_presses
+  }
+
+  // The test would say nothing if the strokes were never awkward enough to withhold a press.
+  expect late_presses > 0
+}
+
+// Without pauses, a dx of 9 passes for a header, so the decoder is in doubt while it lasts.
+test "a button that comes up and goes down again in doubt is pressed again" {
+  packets = List.filled(4, moving(1, 0, [:left]))
+    + List.filled(8, moving(9, 0, [:left]))
+    + List.filled(4, moving(9, 0))
+    + List.filled(12, moving(9, 0, [:left]))
+    + List.filled(8, moving(1, 0, [:left]))
+
+  events = decode(sent(packets, :mouse, untimed), :mouse)
+  expect events.filter(event => event is not :move(_)) == [
+    :alignment(:sure),
+    :press(:left),
+    :alignment(:in_doubt),
+    :release(:left),
+    :alignment(:sure),
+    :press(:left),
+    :release(:left),
+    :alignment(:lost),
+  ]
+}
