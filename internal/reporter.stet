@@ -69,6 +69,7 @@ pub fn Reporter.lose(edit self, listener: fn(Event)) {
 
 // Reports a packet's movement and then its buttons. Unless the alignment is sure, it presses none.
 pub fn Reporter.report(edit self, packet: Packet, listener: fn(Event)) {
+  proved require @alignment is not :lost
   claim @alignment == old @alignment and @moved == (old @moved).after(packet.motion)
   claim every button: Button {
     is_new = @alignment is :sure and not (old @confirmed).has(button)
@@ -78,7 +79,7 @@ pub fn Reporter.report(edit self, packet: Packet, listener: fn(Event)) {
   // Doubt never costs a button that's still down. Only a loss bars one, until it's seen up.
   claim every button: Button {
     stays_barred = (old self).is_barred(button) and packet.buttons.has(button)
-    (@alignment is :lost or @is_barred(button) == stays_barred)
+    @is_barred(button) == stays_barred
       and if @alignment is :sure {
         @down.has(button) == (packet.buttons.has(button) and not stays_barred)
       }
@@ -136,6 +137,7 @@ spec fn Reporter.may_emit(self, event: Event) -> Bool {
     :release(button) => @down.has(button)
     :alignment(:lost) => @lifted == Buttons {} and every button: Button { not @down.has(button) }
     :alignment(:sure) => @lifted == Buttons {}
-    :move(_) | :alignment(:in_doubt) | :format(_) => true
+    :move(_) => @alignment is not :lost
+    :alignment(:in_doubt) | :format(_) => true
   }
 }

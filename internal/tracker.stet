@@ -253,13 +253,14 @@ fn Tracker.has_won(self, track: Track) -> Bool {
 
 // Reports the packets that were waiting for this trial. Its own packets wait for the next.
 fn Tracker.next_trial(edit self, listener: fn(Event)) {
-  proved require @waiting <= @held_count <= max_held
+  proved require @waiting <= @held_count <= max_held and @reporter.alignment is not :lost
   claim @held_count == old @held_count - old @waiting
   claim @waiting == @held_count and @scores.is_fresh()
   claim @reporter.alignment == old @reporter.alignment
   claim @taken() == (old self).taken()
 
   for index, packet in @held[..@waiting] {
+    invariant @reporter.alignment == old @reporter.alignment
     invariant @reporter.moved == (old @reporter.moved).plus(Distance.of(@held[..index]))
 
     @reporter.report(packet, listener)

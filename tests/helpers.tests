@@ -38,7 +38,8 @@ pub fn check_buttons(events: [Event]) {
         down.retain(other => other != button)
       }
       :alignment(next) => alignment = next
-      :move(_) | :format(_) => {}
+      :move(_) => expect alignment != :lost
+      :format(_) => {}
     }
 
     expect alignment != :lost or down.is_empty()
