@@ -2,7 +2,9 @@
 import formats { Format, Motion }
 import realigner { Decoder, Event, TimeWentBack, Timing }
 import simulator { TimedByte }
-import ./helpers { decode, feed, moves_in, moving, paused_at, sent }
+import ./helpers {
+  by_hand, decode, feed, moves_in, moving, paused_at, sent, sparse, timed, untimed, without,
+}
 
 test "a packet can span a gap that's just short of a long pause, and no more" {
   format = each(Format.all)
@@ -52,4 +54,17 @@ test "the clock may start over after a finish" {
   _ = feed(edit decoder, all_at(1h, [0x08]))
   decoder.finish(_ => {})
   expect decoder.push(0x08, 0s, _ => {}) succeeds
+}
+
+test "a slower device is decoded just the same, if the timing is slowed to match" (
+  seed: Int,
+  format: Format,
+  lost: u8,
+) {
+  whole = sent(by_hand(seed, format, 30), format, each(timed, untimed, sparse))
+  stream = without(whole, Int(lost) % whole.size)
+  var decoder = Decoder.new(timing: Timing { short_pause: 30ms, long_pause: 200ms })
+  var events = feed(edit decoder, stream.map(sample => TimedByte { ..sample, at: sample.at * 10 }))
+  decoder.finish(event => events.push(event))
+  expect events == decode(stream)
 }

@@ -3,8 +3,8 @@ import formats { Format, Motion, Packet }
 import realigner { Event }
 import simulator { Device, Pace, TimedByte }
 import ./helpers {
-  decode, formats_in, is_within, moves_in, moves_of, moving, presses_in, sent, timed, untimed,
-  without,
+  decode, formats_in, is_within, moves_in, moves_of, moving, paused_at, presses_in, sent, timed,
+  untimed, without,
 }
 
 fn steady(format: Format, dx: i16, dy: i16, count: Size) -> List<Packet> {
@@ -106,4 +106,12 @@ test "without pauses, the damaged mouse can't be told from that fine touchpad" {
   events = decode(stream, :mouse)
   expect moves_in(events) == first_ten + List.filled(12, Motion { dx: 2303, dy: -10 })
   expect presses_in(events).is_empty()
+}
+
+// The pause comes before what could be a touchpad's header, but the burst ends too soon after it.
+test "a whole burst in a new format counts if its hiccup can't be a pause between packets" {
+  bytes: List<u8> = each([0x08, 1, 2, 0x08, 0x88, 3], [0x88, 1, 0x88, 0, 9])
+  stream = List.filled_by(bytes.size, i => TimedByte { byte: bytes[i], at: 1ms * i })
+  hiccup = bytes.find_last(0x88) else panic("each burst has one")
+  expect moves_in(decode(paused_at(stream, hiccup, 5ms))) == moves_in(decode(stream))
 }

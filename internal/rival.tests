@@ -1,0 +1,47 @@
+data NotABurst {}
+
+// The rival after a burst's bytes in hex, where a comma stands for a pause that wasn't expected.
+fn rival_after(burst: Str) -> Rival {
+  var rival = Rival.opening(Opening {}), follows_pause = true
+  for word in burst.words() {
+    if word != "," {
+      byte = u8.of(word.parse_digits(16) else fail NotABurst {}) else fail NotABurst {}
+      rival = rival.after(byte, follows_pause, is_expected: false)
+    }
+
+    follows_pause = word == ","
+  }
+
+  rival
+}
+
+test "it wins at the third pause in a row that begins a packet of one format" {
+  expect rival_after("01 , 08 01 02 , 08 01 02").winner() is none
+  expect rival_after("01 , 08 01 02 , 08 01 02 , 08").winner() == :mouse
+}
+
+test "those packets have to be whole, of one format, and with no other pause among them" {
+  burst = each(
+    "01 , 08 01 , 08 01 02 , 08",
+    "01 , 08 01 02 03 , 08 01 02 , 08",
+    "01 , 08 01 02 , 08 01 02 , 40",
+    "01 , 40 01 02 03 , 08 01 02 , 08",
+    "01 , 08 01 , 02 , 08 01 02 , 08",
+    "01 , 88 01 02 03 80 , 88 01 02 03 7f , 88",
+  )
+
+  expect rival_after(burst).winner() is none
+}
+
+test "it fits the burst only if the opening could be the end of one of its packets" {
+  expect rival_after("01 02 , 08").fits_burst()
+  expect not rival_after("01 02 03 , 08").fits_burst()
+  expect rival_after("01 7f , 88").fits_burst()
+  expect not rival_after("01 80 , 88").fits_burst()
+  expect not rival_after("01 02 , 08").after_loss().fits_burst()
+}
+
+test "a long pause ends it, unless its last packet is whole" {
+  expect rival_after("01 , 08 01 02").after_long_pause().fits_burst()
+  expect rival_after("01 , 08 01").after_long_pause() is :absent
+}
