@@ -4,8 +4,8 @@ import random
 import realigner { Decoder }
 import simulator { TimedByte }
 import ./helpers {
-  by_hand, decode, feed, formats_in, is_within, moves_in, moves_of, moving, paused_at, presses_in,
-  presses_of, sent, slow_line, sparse, timed, untimed, without,
+  after, by_hand, decode, feed, formats_in, is_within, moves_in, moves_of, moving, paused_at,
+  presses_in, presses_of, sent, slow_line, sparse, timed, untimed, without,
 }
 
 test "a lost byte ends a drag, and costs three packets" {
@@ -97,4 +97,21 @@ test "noise clicks nothing" {
   noise = rng.bytes(20_000)
   stream = List.filled_by(noise.size, i => TimedByte { byte: noise[i], at: gap * i })
   expect presses_in(decode(stream)).is_empty()
+}
+
+// Noise has the fixed bits of a mouse's packet one time in eight.
+test "a stray burst that has nothing in its favor but its fixed bits clicks nothing" {
+  stray = after(1s, sent([moving(112, -111, [:right])]))
+  expect presses_in(decode(stray, each(none, Format.mouse, Format.touchpad))).is_empty()
+
+  // One lone packet doesn't earn the format any more trust than being expected does.
+  expect presses_in(decode(sent([moving(1, 0)]) + stray)).is_empty()
+}
+
+test "nor does a run of such packets, for as long as no pause bears them out" {
+  cycle = [moving(112, -111, [:left]), moving(-79, 83, [:right])]
+  wild = List.filled_by(20, i => cycle[i % 2])
+  before = List.filled(each(0, 10), moving(1, 0))
+  var decoder = Decoder.new(each(none, Format.mouse))
+  expect presses_in(feed(edit decoder, sent(before + wild, :mouse, untimed))).is_empty()
 }

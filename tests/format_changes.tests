@@ -1,9 +1,10 @@
 // Devices that change their format with no pause to show it.
 import formats { Format, Packet }
+import realigner { Decoder }
 import simulator { Device, Pace, TimedByte }
 import ./helpers {
-  by_hand, decode, formats_in, is_within, moves_in, moves_of, moving, presses_in, presses_of, sent,
-  timed, untimed, without,
+  by_hand, decode, feed, formats_in, is_within, moves_in, moves_of, moving, presses_in, presses_of,
+  sent, timed, untimed, without,
 }
 
 fn switching(
@@ -61,4 +62,24 @@ test "pauses that suit another format displace the old one" {
   events = decode(without(switching(:fine_touchpad, before, :mouse, after, timed), 10 * 6))
   expect is_within(moves_in(events), moves_of(before + after)) and moves_in(events).size >= 42
   expect formats_in(events) == [:fine_touchpad, :mouse]
+}
+
+test "a change of format across a rest ends a drag too" {
+  drag = List.filled(8, moving(1, 1, [:left]))
+  var device = Device { format: :mouse }
+  for format in [Format.mouse, :touchpad] {
+    device.format = format
+    for packet in drag { device.send(packet) }
+    device.rest(1s)
+  }
+
+  expect decode(device.stream).filter(event => event is not :move(_) | :alignment(_))
+    == [:format(:mouse), :press(:left), :release(:left), :format(:touchpad)]
+}
+
+test "until a format is confirmed, the decoder gives the expected one, or none" {
+  expected = each(none, Format.touchpad)
+  var decoder = Decoder.new(expected)
+  _ = feed(edit decoder, sent([moving(1, 0)]))
+  expect decoder.format() == expected
 }
