@@ -30,11 +30,14 @@
   movement. Until they're confirmed, it's reported in doubt.
 - With pauses between packets, a stroke that's missing the start of its first packet loses at most
   eight packets.
-- A button that a loss released has to be seen up before it's pressed again.
+- A button that a loss released has to be seen up before it's pressed again. So does one that was
+  released in doubt just before the loss. Being seen up in doubt counts only if the decoder then gets
+  sure with no loss in between.
 - A packet's movement is reported before its buttons, and releases come before presses.
 - A packet with no movement makes no move event. A touchpad's pressure isn't reported.
 - A release is reported even in doubt. A press that was withheld comes once the decoder is sure, if
-  the button is still down.
+  the button is still down. That includes a button that came up and went down again in doubt.
+- The pointer doesn't move while the decoder says that it's lost.
 - A change of format releases the buttons, as a loss does.
 - The format event comes when a format is confirmed that differs from the last, or from the expected
   one.

@@ -48,28 +48,37 @@ The first byte after a long pause is presumed to be a header. Whenever a short p
 A byte took about 20 to 40 ns on a shared server, over ten million bytes of each kind of stream. To time it, run `stet build bench/main.stet -o tmp/bench && tmp/bench`.
 
 ## What's proved
-- A button is pressed only while the decoder says that it's sure, and every button is released before it says that it's lost. It says so whenever it has no alignment or an untried guess. Whether it's right to be sure is only tested.
-- The move events of a clean stream add up exactly to what was sent, whatever the movement. The proof covers whole packets with no short pause inside them, whose format changes only across a long pause.
+- A button is pressed only while the decoder says that it's sure, and every button is released before it says that it's lost. It says so whenever it has no alignment or an untried guess, and the pointer doesn't move while it does. Whether it's right to be sure is only tested.
+- Once a packet is reported while the decoder is sure, the buttons that are down are just that packet's, even if their presses were withheld before. The exception is a button from before a loss that hasn't been seen up since. That the decoder gets sure again, and passes on the packets' own buttons, is only tested.
+- The move events of a clean stream add up exactly to what was sent, whatever the movement. The proof covers a new decoder and whole packets, with or without a tick before each, whose format changes only across a long pause. They may have short pauses inside them, with two limits:
+  - No three such pauses fall within 24 bytes of one burst, which is the bytes between two long pauses.
+  - No burst is one of the very short strokes below. The proof takes that to be any burst of under 18 bytes, in a format other than the last burst's (or at first, the expected one), with a pause inside a packet in its first six bytes and none between packets.
 - No byte from before a long pause is kept for a packet after it.
-- Between calls, at most seven packets and 17 more bytes are held back, and a tick after a long pause leaves none.
-- No series of calls panics, allocates or loops for ever, apart from what your listener does.
-- Every packet that fits a format reads back as it was written.
+- Between calls, at most seven packets and 17 more bytes are held back, and a tick after a long pause leaves none. `deadline` gives the first time at which a tick does that, unless it's beyond a Duration's 36,000 years, and gives none only if nothing is held back.
+- No call takes more than 500 steps, whatever came before it. A step is about one pass of a loop, so this limits the work and not the time.
+- No series of calls to the methods in the table above panics, allocates or loops for ever. This and the limit on steps leave out what your listener does.
+- Every packet that fits a format reads back as it was written. That the layouts are the documented ones is only tested.
+
+A `Timing` is checked at run time, and making one panics unless `0s < short_pause <= long_pause`.
 
 ## What's only tested
 - Where a device pauses between its packets and not inside them, one lost byte causes no false movement, no click and no false format event, wherever in a stroke it falls. Nor does joining a stroke partway through a packet. That goes for any movement and format, on a new decoder or a used one, apart from the lone packets and very short strokes below.
 - Such a loss typically costs three packets. It costs at most eight at the start of a stroke, or anywhere in a simulated hand's. Later in a stroke that's wild enough to keep the decoder in doubt, it can cost up to 13.
-- One lost byte causes no click in a simulated hand's stream, at any position and any of four paces.
-- One or two short pauses inside packets cost no movement, apart from the very short strokes below.
+- With buttons held through the rests around it, such a loss presses none of them twice and leaves none stuck. The next stroke's movement is exact, and clicks work again once the buttons have been seen up.
+- One lost byte causes no click in a simulated hand's stream, at any position and any of four paces. Without pauses, it costs a gentle movement at most three packets.
+- On a clean stream in one format, at any of those paces, a drag outlasts a rest, and a withheld press comes with the first packet that's sure, if the button is still down.
+- A clean stream's packets come out one by one and in order, where the proof has only their sum. They do so too with more pauses inside them than the proof allows, if those come from a slow line or a coarse clock.
 - A change of format is noticed, with or without a pause, and even if a byte is lost too.
 - With pauses between packets, every click of a simulated hand is reported.
 - Ordinary movement is one packet late, and ticks change only when events come.
-- The scores agree with a plain version. The work for a byte is bounded by the sizes of the decoder's arrays, which isn't stated as a claim.
+- The scores agree with a plain version.
+- The rates of missed and false clicks below are those of three million packets from a simulated hand.
 
 ## What it can't tell
 Some damaged streams are, byte for byte, clean streams of some other movement.
-- Without pauses between packets, a steady movement can look like a header. The decoder stays in doubt while that lasts, and a click that's over by then is missed. That was 8% of a simulated mouse's clicks. If a byte is lost just then, the pointer moves the wrong way until the speed changes, but nothing is clicked.
+- Without pauses between packets, a steady movement can look like a header. The decoder stays in doubt while that lasts, and a click that's over by then is missed. That was just under 9% of a simulated mouse's clicks. If a byte is lost just then, the pointer moves the wrong way until the speed changes, but nothing is clicked.
 - Where nothing in the timing tells the packets apart, a stroke that's missing its start can be a clean stream of another format, and is reported as one. The pointer can then go up to 32,768 along each axis for every six bytes, or scroll, for as long as the bytes fit that format, so the total has no limit. For example, 40 mouse packets of -10,-1 that lose their first byte come out as twelve moves of 2303,-10, which is over 27,000 to the right. It can click too, mostly when the stroke is short or the decoder last knew that other format.
 - A lone packet that has lost its header can look like one of a shorter format, and then its movement is misread. So can the first packet of a format that changes with no long pause.
 - A stroke of two or three packets that's missing its start can be, even in its timing, a whole one of another format with a pause or two inside its packets. If that other format is the one that the decoder knows, it's reported as whole, which moves the pointer wrongly for up to five packets but clicks nothing. Otherwise it's dropped, even if it was whole.
-- Several bytes lost close together can cause a false click. With 1% of all bytes lost, a simulated mouse had fewer than one for every thousand losses if it paused between packets, and three if it didn't.
+- Several bytes lost close together can cause a false click. With 1% of all bytes lost, a simulated mouse had fewer than one for every thousand losses if it paused between packets, and just over three if it didn't.
 - There's no checksum, so a flipped bit that isn't a fixed one goes unnoticed.
