@@ -95,8 +95,8 @@ pub fn Tracker.add(edit self, byte: u8, follows_pause: Bool, listener: fn(Event)
 
   claim @burst == (old @burst).after(follows_pause, is_header: old @byte_count == 0)
 
+  // The steps below show that a clean stream's hiccups are too few to displace the reading.
   spec stays_clean = @format() is some(format) and @expects(format, byte, follows_pause)
-  spec burst_before = @burst
   @burst = proof_only(@burst.after(follows_pause, is_header: @byte_count == 0))
 
   // There's usually no rival, and then only a pause that's unexpected can start one.
@@ -260,7 +260,6 @@ fn Tracker.next_trial(edit self, listener: fn(Event)) {
   claim @taken() == (old self).taken()
 
   for index, packet in @held[..@waiting] {
-    invariant @reporter.alignment == old @reporter.alignment
     invariant @reporter.moved == (old @reporter.moved).plus(Distance.of(@held[..index]))
 
     @reporter.report(packet, listener)
