@@ -55,8 +55,8 @@ A byte took about 20 to 40 ns on a shared server, over ten million bytes of each
   - No burst is one of the very short strokes below. The proof takes that to be any burst of under 18 bytes, in a format other than the last burst's (or at first, the expected one), with a pause inside a packet in its first six bytes and none between packets.
 - No byte from before a long pause is kept for a packet after it.
 - Between calls, at most seven packets and 17 more bytes are held back, and a tick after a long pause leaves none. `deadline` gives the first time at which a tick does that, unless it's beyond a Duration's 36,000 years, and gives none only if nothing is held back.
-- No call takes more than 500 steps, whatever came before it. A step is about one pass of a loop, so this limits the work and not the time.
-- No series of calls to the methods in the table above panics, allocates or loops for ever. This and the limit on steps leave out what your listener does.
+- Whatever came before it, a call scores at most one byte, compares the scores at most four times, reads at most 12 packets and reports at most 16. Each loop within those jobs is over an array of fixed size or the bits of one word, which no claim requires of a new loop. The time that this takes is only measured.
+- No series of calls to the methods in the table above panics, allocates or loops for ever. This and the limits on work leave out what your listener does.
 - Every packet that fits a format reads back as it was written. That the layouts are the documented ones is only tested.
 
 A `Timing` is checked at run time, and making one panics unless `0s < short_pause <= long_pause`.

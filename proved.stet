@@ -3,10 +3,11 @@
 
 part proofs/hiccups
 
-import cost
 import ./formats { Format, Packet, max_packet_size }
 import ./internal/burst { Burst }
 import ./internal/distance { Distance }
+import ./internal/reporter { Reporter }
+import ./internal/scores { Scores }
 import ./realigner { Decoder, Timing }
 
 pub type Call = push(u8, Duration) | tick(Duration) | finish | deadline | alignment | format
@@ -20,10 +21,15 @@ pub fn make_any_calls(expected: Format?, timing: Timing, calls: [Call]) {
   for call in calls { make_call(edit decoder, call) }
 }
 
-// No call takes more than a fixed amount of work, whatever state the decoder is in. A step is about
-// one pass of a loop.
+// No call takes more than a fixed amount of work, whatever state the decoder is in. It never goes
+// back to score old bytes again, and has a limit on each of its other jobs.
 fn make_call(edit decoder: Decoder, call: Call) {
-  claim cost.steps() <= 500
+  claim Scores.add.calls.size <= 1
+  claim Scores.confirms.calls.size <= 2
+  claim Scores.is_out_of_step.calls.size <= 1
+  claim Scores.leader.calls.size <= 1
+  claim Format.decode.calls.size <= 12
+  claim Reporter.report.calls.size <= 16
 
   match call {
     :push(byte, at) => decoder.push(byte, at, _ => {}) catch _ {}

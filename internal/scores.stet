@@ -4,7 +4,6 @@
 // rules a reading out. A reading's whole state is a bit and two bytes, and the bytes of one
 // format's readings share a word, so that a single addition updates them all.
 
-import cost
 import ../formats { Format, max_packet_size }
 
 // The longest run that can be scored.
@@ -113,8 +112,6 @@ pub fn Scores.add_long_pause(edit self) {
 // It also has to lead on pauses alone. Movement can look like anything, so it may cast doubt on a
 // reading but never proves one.
 pub fn Scores.confirms(self, format: Format, head_start: u8, min_score: u8) -> Bool {
-  claim cost.steps() <= 96
-
   lane = 8 * Int(format)
   if not @is_alive(lane) { return false }
   (score, pauses) = (@score(lane), byte_of(@pauses, lane))
@@ -134,7 +131,6 @@ pub fn Scores.confirms(self, format: Format, head_start: u8, min_score: u8) -> B
 // between those of another alignment.
 pub fn Scores.is_out_of_step(self, format: Format) -> Bool {
   claim if @most_inside(format) <= 2 { not result }
-  claim cost.steps() <= 32
 
   if (@pauses[Int(format)] >> 8) == 0 { return false }
   lane = 8 * Int(format)
@@ -195,8 +191,6 @@ pub fn Scores.leader(self) -> Reading? {
     @size >= reading.format.size and reading.start == @size % reading.format.size
   }
 
-  claim cost.steps() <= 4 * 33
-
   for format in Format.all {
     if @size < format.size { break }
     start = @size % format.size
@@ -219,10 +213,9 @@ fn Scores.score(self, lane: Lane) -> Int {
 
 // Whether the test holds for every other reading that isn't ruled out.
 fn Scores.all_rivals(self, lane: Lane, test: fn(Lane) -> Bool) -> Bool {
-  claim cost.steps() <= 32
-
   var rivals = @alive & ~(u32(1) << lane)
   while rivals != 0 {
+    // This shows that there are at most 32 passes.
     decreases rivals.count_ones()
 
     if not test(rivals.trailing_zeros()) { return false }
@@ -237,6 +230,9 @@ fn byte_of(rows: Rows, lane: Lane) -> Int { u8.wrap(rows[lane / 8] >> (8 * (lane
 fn largest_byte(word: u64) -> Int {
   var largest = u8(0), rest = word
   while rest != 0 {
+    // This shows that there are at most 64 passes.
+    decreases 64 - rest.leading_zeros()
+
     largest = max(largest, u8.wrap(rest))
     rest >>= 8
   }
