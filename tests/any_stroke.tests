@@ -1,20 +1,9 @@
 // Any stroke of a device that pauses between its packets and not inside them, on any decoder.
-import formats { Button }
 import random
-import realigner { Event }
 import ./helpers {
-  formats_in, is_within, moves_in, moves_of, paused_at, presses_in, presses_of, timed, untimed,
-  without,
+  check_clicks_and_format, is_within, moves_in, moves_of, paused_at, timed, untimed, without,
 }
-import ./scenes { Scene, any_scene, paces }
-
-fn Scene.check_clicks_and_format(self, events: [Event]) {
-  (reported, made) = (presses_in(events), presses_of(@packets))
-  expect Button.all.all(
-    button => reported.count(it => it == button) <= made.count(it => it == button)
-  )
-  expect formats_in(events).all(format => format == @format)
-}
+import ./scenes { any_scene, paces }
 
 test "a stroke that's missing the start of its first packet reports nothing false" (seed: Int) {
   var rng = random.new(seed)
@@ -23,7 +12,7 @@ test "a stroke that's missing the start of its first packet reports nothing fals
     stream = scene.stream()
     for missing in 1..scene.format.size {
       events = scene.decode(stream[missing..])
-      scene.check_clicks_and_format(events)
+      check_clicks_and_format(events, scene.packets, scene.format)
 
       // A stroke this short can be, byte for byte, a clean one in the format that the decoder
       // knows.
@@ -43,7 +32,7 @@ test "a stroke that loses any later byte reports nothing false" (seed: Int) {
     stream = scene.stream()
     for lost in 1..stream.size {
       events = scene.decode(without(stream, lost))
-      scene.check_clicks_and_format(events)
+      check_clicks_and_format(events, scene.packets, scene.format)
       expect is_within(moves_in(events), moves_of(scene.packets))
     }
   }
@@ -108,7 +97,7 @@ test "a whole stroke is reported exactly, wherever the odd pause falls inside a 
     }
 
     events = scene.decode(stream)
-    scene.check_clicks_and_format(events)
+    check_clicks_and_format(events, scene.packets, scene.format)
     if scene.pace == untimed and stream.size < 18 and scene.known != scene.format { continue }
     expect moves_in(events) == moves_of(scene.packets)
   }

@@ -106,6 +106,15 @@ pub fn formats_in(events: [Event]) -> List<Format> {
   events.filter_map(event => if event is :format(format) { format } else { none })
 }
 
+// No button is pressed more often than the packets press it, and no other format is announced.
+pub fn check_clicks_and_format(events: [Event], packets: [Packet], format: Format) {
+  (reported, made) = (presses_in(events), presses_of(packets))
+  expect Button.all.all(
+    button => reported.count(it => it == button) <= made.count(it => it == button)
+  )
+  expect formats_in(events).all(announced => announced == format)
+}
+
 // Whether `part` is `whole` with some items left out.
 pub fn is_within<T: Equal>(part: [T], whole: [T]) -> Bool {
   var found = 0

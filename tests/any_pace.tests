@@ -1,0 +1,47 @@
+// Any stroke at any steady pace, even one that says nothing about where the packets begin. The
+// pointer may then stop or stray, but nothing may be clicked.
+import formats { Format }
+import random
+import simulator { Device, Pace }
+import ./helpers { check_clicks_and_format, decode, slow_line, sparse, timed, untimed, without }
+import ./scenes { any_scene, any_stroke }
+
+// In the last two, the gap that a lost byte leaves is a short pause and a long one.
+const all_paces = [
+  timed,
+  untimed,
+  slow_line,
+  sparse,
+  Pace { ..sparse, within_packet: 8ms },
+  Pace { within_packet: 2ms, between_packets: 2ms },
+  Pace { within_packet: 11ms, between_packets: 11ms },
+]
+
+test "one lost byte causes no click and no false format event" (seed: Int) {
+  var rng = random.new(seed)
+  for _ in 0..200 {
+    var scene = any_scene(edit rng)
+    scene.pace = all_paces[rng.below(all_paces.size)]
+
+    // What's left of the stroke could be a clean one in the format that the decoder knows.
+    if scene.known is some(known) and known != scene.format { continue }
+    stream = scene.stream()
+    for lost in 0..stream.size {
+      check_clicks_and_format(scene.decode(without(stream, lost)), scene.packets, scene.format)
+    }
+  }
+}
+
+test "nor does a change of format" (seed: Int) {
+  var rng = random.new(seed)
+  for _ in 0..300 {
+    (from, to) = (Format.all[rng.below(4)], Format.all[rng.below(4)])
+    before = any_stroke(edit rng, from, rng.between(1, 5))
+    after = any_stroke(edit rng, to, rng.between(1, 20))
+    var device = Device { format: from, pace: all_paces[rng.below(all_paces.size)] }
+    for packet in before { device.send(packet) }
+    device.format = to
+    for packet in after { device.send(packet) }
+    check_clicks_and_format(decode(device.stream, from), before + after, to)
+  }
+}
