@@ -117,13 +117,17 @@ pub fn Scores.confirms(self, format: Format, head_start: u8, min_score: u8) -> B
   (score, pauses) = (@score(lane), byte_of(@pauses, lane))
 
   // Pauses inside its packets count against it, even if they suit no rival that's left, since a
-  // second lost byte can rule out the true reading. If every byte has a pause, none counts for it.
+  // second lost byte can rule out the true reading.
   inside = largest_byte(@pauses[Int(format)] >> 8)
   if inside > pauses or score - pause_score * inside < min_score { return false }
 
   @all_rivals(lane, rival => {
     lead = min(score - @score(rival), pause_score * (pauses - byte_of(@pauses, rival)))
-    lead + (if rival / 8 == Int(format) { 0 } else { head_start }) >= margin
+    if rival / 8 == Int(format) { return lead >= margin }
+
+    // Pauses that fall everywhere begin more packets of a short format than of a long one. So the
+    // lead over another format is only as many as it has beyond those inside its own packets.
+    min(lead, pause_score * (pauses - inside)) + head_start >= margin
   })
 }
 

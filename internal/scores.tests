@@ -68,6 +68,13 @@ test "pauses inside a reading's packets count against it, though no rival is lef
   expect not scored("08 01 , 02").confirms(:mouse, 16, 4)
 }
 
+// These bytes are a fine touchpad's too, from the second on.
+test "pauses tell two formats apart, unless every byte has one" {
+  expect scored(", 08 f6 01 , 08 f6 01 , 08 f6 01 , 08 f6 01").confirms(:mouse, 0, 16)
+  everywhere = scored(", 08 , f6 , 01 ".repeat(4))
+  expect not everywhere.confirms(:mouse, 0, 16) and everywhere.confirms(:mouse, 16, 16)
+}
+
 // The plain version, which scores each reading by itself from the whole run.
 
 data Sample { byte: u8, follows_pause: Bool }
@@ -122,8 +129,11 @@ fn plain_confirms(own: Fit, fits: [Fit], head_start: Int, min_score: Int) -> Boo
   is_in_step =
     shifted.all(fit => fit.pauses <= own.pauses and own.score - 6 * fit.pauses >= min_score)
   own.is_possible and is_in_step and rivals_of(own, fits).all(rival => {
-    needed = if rival.reading.format == format { 8 } else { 8 - head_start }
-    own.score - rival.score >= needed and 6 * (own.pauses - rival.pauses) >= needed
+    is_same_format = rival.reading.format == format
+    needed = if is_same_format { 8 } else { 8 - head_start }
+    to_outdo = if is_same_format { [rival] } else { shifted + [rival] }
+    own.score - rival.score >= needed
+      and to_outdo.all(fit => 6 * (own.pauses - fit.pauses) >= needed)
   })
 }
 
