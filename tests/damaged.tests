@@ -91,10 +91,11 @@ test "two lost bytes don't turn steady movement into a click" {
   }
 }
 
+// It takes this much noise to be sure that some of it fits a format for several packets.
 test "noise clicks nothing" {
   var rng = random.new(1)
   gap = each(1ms, 8ms)
-  noise = rng.bytes(20_000)
+  noise = rng.bytes(2_000_000)
   stream = List.filled_by(noise.size, i => TimedByte { byte: noise[i], at: gap * i })
   expect presses_in(decode(stream)).is_empty()
 }
@@ -114,4 +115,9 @@ test "nor does a run of such packets, for as long as no pause bears them out" {
   before = List.filled(each(0, 10), moving(1, 0))
   var decoder = Decoder.new(each(none, Format.mouse))
   expect presses_in(feed(edit decoder, sent(before + wild, :mouse, untimed))).is_empty()
+}
+
+test "nor do two of them in a format that's new, even with a long pause on each side" {
+  wild = [moving(112, -111, [:left]), moving(-79, 83, [:right])]
+  expect presses_in(decode(sent(wild, :mouse, untimed), each(none, Format.touchpad))).is_empty()
 }
