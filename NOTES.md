@@ -6,7 +6,19 @@
   format, with one or two pauses inside its packets. The mouse's `88 01, 08 88 01` is also one
   touchpad packet with a hiccup. Rules 3 and 7 can't both hold there. For now the burst is clean if
   it's in the format that the decoder knows, and is reported in doubt. Otherwise it's dropped. So
-  both rules hold whenever the device uses the format that was expected or last seen.
+  both rules hold whenever the device uses the format that the decoder knows, which is the one that
+  was last confirmed, or else the expected one.
+- **Without pauses between packets, should the pointer stop or guess after a lost byte?** A steady
+  movement can fit two alignments or formats for as long as it lasts, as a mouse's -10,1 does. Rule
+  5 doesn't hold there. For now a search reports nothing until just one fits. Preferring the known
+  format would end some of those stops, but could fling the pointer after a real change of format.
+- **Should a lone packet in a new, shorter format be believed?** It may be a packet of the known
+  format that has lost its header, which on a device that leaves 20 ms between packets can be any of
+  them. For now its movement is reported, for rule 3, so a touchpad can scroll by its pressure.
+  Dropping it would cost the first packet after a real change of format.
+- **Should a long rest end the wait for a button to be seen up?** If a release loses a byte and the
+  mouse then lies still, the next click is missed, even an hour later. For now it is, since it could
+  be a drag going on, and pressing again would click something.
 
 ## Rules that must always hold
 1. Nothing is clicked while the decoder isn't sure where the packets begin.

@@ -36,7 +36,7 @@ This prints `move by 3,1`, `press left` and `release left`.
 | `finish(listener)` | Ends the stream, and releases the buttons. |
 | `alignment()`, `format()` | Say whether the decoder is `sure`, `in_doubt` or `lost`, and of what format. Changes in these are events too. |
 
-`Timing` sets the short pause that suggests a new packet (3 ms), and the long one that always ends a packet (20 ms). The short pause has to be longer than the jitter in your timestamps, or the decoder will believe pauses that never happened. If you read bytes in batches, make the two equal, which turns short pauses off.
+`Timing` sets the short pause that suggests a new packet (3 ms), and the long one that always ends a packet (20 ms). The short pause has to be longer than the gaps that your timestamps show inside a packet, with their jitter and the clock's step. Otherwise the decoder believes pauses that never happened, and can move and click falsely even if no byte is lost. That doesn't happen on a line so slow that every gap is a short pause. If you read bytes in batches, or your clock is coarse, make the two equal, which turns short pauses off.
 
 The module `formats` has the four invented formats, of 3 to 6 bytes with 3 or 4 fixed bits. The module `simulator` has devices that send them, and a hand to move those. The demo shows a lost byte and a change of format, packet by packet: `stet build demo/main.stet -o tmp/demo && tmp/demo`.
 
@@ -65,20 +65,20 @@ A `Timing` is checked at run time, and making one panics unless `0s < short_paus
 - Where a device pauses between its packets and not inside them, one lost byte causes no false movement, no click and no false format event, wherever in a stroke it falls. Nor does joining a stroke partway through a packet. That goes for any movement and format, on a new decoder or a used one, apart from the lone packets and very short strokes below.
 - Such a loss typically costs three packets. It costs at most eight at the start of a stroke, or anywhere in a simulated hand's. Later in a stroke that's wild enough to keep the decoder in doubt, it can cost up to 13.
 - With buttons held through the rests around it, such a loss presses none of them twice and leaves none stuck. The next stroke's movement is exact, and clicks work again once the buttons have been seen up.
-- One lost byte causes no click in a simulated hand's stream, at any position and any of four paces. Without pauses, it costs a gentle movement at most three packets.
+- At any steady pace, with or without pauses, one lost byte causes no click and no false format event, unless the decoder knows a format other than the device's. Nor does a change of format with nothing lost. Without pauses, a lost byte costs a gentle movement at most three packets.
 - On a clean stream in one format, at any of those paces, a drag outlasts a rest, and a withheld press comes with the first packet that's sure, if the button is still down.
-- A clean stream's packets come out one by one and in order, where the proof has only their sum. They do so too with more pauses inside them than the proof allows, if those come from a slow line or a coarse clock.
-- A change of format is noticed, with or without a pause, and even if a byte is lost too.
+- A clean stream's packets come out one by one and in order, where the proof has only their sum. They do so too with more pauses inside them than the proof allows, if the line is so slow that every byte has one. A coarse clock is tested only with a simulated hand, and steps that are shorter than the pause between packets.
+- With pauses between packets, a simulated hand's change of format is noticed, even if a byte is lost too. Without them, a gentle movement's is.
 - With pauses between packets, every click of a simulated hand is reported.
 - Ordinary movement is one packet late, and ticks change only when events come.
 - The scores agree with a plain version.
 - The rates of missed and false clicks below are those of three million packets from a simulated hand.
 
 ## What it can't tell
-Some damaged streams are, byte for byte, clean streams of some other movement.
-- Without pauses between packets, a steady movement can look like a header. The decoder stays in doubt while that lasts, and a click that's over by then is missed. That was just under 9% of a simulated mouse's clicks. If a byte is lost just then, the pointer moves the wrong way until the speed changes, but nothing is clicked.
-- Where nothing in the timing tells the packets apart, a stroke that's missing its start can be a clean stream of another format, and is reported as one. The pointer can then go up to 32,768 along each axis for every six bytes, or scroll, for as long as the bytes fit that format, so the total has no limit. For example, 40 mouse packets of -10,-1 that lose their first byte come out as twelve moves of 2303,-10, which is over 27,000 to the right. It can click too, mostly when the stroke is short or the decoder last knew that other format.
-- A lone packet that has lost its header can look like one of a shorter format, and then its movement is misread. So can the first packet of a format that changes with no long pause.
+Some damaged streams are, byte for byte, clean streams of some other movement. A slow line, with a pause before every byte, is like one without pauses.
+- Without pauses between packets, a steady movement can look like a header. The decoder stays in doubt while that lasts, and a click that's over by then is missed. That was just under 9% of a simulated mouse's clicks. If a byte is lost just then, or the format changes, the pointer stops or moves the wrong way until the speed changes or the hand rests, but nothing is clicked. In 5,000 losses from a simulated mouse, that typically lasted two packets, but one in ten lasted 25 or more, and the longest about 200.
+- Where nothing in the timing tells the packets apart, a stroke that's missing its start can be a clean stream of another format, and is reported as one. The pointer can then go up to 32,768 along each axis for every six bytes, or scroll, for as long as the bytes fit that format, so the total has no limit. For example, 40 mouse packets of -10,-1 that lose their first byte come out as twelve moves of 2303,-10, which is over 27,000 to the right. It can click too, if that other format is the one that the decoder knows.
+- A lone packet that has lost its header can look like one of a shorter format, and then its movement is misread: a touchpad's pressure of 69 can come out as a scroll of 69. It can click too, if the decoder knows that shorter format. A packet is lone if it has a long pause on each side, even one that the lost byte made, so all of a device's are if it leaves 20 ms between them. The first packet of a format that changes with no long pause can be misread in the same way.
 - A stroke of two or three packets that's missing its start can be, even in its timing, a whole one of another format with a pause or two inside its packets. If that other format is the one that the decoder knows, it's reported as whole, which moves the pointer wrongly for up to five packets but clicks nothing. Otherwise it's dropped, even if it was whole.
 - Several bytes lost close together can cause a false click. With 1% of all bytes lost, a simulated mouse had fewer than one for every thousand losses if it paused between packets, and just over three if it didn't.
-- There's no checksum, so a flipped bit that isn't a fixed one goes unnoticed.
+- There's no checksum, so a flipped bit that isn't a fixed one goes unnoticed. Noise between two long pauses can pass for a packet too, and move or click.

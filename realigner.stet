@@ -15,7 +15,8 @@ pub type Event = reporter.Event
 pub type Alignment = reporter.Alignment
 
 // A gap between two bytes of at least short_pause suggests that a packet begins, so it should be
-// longer than the jitter in the timestamps. One of at least long_pause always ends a packet.
+// longer than the gaps inside one, as the timestamps show them. One of at least long_pause always
+// ends a packet.
 pub data Timing { short_pause: Duration = 3ms, long_pause: Duration = 20ms }
   where 0s < short_pause <= long_pause
 
