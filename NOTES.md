@@ -50,13 +50,16 @@
 - A release is reported even in doubt. A press that was withheld comes once the decoder is sure, if
   the button is still down. That includes a button that came up and went down again in doubt.
 - The pointer doesn't move while the decoder says that it's lost.
-- A change of format releases the buttons, as a loss does.
+- A change of format releases the buttons as a loss does, and so does `finish`. They too have to be
+  seen up before they're pressed again.
 - The format event comes when a format is confirmed that differs from the last, or from the expected
   one.
 - If a device's first packet stands alone and its format wasn't expected, its movement counts, but
-  its press may be withheld, since it could be the end of a longer packet.
+  its press may be withheld, since it could be the end of a longer packet. If it was expected, the
+  press is withheld only if the packet moves fast, as noise would.
 - Packets that are held back when the alignment is lost are dropped, unless a new format turns out to
   begin exactly where they ended, and they couldn't be the end of its first packet. So are those of a
   search that a long pause cuts short.
 - A gap of exactly the short or the long pause counts as that pause.
 - A byte that's timed before the previous one is refused and changes nothing. Equal times are fine.
+  The clock may start over after `finish`, or once a tick has seen a long pause.

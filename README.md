@@ -31,7 +31,7 @@ This prints `move by 3,1`, `press left` and `release left`.
 | Call | What it does |
 |-|-|
 | `Decoder.new(expected, timing)` | Makes a decoder. Both arguments are optional, and it finds the format by itself. |
-| `push(byte, at, listener)` | Takes a byte and the time that it came. It fails only if the clock has gone back. |
+| `push(byte, at, listener)` | Takes a byte and the time that it came. It fails only if the clock has gone back. To accept the new clock, call `finish`. |
 | `deadline()`, `tick(now, listener)` | Say when a silence becomes a long pause, and report what was held back once it has. |
 | `finish(listener)` | Ends the stream, and releases the buttons. |
 | `alignment()`, `format()` | Say whether the decoder is `sure`, `in_doubt` or `lost`, and of what format. Changes in these are events too. |

@@ -38,7 +38,8 @@ pub type Decoder {
   claim @tracker.holds_at_most(packets: 7, bytes: 17)
   claim @last_byte is not none or @tracker.is_at_rest()
 
-// If you know the format that the device starts in, pass it, and its very first click will count.
+// If you know the format that the device starts in, pass it, and its very first click will count,
+// unless that packet also moves so fast that it could be noise.
 pub fn Decoder.new(expected: Format? = none, timing: Timing = Timing {}) -> Decoder {
   claim result.may_rest() and result.taken() == Distance.of([])
 

@@ -3,7 +3,7 @@ import formats { Button, Buttons, Motion, Packet }
 import random
 import realigner { Alignment, Decoder, Event }
 import simulator { Device }
-import ./helpers { decode, feed, moving, sent, slow_line, sparse, timed, untimed }
+import ./helpers { decode, feed, moving, presses_in, sent, slow_line, sparse, timed, untimed }
 import ./scenes { any_scene, any_stroke, with_any_buttons }
 
 // What a listener knows. Every packet moves, so each move event says which is being reported.
@@ -95,4 +95,12 @@ test "a button that comes up and goes down again in doubt is pressed again" {
     :release(:left),
     :alignment(:lost),
   ]
+}
+
+test "a button that a finish released has to be seen up before it's pressed again" {
+  (down, up) = (moving(0, 0, [:left]), moving(0, 0))
+  var decoder = Decoder.new(:mouse)
+  _ = feed(edit decoder, sent([down]))
+  decoder.finish(_ => {})
+  expect presses_in(feed(edit decoder, sent([down, down, up, down, up, up]))) == [:left]
 }

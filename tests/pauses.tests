@@ -49,10 +49,15 @@ test "a byte from the past is refused, and changes nothing" {
   expect moves_in(tick(edit decoder, 1s)) == [Motion { dx: 1, dy: 2 }]
 }
 
-test "the clock may start over after a finish" {
+test "the clock may start over after a finish, or a tick that has seen a long pause" {
   var decoder = Decoder.new()
   _ = feed(edit decoder, all_at(1h, [0x08]))
-  decoder.finish(_ => {})
+  if each(true, false) {
+    decoder.finish(_ => {})
+  } else {
+    decoder.tick(2h, _ => {})
+  }
+
   expect decoder.push(0x08, 0s, _ => {}) succeeds
 }
 
