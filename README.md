@@ -48,6 +48,8 @@ The first byte after a long pause is presumed to be a header. Whenever a short p
 A byte took about 20 to 40 ns on a shared server, over ten million bytes of each kind of stream. To time it, run `stet build bench/main.stet -o tmp/bench && tmp/bench`.
 
 ## What's proved
+The proofs about events follow the decoder's own record of what it has reported. That your listener gets just those events is only tested.
+
 - A button is pressed only while the decoder says that it's sure, and every button is released before it says that it's lost. It says so whenever it has no alignment or an untried guess, and the pointer doesn't move while it does. Whether it's right to be sure is only tested.
 - Once a packet is reported while the decoder is sure, the buttons that are down are just that packet's, even if their presses were withheld before. The exception is a button from before a loss that hasn't been seen up since. That the decoder gets sure again, and passes on the packets' own buttons, is only tested.
 - The move events of a clean stream add up exactly to what was sent, whatever the movement. The proof covers a new decoder and whole packets, with or without a tick before each, whose format changes only across a long pause. They may have short pauses inside them, with two limits:
