@@ -1,50 +1,58 @@
 # Notes
 
 ## Open questions
-- **Is a very short stroke damaged or clean, when it could be either?** A stroke of two or three
-  packets that's missing its start can have exactly the bytes and times of a clean burst in another
-  format, with one or two pauses inside its packets. The mouse's `88 01, 08 88 01` is also one
-  touchpad packet with a hiccup. Rules 3 and 7 can't both hold there. For now the burst is clean if
-  it's in the format that the decoder knows, and is reported in doubt. Otherwise it's dropped. So
-  both rules hold whenever the device uses the format that the decoder knows, which is the one that
-  was last confirmed, or else the expected one.
-- **Without pauses between packets, should the pointer stop or guess after a lost byte?** A steady
-  movement can fit two alignments or formats for as long as it lasts, as a mouse's -10,1 does. Rule
-  5 doesn't hold there. For now a search reports nothing until just one fits. Preferring the known
-  format would end some of those stops, but could fling the pointer after a real change of format.
-- **Should a lone packet in a new, shorter format be believed?** It may be a packet of the known
-  format that has lost its header, which on a device that leaves 20 ms between packets can be any of
-  them. For now its movement is reported, for rule 3, so a touchpad can scroll by its pressure.
-  Dropping it would cost the first packet after a real change of format.
-- **Should a long rest end the wait for a button to be seen up?** If a release loses a byte and the
-  mouse then lies still, the next click is missed, even an hour later. For now it is, since it could
-  be a drag going on, and pressing again would click something.
+None.
 
 ## Rules that must always hold
+These hold with no list of formats, and with every list that's accepted.
 1. Nothing is clicked while the decoder isn't sure where the packets begin.
 2. When the decoder loses its place, it lets go of every button, so none sticks.
-3. If nothing was lost, the pointer moves exactly as far as I moved the mouse.
+3. If nothing was lost, the pointer moves exactly as far as I moved the mouse. The exception is a
+   very short stroke in a format that the decoder doesn't know.
 4. Bytes from before and after a long pause are never put into one packet.
-5. After a lost byte or a change of format, the mouse soon works again by itself.
+5. After a lost byte or a change of format, the mouse soon works again by itself. The exceptions are
+   the pointer that stops without pauses, and the button that has to be seen up.
 6. The pointer never lags by more than a few packets, and no byte takes more than a fixed amount of
-   work.
+   work, which is counted in jobs.
 7. With pauses between packets, one lost byte in a stroke never moves the pointer in a way that I
-   didn't, wherever in the stroke it falls. A lone packet is the exception.
+   didn't, wherever in the stroke it falls. The exceptions are a lone packet, and a very short stroke
+   that passes for one in the format that the decoder knows.
+8. Nothing is ever read or announced as a format that I didn't list. With no list, the four built-in
+   formats are the listed ones.
 
 ## Other rules
-- A stream is clean if it's made of whole packets, changes format only across a long pause, has no
-  long pause inside a packet, and its short pauses don't keep falling inside packets instead of
-  between them. Odd movement only ever raises doubt.
+- **The very short stroke.** A stroke of two or three packets that's missing its start can have
+  exactly the bytes and times of a clean burst in another listed format, with one or two pauses inside
+  its packets. The mouse's `88 01, 08 88 01` is also one touchpad packet with a hiccup. Such a burst
+  is clean if it's in the format that the decoder knows, and is reported in doubt. Otherwise it's
+  dropped. The decoder knows the format that was last confirmed, or else the expected one.
+- **The pointer that stops without pauses.** A steady movement can fit two alignments or listed
+  formats for as long as it lasts, as a mouse's -10,1 does. A search reports nothing until just one
+  fits, and doesn't prefer the known format.
+- **The lone packet.** The movement of a lone packet in a new, shorter format is reported, though it
+  may be a packet of the known format that has lost its header. So a touchpad can scroll by its
+  pressure, if the wheel mouse is listed too.
+- **The button that has to be seen up.** A button that a loss released has to be seen up before it's
+  pressed again, however long the mouse rests. So does one that was released in doubt just before the
+  loss. Being seen up in doubt counts only if the decoder then gets sure with no loss in between.
+- A list has one to four formats, with different names, no two of which could begin with the same
+  byte. Its order changes no event. The expected format has to be in it, and a list of one expects
+  that one.
+- A format that isn't listed causes no doubt, and its packets are noise. If the device goes over to
+  one, that's a loss, and the decoder works again when a listed one returns.
+- A description has a name that isn't empty, 3 to 6 bytes, at least three fixed bits with one in the
+  first byte, 2 to 16 bits each for dx and dy, and none or 2 to 8 for scroll. No bit is used twice or
+  lies outside the packet. All other bits are ignored, and a simulated device sends them as 0.
+- A stream is clean if it's made of whole packets in listed formats, changes format only across a
+  long pause, has no long pause inside a packet, and its short pauses don't keep falling inside
+  packets instead of between them. Odd movement only ever raises doubt.
 - Pauses that keep falling inside packets are taken for a lost byte, whichever format they suit
   instead. That's when another alignment fits the fixed bits and three more of the pauses, or when
-  three pauses in a row, with no others among them, each begin a packet of any one format.
+  three pauses in a row, with no others among them, each begin a packet of any one listed format.
 - After three such pauses in a row, the packets that they suggest are followed, however odd their
   movement. Until they're confirmed, it's reported in doubt.
 - With pauses between packets, a stroke that's missing the start of its first packet loses at most
   eight packets.
-- A button that a loss released has to be seen up before it's pressed again. So does one that was
-  released in doubt just before the loss. Being seen up in doubt counts only if the decoder then gets
-  sure with no loss in between.
 - A packet's movement is reported before its buttons, and releases come before presses.
 - A packet with no movement makes no move event. A touchpad's pressure isn't reported.
 - A release is reported even in doubt. A press that was withheld comes once the decoder is sure, if
