@@ -18,14 +18,14 @@ pub const max_packet_size = 6
 
 pub type PacketSize = Int where min_packet_size <= it <= max_packet_size
 
-// A packet's first byte is its header, and the bits in header_mask are fixed.
-pub table Format | size: PacketSize | header_bits: u8 | has_scroll: Bool | has_pressure: Bool {
-  mouse          | 3                | 0x08            | false            | false
-  wheel_mouse    | 4                | 0x40            | true             | false
-  touchpad       | 5                | 0x88            | true             | true
-  fine_touchpad  | 6                | 0xc0            | false            | true
-}
+pub type Format = mouse | wheel_mouse | touchpad | fine_touchpad
 
+pub const built_in: [Format; 4] = [:mouse, :wheel_mouse, :touchpad, :fine_touchpad]
+
+// For each byte of a packet, which of its bits are fixed, and their values.
+pub data FixedBits { masks: [u8; max_packet_size], values: [u8; max_packet_size] }
+
+// A packet's first byte is its header. These bits of it are fixed in each built-in format.
 const header_mask: u8 = 0xc8
 
 pub table Button | bit: u8 {
@@ -76,20 +76,50 @@ pub fn Buttons.minus(self, button: Button) -> Buttons {
   Buttons { bits: @bits & ~button.bit }
 }
 
-pub fn Format.is_header(self, byte: u8) -> Bool { (byte & header_mask) == @header_bits }
-
-pub fn Format.is_last_byte(self, byte: u8) -> Bool { not @has_pressure or byte < 128 }
-
 // Whether the byte has the fixed bits that belong at this offset in a packet.
-pub fn Format.allows(self, offset: Int, byte: u8) -> Bool {
-  if offset == 0 { @is_header(byte) } else { offset != @size - 1 or @is_last_byte(byte) }
+pub fn FixedBits.allows(self, offset: Int, byte: u8) -> Bool {
+  not (0 <= offset < max_packet_size) or (byte & @masks[offset]) == @values[offset]
 }
+
+pub fn Format.size(self) -> PacketSize {
+  match self {
+    :mouse => 3
+    :wheel_mouse => 4
+    :touchpad => 5
+    :fine_touchpad => 6
+  }
+}
+
+pub fn Format.fixed_bits(self) -> FixedBits {
+  match self {
+    :mouse => FixedBits { masks: [header_mask, 0, 0, 0, 0, 0], values: [0x08, 0, 0, 0, 0, 0] }
+    :wheel_mouse => FixedBits { masks: [header_mask, 0, 0, 0, 0, 0], values: [0x40, 0, 0, 0, 0, 0] }
+    :touchpad => FixedBits { masks: [header_mask, 0, 0, 0, 0x80, 0], values: [0x88, 0, 0, 0, 0, 0] }
+    :fine_touchpad => FixedBits {
+      masks: [header_mask, 0, 0, 0, 0, 0x80],
+      values: [0xc0, 0, 0, 0, 0, 0],
+    }
+  }
+}
+
+// The values of the header's fixed bits.
+pub fn Format.header_bits(self) -> u8 { @fixed_bits().values[0] }
+
+pub fn Format.has_scroll(self) -> Bool { self is :wheel_mouse | :touchpad }
+
+pub fn Format.has_pressure(self) -> Bool { self is :touchpad | :fine_touchpad }
+
+pub fn Format.allows(self, offset: Int, byte: u8) -> Bool { @fixed_bits().allows(offset, byte) }
+
+pub fn Format.is_header(self, byte: u8) -> Bool { @allows(0, byte) }
+
+pub fn Format.is_last_byte(self, byte: u8) -> Bool { @allows(@size() - 1, byte) }
 
 // No byte is a header in two formats, so one that's known to begin a packet tells its format.
 pub fn Format.with_header(byte: u8) -> Format? {
   claim every format: Format { format.is_header(byte) == (result == format) }
 
-  for format in Format.all {
+  for format in built_in {
     if format.is_header(byte) { return format }
   }
 
@@ -99,20 +129,20 @@ pub fn Format.with_header(byte: u8) -> Format? {
 pub fn Format.can_carry(self, packet: Packet) -> Bool {
   Motion { dx, dy, scroll } = packet.motion
   (self is :fine_touchpad or (-128 <= dx <= 127 and -128 <= dy <= 127))
-    and (@has_scroll or scroll == 0)
-    and (@has_pressure or packet.pressure == 0)
+    and (@has_scroll() or scroll == 0)
+    and (@has_pressure() or packet.pressure == 0)
 }
 
 pub fn Format.encode(self, packet: Packet) -> List<u8> fails DoesNotFit {
   claim fails == (not @can_carry(packet))
-  claim if succeeds { result.size == @size and @decode(result) == packet }
+  claim if succeeds { result.size == @size() and @decode(result) == packet }
   claim if succeeds {
     every offset, byte in result { @allows(offset, byte) }
   }
 
   if not @can_carry(packet) { fail DoesNotFit { format: self } }
   Motion { dx, dy, scroll } = packet.motion
-  header = @header_bits | packet.buttons.bits
+  header = @header_bits() | packet.buttons.bits
   (x, y) = (u8.wrap(dx), u8.wrap(dy))
   match self {
     :mouse => [header, x, y]
@@ -124,15 +154,15 @@ pub fn Format.encode(self, packet: Packet) -> List<u8> fails DoesNotFit {
 
 // Reads a packet's fields. It ignores the fixed bits, which `allows` tests.
 pub fn Format.decode(self, bytes: [u8]) -> Packet {
-  require bytes.size == @size
+  require bytes.size == @size()
 
   motion = if self is :fine_touchpad {
     Motion { dx: i16.wrap(bytes.load_le16(1)), dy: i16.wrap(bytes.load_le16(3)) }
   } else {
-    scroll = if @has_scroll { i8.wrap(bytes[3]) } else { 0 }
+    scroll = if @has_scroll() { i8.wrap(bytes[3]) } else { 0 }
     Motion { dx: i8.wrap(bytes[1]), dy: i8.wrap(bytes[2]), scroll }
   }
 
-  pressure = if @has_pressure { bytes[@size - 1] & 0x7f } else { 0 }
+  pressure = if @has_pressure() { bytes[@size() - 1] & 0x7f } else { 0 }
   Packet { motion, buttons: Buttons { bits: bytes[0] & ~header_mask }, pressure }
 }

@@ -24,9 +24,9 @@ test "a value that a format has no room for is refused" {
 }
 
 test "a mouse has three fixed bits, and a touchpad four" {
-  format = each(Format.all)
+  format = each(built_in)
   var fixed_bits = 0
-  for offset in 0..format.size {
+  for offset in 0..format.size() {
     var allowed = u32(0)
     for byte in 0..256 { allowed += u32(format.allows(offset, u8(byte))) }
     fixed_bits += 8 - allowed.trailing_zeros()

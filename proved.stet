@@ -44,10 +44,10 @@ fn make_call(edit decoder: Decoder, call: Call) {
 // How a packet is sent: its format, the time of each of its bytes, and any tick just before it.
 pub data Sending { format: Format, times: [Duration; max_packet_size], tick: Duration? }
 
-spec fn Sending.last_time(self) -> Duration { @times[@format.size - 1] }
+spec fn Sending.last_time(self) -> Duration { @times[@format.size() - 1] }
 
 spec fn Sending.is_unbroken(self, timing: Timing) -> Bool {
-  every i in 1..@format.size { 0s <= @times[i] - @times[i - 1] < timing.long_pause }
+  every i in 1..@format.size() { 0s <= @times[i] - @times[i - 1] < timing.long_pause }
 }
 
 spec fn Sending.may_follow(self, before: Sending, timing: Timing) -> Bool {
@@ -92,7 +92,7 @@ spec fn last_burst(expected: Format?, timing: Timing, sendings: [Sending]) -> Bu
     expected,
     timing,
   )
-  sending.burst_after(sending.format.size, at_header, timing)
+  sending.burst_after(sending.format.size(), at_header, timing)
 }
 
 // The move events of a clean stream add up to what was sent, whatever its packets hold, and with or
@@ -138,7 +138,7 @@ pub fn decode_clean_stream(
     prove if decoder.has_paused(sending.times[0]) { decoder.may_rest() }
     spec at_header = sending.header_seen_by(decoder)
     prove last_burst(expected, timing, sendings[..i + 1])
-      == sending.burst_after(sending.format.size, at_header, timing)
+      == sending.burst_after(sending.format.size(), at_header, timing)
     if sending.tick is some(now) {
       decoder.tick(now, _ => {})
     }
@@ -152,14 +152,14 @@ pub fn decode_clean_stream(
 }
 
 spec fn Sending.header_seen_by(self, decoder: Decoder) -> Burst {
-  decoder.burst_after(@format.header_bits, @times[0])
+  decoder.burst_after(@format.header_bits(), @times[0])
 }
 
 fn send(edit decoder: Decoder, bytes: [u8], sending: Sending) {
   spec at_header = sending.header_seen_by(old decoder)
-  spec burst = sending.burst_after(sending.format.size, at_header, old decoder.timing)
+  spec burst = sending.burst_after(sending.format.size(), at_header, old decoder.timing)
 
-  proved require bytes.size == sending.format.size and sending.is_unbroken(decoder.timing)
+  proved require bytes.size == sending.format.size() and sending.is_unbroken(decoder.timing)
   proved require every offset, byte in bytes { sending.format.allows(offset, byte) }
   proved require decoder.is_between_packets()
   proved require if decoder.has_paused(sending.times[0]) {
@@ -176,7 +176,7 @@ fn send(edit decoder: Decoder, bytes: [u8], sending: Sending) {
   claim decoder.taken() == (old decoder).taken().after(sending.format.decode(bytes).motion)
   claim decoder.tracker.burst == burst
 
-  proof crowding_lasts(sending, sending.format.size, at_header, decoder.timing)
+  proof crowding_lasts(sending, sending.format.size(), at_header, decoder.timing)
   prove decoder.burst_after(bytes[0], sending.times[0]) == at_header
   prove not sending.burst_after(1, at_header, decoder.timing).is_crowded
   decoder.push(bytes[0], sending.times[0], _ => {})
@@ -198,7 +198,7 @@ fn send(edit decoder: Decoder, bytes: [u8], sending: Sending) {
 // The limits on pauses are in terms of Burst, so a slip there could quietly leave most streams out.
 // This says without it that a stream with no hiccup meets both, and that any two aren't a crowd.
 pub proof fn limits_allow_few_hiccups(expected: Format?, timing: Timing, sendings: [Sending]) {
-  spec hiccups = sendings.sum(sending => sending.hiccups(sending.format.size, timing))
+  spec hiccups = sendings.sum(sending => sending.hiccups(sending.format.size(), timing))
   spec burst = last_burst(expected, timing, sendings)
 
   claim if hiccups == 0 { not burst.could_be_damaged() }

@@ -46,10 +46,10 @@ pub fn Hand.next(edit self, format: Format) -> Packet {
   @y.drift()
   @pressure.drift()
 
-  scroll = if format.has_scroll and @rng.below(12) == 0 { i8(@rng.between(-2, 2)) } else { 0 }
+  scroll = if format.has_scroll() and @rng.below(12) == 0 { i8(@rng.between(-2, 2)) } else { 0 }
   gain: i16 = if format is :fine_touchpad { 4 } else { 1 }
   motion = Motion { dx: @jitter(@x.value * gain), dy: @jitter(@y.value * gain), scroll }
-  pressure = if format.has_pressure { u8(@pressure.value) } else { 0 }
+  pressure = if format.has_pressure() { u8(@pressure.value) } else { 0 }
   Packet { motion, buttons: @buttons, pressure }
 }
 

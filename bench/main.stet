@@ -1,5 +1,5 @@
 // Times the decoder on ten million bytes of each kind of stream, which is hours of a busy mouse.
-import formats { Format }
+import formats { Format, built_in }
 import random
 import realigner { Decoder }
 import simulator { Device, Hand, Pace, TimedByte }
@@ -26,7 +26,7 @@ fn time(name: Str, stream: [TimedByte]) {
 }
 
 fn main() {
-  for format in Format.all { time(format.name, by_hand(format)) }
+  for format in built_in { time(format.name, by_hand(format)) }
   time("mouse, no pauses", by_hand(:mouse, Pace { between_packets: 1ms }))
 
   var rng = random.new(1)

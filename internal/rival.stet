@@ -75,21 +75,21 @@ pub spec fn Rival.rests_on_hiccups(self, burst: Burst) -> Bool {
       start = if pauses == 1 { burst.last_hiccup } else { burst.earlier_hiccup }
       1 <= pauses <= 2
         and byte_count == burst.size - burst.last_hiccup
-        and byte_count <= format.size
-        and burst.last_hiccup - start <= format.size
+        and byte_count <= format.size()
+        and burst.last_hiccup - start <= format.size()
         and if fits_burst {
-          start < format.size and burst.has_early_hiccup and not burst.has_pause_between_packets
+          start < format.size() and burst.has_early_hiccup and not burst.has_pause_between_packets
         }
     }
   }
 }
 
 fn Opening.could_end(self, format: Format) -> Bool {
-  @size < format.size and format.is_last_byte(@last)
+  @size < format.size() and format.is_last_byte(@last)
 }
 
-fn Streak.is_whole(self) -> Bool { @byte_count == @format.size }
+fn Streak.is_whole(self) -> Bool { @byte_count == @format.size() }
 
 fn Streak.goes_on_with(self, byte: u8) -> Bool {
-  @byte_count < @format.size and @format.allows(@byte_count, byte)
+  @byte_count < @format.size() and @format.allows(@byte_count, byte)
 }

@@ -4,7 +4,7 @@
 // rules a reading out. A reading's whole state is a bit and two bytes, and the bytes of one
 // format's readings share a word, so that a single addition updates them all.
 
-import ../formats { Format, max_packet_size }
+import ../formats { Format, max_packet_size, built_in }
 
 // The longest run that can be scored.
 pub const max_run = 4 * max_packet_size
@@ -20,7 +20,7 @@ const margin = 8
 pub const pauses_to_overrule = 3
 
 // A reading whose first packet begins `start` bytes into the run.
-pub data Reading { format: Format, start: Int } where 0 <= start < format.size
+pub data Reading { format: Format, start: Int } where 0 <= start < format.size()
 
 // A reading's number, which is `8 * Int(format) + start`.
 type Lane = Int where 0 <= it < 32
@@ -52,7 +52,7 @@ pub fn Scores.restart(edit self) { self = Scores { recent: @recent } }
 pub fn Scores.add(edit self, byte: u8, follows_pause: Bool) {
   require @size < max_run
   claim every format: Format {
-    is_inside = follows_pause and old @size % format.size != 0
+    is_inside = follows_pause and old @size % format.size() != 0
     if (old self).has_exact_counts(format) {
       @has_exact_counts(format)
         and @most_inside(format) <= (old self).most_inside(format) + Int(is_inside)
@@ -74,7 +74,7 @@ pub fn Scores.add(edit self, byte: u8, follows_pause: Bool) {
 // The byte is a header in one of the format's readings, and data in the rest.
 inline fn Scores.add_points(edit self, format: Format, byte: u8, header_ones: Rows) {
   // This is the same field of the packet before.
-  earlier = u8.wrap(@recent >> (8 * (format.size - 1)))
+  earlier = u8.wrap(@recent >> (8 * (format.size() - 1)))
   as_data = max(speed_points[byte], change_points[byte -% earlier])
   as_header: Points = if byte == earlier { 8 } else { 3 }  // Buttons seldom change.
 
@@ -86,17 +86,17 @@ inline fn Scores.add_points(edit self, format: Format, byte: u8, header_ones: Ro
 inline fn Scores.count_pause(edit self) {
   claim every format: Format {
     (before, after) = (old @pauses[Int(format)], @pauses[Int(format)])
-    has_counted(before, after, @size % format.size)
+    has_counted(before, after, @size % format.size())
   }
 
   spec before = @pauses
   for row, one in boundaries[@size].ones { @pauses[row] +%= one }
   prove every format: Format {
-    has_counted(before[Int(format)], @pauses[Int(format)], @size % format.size)
+    has_counted(before[Int(format)], @pauses[Int(format)], @size % format.size())
   } by {
-    prove boundaries[@size].ones[Int(format)] == u64(1) << (8 * (@size % format.size))
+    prove boundaries[@size].ones[Int(format)] == u64(1) << (8 * (@size % format.size()))
 
-    counts_one(before[Int(format)], @size % format.size)
+    counts_one(before[Int(format)], @size % format.size())
   }
 }
 
@@ -192,12 +192,12 @@ spec fn byte_at(word: u64, index: Int) -> Int {
 // Returns the reading that has just completed a packet and clearly leads all the others, if any.
 pub fn Scores.leader(self) -> Reading? {
   claim if result is some(reading) {
-    @size >= reading.format.size and reading.start == @size % reading.format.size
+    @size >= reading.format.size() and reading.start == @size % reading.format.size()
   }
 
-  for format in Format.all {
-    if @size < format.size { break }
-    start = @size % format.size
+  for format in built_in {
+    if @size < format.size() { break }
+    start = @size % format.size()
     lane = 8 * Int(format) + start
     if @is_alive(lane) and @all_rivals(lane, rival => @score(lane) - @score(rival) >= margin) {
       return Reading { format, start }
@@ -279,8 +279,8 @@ const boundaries = all_boundaries()
 fn all_boundaries() -> [Boundary; max_run + 1] {
   var all = [Boundary { lanes: 0, ones: [0; 4] }; max_run + 1]
   for position in 0..=max_run {
-    for format in Format.all {
-      start = position % format.size
+    for format in built_in {
+      start = position % format.size()
       all[position].lanes |= u32(1) << (8 * Int(format) + start)
       all[position].ones[Int(format)] = u64(1) << (8 * start)
     }
@@ -291,8 +291,10 @@ fn all_boundaries() -> [Boundary; max_run + 1] {
 
 fn lanes_of(is_chosen: fn(Format) -> Bool) -> u32 {
   var lanes = u32(0)
-  for format in Format.all {
-    if is_chosen(format) { lanes |= ((u32(1) << format.size) - 1) << (8 * Int(format)) }
+  for format in built_in {
+    if is_chosen(format) {
+      lanes |= ((u32(1) << format.size()) - 1) << (8 * Int(format))
+    }
   }
 
   lanes

@@ -95,8 +95,8 @@ fn plain_fit(run: Run, reading: Reading) -> Fit {
   bytes = concat([run.before[..], run.samples.map(sample => sample.byte)])
   var is_possible = true, pauses = 0, score = 0
   for at, sample in run.samples {
-    offset = (at - start).floor_mod(format.size)
-    earlier = bytes[run.before.size + at - format.size]
+    offset = (at - start).floor_mod(format.size())
+    earlier = bytes[run.before.size + at - format.size()]
     if not format.allows(offset, sample.byte) { is_possible = false }
     if offset == 0 {
       score += if sample.byte == earlier { 7 } else { 2 }
@@ -107,15 +107,15 @@ fn plain_fit(run: Run, reading: Reading) -> Fit {
   }
 
   if run.ends_in_long_pause {
-    if (run.samples.size - start) % format.size == 0 { pauses += 1 } else { is_possible = false }
+    if (run.samples.size - start) % format.size() == 0 { pauses += 1 } else { is_possible = false }
   }
 
   Fit { reading, is_possible, pauses, score: score + 6 * pauses }
 }
 
 fn plain_fits(run: Run) -> List<Fit> {
-  Format.all.flat_map(format => {
-    List.filled_by(format.size, start => plain_fit(run, Reading { format, start }))
+  built_in.flat_map(format => {
+    List.filled_by(format.size(), start => plain_fit(run, Reading { format, start }))
   })
 }
 
@@ -142,23 +142,23 @@ fn plain_leader(fits: [Fit], size: Int) -> Reading? {
     Reading { format, start } = fit.reading
     fit.is_possible
       and size > start
-      and (size - start) % format.size == 0
+      and (size - start) % format.size() == 0
       and rivals_of(fit, fits).all(rival => fit.score - rival.score >= 8)
   })?.reading
 }
 
 // Something like packets of some format, since random bytes would soon rule out every reading.
 fn random_run(edit rng: random.Rng) -> Run {
-  format = Format.all[rng.below(4)]
-  (start, size) = (rng.below(2) * rng.below(format.size), rng.below(max_run + 1))
-  likely = [u8(0), 0xfe, 0x09, 0x41, format.header_bits, u8(rng.below(256))]
+  format = built_in[rng.below(4)]
+  (start, size) = (rng.below(2) * rng.below(format.size()), rng.below(max_run + 1))
+  likely = [u8(0), 0xfe, 0x09, 0x41, format.header_bits(), u8(rng.below(256))]
   data_byte = likely[rng.below(likely.size)]
-  pause_offset = rng.below(format.size + 1)
+  pause_offset = rng.below(format.size() + 1)
 
   var samples = List<Sample>()
   for at in 0..size {
-    offset = (at + start) % format.size
-    byte = if offset == 0 { format.header_bits } else { data_byte +% u8(rng.below(4).pow(2)) }
+    offset = (at + start) % format.size()
+    byte = if offset == 0 { format.header_bits() } else { data_byte +% u8(rng.below(4).pow(2)) }
     samples.push(Sample {
       byte: if rng.below(12) == 0 { u8(rng.below(256)) } else { byte },
       follows_pause: (offset == pause_offset) != (rng.below(10) == 0),

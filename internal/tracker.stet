@@ -122,7 +122,7 @@ pub fn Tracker.add(edit self, byte: u8, follows_pause: Bool, listener: fn(Event)
   @byte_count += 1
   prove if stays_clean { @track == old @track and @byte_count == old @byte_count + 1 }
   prove if stays_clean and @format() is some(format) {
-    old @scores.size % format.size == old @byte_count
+    old @scores.size % format.size() == old @byte_count
   }
 
   prove if stays_clean and @format() is some(format) {
@@ -131,7 +131,7 @@ pub fn Tracker.add(edit self, byte: u8, follows_pause: Bool, listener: fn(Event)
 
   prove if stays_clean { @is_clean() }
   match @track {
-    some(track) => if @byte_count == track.format.size { @end_packet(track, listener) }
+    some(track) => if @byte_count == track.format.size() { @end_packet(track, listener) }
     none => @search(listener)
   }
 }
@@ -148,8 +148,8 @@ fn Tracker.yield_to(edit self, format: Format, listener: fn(Event)) {
   claim if (old self).is_empty() { @is_empty() }
 
   // A search's packets are kept if the rival has seen them all.
-  if @track is none and @byte_count < pauses_to_overrule * format.size {
-    @follow(Reading { format, start: @byte_count % format.size })
+  if @track is none and @byte_count < pauses_to_overrule * format.size() {
+    @follow(Reading { format, start: @byte_count % format.size() })
   }
 
   guess = Track { format, trust: :guessed }
@@ -189,7 +189,7 @@ pub fn Tracker.end_burst(edit self, listener: fn(Event)) {
 }
 
 fn Tracker.end_packet(edit self, track: Track, listener: fn(Event)) {
-  proved require @track == track and @is_valid_after_byte() and @byte_count == track.format.size
+  proved require @track == track and @is_valid_after_byte() and @byte_count == track.format.size()
   claim @is_valid()
   claim if (old self).is_clean() {
     @is_clean()
@@ -287,18 +287,18 @@ fn Tracker.search(edit self, listener: fn(Event)) {
 }
 
 fn Tracker.follow(edit self, reading: Reading) {
-  proved require @byte_count <= max_search and reading.start == @byte_count % reading.format.size
+  proved require @byte_count <= max_search and reading.start == @byte_count % reading.format.size()
   proved require @held_count < max_held
   claim @held_count <= max_waiting
 
   Reading { format, start } = reading
-  packet_count = @byte_count / format.size
+  packet_count = @byte_count / format.size()
 
   // If the new reading begins just where the old one ended, no byte was lost between them.
   if start > 0 or @held_count + packet_count > max_waiting { @held_count = 0 }
   for index in 0..packet_count {
-    at = start + index * format.size
-    @hold(format.decode(@bytes[at..at + format.size]))
+    at = start + index * format.size()
+    @hold(format.decode(@bytes[at..at + format.size()]))
   }
 
   // The trial will only vouch for the alignment after these packets, and another byte may have been
@@ -343,7 +343,7 @@ fn Tracker.begin_search(edit self, listener: fn(Event)) {
 // The claims above are written in terms of these definitions, which are never compiled.
 
 pub spec fn Tracker.is_valid(self) -> Bool {
-  @is_valid_after_byte() and @byte_count < (@track?.format.size else max_search)
+  @is_valid_after_byte() and @byte_count < (@track?.format.size() else max_search)
 }
 
 // The byte that has just been added may have filled a packet or a search.
@@ -353,7 +353,7 @@ spec fn Tracker.is_valid_after_byte(self) -> Bool {
   @held_count < max_held and @byte_count <= max_search and match @track {
     some(track) => {
       0 <= on_trial < max_trial_packets
-        and @scores.size == on_trial * track.format.size + @byte_count
+        and @scores.size == on_trial * track.format.size() + @byte_count
         and (is_lost or track.trust is not :guessed)
     }
     none => @scores.size == @byte_count and @waiting == 0 and is_lost
@@ -426,7 +426,7 @@ pub spec fn Tracker.has_taken(self, before: Tracker, format: Format, byte: u8) -
   bytes = before.pending() + [byte]
   @is_clean()
     and @format() == format
-    and if bytes.size == format.size {
+    and if bytes.size == format.size() {
       @pending().size == 0 and @taken() == before.taken().after(format.decode(bytes).motion)
     } else {
       @pending() == bytes and @taken() == before.taken()

@@ -11,7 +11,7 @@ proof fn crowding_lasts(sending: Sending, count: Int, at_header: Burst, timing: 
 }
 
 proof fn stream_counts_hiccups(expected: Format?, timing: Timing, sendings: [Sending]) {
-  spec hiccups = sendings.sum(sending => sending.hiccups(sending.format.size, timing))
+  spec hiccups = sendings.sum(sending => sending.hiccups(sending.format.size(), timing))
 
   claim hiccups >= 0 and last_burst(expected, timing, sendings).has_had_at_most(hiccups)
 

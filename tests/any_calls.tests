@@ -22,7 +22,7 @@ test "the rules about buttons always hold, and a long pause puts everything righ
       }
       :packets(other, seed) => {
         events.append(feed(edit decoder, after(now, sent(by_hand(seed, other, 12), other))))
-        now += 12 * (5 + other.size) * 1ms
+        now += 12 * (5 + other.size()) * 1ms
       }
       :tick(gap) => {
         now += gap * 1ms

@@ -1,6 +1,6 @@
 // Any stroke at any steady pace, even one that says nothing about where the packets begin. The
 // pointer may then stop or stray, but nothing may be clicked.
-import formats { Format }
+import formats { Format, built_in }
 import random
 import simulator { Device, Pace }
 import ./helpers { check_clicks_and_format, decode, slow_line, sparse, timed, untimed, without }
@@ -35,7 +35,7 @@ test "one lost byte causes no click and no false format event" (seed: Int) {
 test "nor does a change of format" (seed: Int) {
   var rng = random.new(seed)
   for _ in 0..300 {
-    (from, to) = (Format.all[rng.below(4)], Format.all[rng.below(4)])
+    (from, to) = (built_in[rng.below(4)], built_in[rng.below(4)])
     before = any_stroke(edit rng, from, rng.between(1, 5))
     after = any_stroke(edit rng, to, rng.between(1, 20))
     var device = Device { format: from, pace: all_paces[rng.below(all_paces.size)] }

@@ -10,7 +10,7 @@ test "a stroke that's missing the start of its first packet reports nothing fals
   for _ in 0..200 {
     scene = any_scene(edit rng)
     stream = scene.stream()
-    for missing in 1..scene.format.size {
+    for missing in 1..scene.format.size() {
       events = scene.decode(stream[missing..])
       check_clicks_and_format(events, scene.packets, scene.format)
 
@@ -43,7 +43,7 @@ test "a stroke that's missing the start of its first packet loses at most eight"
   for _ in 0..200 {
     scene = any_scene(edit rng)
     stream = scene.stream()
-    for missing in 1..scene.format.size {
+    for missing in 1..scene.format.size() {
       expect moves_in(scene.decode(stream[missing..])).size >= moves_of(scene.packets).size - 8
     }
   }

@@ -1,5 +1,5 @@
 // Streams from which nothing is lost.
-import formats { Buttons, Format, Motion, Packet, Pressure }
+import formats { Buttons, Format, Motion, Packet, Pressure, built_in }
 import realigner { Decoder, Event, Timing }
 import simulator { Device, Pace, TimedByte }
 import ./helpers {
@@ -34,9 +34,9 @@ data Burst { format: Format, strokes: List<Stroke> }
 type Repeats = Int where 1 <= it <= 12
 
 fn packet_of(stroke: Stroke, format: Format) -> Packet {
-  var bytes = concat([[format.header_bits | stroke.buttons.bits], stroke.fields[..], [0]])
-  if format.has_pressure { bytes[format.size - 1] = stroke.pressure }
-  format.decode(bytes[..format.size])
+  var bytes = concat([[format.header_bits() | stroke.buttons.bits], stroke.fields[..], [0]])
+  if format.has_pressure() { bytes[format.size() - 1] = stroke.pressure }
+  format.decode(bytes[..format.size()])
 }
 
 test "any movement is reported exactly, in any formats and at any pace" (bursts: List<Burst>) {
@@ -71,11 +71,11 @@ test "movement that looks like a header for ever is reported in doubt, eight pac
 }
 
 test "ordinary movement is one packet late" {
-  format = each(Format.all)
+  format = each(built_in)
   var decoder = Decoder.new(format), moves = 0
   for index, timed_byte in sent(List.filled(20, moving(2, -1)), format, each(timed, untimed)) {
     moves += moves_in(feed(edit decoder, [timed_byte])).size
-    packets = (index + 1) / format.size
+    packets = (index + 1) / format.size()
     expect packets < 3 or moves == packets - 1
   }
 }
@@ -96,7 +96,7 @@ test "timestamps from a coarse clock cost no movement" (seed: Int, format: Forma
 test "a host that reads in batches can turn short pauses off" (seed: Int, format: Format) {
   packets = by_hand(seed, format, 200)
   var decoder = Decoder.new(timing: Timing { short_pause: 20ms, long_pause: 20ms })
-  period = (5 + format.size) * 1ms
+  period = (5 + format.size()) * 1ms
 
   // Each batch ends just after a header.
   stream = sent(packets, format).map(sample => {

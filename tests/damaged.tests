@@ -1,5 +1,5 @@
 // Streams that lose bytes.
-import formats { Format, Motion }
+import formats { Format, Motion, built_in }
 import random
 import realigner { Decoder }
 import simulator { TimedByte }
@@ -27,10 +27,10 @@ test "a lost byte ends a drag, and costs three packets" {
 }
 
 test "whichever byte is lost, nothing false is reported and little is missed" (seed: Int) {
-  format = each(Format.all)
+  format = each(built_in)
   packets = by_hand(seed, format, 40)
   stream = sent(packets, format)
-  for index in 5 * format.size..30 * format.size {
+  for index in 5 * format.size()..30 * format.size() {
     events = decode(without(stream, index))
     expect is_within(moves_in(events), moves_of(packets))
     expect is_within(presses_in(events), presses_of(packets))
@@ -72,7 +72,7 @@ test "without pauses, that alignment stays in doubt and clicks nothing" {
 
 test "a stream can be joined in the middle of a packet" (seed: Int, format: Format) {
   packets = by_hand(seed, format, 30)
-  events = decode(sent(packets, format)[each(1..format.size)..])
+  events = decode(sent(packets, format)[each(1..format.size())..])
   expect is_within(moves_in(events), moves_of(packets))
   expect moves_in(events).size >= moves_of(packets).size - 8
   expect formats_in(events) == [format]
@@ -80,11 +80,11 @@ test "a stream can be joined in the middle of a packet" (seed: Int, format: Form
 
 // The second loss can rule out the true reading, or make a wrong one right from then on.
 test "two lost bytes don't turn steady movement into a click" {
-  format = each(Format.all)
-  mimic = i16(i8.wrap(format.header_bits | 2))
+  format = each(built_in)
+  mimic = i16(i8.wrap(format.header_bits() | 2))
   stream =
     sent(List.filled(14, each(moving(1, mimic), moving(mimic, 1), moving(mimic, mimic))), format)
-  for first in 4 * format.size..5 * format.size {
+  for first in 4 * format.size()..5 * format.size() {
     for second in first..stream.size - 1 {
       expect presses_in(decode(without(without(stream, first), second))).is_empty()
     }

@@ -1,5 +1,5 @@
 // Devices that change their format with no pause to show it.
-import formats { Format, Packet }
+import formats { Format, Packet, built_in }
 import realigner { Decoder }
 import simulator { Device, Pace, TimedByte }
 import ./helpers {
@@ -22,7 +22,7 @@ fn switching(
 }
 
 test "a change of format is announced, and costs none of a gentle movement" {
-  (from, to) = (each(Format.all), each(Format.all))
+  (from, to) = (each(built_in), each(built_in))
   packets = List.filled_by(24, i => moving(i16(i % 5), -2))
   events = decode(switching(from, packets[..12], to, packets[12..], each(timed, untimed)))
   expect formats_in(events) == if from == to { [from] } else { [from, to] }
@@ -43,7 +43,7 @@ test "a change is noticed whatever the hand is doing, even if a byte is lost" (
 ) {
   (before, after) = (by_hand(seed, from, 20), by_hand(seed ^ 1, to, 20))
   stream = switching(from, before, to, after, timed)
-  for lost in 18 * from.size..20 * from.size + 2 * to.size {
+  for lost in 18 * from.size()..20 * from.size() + 2 * to.size() {
     events = decode(without(stream, lost))
     expect formats_in(events) == if from == to { [from] } else { [from, to] }
     expect is_within(presses_in(events), presses_of(before + after))

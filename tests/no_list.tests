@@ -1,5 +1,5 @@
 // A decoder with no list has to give just the events that it gave before there were lists.
-import formats { Format }
+import formats { Format, built_in }
 import random
 import realigner { Decoder }
 import simulator { Device, TimedByte }
@@ -10,7 +10,7 @@ import ./scenes { any_stroke }
 fn rough_stream(edit rng: random.Rng) -> List<TimedByte> {
   var device = Device { format: :mouse }
   for _ in 0..20 {
-    if rng.chance(0.3) { device.format = Format.all[rng.below(4)] }
+    if rng.chance(0.3) { device.format = built_in[rng.below(4)] }
     if rng.chance(0.5) { device.rest(1s) }
     device.pace = [timed, timed, untimed, slow_line, sparse][rng.below(5)]
     for packet in any_stroke(edit rng, device.format, rng.between(1, 30)) { device.send(packet) }
@@ -25,7 +25,7 @@ fn rough_stream(edit rng: random.Rng) -> List<TimedByte> {
 test "with no list, every event is as it was" {
   var rng = random.new(1), count = 0, hash = u64(0)
   for _ in 0..500 {
-    var decoder = Decoder.new(if rng.chance(0.5) { Format.all[rng.below(4)] } else { none })
+    var decoder = Decoder.new(if rng.chance(0.5) { built_in[rng.below(4)] } else { none })
     for sample in rough_stream(edit rng) {
       hash = mixed(hash, "byte")
       for event in feed(edit decoder, [sample]) {

@@ -1,5 +1,5 @@
 // Long pauses, and the clock.
-import formats { Format, Motion }
+import formats { Format, Motion, built_in }
 import realigner { Decoder, Event, TimeWentBack, Timing }
 import simulator { TimedByte }
 import ./helpers {
@@ -7,9 +7,9 @@ import ./helpers {
 }
 
 test "a packet can span a gap that's just short of a long pause, and no more" {
-  format = each(Format.all)
+  format = each(built_in)
   stream = sent([moving(1, 2)], format)
-  index = each(1..format.size)
+  index = each(1..format.size())
   expect moves_in(decode(paused_at(stream, index, 20ms - 1us))) == [Motion { dx: 1, dy: 2 }]
   expect moves_in(decode(paused_at(stream, index, 20ms))).is_empty()
 }

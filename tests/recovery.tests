@@ -1,5 +1,5 @@
 // Lost bytes where the pauses are no help, or where there are many.
-import formats { Button, Buttons, Format, Packet }
+import formats { Button, Buttons, Format, Packet, built_in }
 import random
 import realigner { Decoder }
 import simulator { Device, Hand, Pace }
@@ -8,12 +8,12 @@ import ./helpers {
 }
 
 test "without pauses, a gentle movement and its clicks soon come again after a lost byte" {
-  format = each(Format.all)
+  format = each(built_in)
   packets = List.filled_by(24, i => moving(i16(i % 5), -2, if i == 18 { [:left] } else { [] }))
   stream = sent(packets, format, each(untimed, slow_line))
-  for lost in 0..10 * format.size {
+  for lost in 0..10 * format.size() {
     events = decode(without(stream, lost))
-    later = moves_of(packets[lost / format.size + 3..])
+    later = moves_of(packets[lost / format.size() + 3..])
     expect moves_in(events).last_items(later.size) == later
     expect presses_in(events) == [:left]
   }
@@ -40,7 +40,7 @@ fn clicks_of_mouse(pace: Pace, loss: F64) -> Clicks {
     held = packet.buttons
     device.send(packet)
     received = replace(edit device.stream, []).filter(_ => not rng.chance(loss))
-    clicks.losses += Format.mouse.size - received.size
+    clicks.losses += Format.mouse.size() - received.size
     for button in presses_in(feed(edit decoder, received)) {
       clicks.reported += 1
       if owed[Int(button)] == 0 { clicks.wrong += 1 } else { owed[Int(button)] -= 1 }

@@ -1,5 +1,5 @@
 // Draws awkward strokes, and the decoders that they're sent to.
-import formats { Button, Buttons, Format, Packet }
+import formats { Button, Buttons, Format, Packet, built_in }
 import random
 import realigner { Decoder, Event }
 import simulator { Pace, TimedByte }
@@ -47,7 +47,7 @@ pub const paces = [
 
 // The stroke has at least two packets, since a lone one can be misread.
 pub fn any_scene(edit rng: random.Rng) -> Scene {
-  (format, other) = (Format.all[rng.below(4)], Format.all[rng.below(4)])
+  (format, other) = (built_in[rng.below(4)], built_in[rng.below(4)])
   history = [History.fresh, :expecting(other), :rested(other), :finished(other)][rng.below(4)]
   size = if rng.chance(0.5) { rng.between(2, 5) } else { rng.between(6, 20) }
   Scene {
@@ -65,7 +65,7 @@ pub fn any_stroke(edit rng: random.Rng, format: Format, size: Size) -> List<Pack
     return copy by_hand(rng.below(1 << 30), format, 20 + size)[20..]
   }
 
-  mimicked = Format.all[rng.below(4)]
+  mimicked = built_in[rng.below(4)]
   var cycle = List<Packet>()
   for _ in 0..[1, 1, 2, 3, size][rng.below(5)] {
     cycle.push(awkward_packet(edit rng, format, mimicked))
@@ -76,10 +76,10 @@ pub fn any_stroke(edit rng: random.Rng, format: Format, size: Size) -> List<Pack
 
 // Most of its bytes pass for headers of the mimicked format, which keeps a wrong reading alive.
 fn awkward_packet(edit rng: random.Rng, format: Format, mimicked: Format) -> Packet {
-  var bytes: List<u8> = [format.header_bits | u8(rng.chance(0.2))]
-  for _ in 1..format.size {
+  var bytes: List<u8> = [format.header_bits() | u8(rng.chance(0.2))]
+  for _ in 1..format.size() {
     byte = u8(rng.below(256))
-    bytes.push(if rng.chance(0.7) { mimicked.header_bits | (byte & 0x37) } else { byte })
+    bytes.push(if rng.chance(0.7) { mimicked.header_bits() | (byte & 0x37) } else { byte })
   }
 
   format.decode(bytes)

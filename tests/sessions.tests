@@ -1,5 +1,5 @@
 // A lost byte in the middle of a session, with buttons held through the rests around it.
-import formats { Button, Buttons, Format, Packet }
+import formats { Button, Buttons, Format, Packet, built_in }
 import random
 import realigner { Decoder, Event }
 import simulator { Pace }
@@ -74,7 +74,7 @@ fn Session.check_clicks_work(edit self) {
 
 fn any_session(edit rng: random.Rng) -> Session {
   buttons = Button.all.filter(button => rng.chance(if button is :left { 0.8 } else { 0.15 }))
-  Session.new(Format.all[rng.below(4)], paces[rng.below(paces.size)], buttons)
+  Session.new(built_in[rng.below(4)], paces[rng.below(paces.size)], buttons)
 }
 
 // Half of these leave the buttons as they are, so that a drag goes on all through them.
@@ -97,7 +97,7 @@ test "whichever byte is lost, nothing is clicked twice, and the later strokes ar
     start = any_session(edit rng)
     damaged = next_stroke(edit rng, start.format, start.held)
     next = next_stroke(edit rng, start.format, damaged[damaged.size - 1].buttons)
-    for lost in 0..damaged.size * start.format.size {
+    for lost in 0..damaged.size * start.format.size() {
       var session = copy start
       moves = moves_in(session.stroke(damaged, lost))
 
@@ -115,7 +115,7 @@ test "every click of a hand is reported in the stroke after a damaged one" (seed
     start = any_session(edit rng)
     damaged = next_stroke(edit rng, start.format, start.held)
     next = [Packet {}] + by_hand(rng.below(1 << 30), start.format, 30)
-    for lost in 0..damaged.size * start.format.size {
+    for lost in 0..damaged.size * start.format.size() {
       var session = copy start
       _ = session.stroke(damaged, lost)
       expect presses_in(session.stroke(next)) == presses_of(next)
@@ -124,12 +124,12 @@ test "every click of a hand is reported in the stroke after a damaged one" (seed
 }
 
 test "a drag outlasts a rest, and a byte that's lost after one ends it for good" {
-  format = each(Format.all)
+  format = each(built_in)
   drag = List.filled(8, moving(2, 1, [:left]))
   var session = Session.new(format, timed, [:left])
   expect session.stroke(drag).all(event => event is :move(_))
 
-  expect session.stroke(drag, lost: each(0..8 * format.size)).has(:release(:left))
+  expect session.stroke(drag, lost: each(0..8 * format.size())).has(:release(:left))
   expect presses_in(session.stroke(drag)).is_empty() and not session.is_down(:left)
   session.check_clicks_work()
 }

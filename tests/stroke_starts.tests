@@ -1,5 +1,5 @@
 // Strokes whose beginning is missing, and whole ones that look like them.
-import formats { Format, Motion, Packet }
+import formats { Format, Motion, Packet, built_in }
 import realigner { Event }
 import simulator { Device, Pace, TimedByte }
 import ./helpers {
@@ -10,7 +10,7 @@ import ./helpers {
 fn steady(format: Format, dx: i16, dy: i16, count: Size) -> List<Packet> {
   List.filled(count, Packet {
     ..moving(dx, dy),
-    pressure: if format.has_pressure { 69 } else { 0 },
+    pressure: if format.has_pressure() { 69 } else { 0 },
   })
 }
 
@@ -27,7 +27,7 @@ fn after_rest(
   device.rest(500ms)
   device.format = format
   for packet in stroke { device.send(packet) }
-  device.stream[..10 * before.size] + device.stream[10 * before.size + missing..]
+  device.stream[..10 * before.size()] + device.stream[10 * before.size() + missing..]
 }
 
 const first_ten = List.filled(10, Motion { dx: 1 })
@@ -50,7 +50,7 @@ test "a fine touchpad that loses a stroke's first byte doesn't scroll" {
 }
 
 test "a stroke can lose its first byte at any steady speed" {
-  (format, dy) = (each(Format.all), each(-40, -10, -1, 0, 3, 10, 40, 66))
+  (format, dy) = (each(built_in), each(-40, -10, -1, 0, 3, 10, 40, 66))
   for dx in -127..=127 { check_steady_stroke(format, i16(dx), i16(dy)) }
 }
 
