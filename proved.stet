@@ -12,12 +12,12 @@ import ./realigner { Decoder, Timing }
 
 pub type Call = push(u8, Duration) | tick(Duration) | finish | deadline | alignment | format
 
-pub fn make_any_calls(expected: Format?, timing: Timing, calls: [Call]) {
+pub fn make_any_calls(expected: Format?, timing: Timing, formats: [Format], calls: [Call]) {
   claim never panics
   claim never allocates
   claim terminates
 
-  var decoder = Decoder.new(expected, timing)
+  var decoder = Decoder.new(expected, timing, formats) catch _ { return }
   for call in calls { make_call(edit decoder, call) }
 }
 
@@ -127,10 +127,10 @@ pub fn decode_clean_stream(
     invariant decoder.taken() == Distance.of(packets[..i])
     invariant decoder.tracker.burst == last_burst(expected, timing, sendings[..i])
     invariant if i == 0 {
-      decoder.last_byte is none and decoder.tracker.last_format() == expected
+      decoder.last_byte is none and decoder.format() == expected
     } else {
       decoder.last_byte == sendings[i - 1].last_time()
-        and decoder.tracker.format() == sendings[i - 1].format
+        and decoder.tracker.format() == decoder.listed(sendings[i - 1].format)
     }
 
     prove not last_burst(expected, timing, sendings[..i + 1]).is_crowded
@@ -165,14 +165,15 @@ fn send(edit decoder: Decoder, bytes: [u8], sending: Sending) {
   proved require if decoder.has_paused(sending.times[0]) {
     decoder.may_rest()
   } else {
-    decoder.tracker.format() == sending.format
+    decoder.tracker.format() == decoder.listed(sending.format)
   }
 
   proved require if decoder.last_byte is some(last) { sending.times[0] >= last }
   proved require not burst.is_crowded
 
   claim succeeds and decoder.is_between_packets() and decoder.timing == old decoder.timing
-  claim decoder.last_byte == sending.last_time() and decoder.tracker.format() == sending.format
+  claim decoder.last_byte == sending.last_time()
+    and decoder.tracker.format() == decoder.listed(sending.format)
   claim decoder.taken() == (old decoder).taken().after(sending.format.decode(bytes).motion)
   claim decoder.tracker.burst == burst
 
@@ -183,7 +184,8 @@ fn send(edit decoder: Decoder, bytes: [u8], sending: Sending) {
   last = bytes.size - 1
   for i in 1..last {
     invariant decoder.timing == old decoder.timing and decoder.last_byte == sending.times[i - 1]
-    invariant decoder.tracker.is_clean() and decoder.tracker.format() == sending.format
+    invariant decoder.tracker.is_clean()
+      and decoder.tracker.format() == decoder.listed(sending.format)
     invariant decoder.tracker.pending() == bytes[..i] and decoder.taken() == (old decoder).taken()
     invariant decoder.tracker.burst == sending.burst_after(i, at_header, decoder.timing)
 

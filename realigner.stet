@@ -5,14 +5,16 @@
 
 pub module
 
-import ./formats { Format }
+import ./formats { Format, built_in }
 import ./internal/burst { Burst }
 import ./internal/distance { Distance }
 import ./internal/reporter
+import ./internal/roster { Listed, Roster }
 import ./internal/tracker { Tracker }
 
 pub type Event = reporter.Event
 pub type Alignment = reporter.Alignment
+pub type BadList = roster.BadList
 
 // A gap between two bytes of at least short_pause suggests that a packet begins, so it should be
 // longer than the gaps inside one, as the timestamps show them. One of at least long_pause always
@@ -40,16 +42,25 @@ pub type Decoder {
 
 // If you know the format that the device starts in, pass it, and its very first click will count,
 // unless that packet also moves so fast that it could be noise.
-pub fn Decoder.new(expected: Format? = none, timing: Timing = Timing {}) -> Decoder {
-  claim result.may_rest() and result.taken() == Distance.of([])
+//
+// The decoder reads only the formats that are listed. If there's just one, it's the expected one.
+pub fn Decoder.new(
+  expected: Format? = none,
+  timing: Timing = Timing {},
+  formats: [Format] = built_in,
+) -> Decoder fails BadList {
+  claim if succeeds { result.may_rest() and result.taken() == Distance.of([]) }
 
-  Decoder { timing, tracker: Tracker.new(expected) }
+  listed = Roster.of(formats)
+  var first: Listed? = if formats is [only] { listed.find(only) } else { none }
+  if expected is some(format) { first = listed.find(format) else fail :not_listed(format) }
+  Decoder { timing, tracker: Tracker.new(listed, first) }
 }
 
 pub fn Decoder.alignment(self) -> Alignment { @tracker.reporter.alignment }
 
 // The format that was last confirmed, or else the expected one.
-pub fn Decoder.format(self) -> Format? { @tracker.reporter.format }
+pub fn Decoder.format(self) -> Format? { @tracker.roster.format(try @tracker.reporter.format) }
 
 // Takes a byte and the time that it came, counted from any origin. The listener is called with
 // each event that's ready.
@@ -129,11 +140,11 @@ internal spec fn Decoder.has_paused(self, now: Duration) -> Bool {
   }
 }
 
-spec fn Decoder.format_of(self, byte: u8, at: Duration) -> Format? {
-  if @has_paused(at) { Format.with_header(byte) } else { @tracker.format() }
+spec fn Decoder.format_of(self, byte: u8, at: Duration) -> Listed? {
+  if @has_paused(at) { @tracker.roster.with_header(byte) } else { @tracker.format() }
 }
 
-spec fn Decoder.expects(self, format: Format, byte: u8, at: Duration) -> Bool {
+spec fn Decoder.expects(self, format: Listed, byte: u8, at: Duration) -> Bool {
   match @last_byte {
     some(last) if not @has_paused(at) => {
       at >= last and @tracker.expects(format, byte, at - last >= @timing.short_pause)
@@ -157,6 +168,8 @@ internal spec fn Decoder.may_rest(self) -> Bool { @tracker.may_end_burst() }
 internal spec fn Decoder.is_between_packets(self) -> Bool {
   @tracker.is_clean() and @tracker.pending().size == 0
 }
+
+internal spec fn Decoder.listed(self, format: Format) -> Listed? { @tracker.roster.find(format) }
 
 internal spec fn Decoder.taken(self) -> Distance { @tracker.taken() }
 internal spec fn Decoder.moved(self) -> Distance { @tracker.reporter.moved }

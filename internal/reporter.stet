@@ -3,6 +3,7 @@
 
 import ../formats { Button, Buttons, Format, Motion, Packet }
 import ./distance { Distance }
+import ./roster { Listed, Roster }
 
 // Whether the decoder knows where the packets begin. It starts as lost.
 pub type Alignment = sure | in_doubt | lost
@@ -15,9 +16,9 @@ pub type Event =
   | format(Format)  // The device has turned out to use this format, and no longer the one before.
 
 pub type Reporter {
-  // What the listener has been told. Only `emit` changes these.
+  // What the listener has been told. Only `emit` and `announce` change these.
   pub readonly alignment: Alignment = :lost,
-  pub readonly format: Format?,
+  pub readonly format: Listed?,
   pub readonly down: Buttons = Buttons {},
   pub readonly moved: ProofOnly<Distance> = proof_only(Distance { dx: 0, dy: 0, scroll: 0 }),
 
@@ -34,14 +35,14 @@ pub type Reporter {
   claim every button: Button { not (@lifted.has(button) and @down.has(button)) }
   claim @alignment is :in_doubt or @lifted == Buttons {}
 
-pub fn Reporter.new(format: Format?) -> Reporter { Reporter { format } }
+pub fn Reporter.new(format: Listed?) -> Reporter { Reporter { format } }
 
-pub fn Reporter.become_sure(edit self, format: Format, listener: fn(Event)) {
+pub fn Reporter.become_sure(edit self, format: Listed, roster: Roster, listener: fn(Event)) {
   claim @alignment is :sure and @format == format
   claim @moved == old @moved
   claim every button: Button { @is_barred(button) == (old self).is_barred(button) }
 
-  if @format != format { @emit(:format(format), listener) }
+  if @format?.row != format.row { @announce(format, roster, listener) }
   if @alignment is :sure { return }
   @confirmed = Buttons { bits: @confirmed.bits & ~@lifted.bits }
   @lifted = Buttons {}
@@ -99,6 +100,11 @@ pub fn Reporter.report(edit self, packet: Packet, listener: fn(Event)) {
   }
 }
 
+fn Reporter.announce(edit self, format: Listed, roster: Roster, listener: fn(Event)) {
+  @format = format
+  @emit(:format(roster.format(format)), listener)
+}
+
 fn Reporter.release_all_but(edit self, kept: Buttons, listener: fn(Event)) {
   claim every button: Button {
     @down.has(button) == ((old @down).has(button) and kept.has(button))
@@ -120,7 +126,7 @@ fn Reporter.emit(edit self, event: Event, listener: fn(Event)) {
     :press(button) => @down = @down.plus(button)
     :release(button) => @down = @down.minus(button)
     :alignment(alignment) => @alignment = alignment
-    :format(format) => @format = format
+    :format(_) => {}
   }
 
   listener(event)

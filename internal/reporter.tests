@@ -1,15 +1,23 @@
+import ../formats { built_in }
+
 fn holding(buttons: [Button]) -> Packet { Packet { buttons: Buttons.of(buttons) } }
+
+const all = Roster.of(built_in)
+
+fn listed(format: Format) -> Listed {
+  all.find(format) else panic("each built-in format is listed")
+}
 
 type Call = become_sure(Format) | doubt | lose | report(Packet)
 
 // Returns the events that the calls cause in a reporter that's sure of a mouse with buttons down.
 fn events_after(buttons: [Button], calls: [Call]) -> List<Event> {
-  var reporter = Reporter.new(:mouse), events = List<Event>()
-  reporter.become_sure(:mouse, _ => {})
+  var reporter = Reporter.new(listed(:mouse)), events = List<Event>()
+  reporter.become_sure(listed(:mouse), all, _ => {})
   reporter.report(holding(buttons), _ => {})
   for call in calls {
     match call {
-      :become_sure(format) => reporter.become_sure(format, event => events.push(event))
+      :become_sure(format) => reporter.become_sure(listed(format), all, event => events.push(event))
       :doubt => reporter.doubt(event => events.push(event))
       :lose => reporter.lose(event => events.push(event))
       :report(packet) => reporter.report(packet, event => events.push(event))

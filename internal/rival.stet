@@ -4,8 +4,9 @@
 // has to fit exactly, with a pause before each of its packets and none inside them, because a slow
 // line or a coarse clock has pauses that suit many readings.
 
-import ../formats { Format, max_packet_size }
+import ../formats { max_packet_size }
 import ./burst { Burst }
+import ./roster { Listed, Roster }
 import ./scores { pauses_to_overrule }
 
 pub type Rival = absent | opening(Opening) | streak(Streak)
@@ -15,10 +16,16 @@ pub data Opening { size: Size = 0, last: u8 = 0 }
 
 // Packets in a row that each follow a pause, the last of which has `byte_count` bytes so far. They
 // fit the burst if all that came before them could be the end of such a packet.
-pub data Streak { format: Format, pauses: Size, byte_count: Size, fits_burst: Bool }
+pub data Streak { format: Listed, pauses: Size, byte_count: Size, fits_burst: Bool }
 
 // `is_expected` says whether the tracker trusts this byte to be a header.
-pub fn Rival.after(self, byte: u8, follows_pause: Bool, is_expected: Bool) -> Rival {
+pub fn Rival.after(
+  self,
+  byte: u8,
+  follows_pause: Bool,
+  is_expected: Bool,
+  roster: Roster,
+) -> Rival {
   // Only a pause that the tracker didn't expect can start a streak.
   claim if self is not :streak(_) and (is_expected or not follows_pause) {
     result is not :streak(_)
@@ -29,7 +36,7 @@ pub fn Rival.after(self, byte: u8, follows_pause: Bool, is_expected: Bool) -> Ri
       if size >= max_packet_size - 1 { return :absent }
       :opening(Opening { size: size + 1, last: byte })
     }
-    _ if follows_pause => if is_expected { :absent } else { @after_pause(byte) }
+    _ if follows_pause => if is_expected { :absent } else { @after_pause(byte, roster) }
     :streak(streak) if streak.goes_on_with(byte) => {
       :streak(Streak { ..streak, byte_count: streak.byte_count + 1 })
     }
@@ -37,8 +44,8 @@ pub fn Rival.after(self, byte: u8, follows_pause: Bool, is_expected: Bool) -> Ri
   }
 }
 
-fn Rival.after_pause(self, byte: u8) -> Rival {
-  format = Format.with_header(byte) else return :absent
+fn Rival.after_pause(self, byte: u8, roster: Roster) -> Rival {
+  format = roster.with_header(byte) else return :absent
   if self is :streak(streak) and streak.format == format and streak.is_whole() {
     pauses = min(streak.pauses + 1, pauses_to_overrule)
     return :streak(Streak { ..streak, pauses, byte_count: 1 })
@@ -58,7 +65,7 @@ pub fn Rival.after_loss(self) -> Rival {
 }
 
 // The rival's format, once it has had enough pauses to displace any other reading.
-pub fn Rival.winner(self) -> Format? {
+pub fn Rival.winner(self) -> Listed? {
   if self is :streak(streak) and streak.pauses == pauses_to_overrule { streak.format } else { none }
 }
 
@@ -75,21 +82,21 @@ pub spec fn Rival.rests_on_hiccups(self, burst: Burst) -> Bool {
       start = if pauses == 1 { burst.last_hiccup } else { burst.earlier_hiccup }
       1 <= pauses <= 2
         and byte_count == burst.size - burst.last_hiccup
-        and byte_count <= format.size()
-        and burst.last_hiccup - start <= format.size()
+        and byte_count <= format.size
+        and burst.last_hiccup - start <= format.size
         and if fits_burst {
-          start < format.size() and burst.has_early_hiccup and not burst.has_pause_between_packets
+          start < format.size and burst.has_early_hiccup and not burst.has_pause_between_packets
         }
     }
   }
 }
 
-fn Opening.could_end(self, format: Format) -> Bool {
-  @size < format.size() and format.is_last_byte(@last)
+fn Opening.could_end(self, format: Listed) -> Bool {
+  @size < format.size and format.allows(format.size - 1, @last)
 }
 
-fn Streak.is_whole(self) -> Bool { @byte_count == @format.size() }
+fn Streak.is_whole(self) -> Bool { @byte_count == @format.size }
 
 fn Streak.goes_on_with(self, byte: u8) -> Bool {
-  @byte_count < @format.size() and @format.allows(@byte_count, byte)
+  @byte_count < @format.size and @format.allows(@byte_count, byte)
 }

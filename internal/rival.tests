@@ -1,3 +1,5 @@
+import ../formats { built_in }
+
 data NotABurst {}
 
 // The rival after a burst's bytes in hex, where a comma stands for a pause that wasn't expected.
@@ -6,7 +8,7 @@ fn rival_after(burst: Str) -> Rival {
   for word in burst.words() {
     if word != "," {
       byte = u8.of(word.parse_digits(16) else fail NotABurst {}) else fail NotABurst {}
-      rival = rival.after(byte, follows_pause, is_expected: false)
+      rival = rival.after(byte, follows_pause, is_expected: false, Roster.of(built_in))
     }
 
     follows_pause = word == ","
@@ -17,7 +19,7 @@ fn rival_after(burst: Str) -> Rival {
 
 test "it wins at the third pause in a row that begins a packet of one format" {
   expect rival_after("01 , 08 01 02 , 08 01 02").winner() is none
-  expect rival_after("01 , 08 01 02 , 08 01 02 , 08").winner() == :mouse
+  expect rival_after("01 , 08 01 02 , 08 01 02 , 08").winner() == Roster.of(built_in).find(:mouse)
 }
 
 test "those packets have to be whole, of one format, and with no other pause among them" {

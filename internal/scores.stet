@@ -1,10 +1,11 @@
-// Scores every way of reading a short run of bytes: each format, at each alignment.
+// Scores every way of reading a short run of bytes: each listed format, at each alignment.
 //
 // A score is the evidence, in bits, that the run is such packets and not noise. One wrong fixed bit
 // rules a reading out. A reading's whole state is a bit and two bytes, and the bytes of one
 // format's readings share a word, so that a single addition updates them all.
 
 import ../formats { Format, max_packet_size, built_in }
+import ./roster { Listed, Roster }
 
 // The longest run that can be scored.
 pub const max_run = 4 * max_packet_size
@@ -20,9 +21,9 @@ const margin = 8
 pub const pauses_to_overrule = 3
 
 // A reading whose first packet begins `start` bytes into the run.
-pub data Reading { format: Format, start: Int } where 0 <= start < format.size()
+pub data Reading { format: Listed, start: Int } where 0 <= start < format.size
 
-// A reading's number, which is `8 * Int(format) + start`.
+// A reading's number, which is `8 * format.row + start`.
 type Lane = Int where 0 <= it < 32
 
 // A word for each format, with a byte for each of its readings. No run is long enough to fill a
@@ -35,8 +36,9 @@ type Points = u8 where it <= 8
 pub type Scores {
   pub readonly size: Size = 0,
 
-  // A bit for each lane that isn't ruled out.
-  alive: u32 = all_lanes,
+  // A bit for each lane of a listed format, and for each of those that isn't ruled out.
+  listed: u32,
+  alive: u32,
   points: Rows = [0; 4],
   pauses: Rows = [0; 4],
 
@@ -44,15 +46,24 @@ pub type Scores {
   recent: u64 = 0,
 } where size <= max_run
 
-pub fn Scores.new() -> Scores { Scores {} }
+pub fn Scores.new(roster: Roster) -> Scores {
+  var listed = u32(0)
+  for row in roster.rows {
+    if row is some(format) { listed |= ((u32(1) << format.size) - 1) << (8 * format.row) }
+  }
+
+  Scores { listed, alive: listed }
+}
 
 // Begins a new run, in which every reading is possible again.
-pub fn Scores.restart(edit self) { self = Scores { recent: @recent } }
+pub fn Scores.restart(edit self) {
+  self = Scores { listed: @listed, alive: @listed, recent: @recent }
+}
 
 pub fn Scores.add(edit self, byte: u8, follows_pause: Bool) {
   require @size < max_run
-  claim every format: Format {
-    is_inside = follows_pause and old @size % format.size() != 0
+  claim every format: Listed {
+    is_inside = follows_pause and old @size % format.size != 0
     if (old self).has_exact_counts(format) {
       @has_exact_counts(format)
         and @most_inside(format) <= (old self).most_inside(format) + Int(is_inside)
@@ -84,19 +95,19 @@ inline fn Scores.add_points(edit self, format: Format, byte: u8, header_ones: Ro
 
 // A pause suggests that the next byte begins a packet.
 inline fn Scores.count_pause(edit self) {
-  claim every format: Format {
-    (before, after) = (old @pauses[Int(format)], @pauses[Int(format)])
-    has_counted(before, after, @size % format.size())
+  claim every format: Listed {
+    (before, after) = (old @pauses[format.row], @pauses[format.row])
+    has_counted(before, after, @size % format.size)
   }
 
   spec before = @pauses
   for row, one in boundaries[@size].ones { @pauses[row] +%= one }
-  prove every format: Format {
-    has_counted(before[Int(format)], @pauses[Int(format)], @size % format.size())
+  prove every format: Listed {
+    has_counted(before[format.row], @pauses[format.row], @size % format.size)
   } by {
-    prove boundaries[@size].ones[Int(format)] == u64(1) << (8 * (@size % format.size()))
+    prove boundaries[@size].ones[format.row] == u64(1) << (8 * (@size % format.size))
 
-    counts_one(before[Int(format)], @size % format.size())
+    counts_one(before[format.row], @size % format.size)
   }
 }
 
@@ -111,19 +122,19 @@ pub fn Scores.add_long_pause(edit self) {
 //
 // It also has to lead on pauses alone. Movement can look like anything, so it may cast doubt on a
 // reading but never proves one.
-pub fn Scores.confirms(self, format: Format, head_start: u8, min_score: u8) -> Bool {
-  lane = 8 * Int(format)
+pub fn Scores.confirms(self, format: Listed, head_start: u8, min_score: u8) -> Bool {
+  lane = 8 * format.row
   if not @is_alive(lane) { return false }
   (score, pauses) = (@score(lane), byte_of(@pauses, lane))
 
   // Pauses inside its packets count against it, even if they suit no rival that's left, since a
   // second lost byte can rule out the true reading.
-  inside = largest_byte(@pauses[Int(format)] >> 8)
+  inside = largest_byte(@pauses[format.row] >> 8)
   if inside > pauses or score - pause_score * inside < min_score { return false }
 
   @all_rivals(lane, rival => {
     lead = min(score - @score(rival), pause_score * (pauses - byte_of(@pauses, rival)))
-    if rival / 8 == Int(format) { return lead >= margin }
+    if rival / 8 == format.row { return lead >= margin }
 
     // Pauses that fall everywhere begin more packets of a short format than of a long one. So the
     // lead over another format is only as many as it has beyond those inside its own packets.
@@ -133,25 +144,25 @@ pub fn Scores.confirms(self, format: Format, head_start: u8, min_score: u8) -> B
 
 // Whether the pauses keep falling inside the packets of the reading that begins the run, and
 // between those of another alignment.
-pub fn Scores.is_out_of_step(self, format: Format) -> Bool {
+pub fn Scores.is_out_of_step(self, format: Listed) -> Bool {
   claim if @most_inside(format) <= 2 { not result }
 
-  if (@pauses[Int(format)] >> 8) == 0 { return false }
-  lane = 8 * Int(format)
+  if (@pauses[format.row] >> 8) == 0 { return false }
+  lane = 8 * format.row
   not @all_rivals(lane, rival => {
     lead = byte_of(@pauses, rival) - byte_of(@pauses, lane)
-    rival / 8 != Int(format) or lead < pauses_to_overrule
+    rival / 8 != format.row or lead < pauses_to_overrule
   })
 }
 
 // The most pauses at any one offset inside the packets of the reading that begins the run.
-pub spec fn Scores.most_inside(self, format: Format) -> Int {
-  most_above_first(@pauses[Int(format)])
+pub spec fn Scores.most_inside(self, format: Listed) -> Int {
+  most_above_first(@pauses[format.row])
 }
 
 // Whether none of the format's counts of pauses is high enough to spill into the next.
-pub spec fn Scores.has_exact_counts(self, format: Format) -> Bool {
-  byte_at(@pauses[Int(format)], 0) <= @size and @most_inside(format) <= @size
+pub spec fn Scores.has_exact_counts(self, format: Listed) -> Bool {
+  byte_at(@pauses[format.row], 0) <= @size and @most_inside(format) <= @size
 }
 
 pub spec fn Scores.is_fresh(self) -> Bool { @size == 0 and @pauses == [0; 4] }
@@ -190,15 +201,16 @@ spec fn byte_at(word: u64, index: Int) -> Int {
 }
 
 // Returns the reading that has just completed a packet and clearly leads all the others, if any.
-pub fn Scores.leader(self) -> Reading? {
+pub fn Scores.leader(self, roster: Roster) -> Reading? {
   claim if result is some(reading) {
-    @size >= reading.format.size() and reading.start == @size % reading.format.size()
+    @size >= reading.format.size and reading.start == @size % reading.format.size
   }
 
-  for format in built_in {
-    if @size < format.size() { break }
-    start = @size % format.size()
-    lane = 8 * Int(format) + start
+  for row in roster.rows {
+    format = row else continue
+    if @size < format.size { continue }
+    start = @size % format.size
+    lane = 8 * format.row + start
     if @is_alive(lane) and @all_rivals(lane, rival => @score(lane) - @score(rival) >= margin) {
       return Reading { format, start }
     }
@@ -268,7 +280,6 @@ const change_points = for_each_byte(byte => points_for_change(magnitude(byte)))
 const bad_as_header = for_each_byte(byte => lanes_of(format => not format.is_header(byte)))
 const bad_as_last = for_each_byte(byte => lanes_of(format => not format.is_last_byte(byte)))
 
-const all_lanes = lanes_of(_ => true)
 const one_in_each_byte: u64 = 0x0101_0101_0101_0101
 
 // The readings in which a packet begins at some position of the run, as bits and as bytes.

@@ -2,9 +2,18 @@ import random
 
 data NotARun {}
 
+const all = Roster.of(built_in)
+
+fn listed(format: Format) -> Listed {
+  all.find(format) else panic("each built-in format is listed")
+}
+
+const mouse = listed(:mouse)
+const touchpad = listed(:touchpad)
+
 // Scores bytes in hex, where a comma stands for a short pause.
 fn scored(run: Str) -> Scores {
-  var scores = Scores.new(), follows_pause = false
+  var scores = Scores.new(all), follows_pause = false
   for word in run.words() {
     if word != "," {
       byte = u8.of(word.parse_digits(16) else fail NotARun {}) else fail NotARun {}
@@ -19,60 +28,61 @@ fn scored(run: Str) -> Scores {
 }
 
 test "fixed bits settle the alignment in a packet, and the format in two" {
-  expect scored("08 01 02").confirms(:mouse, 16, 4)
-  expect not scored("08 01 02").confirms(:mouse, 0, 4)
-  expect scored("08 01 02 08 01 02").confirms(:mouse, 0, 4)
-  expect not scored("08 01 02 01 02 08").confirms(:mouse, 16, 4)
+  expect scored("08 01 02").confirms(mouse, 16, 4)
+  expect not scored("08 01 02").confirms(mouse, 0, 4)
+  expect scored("08 01 02 08 01 02").confirms(mouse, 0, 4)
+  expect not scored("08 01 02 01 02 08").confirms(mouse, 16, 4)
 }
 
 test "a touchpad's last byte has a fixed bit too" {
-  expect scored("88 01 02 00 7f").confirms(:touchpad, 16, 4)
-  expect not scored("88 01 02 00 80").confirms(:touchpad, 16, 4)
+  expect scored("88 01 02 00 7f").confirms(touchpad, 16, 4)
+  expect not scored("88 01 02 00 80").confirms(touchpad, 16, 4)
 }
 
 test "movement that looks like a header takes two pauses to settle" {
-  expect not scored("08 09 00 08 0c 00 08 0a 00 08 0b 00").confirms(:mouse, 16, 4)
-  expect not scored(", 08 09 00").confirms(:mouse, 16, 4)
-  expect scored(", 08 09 00 , 08 09 00").confirms(:mouse, 16, 4)
+  expect not scored("08 09 00 08 0c 00 08 0a 00 08 0b 00").confirms(mouse, 16, 4)
+  expect not scored(", 08 09 00").confirms(mouse, 16, 4)
+  expect scored(", 08 09 00 , 08 09 00").confirms(mouse, 16, 4)
 }
 
 test "wild movement isn't confirmed, though its fixed bits are right" {
-  expect scored("08 70 91 08 71 93").confirms(:mouse, 0, 12)
-  expect not scored("08 70 91 08 b1 53").confirms(:mouse, 0, 12)
+  expect scored("08 70 91 08 71 93").confirms(mouse, 0, 12)
+  expect not scored("08 70 91 08 b1 53").confirms(mouse, 0, 12)
 }
 
 test "a long pause rules out the readings that it would split" {
   var whole = scored("08 09 00"), split = scored("08 09")
   whole.add_long_pause()
   split.add_long_pause()
-  expect whole.confirms(:mouse, 16, 4)
-  expect not split.confirms(:mouse, 16, 4)
+  expect whole.confirms(mouse, 16, 4)
+  expect not split.confirms(mouse, 16, 4)
 }
 
 test "three pauses between another alignment's packets put a reading out of step" {
-  expect not scored("09 00 , 08 09 00 , 08").is_out_of_step(:mouse)
-  expect scored("09 00 , 08 09 00 , 08 09 00 , 08").is_out_of_step(:mouse)
+  expect not scored("09 00 , 08 09 00 , 08").is_out_of_step(mouse)
+  expect scored("09 00 , 08 09 00 , 08 09 00 , 08").is_out_of_step(mouse)
 
   // These pauses would suit an alignment that the fixed bits have ruled out.
-  expect not scored("08 00 , 01 08 00 , 01 08 00 , 01").is_out_of_step(:mouse)
+  expect not scored("08 00 , 01 08 00 , 01 08 00 , 01").is_out_of_step(mouse)
 }
 
 test "the leader is found from the middle of a packet" {
-  expect scored("02 00 40 01").leader() is none
-  expect scored("02 00 40 01 02 00").leader() == Reading { format: :wheel_mouse, start: 2 }
+  expect scored("02 00 40 01").leader(all) is none
+  expect scored("02 00 40 01 02 00").leader(all)
+    == Reading { format: listed(:wheel_mouse), start: 2 }
   expect scored("00 00 00 00 00 00").rules_out_all()
 }
 
 test "pauses inside a reading's packets count against it, though no rival is left" {
-  expect scored(", 08 01 02").confirms(:mouse, 16, 4)
-  expect not scored("08 01 , 02").confirms(:mouse, 16, 4)
+  expect scored(", 08 01 02").confirms(mouse, 16, 4)
+  expect not scored("08 01 , 02").confirms(mouse, 16, 4)
 }
 
 // These bytes are a fine touchpad's too, from the second on.
 test "pauses tell two formats apart, unless every byte has one" {
-  expect scored(", 08 f6 01 , 08 f6 01 , 08 f6 01 , 08 f6 01").confirms(:mouse, 0, 16)
+  expect scored(", 08 f6 01 , 08 f6 01 , 08 f6 01 , 08 f6 01").confirms(mouse, 0, 16)
   everywhere = scored(", 08 , f6 , 01 ".repeat(4))
-  expect not everywhere.confirms(:mouse, 0, 16) and everywhere.confirms(:mouse, 16, 16)
+  expect not everywhere.confirms(mouse, 0, 16) and everywhere.confirms(mouse, 16, 16)
 }
 
 // The plain version, which scores each reading by itself from the whole run.
@@ -95,8 +105,8 @@ fn plain_fit(run: Run, reading: Reading) -> Fit {
   bytes = concat([run.before[..], run.samples.map(sample => sample.byte)])
   var is_possible = true, pauses = 0, score = 0
   for at, sample in run.samples {
-    offset = (at - start).floor_mod(format.size())
-    earlier = bytes[run.before.size + at - format.size()]
+    offset = (at - start).floor_mod(format.size)
+    earlier = bytes[run.before.size + at - format.size]
     if not format.allows(offset, sample.byte) { is_possible = false }
     if offset == 0 {
       score += if sample.byte == earlier { 7 } else { 2 }
@@ -107,15 +117,15 @@ fn plain_fit(run: Run, reading: Reading) -> Fit {
   }
 
   if run.ends_in_long_pause {
-    if (run.samples.size - start) % format.size() == 0 { pauses += 1 } else { is_possible = false }
+    if (run.samples.size - start) % format.size == 0 { pauses += 1 } else { is_possible = false }
   }
 
   Fit { reading, is_possible, pauses, score: score + 6 * pauses }
 }
 
-fn plain_fits(run: Run) -> List<Fit> {
-  built_in.flat_map(format => {
-    List.filled_by(format.size(), start => plain_fit(run, Reading { format, start }))
+fn plain_fits(run: Run, roster: Roster) -> List<Fit> {
+  roster.rows.filter_map(row => row).flat_map(format => {
+    List.filled_by(format.size, start => plain_fit(run, Reading { format, start }))
   })
 }
 
@@ -142,7 +152,7 @@ fn plain_leader(fits: [Fit], size: Int) -> Reading? {
     Reading { format, start } = fit.reading
     fit.is_possible
       and size > start
-      and (size - start) % format.size() == 0
+      and (size - start) % format.size == 0
       and rivals_of(fit, fits).all(rival => fit.score - rival.score >= 8)
   })?.reading
 }
@@ -172,16 +182,18 @@ fn random_run(edit rng: random.Rng) -> Run {
 
 test "the scores agree with the plain version" (seed: Int) {
   var rng = random.new(seed)
-  for _ in 0..100 {
+  for _ in 0..200 {
     run = random_run(edit rng)
-    var scores = Scores.new()
+    chosen = built_in.filter(_ => rng.chance(0.7))
+    roster = if chosen.is_empty() { all } else { Roster.of(chosen) }
+    var scores = Scores.new(roster)
     for byte in run.before { scores.add(byte, true) }
     scores.restart()
     for sample in run.samples { scores.add(sample.byte, sample.follows_pause) }
     if run.ends_in_long_pause { scores.add_long_pause() }
 
-    fits = plain_fits(run)
-    expect scores.leader() == plain_leader(fits, run.samples.size)
+    fits = plain_fits(run, roster)
+    expect scores.leader(roster) == plain_leader(fits, run.samples.size)
     expect scores.rules_out_all() == fits.all(fit => not fit.is_possible)
     for own in fits.filter(fit => fit.reading.start == 0) {
       format = own.reading.format
@@ -198,7 +210,7 @@ test "the scores agree with the plain version" (seed: Int) {
 }
 
 test "the highest score that a run can reach doesn't spill into the next lane" {
-  var scores = Scores.new()
+  var scores = Scores.new(all)
   for _ in 0..6 { scores.add(0x08, false) }
   scores.restart()
   for _ in 0..max_run { scores.add(0x08, true) }

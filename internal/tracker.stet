@@ -11,11 +11,12 @@
 // Fixed bits can stay right for ever in a wrong reading, and even in a wrong format. So when pauses
 // fall where the tracker doesn't expect them, it also follows the rival reading that they suggest.
 
-import ../formats { Format, Packet, max_packet_size, min_packet_size }
+import ../formats { Packet, max_packet_size, min_packet_size }
 import ./burst { Burst }
 import ./distance { Distance }
 import ./reporter { Event, Reporter }
 import ./rival { Opening, Rival }
+import ./roster { Listed, Roster }
 import ./scores { Reading, Scores, max_run, pauses_to_overrule }
 
 // What a reading has to show in a trial: its head start over other formats, and its least score.
@@ -35,7 +36,7 @@ table Trust | head_start: u8 | min_score: u8 {
   settled   | 16             | 4
 }
 
-type Track { format: Format, trust: Trust }
+type Track { format: Listed, trust: Trust }
 
 const max_trial_packets = max_run / max_packet_size
 const max_held = 2 * max_trial_packets
@@ -45,6 +46,8 @@ const max_waiting = max_held - 2
 const max_search = max_waiting * min_packet_size
 
 pub type Tracker {
+  pub readonly roster: Roster,
+
   // The reading that's being followed, if any, and the bytes that aren't yet part of a packet.
   track: Track? = none,
   bytes: [u8; max_search] = [0; max_search],
@@ -55,16 +58,16 @@ pub type Tracker {
   held_count: Size = 0,
   waiting: Size = 0,
 
-  scores: Scores = Scores.new(),
+  scores: Scores,
   rival: Rival = :absent,
   pub readonly reporter: Reporter,
   pub readonly burst: ProofOnly<Burst> = proof_only(Burst { is_new_format: false }),
 }
 
-pub fn Tracker.new(expected: Format?) -> Tracker {
+pub fn Tracker.new(take roster: Roster, expected: Listed?) -> Tracker {
   claim result.is_valid() and result.is_at_rest() and result.is_clean()
 
-  Tracker { reporter: Reporter.new(expected) }
+  Tracker { scores: Scores.new(roster), roster, reporter: Reporter.new(expected) }
 }
 
 // The first byte after a long pause is presumed to be a header, and so it tells the format. The
@@ -73,12 +76,12 @@ pub fn Tracker.begin_burst(edit self, byte: u8, listener: fn(Event)) {
   proved require @is_valid() and @is_at_rest()
   claim @is_valid() and @is_empty()
   claim @taken() == (old self).taken() and @burst == (old self).next_burst(byte)
-  claim if (old self).is_clean() { @is_clean() and @format() == Format.with_header(byte) }
+  claim if (old self).is_clean() { @is_clean() and @format() == @roster.with_header(byte) }
 
   @burst = proof_only(@next_burst(byte))
   if not (@track is some(track) and track.format.is_header(byte)) {
     @lose(listener)
-    format = Format.with_header(byte) else return
+    format = @roster.with_header(byte) else return
     @track = Track { format, trust: if @reporter.format == format { :familiar } else { :new } }
   }
 
@@ -102,7 +105,7 @@ pub fn Tracker.add(edit self, byte: u8, follows_pause: Bool, listener: fn(Event)
   // There's usually no rival, and then only a pause that's unexpected can start one.
   is_expected = follows_pause and @trusts_as_header(byte)
   if @rival is not :absent or (follows_pause and not is_expected) {
-    @rival = @rival.after(byte, follows_pause, is_expected)
+    @rival = @rival.after(byte, follows_pause, is_expected, @roster)
     prove if stays_clean { @rival.rests_on_hiccups(@burst) }
     prove if stays_clean { @rival.winner() is none }
     if follows_pause and @rival.winner() is some(format) { @yield_to(format, listener) }
@@ -122,7 +125,7 @@ pub fn Tracker.add(edit self, byte: u8, follows_pause: Bool, listener: fn(Event)
   @byte_count += 1
   prove if stays_clean { @track == old @track and @byte_count == old @byte_count + 1 }
   prove if stays_clean and @format() is some(format) {
-    old @scores.size % format.size() == old @byte_count
+    old @scores.size % format.size == old @byte_count
   }
 
   prove if stays_clean and @format() is some(format) {
@@ -131,7 +134,7 @@ pub fn Tracker.add(edit self, byte: u8, follows_pause: Bool, listener: fn(Event)
 
   prove if stays_clean { @is_clean() }
   match @track {
-    some(track) => if @byte_count == track.format.size() { @end_packet(track, listener) }
+    some(track) => if @byte_count == track.format.size { @end_packet(track, listener) }
     none => @search(listener)
   }
 }
@@ -142,14 +145,14 @@ fn Tracker.trusts_as_header(self, byte: u8) -> Bool {
 }
 
 // The pauses have shown that the next byte begins a packet of this format.
-fn Tracker.yield_to(edit self, format: Format, listener: fn(Event)) {
+fn Tracker.yield_to(edit self, format: Listed, listener: fn(Event)) {
   proved require @is_valid()
   claim @is_valid()
   claim if (old self).is_empty() { @is_empty() }
 
   // A search's packets are kept if the rival has seen them all.
-  if @track is none and @byte_count < pauses_to_overrule * format.size() {
-    @follow(Reading { format, start: @byte_count % format.size() })
+  if @track is none and @byte_count < pauses_to_overrule * format.size {
+    @follow(Reading { format, start: @byte_count % format.size })
   }
 
   guess = Track { format, trust: :guessed }
@@ -189,16 +192,17 @@ pub fn Tracker.end_burst(edit self, listener: fn(Event)) {
 }
 
 fn Tracker.end_packet(edit self, track: Track, listener: fn(Event)) {
-  proved require @track == track and @is_valid_after_byte() and @byte_count == track.format.size()
+  proved require @track == track and @is_valid_after_byte() and @byte_count == track.format.size
   claim @is_valid()
   claim if (old self).is_clean() {
     @is_clean()
       and @format() == track.format
       and @byte_count == 0
-      and @taken() == (old self).taken().after(track.format.decode((old self).pending()).motion)
+      and @taken() == (old self).taken()
+        .after(@roster.format(track.format).decode((old self).pending()).motion)
   }
 
-  @hold(track.format.decode(@bytes[..@byte_count]))
+  @hold(@roster.format(track.format).decode(@bytes[..@byte_count]))
   @byte_count = 0
 
   if @judge(track, listener) {
@@ -242,7 +246,7 @@ fn Tracker.judge(edit self, track: Track, listener: fn(Event)) -> Bool {
   }
 
   @track = Track { ..track, trust: :settled }
-  @reporter.become_sure(track.format, listener)
+  @reporter.become_sure(track.format, @roster, listener)
   true
 }
 
@@ -279,7 +283,7 @@ fn Tracker.search(edit self, listener: fn(Event)) {
   claim @is_valid()
   claim if old @byte_count == 1 { @is_empty() or identical(self, old self) }
 
-  if @scores.leader() is some(reading) {
+  if @scores.leader(@roster) is some(reading) {
     @follow(reading)
   } else if @scores.rules_out_all() or @byte_count == max_search {
     @lose(listener)
@@ -287,18 +291,18 @@ fn Tracker.search(edit self, listener: fn(Event)) {
 }
 
 fn Tracker.follow(edit self, reading: Reading) {
-  proved require @byte_count <= max_search and reading.start == @byte_count % reading.format.size()
+  proved require @byte_count <= max_search and reading.start == @byte_count % reading.format.size
   proved require @held_count < max_held
   claim @held_count <= max_waiting
 
   Reading { format, start } = reading
-  packet_count = @byte_count / format.size()
+  packet_count = @byte_count / format.size
 
   // If the new reading begins just where the old one ended, no byte was lost between them.
   if start > 0 or @held_count + packet_count > max_waiting { @held_count = 0 }
   for index in 0..packet_count {
-    at = start + index * format.size()
-    @hold(format.decode(@bytes[at..at + format.size()]))
+    at = start + index * format.size
+    @hold(@roster.format(format).decode(@bytes[at..at + format.size]))
   }
 
   // The trial will only vouch for the alignment after these packets, and another byte may have been
@@ -343,7 +347,7 @@ fn Tracker.begin_search(edit self, listener: fn(Event)) {
 // The claims above are written in terms of these definitions, which are never compiled.
 
 pub spec fn Tracker.is_valid(self) -> Bool {
-  @is_valid_after_byte() and @byte_count < (@track?.format.size() else max_search)
+  @is_valid_after_byte() and @byte_count < (@track?.format.size else max_search)
 }
 
 // The byte that has just been added may have filled a packet or a search.
@@ -353,7 +357,7 @@ spec fn Tracker.is_valid_after_byte(self) -> Bool {
   @held_count < max_held and @byte_count <= max_search and match @track {
     some(track) => {
       0 <= on_trial < max_trial_packets
-        and @scores.size == on_trial * track.format.size() + @byte_count
+        and @scores.size == on_trial * track.format.size + @byte_count
         and (is_lost or track.trust is not :guessed)
     }
     none => @scores.size == @byte_count and @waiting == 0 and is_lost
@@ -376,13 +380,13 @@ pub spec fn Tracker.holds_only(self, byte: u8) -> Bool {
   @held_count == 0 and (@byte_count == 0 or (@byte_count == 1 and @bytes[0] == byte))
 }
 
-pub spec fn Tracker.format(self) -> Format? { @track?.format }
+pub spec fn Tracker.format(self) -> Listed? { @track?.format }
 
 // In a clean stream, this is the format of the last burst, or before that the expected one.
-pub spec fn Tracker.last_format(self) -> Format? { @format() else @reporter.format }
+pub spec fn Tracker.last_format(self) -> Listed? { @format() else @reporter.format }
 
 pub spec fn Tracker.next_burst(self, header: u8) -> Burst {
-  Burst { is_new_format: Format.with_header(header) != @last_format() }
+  Burst { is_new_format: @roster.with_header(header) != @last_format() }
 }
 
 // The bytes so far of the next packet.
@@ -410,7 +414,7 @@ pub spec fn Tracker.is_clean(self) -> Bool {
 }
 
 // Whether a clean stream in this format could go on with this byte.
-pub spec fn Tracker.expects(self, format: Format, byte: u8, follows_pause: Bool) -> Bool {
+pub spec fn Tracker.expects(self, format: Listed, byte: u8, follows_pause: Bool) -> Bool {
   @is_clean()
     and format.allows(@byte_count, byte)
     and not @burst.after(follows_pause, is_header: @byte_count == 0).is_crowded
@@ -422,12 +426,13 @@ pub spec fn Tracker.may_end_burst(self) -> Bool {
 }
 
 // Whether the byte has joined its packet, and a packet that it completed has been taken.
-pub spec fn Tracker.has_taken(self, before: Tracker, format: Format, byte: u8) -> Bool {
+pub spec fn Tracker.has_taken(self, before: Tracker, format: Listed, byte: u8) -> Bool {
   bytes = before.pending() + [byte]
   @is_clean()
     and @format() == format
-    and if bytes.size == format.size() {
-      @pending().size == 0 and @taken() == before.taken().after(format.decode(bytes).motion)
+    and if bytes.size == format.size {
+      @pending().size == 0
+        and @taken() == before.taken().after(@roster.format(format).decode(bytes).motion)
     } else {
       @pending() == bytes and @taken() == before.taken()
     }

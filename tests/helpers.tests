@@ -1,4 +1,4 @@
-import formats { Button, Buttons, Format, Motion, Packet }
+import formats { Button, Buttons, Format, Motion, Packet, built_in }
 import realigner { Alignment, Decoder, Event }
 import simulator { Device, Hand, Pace, TimedByte }
 
@@ -17,8 +17,12 @@ pub fn feed(edit decoder: Decoder, stream: [TimedByte]) -> List<Event> {
 }
 
 // Decodes a whole stream, and fails the test if the events ever break a rule about buttons.
-pub fn decode(stream: [TimedByte], expected: Format? = none) -> List<Event> {
-  var decoder = Decoder.new(expected)
+pub fn decode(
+  stream: [TimedByte],
+  expected: Format? = none,
+  formats: [Format] = built_in,
+) -> List<Event> {
+  var decoder = Decoder.new(expected, formats: formats)
   var events = feed(edit decoder, stream)
   decoder.finish(event => events.push(event))
   check_buttons(events)

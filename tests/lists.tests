@@ -1,0 +1,83 @@
+// Decoders that are told which of the built-in formats their device can send.
+import formats { Format, Motion, Packet, built_in }
+import random
+import realigner { Decoder, Event }
+import simulator { Device, TimedByte }
+import ./helpers {
+  by_hand, decode, feed, formats_in, moves_in, moves_of, moving, presses_in, sent, sparse, untimed,
+  without,
+}
+
+test "a mouse that's listed alone isn't read as a fine touchpad, even without pauses" {
+  var device = Device { format: :mouse, pace: untimed }
+  for _ in 0..10 { device.send(moving(1, 0)) }
+  device.rest(500ms)
+  for _ in 0..40 { device.send(moving(-10, -1)) }
+  stream = without(device.stream, 30)
+  first_ten = List.filled(10, Motion { dx: 1 })
+
+  events = decode(stream, formats: [:mouse])
+  moves = moves_in(events)
+  expect moves[..10] == first_ten and 32 <= moves.size - 10 <= 39
+  expect moves[10..].all(motion => motion == Motion { dx: -10, dy: -1 })
+  expect presses_in(events).is_empty() and formats_in(events).is_empty()
+  expect moves_in(decode(stream, :mouse))
+    == first_ten + List.filled(12, Motion { dx: 2303, dy: -10 })
+}
+
+test "a touchpad that's listed alone doesn't scroll by its pressure" {
+  touch = Format.touchpad.decode([0x88, 0x42, 0x03, 0x00, 0x45])
+  stream = without(sent(List.filled(5, touch), :touchpad, sparse), 2 * 5)
+  move = Motion { dx: 66, dy: 3 }
+
+  events = decode(stream, formats: [:touchpad])
+  expect moves_in(events) == [move, move, move, move]
+  expect presses_in(events).is_empty() and formats_in(events).is_empty()
+  expect moves_in(decode(stream, :touchpad))
+    == [move, move, Motion { dx: 3, scroll: 69 }, move, move]
+}
+
+test "a format that isn't listed ends a drag, and the listed one works when it returns" {
+  var device = Device { format: :mouse }
+  for _ in 0..10 { device.send(moving(1, 0, [:left])) }
+  device.rest(500ms)
+  device.format = :wheel_mouse
+  for _ in 0..10 { device.send(moving(2, 1)) }
+  before_rest = device.stream.size
+  device.rest(500ms)
+  device.format = :mouse
+  for _ in 0..10 { device.send(moving(3, 0)) }
+
+  var decoder = Decoder.new(formats: [:mouse])
+  drag =
+    feed(edit decoder, device.stream[..before_rest]).filter(event => event is not :alignment(_))
+  step = Event.move(Motion { dx: 1 })
+  expect drag == [step, :press(:left)] + List.filled(9, step) + [:release(:left)]
+  expect decode(device.stream, formats: [:mouse]).filter(event => event is not :alignment(_))
+    == drag + List.filled(10, Event.move(Motion { dx: 3 }))
+}
+
+test "a hand in a format that isn't listed clicks nothing, and causes no format event" (seed: Int) {
+  (listed, other) = (each(built_in), each(built_in))
+  if listed == other { return }
+  events = decode(sent(by_hand(seed, other, 200), other), formats: [listed])
+  expect presses_in(events).is_empty() and formats_in(events).is_empty()
+}
+
+test "a list of one expects that one, and a longer list expects none unless it's told" {
+  expect Decoder.new(formats: [:touchpad]).format() == :touchpad
+  expect Decoder.new(formats: [:touchpad, :mouse]).format() is none
+  expect Decoder.new(:mouse, formats: [:touchpad, :mouse]).format() == :mouse
+}
+
+fn refusal(formats: [Format], expected: Format? = none) -> Text {
+  _ = Decoder.new(expected, formats: formats) catch problem { return "{problem}" }
+  "accepted"
+}
+
+test "a bad list is refused, with what's wrong" {
+  expect refusal([]) == "no format is listed"
+  expect refusal(built_in[..] + [:mouse]) == "5 formats are listed, and the limit is 4"
+  expect refusal([:mouse, :touchpad, :mouse]) == "two of the listed formats are named mouse"
+  expect refusal([:mouse], expected: :touchpad) == "touchpad is expected, but isn't listed"
+}
