@@ -11,6 +11,8 @@
 
 pub module
 
+part descriptions
+
 must not panic
 
 pub const min_packet_size = 3
