@@ -70,6 +70,10 @@ BadDescription is Shown {
   }
 }
 
+pub fn Format.describe(description: Description) -> Format fails BadDescription {
+  :described(Frozen.of(Layout.of(description)))
+}
+
 // A description that has been accepted. Its masks and places are in a word that holds a whole
 // packet, with the first byte lowest.
 pub type Layout {
@@ -163,7 +167,22 @@ fn Layout.can_carry(self, packet: Packet) -> Bool {
     and packet.pressure == 0
 }
 
-internal fn Layout.has(self, button: Button) -> Bool { @buttons[Int(button)] != 0 }
+fn Layout.has(self, button: Button) -> Bool { @buttons[Int(button)] != 0 }
+
+// The nearest packet that fits, for a simulated hand.
+internal fn Layout.nearest(self, packet: Packet) -> Packet {
+  Motion { dx, dy, scroll } = packet.motion
+  motion = Motion {
+    dx: @dx.nearest(dx),
+    dy: @dy.nearest(dy),
+    scroll: i8.wrap(@scroll.nearest(scroll)),
+  }
+
+  Packet {
+    motion,
+    buttons: Buttons.of(Button.all.filter(button => @has(button) and packet.buttons.has(button))),
+  }
+}
 
 fn Layout.encode(self, packet: Packet) -> List<u8> {
   Motion { dx, dy, scroll } = packet.motion
@@ -197,6 +216,12 @@ pub fn Field.width(self) -> Int { @places.size }
 
 fn Field.fits(self, value: i16) -> Bool {
   if @places.is_empty() { value == 0 } else { (value >> (@places.size - 1)) is -1 | 0 }
+}
+
+fn Field.nearest(self, value: i16) -> i16 {
+  if @places.is_empty() { return 0 }
+  largest = i16((1 << (@places.size - 1)) - 1)
+  value.clamp(-largest - 1, largest)
 }
 
 fn Field.write(self, value: i16) -> u64 {

@@ -8,6 +8,8 @@
 //
 // L, R, M, B and F are the buttons, and p is the finger's pressure. Movement is relative, in two's
 // complement, with the low byte first.
+//
+// Any other format can be described, as descriptions.stet shows.
 
 pub module
 
@@ -20,7 +22,11 @@ pub const max_packet_size = 6
 
 pub type PacketSize = Int where min_packet_size <= it <= max_packet_size
 
-pub type Format = mouse | wheel_mouse | touchpad | fine_touchpad
+pub type Format = mouse | wheel_mouse | touchpad | fine_touchpad | described(Frozen<Layout>)
+
+Format is Shown {
+  fn text(self) -> Text { @name() }
+}
 
 pub const built_in: [Format; 4] = [:mouse, :wheel_mouse, :touchpad, :fine_touchpad]
 
@@ -55,7 +61,7 @@ pub data Packet {
 pub data DoesNotFit { format: Format }
 
 DoesNotFit is Shown {
-  fn text(self) -> Text { "the packet doesn't fit the {@format.name} format" }
+  fn text(self) -> Text { "the packet doesn't fit the {@format} format" }
 }
 
 pub fn Buttons.of(buttons: [Button]) -> Buttons {
@@ -83,12 +89,23 @@ pub fn FixedBits.allows(self, offset: Int, byte: u8) -> Bool {
   not (0 <= offset < max_packet_size) or (byte & @masks[offset]) == @values[offset]
 }
 
+pub fn Format.name(self) -> Str {
+  match self {
+    :mouse => "mouse"
+    :wheel_mouse => "wheel_mouse"
+    :touchpad => "touchpad"
+    :fine_touchpad => "fine_touchpad"
+    :described(layout) => layout.name
+  }
+}
+
 pub fn Format.size(self) -> PacketSize {
   match self {
     :mouse => 3
     :wheel_mouse => 4
     :touchpad => 5
     :fine_touchpad => 6
+    :described(layout) => layout.size
   }
 }
 
@@ -101,13 +118,16 @@ pub fn Format.fixed_bits(self) -> FixedBits {
       masks: [header_mask, 0, 0, 0, 0, 0x80],
       values: [0xc0, 0, 0, 0, 0, 0],
     }
+    :described(layout) => layout.fixed_bits()
   }
 }
 
 // The values of the header's fixed bits.
 pub fn Format.header_bits(self) -> u8 { @fixed_bits().values[0] }
 
-pub fn Format.has_scroll(self) -> Bool { self is :wheel_mouse | :touchpad }
+pub fn Format.has_scroll(self) -> Bool {
+  self is :wheel_mouse | :touchpad or (self is :described(layout) and layout.scroll.width() > 0)
+}
 
 pub fn Format.has_pressure(self) -> Bool { self is :touchpad | :fine_touchpad }
 
@@ -117,9 +137,9 @@ pub fn Format.is_header(self, byte: u8) -> Bool { @allows(0, byte) }
 
 pub fn Format.is_last_byte(self, byte: u8) -> Bool { @allows(@size() - 1, byte) }
 
-// No byte is a header in two formats, so one that's known to begin a packet tells its format.
+// No byte is a header in two built-in formats. This finds the one that it can begin, if any.
 pub fn Format.with_header(byte: u8) -> Format? {
-  claim every format: Format { format.is_header(byte) == (result == format) }
+  claim every format in built_in { format.is_header(byte) == (result == format) }
 
   for format in built_in {
     if format.is_header(byte) { return format }
@@ -129,6 +149,7 @@ pub fn Format.with_header(byte: u8) -> Format? {
 }
 
 pub fn Format.can_carry(self, packet: Packet) -> Bool {
+  if self is :described(layout) { return layout.can_carry(packet) }
   Motion { dx, dy, scroll } = packet.motion
   (self is :fine_touchpad or (-128 <= dx <= 127 and -128 <= dy <= 127))
     and (@has_scroll() or scroll == 0)
@@ -151,6 +172,7 @@ pub fn Format.encode(self, packet: Packet) -> List<u8> fails DoesNotFit {
     :wheel_mouse => [header, x, y, u8.wrap(scroll)]
     :touchpad => [header, x, y, u8.wrap(scroll), packet.pressure]
     :fine_touchpad => [header, x, u8.wrap(dx >> 8), y, u8.wrap(dy >> 8), packet.pressure]
+    :described(layout) => layout.encode(packet)
   }
 }
 
@@ -158,6 +180,7 @@ pub fn Format.encode(self, packet: Packet) -> List<u8> fails DoesNotFit {
 pub fn Format.decode(self, bytes: [u8]) -> Packet {
   require bytes.size == @size()
 
+  if self is :described(layout) { return layout.decode(bytes) }
   motion = if self is :fine_touchpad {
     Motion { dx: i16.wrap(bytes.load_le16(1)), dy: i16.wrap(bytes.load_le16(3)) }
   } else {

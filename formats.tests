@@ -1,3 +1,5 @@
+import ./tests/mice
+
 test "each format has the documented layout" {
   buttons = Buttons.of([:left, :forward])
   motion = Motion { dx: 5, dy: -2 }
@@ -35,30 +37,8 @@ test "a mouse has three fixed bits, and a touchpad four" {
   expect fixed_bits == if format is :mouse | :wheel_mouse { 3 } else { 4 }
 }
 
-// 00YX1MRL  XXXXXXXX  YYYYYYYY
-const ps2 = Description {
-  name: "ps2",
-  size: 3,
-  zeros: bits_of(0, 7, 6),
-  ones: [Bit { byte: 0, bit: 3 }],
-  left: Bit { byte: 0, bit: 0 },
-  right: Bit { byte: 0, bit: 1 },
-  middle: Bit { byte: 0, bit: 2 },
-  dx: bits_of(0, 4, 4) + bits_of(1, 7, 0),
-  dy: bits_of(0, 5, 5) + bits_of(2, 7, 0),
-}
-
-// .1LRYYXX  .0XXXXXX  .0YYYYYY
-const serial = Description {
-  name: "serial",
-  size: 3,
-  zeros: [Bit { byte: 1, bit: 6 }, Bit { byte: 2, bit: 6 }],
-  ones: [Bit { byte: 0, bit: 6 }],
-  left: Bit { byte: 0, bit: 5 },
-  right: Bit { byte: 0, bit: 4 },
-  dx: bits_of(0, 1, 0) + bits_of(1, 5, 0),
-  dy: bits_of(0, 3, 2) + bits_of(2, 5, 0),
-}
+const ps2 = mice.ps2_description
+const serial = mice.serial_description
 
 // 101.....  XXXXXXXX  XXXXXXXX  YYYYYYYY  SSSSSSSS  YYYYYYYY, with dy's bits lowest first.
 const widest = Description {

@@ -50,7 +50,8 @@ pub fn Hand.next(edit self, format: Format) -> Packet {
   gain: i16 = if format is :fine_touchpad { 4 } else { 1 }
   motion = Motion { dx: @jitter(@x.value * gain), dy: @jitter(@y.value * gain), scroll }
   pressure = if format.has_pressure() { u8(@pressure.value) } else { 0 }
-  Packet { motion, buttons: @buttons, pressure }
+  packet = Packet { motion, buttons: @buttons, pressure }
+  if format is :described(layout) { layout.nearest(packet) } else { packet }
 }
 
 fn Hand.begin_stroke(edit self) {

@@ -7,7 +7,8 @@ test "a device times its bytes by its pace" {
   expect device.stream.map(timed => timed.at.ms()) == [6, 7, 8, 1014, 1015, 1016]
 }
 
-test "a hand moves slowly and fast, and clicks, in packets that fit" (seed: Int, format: Format) {
+test "a hand moves slowly and fast, and clicks, in packets that fit" (seed: Int) {
+  format = each(formats.built_in)
   var hand = Hand.new(seed), packets = List<Packet>()
   for _ in 0..3000 { packets.push(hand.next(format)) }
   expect packets.all(packet => format.can_carry(packet))

@@ -26,7 +26,7 @@ fn time(name: Str, stream: [TimedByte]) {
 }
 
 fn main() {
-  for format in built_in { time(format.name, by_hand(format)) }
+  for format in built_in { time(format.name(), by_hand(format)) }
   time("mouse, no pauses", by_hand(:mouse, Pace { between_packets: 1ms }))
 
   var rng = random.new(1)

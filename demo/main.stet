@@ -10,7 +10,7 @@ fn describe(event: Event) -> Text {
     :press(button) => "PRESS {button.name}"
     :release(button) => "RELEASE {button.name}"
     :alignment(alignment) => "({alignment.name})"
-    :format(format) => "({format.name})"
+    :format(format) => "({format})"
   }
 }
 

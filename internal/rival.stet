@@ -11,8 +11,9 @@ import ./scores { pauses_to_overrule }
 
 pub type Rival = absent | opening(Opening) | streak(Streak)
 
-// The bytes before a burst's first short pause, while they're few enough to be a packet's end.
-pub data Opening { size: Size = 0, last: u8 = 0 }
+// The bytes before a burst's first short pause, while they're few enough to be a packet's end. The
+// latest is lowest.
+pub data Opening { size: Size = 0, bytes: u64 = 0 }
 
 // Packets in a row that each follow a pause, the last of which has `byte_count` bytes so far. They
 // fit the burst if all that came before them could be the end of such a packet.
@@ -32,9 +33,9 @@ pub fn Rival.after(
   }
 
   match self {
-    :opening(Opening { size, .. }) if size == 0 or not follows_pause => {
+    :opening(Opening { size, bytes }) if size == 0 or not follows_pause => {
       if size >= max_packet_size - 1 { return :absent }
-      :opening(Opening { size: size + 1, last: byte })
+      :opening(Opening { size: size + 1, bytes: (bytes <<% 8) | byte })
     }
     _ if follows_pause => if is_expected { :absent } else { @after_pause(byte, roster) }
     :streak(streak) if streak.goes_on_with(byte) => {
@@ -92,7 +93,12 @@ pub spec fn Rival.rests_on_hiccups(self, burst: Burst) -> Bool {
 }
 
 fn Opening.could_end(self, format: Listed) -> Bool {
-  @size < format.size and format.allows(format.size - 1, @last)
+  if @size >= format.size { return false }
+  for back in 0..@size {
+    if not format.allows(format.size - 1 - back, u8.wrap(@bytes >> (8 * back))) { return false }
+  }
+
+  true
 }
 
 fn Streak.is_whole(self) -> Bool { @byte_count == @format.size }

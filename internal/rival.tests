@@ -1,14 +1,17 @@
 import ../formats { built_in }
+import ../tests/mice { serial }
 
 data NotABurst {}
 
+const all = Roster.of(built_in)
+
 // The rival after a burst's bytes in hex, where a comma stands for a pause that wasn't expected.
-fn rival_after(burst: Str) -> Rival {
+fn rival_after(burst: Str, roster: Roster = all) -> Rival {
   var rival = Rival.opening(Opening {}), follows_pause = true
   for word in burst.words() {
     if word != "," {
       byte = u8.of(word.parse_digits(16) else fail NotABurst {}) else fail NotABurst {}
-      rival = rival.after(byte, follows_pause, is_expected: false, Roster.of(built_in))
+      rival = rival.after(byte, follows_pause, is_expected: false, roster)
     }
 
     follows_pause = word == ","
@@ -19,7 +22,7 @@ fn rival_after(burst: Str) -> Rival {
 
 test "it wins at the third pause in a row that begins a packet of one format" {
   expect rival_after("01 , 08 01 02 , 08 01 02").winner() is none
-  expect rival_after("01 , 08 01 02 , 08 01 02 , 08").winner() == Roster.of(built_in).find(:mouse)
+  expect rival_after("01 , 08 01 02 , 08 01 02 , 08").winner() == all.find(:mouse)
 }
 
 test "those packets have to be whole, of one format, and with no other pause among them" {
@@ -41,6 +44,13 @@ test "it fits the burst only if the opening could be the end of one of its packe
   expect rival_after("01 7f , 88").fits_burst()
   expect not rival_after("01 80 , 88").fits_burst()
   expect not rival_after("01 02 , 08").after_loss().fits_burst()
+}
+
+// A serial mouse has a fixed 0 at 0x40 in each byte but the first.
+test "each byte of the opening has to have the fixed bits of its place in that packet" {
+  roster = Roster.of([serial()])
+  expect rival_after("3f 3f , 40", roster).fits_burst()
+  expect not rival_after(each("7f 3f , 40", "3f 7f , 40"), roster).fits_burst()
 }
 
 test "a long pause ends it, unless its last packet is whole" {

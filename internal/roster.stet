@@ -4,7 +4,7 @@ import ../formats { FixedBits, Format, PacketSize, built_in }
 
 pub const max_formats = 4
 
-// Each listed format has a row of the scores.
+// A format's position in the list, and its row of the scores.
 pub type Row = Int where 0 <= it < max_formats
 
 // All that it takes to find a listed format's packets, which is cheap to copy and to compare.
@@ -37,6 +37,10 @@ BadList is Shown {
 pub type Roster {
   pub readonly rows: [Listed?; max_formats] = [none; max_formats],
   formats: [Format; max_formats] = built_in,
+
+  // Whether these are the built-in formats in their own order, for which there's a faster way to
+  // score.
+  pub readonly is_default: Bool,
 }
 
 pub fn Roster.of(formats: [Format]) -> Roster fails BadList {
@@ -44,15 +48,15 @@ pub fn Roster.of(formats: [Format]) -> Roster fails BadList {
   if formats.size > max_formats { fail :too_long(formats.size) }
   for index, format in formats {
     for earlier in formats[..index] {
-      if earlier.name == format.name { fail :same_name(format) }
+      if earlier.name() == format.name() { fail :same_name(format) }
       if shared_header(earlier, format) is some(byte) { fail :same_header(earlier, format, byte) }
     }
   }
 
-  // A built-in format always has the same row, so that the tables that score it are constants.
-  var roster = Roster {}
-  for row, format in built_in {
-    if formats.has(format) { roster.put(row, format) }
+  var roster = Roster { is_default: formats == built_in }
+  for row, format in formats {
+    roster.rows[row] = Listed { row, size: format.size(), fixed_bits: format.fixed_bits() }
+    roster.formats[row] = format
   }
 
   roster
@@ -61,11 +65,6 @@ pub fn Roster.of(formats: [Format]) -> Roster fails BadList {
 fn shared_header(one: Format, other: Format) -> u8? {
   byte = one.header_bits() | other.header_bits()
   if one.is_header(byte) and other.is_header(byte) { byte } else { none }
-}
-
-fn Roster.put(edit self, row: Row, format: Format) {
-  @rows[row] = Listed { row, size: format.size(), fixed_bits: format.fixed_bits() }
-  @formats[row] = format
 }
 
 pub fn Roster.find(self, format: Format) -> Listed? {

@@ -4,8 +4,9 @@
 // rules a reading out. A reading's whole state is a bit and two bytes, and the bytes of one
 // format's readings share a word, so that a single addition updates them all.
 
-import ../formats { Format, max_packet_size, built_in }
-import ./roster { Listed, Roster }
+import ../formats { Format, PacketSize, max_packet_size, built_in }
+import ./plausibility { data_points, described_points, for_each_byte, header_points }
+import ./roster { Listed, Roster, Row }
 
 // The longest run that can be scored.
 pub const max_run = 4 * max_packet_size
@@ -30,9 +31,6 @@ type Lane = Int where 0 <= it < 32
 // byte, so the arithmetic on these words needs no test for overflow.
 type Rows = [u64; 4]
 
-// A byte's score, plus one so that it's never negative.
-type Points = u8 where it <= 8
-
 pub type Scores {
   pub readonly size: Size = 0,
 
@@ -42,8 +40,10 @@ pub type Scores {
   points: Rows = [0; 4],
   pauses: Rows = [0; 4],
 
-  // The last eight bytes, with the latest lowest. They may be from before the run.
+  // The last eight bytes, with the latest lowest. They may be from before the run. Only a described
+  // format needs the eight before those.
   recent: u64 = 0,
+  older: u64 = 0,
 } where size <= max_run
 
 pub fn Scores.new(roster: Roster) -> Scores {
@@ -57,10 +57,10 @@ pub fn Scores.new(roster: Roster) -> Scores {
 
 // Begins a new run, in which every reading is possible again.
 pub fn Scores.restart(edit self) {
-  self = Scores { listed: @listed, alive: @listed, recent: @recent }
+  self = Scores { listed: @listed, alive: @listed, recent: @recent, older: @older }
 }
 
-pub fn Scores.add(edit self, byte: u8, follows_pause: Bool) {
+pub fn Scores.add(edit self, byte: u8, follows_pause: Bool, roster: Roster) {
   require @size < max_run
   claim every format: Listed {
     is_inside = follows_pause and old @size % format.size != 0
@@ -70,38 +70,81 @@ pub fn Scores.add(edit self, byte: u8, follows_pause: Bool) {
     }
   }
 
-  here = boundaries[@size]
-  @alive &= ~(here.lanes & bad_as_header[byte])
-  @alive &= ~(boundaries[@size + 1].lanes & bad_as_last[byte])
-  if follows_pause { @count_pause() }
-  @add_points(:mouse, byte, here.ones)
-  @add_points(:wheel_mouse, byte, here.ones)
-  @add_points(:touchpad, byte, here.ones)
-  @add_points(:fine_touchpad, byte, here.ones)
+  if follows_pause { @count_pause(roster) }
+  if roster.is_default { @add_to_all_lanes(byte) } else { @add_lane_by_lane(byte, roster) }
   @recent = (@recent <<% 8) | byte
   @size += 1
 }
 
-// The byte is a header in one of the format's readings, and data in the rest.
-inline fn Scores.add_points(edit self, format: Format, byte: u8, header_ones: Rows) {
-  // This is the same field of the packet before.
-  earlier = u8.wrap(@recent >> (8 * (format.size() - 1)))
-  as_data = max(speed_points[byte], change_points[byte -% earlier])
-  as_header: Points = if byte == earlier { 8 } else { 3 }  // Buttons seldom change.
+inline fn Scores.add_to_all_lanes(edit self, byte: u8) {
+  require @size < max_run
 
-  header = header_ones[Int(format)]
-  @points[Int(format)] +%= (header *% as_header) +% ((one_in_each_byte ^ header) *% as_data)
+  here = boundaries[@size]
+  @alive &= ~(here.lanes & bad_as_header[byte])
+  @alive &= ~(boundaries[@size + 1].lanes & bad_as_last[byte])
+  @add_points(:mouse, 0, byte, here.ones)
+  @add_points(:wheel_mouse, 1, byte, here.ones)
+  @add_points(:touchpad, 2, byte, here.ones)
+  @add_points(:fine_touchpad, 3, byte, here.ones)
 }
 
+// The byte is a header in one of the format's readings, and data in the rest.
+inline fn Scores.add_points(edit self, format: Format, row: Row, byte: u8, header_ones: Rows) {
+  earlier = @byte_before(format.size())
+  (as_header, as_data) = (header_points(byte, earlier), data_points(byte, earlier))
+  header = header_ones[row]
+  @points[row] +%= (header *% as_header) +% ((one_in_each_byte ^ header) *% as_data)
+}
+
+// This does the same for any list. Few readings are alive for long, and only those need points.
+fn Scores.add_lane_by_lane(edit self, byte: u8, roster: Roster) {
+  for row in roster.rows {
+    format = row else break
+    position = @size % format.size
+    for start in 0..format.size {
+      lane = 8 * format.row + start
+      if not @is_alive(lane) { continue }
+      offset = if start <= position { position - start } else { position - start + format.size }
+      if not format.allows(offset, byte) { @alive &= ~(u32(1) << lane) }
+      @points[format.row] +%= u64(@points_at(offset, byte, roster.format(format))) <<% (8 * start)
+    }
+  }
+
+  @older = (@older <<% 8) | (@recent >> 56)
+}
+
+fn Scores.points_at(self, offset: Size, byte: u8, format: Format) -> Size {
+  require offset < format.size()
+
+  if format is :described(layout) {
+    // A packet's bytes up to this offset, with the first lowest.
+    back = 8 * (layout.size - 1)
+    (now, then) = ((@recent <<% 8) | byte, (@recent >> back) | (@older <<% (64 - back)))
+    unused = 8 * (7 - offset)
+    return described_points(
+      layout,
+      offset,
+      (now <<% unused).swap_bytes(),
+      (then <<% unused).swap_bytes(),
+    )
+  }
+
+  earlier = @byte_before(format.size())
+  if offset == 0 { header_points(byte, earlier) } else { data_points(byte, earlier) }
+}
+
+// The byte that had the next one's place in the packet before.
+fn Scores.byte_before(self, size: PacketSize) -> u8 { u8.wrap(@recent >> (8 * (size - 1))) }
+
 // A pause suggests that the next byte begins a packet.
-inline fn Scores.count_pause(edit self) {
+inline fn Scores.count_pause(edit self, roster: Roster) {
   claim every format: Listed {
     (before, after) = (old @pauses[format.row], @pauses[format.row])
     has_counted(before, after, @size % format.size)
   }
 
   spec before = @pauses
-  for row, one in boundaries[@size].ones { @pauses[row] +%= one }
+  for row, one in @boundary(roster).ones { @pauses[row] +%= one }
   prove every format: Listed {
     has_counted(before[format.row], @pauses[format.row], @size % format.size)
   } by {
@@ -112,9 +155,13 @@ inline fn Scores.count_pause(edit self) {
 }
 
 // A long pause rules out each reading that's partway through a packet.
-pub fn Scores.add_long_pause(edit self) {
-  @alive &= boundaries[@size].lanes
-  @count_pause()
+pub fn Scores.add_long_pause(edit self, roster: Roster) {
+  @alive &= @boundary(roster).lanes
+  @count_pause(roster)
+}
+
+inline fn Scores.boundary(self, roster: Roster) -> Boundary {
+  if roster.is_default { boundaries[@size] } else { Boundary.at(@size, roster) }
 }
 
 // Whether the run shows that it begins with a packet of this format. That reading has to score at
@@ -256,25 +303,8 @@ fn largest_byte(word: u64) -> Int {
   largest
 }
 
-// A hand moves slowly, or else at about the speed that it had a packet ago.
-table points_for_speed(speed: u8) -> Points {
-  0      => 6
-  1..=3  => 3
-  4..=15 => 1
-  else   => 0
-}
-
-table points_for_change(change: u8) -> Points {
-  0     => 6
-  1..=3 => 4
-  4..=8 => 3
-  else  => 0
-}
-
-// The rest of this file is lookup tables, which are worked out when the program is built.
-
-const speed_points = for_each_byte(byte => points_for_speed(magnitude(byte)))
-const change_points = for_each_byte(byte => points_for_change(magnitude(byte)))
+// The rest of this file is lookup tables for the default list, which are worked out when the
+// program is built.
 
 // The lanes of the formats in which a byte has the wrong fixed bits.
 const bad_as_header = for_each_byte(byte => lanes_of(format => not format.is_header(byte)))
@@ -285,36 +315,31 @@ const one_in_each_byte: u64 = 0x0101_0101_0101_0101
 // The readings in which a packet begins at some position of the run, as bits and as bytes.
 data Boundary { lanes: u32, ones: Rows }
 
-const boundaries = all_boundaries()
+const boundaries = all_boundaries(Roster.of(built_in))
 
-fn all_boundaries() -> [Boundary; max_run + 1] {
+fn all_boundaries(roster: Roster) -> [Boundary; max_run + 1] {
   var all = [Boundary { lanes: 0, ones: [0; 4] }; max_run + 1]
-  for position in 0..=max_run {
-    for format in built_in {
-      start = position % format.size()
-      all[position].lanes |= u32(1) << (8 * Int(format) + start)
-      all[position].ones[Int(format)] = u64(1) << (8 * start)
-    }
+  for position in 0..=max_run { all[position] = Boundary.at(position, roster) }
+  all
+}
+
+fn Boundary.at(position: Size, roster: Roster) -> Boundary {
+  var boundary = Boundary { lanes: 0, ones: [0; 4] }
+  for row in roster.rows {
+    format = row else continue
+    start = position % format.size
+    boundary.lanes |= u32(1) << (8 * format.row + start)
+    boundary.ones[format.row] = u64(1) << (8 * start)
   }
 
-  all
+  boundary
 }
 
 fn lanes_of(is_chosen: fn(Format) -> Bool) -> u32 {
   var lanes = u32(0)
-  for format in built_in {
-    if is_chosen(format) {
-      lanes |= ((u32(1) << format.size()) - 1) << (8 * Int(format))
-    }
+  for row, format in built_in {
+    if is_chosen(format) { lanes |= ((u32(1) << format.size()) - 1) << (8 * row) }
   }
 
   lanes
 }
-
-fn for_each_byte<T: Plain>(value: fn(u8) -> T) -> [T; 256] {
-  var values = [value(0); 256]
-  for byte in 1..256 { values[byte] = value(u8(byte)) }
-  values
-}
-
-fn magnitude(byte: u8) -> u8 { min(byte, 0 -% byte) }

@@ -18,7 +18,7 @@ fn scored(run: Str) -> Scores {
     if word != "," {
       byte = u8.of(word.parse_digits(16) else fail NotARun {}) else fail NotARun {}
       if scores.size == max_run { fail NotARun {} }
-      scores.add(byte, follows_pause)
+      scores.add(byte, follows_pause, all)
     }
 
     follows_pause = word == ","
@@ -52,8 +52,8 @@ test "wild movement isn't confirmed, though its fixed bits are right" {
 
 test "a long pause rules out the readings that it would split" {
   var whole = scored("08 09 00"), split = scored("08 09")
-  whole.add_long_pause()
-  split.add_long_pause()
+  whole.add_long_pause(all)
+  split.add_long_pause(all)
   expect whole.confirms(mouse, 16, 4)
   expect not split.confirms(mouse, 16, 4)
 }
@@ -187,10 +187,10 @@ test "the scores agree with the plain version" (seed: Int) {
     chosen = built_in.filter(_ => rng.chance(0.7))
     roster = if chosen.is_empty() { all } else { Roster.of(chosen) }
     var scores = Scores.new(roster)
-    for byte in run.before { scores.add(byte, true) }
+    for byte in run.before { scores.add(byte, true, roster) }
     scores.restart()
-    for sample in run.samples { scores.add(sample.byte, sample.follows_pause) }
-    if run.ends_in_long_pause { scores.add_long_pause() }
+    for sample in run.samples { scores.add(sample.byte, sample.follows_pause, roster) }
+    if run.ends_in_long_pause { scores.add_long_pause(roster) }
 
     fits = plain_fits(run, roster)
     expect scores.leader(roster) == plain_leader(fits, run.samples.size)
@@ -211,8 +211,8 @@ test "the scores agree with the plain version" (seed: Int) {
 
 test "the highest score that a run can reach doesn't spill into the next lane" {
   var scores = Scores.new(all)
-  for _ in 0..6 { scores.add(0x08, false) }
+  for _ in 0..6 { scores.add(0x08, false, all) }
   scores.restart()
-  for _ in 0..max_run { scores.add(0x08, true) }
+  for _ in 0..max_run { scores.add(0x08, true, all) }
   for start in 0..3 { expect scores.score(start) == 8 * 7 + 16 * 5 + 8 * 6 }
 }

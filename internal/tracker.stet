@@ -120,7 +120,7 @@ pub fn Tracker.add(edit self, byte: u8, follows_pause: Bool, listener: fn(Event)
     }
   }
 
-  @scores.add(byte, follows_pause)
+  @scores.add(byte, follows_pause, @roster)
   @bytes[@byte_count] = byte
   @byte_count += 1
   prove if stays_clean { @track == old @track and @byte_count == old @byte_count + 1 }
@@ -173,7 +173,7 @@ pub fn Tracker.end_burst(edit self, listener: fn(Event)) {
   track = @track else return @lose(listener)
   if @byte_count > 0 { return @lose(listener) }
 
-  @scores.add_long_pause()
+  @scores.add_long_pause(@roster)
   @rival = @rival.after_long_pause()
   if not @judge(track, listener) {
     if track.trust is :guessed { return @lose(listener) }

@@ -1,17 +1,16 @@
 // Whatever a caller does, and whatever came before.
-import formats { Format }
 import realigner { Decoder, Event }
 import ./helpers {
-  after, by_hand, check_buttons, decode, feed, moves_in, moves_of, sent, sparse, timed, untimed,
-  without,
+  BuiltIn, after, by_hand, check_buttons, decode, feed, moves_in, moves_of, sent, sparse, timed,
+  untimed, without,
 }
 
 type Gap = Int where 0 <= it <= 25
-type Step = byte(u8, Gap) | packets(Format, Int) | tick(Gap) | finish
+type Step = byte(u8, Gap) | packets(BuiltIn, Int) | tick(Gap) | finish
 
 test "the rules about buttons always hold, and a long pause puts everything right" (
   steps: List<Step>,
-  format: Format,
+  format: BuiltIn,
 ) {
   var decoder = Decoder.new(), events = List<Event>(), now = 0s
   for step in steps {
@@ -41,7 +40,7 @@ test "the rules about buttons always hold, and a long pause puts everything righ
   check_buttons(events + later)
 }
 
-test "ticks bring events forward, and never change them" (seed: Int, format: Format, lost: u8) {
+test "ticks bring events forward, and never change them" (seed: Int, format: BuiltIn, lost: u8) {
   whole = sent(by_hand(seed, format, 30), format, each(timed, untimed, sparse))
   stream = without(whole, Int(lost) % whole.size)
   var decoder = Decoder.new(), events = List<Event>()

@@ -3,8 +3,8 @@ import formats { Buttons, Format, Motion, Packet, Pressure, built_in }
 import realigner { Decoder, Event, Timing }
 import simulator { Device, Pace, TimedByte }
 import ./helpers {
-  by_hand, decode, feed, formats_in, moves_in, moves_of, moving, presses_in, presses_of, sent,
-  slow_line, sparse, timed, untimed,
+  BuiltIn, by_hand, decode, feed, formats_in, moves_in, moves_of, moving, presses_in, presses_of,
+  sent, slow_line, sparse, timed, untimed,
 }
 
 test "a click comes out in order, at the place where it was made" {
@@ -20,7 +20,7 @@ test "a click comes out in order, at the place where it was made" {
   ]
 }
 
-test "a hand's every move and click is reported" (seed: Int, format: Format) {
+test "a hand's every move and click is reported" (seed: Int, format: BuiltIn) {
   packets = [Packet {}] + by_hand(seed, format, 200)
   events = decode(sent(packets, format, each(timed, sparse)))
   expect moves_in(events) == moves_of(packets)
@@ -30,7 +30,7 @@ test "a hand's every move and click is reported" (seed: Int, format: Format) {
 
 // Any bytes at all, sent a few times over, as a steady movement would be.
 data Stroke { buttons: Buttons, fields: [u8; 4], pressure: Pressure, repeats: Repeats }
-data Burst { format: Format, strokes: List<Stroke> }
+data Burst { format: BuiltIn, strokes: List<Stroke> }
 type Repeats = Int where 1 <= it <= 12
 
 fn packet_of(stroke: Stroke, format: Format) -> Packet {
@@ -86,14 +86,14 @@ test "a lone first click counts if the format was expected, and could be a fragm
   expect presses_in(decode(click)).is_empty()
 }
 
-test "timestamps from a coarse clock cost no movement" (seed: Int, format: Format) {
+test "timestamps from a coarse clock cost no movement" (seed: Int, format: BuiltIn) {
   packets = by_hand(seed, format, 200)
   step = each(2ms, 3ms, 4ms, 5ms)
   stream = sent(packets, format).map(sample => TimedByte { ..sample, at: sample.at.round_up(step) })
   expect moves_in(decode(stream)) == moves_of(packets)
 }
 
-test "a host that reads in batches can turn short pauses off" (seed: Int, format: Format) {
+test "a host that reads in batches can turn short pauses off" (seed: Int, format: BuiltIn) {
   packets = by_hand(seed, format, 200)
   var decoder = Decoder.new(timing: Timing { short_pause: 20ms, long_pause: 20ms })
   period = (5 + format.size()) * 1ms

@@ -4,8 +4,8 @@ import random
 import realigner { Decoder }
 import simulator { TimedByte }
 import ./helpers {
-  after, by_hand, decode, feed, formats_in, is_within, moves_in, moves_of, moving, paused_at,
-  presses_in, presses_of, sent, slow_line, sparse, timed, untimed, without,
+  BuiltIn, after, by_hand, decode, feed, formats_in, is_within, moves_in, moves_of, moving,
+  paused_at, presses_in, presses_of, sent, slow_line, sparse, timed, untimed, without,
 }
 
 test "a lost byte ends a drag, and costs three packets" {
@@ -39,7 +39,7 @@ test "whichever byte is lost, nothing false is reported and little is missed" (s
   }
 }
 
-test "at any pace, one lost byte never causes a click" (seed: Int, format: Format) {
+test "at any pace, one lost byte never causes a click" (seed: Int, format: BuiltIn) {
   packets = by_hand(seed, format, 25)
   stream = sent(packets, format, each(timed, untimed, slow_line, sparse))
   for index in 0..stream.size {
@@ -70,7 +70,7 @@ test "without pauses, that alignment stays in doubt and clicks nothing" {
   expect presses_in(events).is_empty() and decoder.alignment() == :in_doubt
 }
 
-test "a stream can be joined in the middle of a packet" (seed: Int, format: Format) {
+test "a stream can be joined in the middle of a packet" (seed: Int, format: BuiltIn) {
   packets = by_hand(seed, format, 30)
   events = decode(sent(packets, format)[each(1..format.size())..])
   expect is_within(moves_in(events), moves_of(packets))

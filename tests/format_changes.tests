@@ -3,8 +3,8 @@ import formats { Format, Packet, built_in }
 import realigner { Decoder }
 import simulator { Device, Pace, TimedByte }
 import ./helpers {
-  by_hand, decode, feed, formats_in, is_within, moves_in, moves_of, moving, presses_in, presses_of,
-  sent, timed, untimed, without,
+  BuiltIn, by_hand, decode, feed, formats_in, is_within, moves_in, moves_of, moving, presses_in,
+  presses_of, sent, timed, untimed, without,
 }
 
 fn switching(
@@ -38,8 +38,8 @@ test "a change of format ends a drag" {
 
 test "a change is noticed whatever the hand is doing, even if a byte is lost" (
   seed: Int,
-  from: Format,
-  to: Format,
+  from: BuiltIn,
+  to: BuiltIn,
 ) {
   (before, after) = (by_hand(seed, from, 20), by_hand(seed ^ 1, to, 20))
   stream = switching(from, before, to, after, timed)

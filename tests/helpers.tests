@@ -2,6 +2,9 @@ import formats { Button, Buttons, Format, Motion, Packet, built_in }
 import realigner { Alignment, Decoder, Event }
 import simulator { Device, Hand, Pace, TimedByte }
 
+// A test that takes one of these gets each of the four.
+pub type BuiltIn = Format where it is not :described(_)
+
 pub const timed = Pace {}
 pub const untimed = Pace { between_packets: 1ms }
 pub const slow_line = Pace { within_packet: 8ms, between_packets: 8ms }

@@ -1,5 +1,5 @@
-// Decoders that are told which of the built-in formats their device can send.
-import formats { Format, Motion, Packet, built_in }
+// Decoders that are told which formats their device can send.
+import formats { Description, Format, Motion, Packet, built_in }
 import random
 import realigner { Decoder, Event }
 import simulator { Device, TimedByte }
@@ -7,6 +7,7 @@ import ./helpers {
   by_hand, decode, feed, formats_in, moves_in, moves_of, moving, presses_in, sent, sparse, untimed,
   without,
 }
+import ./mice { ps2, serial, serial_description }
 
 test "a mouse that's listed alone isn't read as a fine touchpad, even without pauses" {
   var device = Device { format: :mouse, pace: untimed }
@@ -80,4 +81,21 @@ test "a bad list is refused, with what's wrong" {
   expect refusal(built_in[..] + [:mouse]) == "5 formats are listed, and the limit is 4"
   expect refusal([:mouse, :touchpad, :mouse]) == "two of the listed formats are named mouse"
   expect refusal([:mouse], expected: :touchpad) == "touchpad is expected, but isn't listed"
+  expect refusal([ps2(), :mouse]) == "ps2 and mouse can both begin with 08"
+  expect refusal([ps2()], expected: serial()) == "serial is expected, but isn't listed"
+
+  namesake = Format.describe(Description { ..serial_description, name: "ps2" })
+  expect refusal([ps2(), namesake]) == "two of the listed formats are named ps2"
+  expect refusal([ps2()], expected: namesake) == "ps2 is expected, but isn't listed"
+}
+
+test "with no list, a described format can't be expected" {
+  expect Decoder.new(ps2()) fails :not_listed(_)
+}
+
+test "built-in and described formats can be mixed" {
+  expect refusal([ps2(), :wheel_mouse, :touchpad, :fine_touchpad]) == "accepted"
+
+  // A format is the same one each time that it's described.
+  expect refusal([ps2(), serial()], Format.describe(serial_description)) == "accepted"
 }

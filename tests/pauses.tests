@@ -1,9 +1,10 @@
 // Long pauses, and the clock.
-import formats { Format, Motion, built_in }
+import formats { Motion, built_in }
 import realigner { Decoder, Event, TimeWentBack, Timing }
 import simulator { TimedByte }
 import ./helpers {
-  by_hand, decode, feed, moves_in, moving, paused_at, sent, sparse, timed, untimed, without,
+  BuiltIn, by_hand, decode, feed, moves_in, moving, paused_at, sent, sparse, timed, untimed,
+  without,
 }
 
 test "a packet can span a gap that's just short of a long pause, and no more" {
@@ -63,7 +64,7 @@ test "the clock may start over after a finish, or a tick that has seen a long pa
 
 test "a slower device is decoded just the same, if the timing is slowed to match" (
   seed: Int,
-  format: Format,
+  format: BuiltIn,
   lost: u8,
 ) {
   whole = sent(by_hand(seed, format, 30), format, each(timed, untimed, sparse))

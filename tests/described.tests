@@ -1,0 +1,86 @@
+// A PS/2 mouse and a serial one, which the decoder only knows from their descriptions.
+import formats { DoesNotFit, Format, Motion, Packet }
+import realigner { Decoder, Event }
+import simulator { Device, Pace, TimedByte }
+import ./helpers { after, decode, moving, sent, slow_line, timed, without }
+import ./mice { ps2, serial }
+
+// Each packet's bytes, ten times over.
+fn ten_of_each(packets: [[u8; 3]], pace: Pace = timed) -> List<TimedByte> {
+  var stream = List<TimedByte>(), now = 0s
+  for packet in packets {
+    for index in 0..30 {
+      now += if index % 3 == 0 { pace.between_packets } else { pace.within_packet }
+      stream.push(TimedByte { byte: packet[index % 3], at: now })
+    }
+  }
+
+  stream
+}
+
+fn moves(count: Size, dx: i16, dy: i16) -> List<Event> {
+  List.filled(count, Event.move(Motion { dx, dy }))
+}
+
+// Ten moves with the left button down, which then comes up.
+fn drag(dx: i16, dy: i16) -> List<Event> {
+  moves(1, dx, dy) + [:press(:left)] + moves(9, dx, dy) + [:release(:left)]
+}
+
+fn input_from(stream: [TimedByte], formats: [Format], expected: Format? = none) -> List<Event> {
+  decode(stream, expected, formats).filter(event => event is not :alignment(_))
+}
+
+const ps2_stream = ten_of_each([[0x18, 0xff, 0x00], [0x29, 0xc8, 0xfd], [0x08, 0x00, 0x00]])
+
+test "a PS/2 mouse that moves left doesn't press the back button" {
+  expect input_from(ps2_stream, [ps2()]) == moves(10, -1, 0) + drag(200, -3)
+}
+
+test "a simulated PS/2 mouse sends those bytes, and refuses what they can't carry" {
+  var device = Device { format: ps2() }
+  for packet in [moving(-1, 0), moving(200, -3, [:left]), moving(0, 0)] {
+    for _ in 0..10 { device.send(packet) }
+  }
+
+  too_much = each(moving(256, 0), Packet { motion: Motion { scroll: 1 } }, moving(0, 0, [:back]))
+  expect device.send(too_much) fails DoesNotFit { .. }
+  expect device.stream == ps2_stream
+}
+
+test "a serial mouse works on a slow line, whatever the top bit of each byte" {
+  top = each(u8(0), 0x80)
+  stream = ten_of_each([[0x4c, 0x05, 0x3d], [0x66, 0x1c, 0x06], [0x40, 0x00, 0x00]], slow_line)
+  expect input_from(stream.map(sample => TimedByte { ..sample, byte: sample.byte | top }), [
+    serial(),
+  ]) == moves(10, 5, -3) + drag(-100, 70)
+}
+
+test "a change from one described format to the other is announced" {
+  before = ten_of_each([[0x19, 0xff, 0x00]])
+  stream = before + after(before[29].at + 500ms, ten_of_each([[0x4c, 0x05, 0x3d]]))
+  expect input_from(stream, each([ps2(), serial()], [serial(), ps2()]), expected: ps2())
+    == drag(-1, 0) + [:format(serial())] + moves(10, 5, -3)
+}
+
+test "either mouse can lose any early byte of a stroke, at any steady speed" {
+  set_time_limit(120s)
+  (format, dy) = (each(ps2(), serial()), each(i16(-40), -1, 0, 10))
+  before = sent(List.filled(10, moving(1, 0)), format)
+  for dx in i16(-128)..=127 {
+    if (dx, dy) == (0, 0) { continue }
+    stream = before + after(before[29].at + 500ms, sent(List.filled(40, moving(dx, dy)), format))
+    for lost in 30..60 {
+      events = input_from(without(stream, lost), [format])
+      expect 27 <= events.size - 10 <= 39
+      expect events == moves(10, 1, 0) + moves(events.size - 10, dx, dy)
+    }
+  }
+}
+
+test "the decoder gives the described format by its name" {
+  format = Decoder.new(formats: [serial()]).format() else panic("a list of one expects that one")
+  expect format == serial()
+    and format.name() == "serial"
+    and "{Event.format(ps2())}" == "format(ps2)"
+}
