@@ -43,17 +43,15 @@ fn ends_at(mask: u64, offset: Int) -> Bool {
 
 fn number_score(field: Field, offset: Int, packet: u64, earlier: u64) -> Int {
   require 0 <= offset < 8
-  claim -1 <= result <= 16
+  claim -1 <= result <= 5
 
   if not ends_at(field.mask, offset) { return 0 }
   (value, width) = (Int(field.read(packet)), field.width())
   (speed, difference) = (value.abs(), (value - field.read(earlier)).abs())
   change = min(difference, (1 << width) - difference)
-  if min(speed, change) > 128 { return -1 }
 
-  // The wider a number is, the less likely noise is to make it small.
-  as_byte = Int(max(points_for_speed(speed), points_for_change(change))) - 1
-  score = as_byte + if width <= 8 { width - 8 } else { width - 9 }
+  // Each bit that a number is short of a byte doubles the chance that noise makes it small.
+  score = Int(max(points_for_speed(speed), points_for_change(change))) - 1 - max(8 - width, 0)
 
   // A hand that's still or steady has to count for something, or the format could never be
   // confirmed.

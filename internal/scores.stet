@@ -34,8 +34,9 @@ type Rows = [u64; 4]
 pub type Scores {
   pub readonly size: Size = 0,
 
-  // A bit for each lane of a listed format, and for each of those that isn't ruled out.
+  // A bit for each lane of a listed format, of a described one, and that isn't ruled out.
   listed: u32,
+  described: u32,
   alive: u32,
   points: Rows = [0; 4],
   pauses: Rows = [0; 4],
@@ -47,17 +48,20 @@ pub type Scores {
 } where size <= max_run
 
 pub fn Scores.new(roster: Roster) -> Scores {
-  var listed = u32(0)
+  var listed = u32(0), described = u32(0)
   for row in roster.rows {
-    if row is some(format) { listed |= ((u32(1) << format.size) - 1) << (8 * format.row) }
+    format = row else continue
+    lanes = ((u32(1) << format.size) - 1) << (8 * format.row)
+    listed |= lanes
+    if roster.format(format) is :described(_) { described |= lanes }
   }
 
-  Scores { listed, alive: listed }
+  Scores { listed, described, alive: listed }
 }
 
 // Begins a new run, in which every reading is possible again.
 pub fn Scores.restart(edit self) {
-  self = Scores { listed: @listed, alive: @listed, recent: @recent, older: @older }
+  self = Scores { ..self, size: 0, alive: @listed, points: [0; 4], pauses: [0; 4] }
 }
 
 pub fn Scores.add(edit self, byte: u8, follows_pause: Bool, roster: Roster) {
@@ -180,7 +184,7 @@ pub fn Scores.confirms(self, format: Listed, head_start: u8, min_score: u8) -> B
   if inside > pauses or score - pause_score * inside < min_score { return false }
 
   @all_rivals(lane, rival => {
-    lead = min(score - @score(rival), pause_score * (pauses - byte_of(@pauses, rival)))
+    lead = min(@lead(lane, rival), @lead_on_pauses(lane, rival))
     if rival / 8 == format.row { return lead >= margin }
 
     // Pauses that fall everywhere begin more packets of a short format than of a long one. So the
@@ -258,7 +262,7 @@ pub fn Scores.leader(self, roster: Roster) -> Reading? {
     if @size < format.size { continue }
     start = @size % format.size
     lane = 8 * format.row + start
-    if @is_alive(lane) and @all_rivals(lane, rival => @score(lane) - @score(rival) >= margin) {
+    if @is_alive(lane) and @all_rivals(lane, rival => @lead(lane, rival) >= margin) {
       return Reading { format, start }
     }
   }
@@ -272,6 +276,17 @@ fn Scores.is_alive(self, lane: Lane) -> Bool { ((@alive >> lane) & 1) == 1 }
 
 fn Scores.score(self, lane: Lane) -> Int {
   byte_of(@points, lane) - @size + pause_score * byte_of(@pauses, lane)
+}
+
+// A described format's points only tell it from noise. They can't be set against another reading's,
+// which may have more bits to score, or see perfect stillness in bytes that are really ignored.
+fn Scores.lead(self, lane: Lane, rival: Lane) -> Int {
+  is_described = (((@described >> lane) | (@described >> rival)) & 1) == 1
+  if is_described { @lead_on_pauses(lane, rival) } else { @score(lane) - @score(rival) }
+}
+
+fn Scores.lead_on_pauses(self, lane: Lane, rival: Lane) -> Int {
+  pause_score * (byte_of(@pauses, lane) - byte_of(@pauses, rival))
 }
 
 // Whether the test holds for every other reading that isn't ruled out.

@@ -1,4 +1,6 @@
 import random
+import ../formats { Bit, Description }
+import ../tests/drawn_lists { any_description }
 
 data NotARun {}
 
@@ -88,8 +90,8 @@ test "pauses tell two formats apart, unless every byte has one" {
 // The plain version, which scores each reading by itself from the whole run.
 
 data Sample { byte: u8, follows_pause: Bool }
-data Run { before: [u8; 6], samples: List<Sample>, ends_in_long_pause: Bool }
-data Fit { reading: Reading, is_possible: Bool, pauses: Int, score: Int }
+data Run { before: [u8; 12], samples: List<Sample>, ends_in_long_pause: Bool }
+data Fit { reading: Reading, is_described: Bool, is_possible: Bool, pauses: Int, score: Int }
 
 fn plain_data_score(byte: u8, earlier: u8) -> Int {
   speed = Int(i8.wrap(byte)).abs()
@@ -100,7 +102,49 @@ fn plain_data_score(byte: u8, earlier: u8) -> Int {
   if speed <= 15 { 0 } else { -1 }
 }
 
-fn plain_fit(run: Run, reading: Reading) -> Fit {
+fn is_one(bytes: [u8], bit: Bit) -> Bool { ((bytes[bit.byte] >> bit.bit) & 1) == 1 }
+
+fn plain_number(bytes: [u8], bits: [Bit]) -> Int {
+  var value = -Int(is_one(bytes, bits[0]))
+  for bit in bits[1..] { value = 2 * value + Int(is_one(bytes, bit)) }
+  value
+}
+
+fn plain_number_score(value: Int, earlier: Int, width: Int) -> Int {
+  (speed, change) = (
+    value.abs(),
+    min((value - earlier).floor_mod(1 << width), (earlier - value).floor_mod(1 << width)),
+  )
+  missing = max(8 - width, 0)
+  if speed == 0 or change == 0 { return max(5 - missing, 1) }
+  if change <= 3 { return max(3 - missing, -1) }
+  if speed <= 3 or change <= 8 { return max(2 - missing, -1) }
+  if speed <= 15 and missing == 0 { 0 } else { -1 }
+}
+
+// The score of the last of a packet's bytes so far, given as many of the packet before.
+fn plain_described_score(description: Description, bytes: [u8], earlier: [u8]) -> Int {
+  Description { zeros, ones, left, right, middle, back, forward, dx, dy, scroll, .. } = description
+  offset = bytes.size - 1
+  fixed = (zeros + ones).filter(bit => bit.byte <= offset)
+  var score = Int(fixed.count(bit => bit.byte == offset))
+
+  buttons = [left, right, middle, back, forward].filter_map(bit => bit)
+  if buttons.map(bit => bit.byte).max() == offset {
+    is_steady = (buttons + fixed).all(bit => is_one(bytes, bit) == is_one(earlier, bit))
+    score += if is_steady { max(buttons.size - 1, 1) } else { -1 }
+  }
+
+  for bits in [dx, dy, scroll] {
+    if bits.map(bit => bit.byte).max() == offset {
+      score += plain_number_score(plain_number(bytes, bits), plain_number(earlier, bits), bits.size)
+    }
+  }
+
+  max(score, -1)
+}
+
+fn plain_fit(run: Run, reading: Reading, description: Description?) -> Fit {
   Reading { format, start } = reading
   bytes = concat([run.before[..], run.samples.map(sample => sample.byte)])
   var is_possible = true, pauses = 0, score = 0
@@ -108,9 +152,13 @@ fn plain_fit(run: Run, reading: Reading) -> Fit {
     offset = (at - start).floor_mod(format.size)
     earlier = bytes[run.before.size + at - format.size]
     if not format.allows(offset, sample.byte) { is_possible = false }
-    if offset == 0 {
+    if offset == 0 { pauses += Int(sample.follows_pause) }
+    if description is some(described) {
+      packet_start = run.before.size + at - offset
+      (packet, before) = (bytes[packet_start..], bytes[packet_start - format.size..])
+      score += plain_described_score(described, packet[..=offset], before[..=offset])
+    } else if offset == 0 {
       score += if sample.byte == earlier { 7 } else { 2 }
-      pauses += Int(sample.follows_pause)
     } else {
       score += plain_data_score(sample.byte, earlier)
     }
@@ -120,17 +168,32 @@ fn plain_fit(run: Run, reading: Reading) -> Fit {
     if (run.samples.size - start) % format.size == 0 { pauses += 1 } else { is_possible = false }
   }
 
-  Fit { reading, is_possible, pauses, score: score + 6 * pauses }
+  Fit {
+    reading,
+    is_described: description is not none,
+    is_possible,
+    pauses,
+    score: score + 6 * pauses,
+  }
 }
 
-fn plain_fits(run: Run, roster: Roster) -> List<Fit> {
+fn plain_fits(run: Run, roster: Roster, descriptions: [Description]) -> List<Fit> {
   roster.rows.filter_map(row => row).flat_map(format => {
-    List.filled_by(format.size, start => plain_fit(run, Reading { format, start }))
+    description = descriptions.first_where(it => it.name == roster.format(format).name())
+    List.filled_by(format.size, start => plain_fit(run, Reading { format, start }, description))
   })
 }
 
 fn rivals_of(own: Fit, fits: [Fit]) -> List<Fit> {
   fits.filter(fit => fit.is_possible and fit.reading != own.reading)
+}
+
+fn plain_lead(own: Fit, rival: Fit) -> Int {
+  if own.is_described or rival.is_described {
+    6 * (own.pauses - rival.pauses)
+  } else {
+    own.score - rival.score
+  }
 }
 
 fn plain_confirms(own: Fit, fits: [Fit], head_start: Int, min_score: Int) -> Bool {
@@ -142,7 +205,7 @@ fn plain_confirms(own: Fit, fits: [Fit], head_start: Int, min_score: Int) -> Boo
     is_same_format = rival.reading.format == format
     needed = if is_same_format { 8 } else { 8 - head_start }
     to_outdo = if is_same_format { [rival] } else { shifted + [rival] }
-    own.score - rival.score >= needed
+    plain_lead(own, rival) >= needed
       and to_outdo.all(fit => 6 * (own.pauses - fit.pauses) >= needed)
   })
 }
@@ -153,13 +216,12 @@ fn plain_leader(fits: [Fit], size: Int) -> Reading? {
     fit.is_possible
       and size > start
       and (size - start) % format.size == 0
-      and rivals_of(fit, fits).all(rival => fit.score - rival.score >= 8)
+      and rivals_of(fit, fits).all(rival => plain_lead(fit, rival) >= 8)
   })?.reading
 }
 
 // Something like packets of some format, since random bytes would soon rule out every reading.
-fn random_run(edit rng: random.Rng) -> Run {
-  format = built_in[rng.below(4)]
+fn random_run(edit rng: random.Rng, format: Format) -> Run {
   (start, size) = (rng.below(2) * rng.below(format.size()), rng.below(max_run + 1))
   likely = [u8(0), 0xfe, 0x09, 0x41, format.header_bits(), u8(rng.below(256))]
   data_byte = likely[rng.below(likely.size)]
@@ -168,33 +230,47 @@ fn random_run(edit rng: random.Rng) -> Run {
   var samples = List<Sample>()
   for at in 0..size {
     offset = (at + start) % format.size()
-    byte = if offset == 0 { format.header_bits() } else { data_byte +% u8(rng.below(4).pow(2)) }
+    data = if offset == 0 { 0 } else { data_byte +% u8(rng.below(4).pow(2)) }
+    byte = if offset == 0 or format is :described(_) {
+      (data & ~format.fixed_bits().masks[offset]) | format.fixed_bits().values[offset]
+    } else {
+      data
+    }
+
     samples.push(Sample {
       byte: if rng.below(12) == 0 { u8(rng.below(256)) } else { byte },
       follows_pause: (offset == pause_offset) != (rng.below(10) == 0),
     })
   }
 
-  var before = [u8(0); 6]
+  var before = [u8(0); 12]
   for edit byte in before { byte = likely[rng.below(likely.size)] }
   Run { before, samples, ends_in_long_pause: rng.below(4) == 0 }
 }
 
 test "the scores agree with the plain version" (seed: Int) {
+  is_default = each(true, false)
   var rng = random.new(seed)
-  for _ in 0..200 {
-    run = random_run(edit rng)
-    chosen = built_in.filter(_ => rng.chance(0.7))
-    roster = if chosen.is_empty() { all } else { Roster.of(chosen) }
+  for _ in 0..100 {
+    descriptions = ["one", "two"].map(name => any_description(edit rng, name))
+    candidates = descriptions.map(it => Format.describe(it)) + built_in
+    chosen = candidates.filter(_ => rng.chance(0.35))
+    formats: List<Format> = if is_default { built_in } else { chosen }
+    roster = Roster.of(formats) catch _ { continue }
+    run = random_run(edit rng, formats[rng.below(formats.size)])
     var scores = Scores.new(roster)
     for byte in run.before { scores.add(byte, true, roster) }
     scores.restart()
     for sample in run.samples { scores.add(sample.byte, sample.follows_pause, roster) }
     if run.ends_in_long_pause { scores.add_long_pause(roster) }
 
-    fits = plain_fits(run, roster)
+    fits = plain_fits(run, roster, descriptions)
     expect scores.leader(roster) == plain_leader(fits, run.samples.size)
     expect scores.rules_out_all() == fits.all(fit => not fit.is_possible)
+    for fit in fits.filter(it => it.is_possible) {
+      expect scores.score(8 * fit.reading.format.row + fit.reading.start) == fit.score
+    }
+
     for own in fits.filter(fit => fit.reading.start == 0) {
       format = own.reading.format
       for (head_start, min_score) in [(u8(0), u8(16)), (16, 16), (16, 4)] {

@@ -1,10 +1,9 @@
 // Any stroke at any steady pace, even one that says nothing about where the packets begin. The
 // pointer may then stop or stray, but nothing may be clicked.
-import formats { Format, built_in }
 import random
 import simulator { Device, Pace }
 import ./helpers { check_clicks_and_format, decode, slow_line, sparse, timed, untimed, without }
-import ./scenes { any_scene, any_stroke }
+import ./scenes { Listing, any_scene, any_stroke, one_of }
 
 // In the last two, the gap that a lost byte leaves is a short pause and a long one.
 const all_paces = [
@@ -18,9 +17,10 @@ const all_paces = [
 ]
 
 test "one lost byte causes no click and no false format event" (seed: Int) {
+  listing = each(Listing.all)
   var rng = random.new(seed)
   for _ in 0..200 {
-    var scene = any_scene(edit rng)
+    var scene = any_scene(edit rng, listing.draw(edit rng))
     scene.pace = all_paces[rng.below(all_paces.size)]
 
     // What's left of the stroke could be a clean one in the format that the decoder knows.
@@ -33,15 +33,17 @@ test "one lost byte causes no click and no false format event" (seed: Int) {
 }
 
 test "nor does a change of format" (seed: Int) {
+  listing = each(Listing.all)
   var rng = random.new(seed)
   for _ in 0..300 {
-    (from, to) = (built_in[rng.below(4)], built_in[rng.below(4)])
-    before = any_stroke(edit rng, from, rng.between(1, 5))
-    after = any_stroke(edit rng, to, rng.between(1, 20))
+    formats = listing.draw(edit rng)
+    (from, to) = (one_of(edit rng, formats), one_of(edit rng, formats))
+    before = any_stroke(edit rng, from, rng.between(1, 5), formats)
+    after = any_stroke(edit rng, to, rng.between(1, 20), formats)
     var device = Device { format: from, pace: all_paces[rng.below(all_paces.size)] }
     for packet in before { device.send(packet) }
     device.format = to
     for packet in after { device.send(packet) }
-    check_clicks_and_format(decode(device.stream, from), before + after, to)
+    check_clicks_and_format(decode(device.stream, from, formats), before + after, to)
   }
 }

@@ -3,12 +3,13 @@ import random
 import ./helpers {
   check_clicks_and_format, is_within, moves_in, moves_of, paused_at, timed, untimed, without,
 }
-import ./scenes { any_scene, paces }
+import ./scenes { Listing, any_scene, paces }
 
 test "a stroke that's missing the start of its first packet reports nothing false" (seed: Int) {
+  listing = each(Listing.all)
   var rng = random.new(seed)
   for _ in 0..200 {
-    scene = any_scene(edit rng)
+    scene = any_scene(edit rng, listing.draw(edit rng))
     stream = scene.stream()
     for missing in 1..scene.format.size() {
       events = scene.decode(stream[missing..])
@@ -26,9 +27,10 @@ test "a stroke that's missing the start of its first packet reports nothing fals
 }
 
 test "a stroke that loses any later byte reports nothing false" (seed: Int) {
+  listing = each(Listing.all)
   var rng = random.new(seed)
   for _ in 0..20 {
-    scene = any_scene(edit rng)
+    scene = any_scene(edit rng, listing.draw(edit rng))
     stream = scene.stream()
     for lost in 1..stream.size {
       events = scene.decode(without(stream, lost))
@@ -39,9 +41,10 @@ test "a stroke that loses any later byte reports nothing false" (seed: Int) {
 }
 
 test "a stroke that's missing the start of its first packet loses at most eight" (seed: Int) {
+  listing = each(Listing.all)
   var rng = random.new(seed)
   for _ in 0..200 {
-    scene = any_scene(edit rng)
+    scene = any_scene(edit rng, listing.draw(edit rng))
     stream = scene.stream()
     for missing in 1..scene.format.size() {
       expect moves_in(scene.decode(stream[missing..])).size >= moves_of(scene.packets).size - 8
@@ -52,9 +55,10 @@ test "a stroke that's missing the start of its first packet loses at most eight"
 // Seven may be held in doubt, one is damaged, two pass before the third pause, and the stroke may
 // end three packets into the new reading's trial.
 test "a stroke that loses any later byte loses at most 13 packets" (seed: Int) {
+  listing = each(Listing.all)
   var rng = random.new(seed)
   for _ in 0..20 {
-    scene = any_scene(edit rng)
+    scene = any_scene(edit rng, listing.draw(edit rng))
     stream = scene.stream()
     for lost in 1..stream.size {
       events = scene.decode(without(stream, lost))
@@ -65,9 +69,10 @@ test "a stroke that loses any later byte loses at most 13 packets" (seed: Int) {
 
 // A host's hiccup mustn't be taken for a lost byte.
 test "a whole stroke is reported exactly, even with two pauses inside its packets" (seed: Int) {
+  listing = each(Listing.all)
   var rng = random.new(seed)
   for _ in 0..200 {
-    var scene = any_scene(edit rng)
+    var scene = any_scene(edit rng, listing.draw(edit rng))
     scene.pace = [timed, untimed][rng.below(2)]
     var stream = scene.stream()
     for _ in 0..2 {
@@ -84,9 +89,10 @@ test "a whole stroke is reported exactly, even with two pauses inside its packet
 test "a whole stroke is reported exactly, wherever the odd pause falls inside a packet" (
   seed: Int,
 ) {
+  listing = each(Listing.all)
   var rng = random.new(seed)
   for _ in 0..100 {
-    var scene = any_scene(edit rng)
+    var scene = any_scene(edit rng, listing.draw(edit rng))
     scene.pace = (paces[..] + [untimed])[rng.below(paces.size + 1)]
     var stream = scene.stream(), first = rng.between(1, stream.size - 1)
     apart = rng.between(1, 12)

@@ -4,7 +4,7 @@ import random
 import realigner { Alignment, Decoder, Event }
 import simulator { Device }
 import ./helpers { decode, feed, moving, presses_in, sent, slow_line, sparse, timed, untimed }
-import ./scenes { any_scene, any_stroke, with_any_buttons }
+import ./scenes { Listing, any_scene, any_stroke, with_any_buttons }
 
 // What a listener knows. Every packet moves, so each move event says which is being reported.
 data Screen {
@@ -42,16 +42,17 @@ fn Screen.check(edit self, events: [Event]) {
 }
 
 test "a withheld press comes with the first packet that's sure, if it's still down" (seed: Int) {
+  listing = each(Listing.all)
   var rng = random.new(seed), late_presses = 0
   for _ in 0..100 {
-    scene = any_scene(edit rng)
+    scene = any_scene(edit rng, listing.draw(edit rng))
     var decoder = copy scene.decoder, screen = Screen { alignment: scene.decoder.alignment() }
     var device = Device { format: scene.format, now: 1s }
     var held = Buttons {}
     for _ in 0..3 {
       device.pace = [timed, untimed, slow_line, sparse][rng.below(4)]
-      stroke = any_stroke(edit rng, scene.format, rng.between(1, 30))
-      for drawn in with_any_buttons(edit rng, stroke, edit held) {
+      stroke = any_stroke(edit rng, scene.format, rng.between(1, 30), scene.formats)
+      for drawn in with_any_buttons(edit rng, scene.format, stroke, edit held) {
         packet = Packet {
           ..drawn,
           motion: if drawn.motion == Motion {} { Motion { dx: 1 } } else { drawn.motion },

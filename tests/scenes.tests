@@ -3,6 +3,7 @@ import formats { Button, Buttons, Format, Packet, built_in }
 import random
 import realigner { Decoder, Event }
 import simulator { Pace, TimedByte }
+import ./drawn_lists { any_list }
 import ./helpers { after, by_hand, feed, moving, sent, timed }
 
 type History = fresh | expecting(Format) | rested(Format) | finished(Format)
@@ -15,8 +16,9 @@ fn History.known_format(self) -> Format? {
 }
 
 // A decoder that has had this history, all within the first second.
-fn History.decoder(self) -> Decoder {
-  var decoder = Decoder.new(if self is :expecting(format) { format } else { none })
+fn History.decoder(self, formats: [Format]) -> Decoder {
+  var decoder =
+    Decoder.new(if self is :expecting(format) { format } else { none }, formats: formats)
   if self is :rested(format) | :finished(format) {
     _ = feed(edit decoder, sent(List.filled(10, moving(1, 0)), format))
     if self is :rested(_) {
@@ -29,8 +31,16 @@ fn History.decoder(self) -> Decoder {
   decoder
 }
 
+// With no list, a decoder reads the built-in formats.
+pub type Listing = no_list | drawn_list
+
+pub fn Listing.draw(self, edit rng: random.Rng) -> List<Format> {
+  if self is :no_list { built_in } else { any_list(edit rng) }
+}
+
 // A decoder, and the stroke that's about to be sent to it.
 pub data Scene {
+  formats: List<Format>,
   decoder: Decoder,
   known: Format?,
   format: Format,
@@ -46,26 +56,36 @@ pub const paces = [
 ]
 
 // The stroke has at least two packets, since a lone one can be misread.
-pub fn any_scene(edit rng: random.Rng) -> Scene {
-  (format, other) = (built_in[rng.below(4)], built_in[rng.below(4)])
+pub fn any_scene(edit rng: random.Rng, formats: [Format]) -> Scene {
+  (format, other) = (one_of(edit rng, formats), one_of(edit rng, formats))
   history = [History.fresh, :expecting(other), :rested(other), :finished(other)][rng.below(4)]
   size = if rng.chance(0.5) { rng.between(2, 5) } else { rng.between(6, 20) }
   Scene {
-    decoder: history.decoder(),
-    known: history.known_format(),
+    formats,
+    decoder: history.decoder(formats),
+    known: if formats is [only] { only } else { history.known_format() },
     format,
-    packets: any_stroke(edit rng, format, size),
+    packets: any_stroke(edit rng, format, size, formats),
     pace: paces[rng.below(paces.size)],
   }
 }
 
+pub fn one_of(edit rng: random.Rng, formats: [Format]) -> Format {
+  formats[rng.below(formats.size)]
+}
+
 // A hand in full swing, or a few awkward packets over and over.
-pub fn any_stroke(edit rng: random.Rng, format: Format, size: Size) -> List<Packet> {
+pub fn any_stroke(
+  edit rng: random.Rng,
+  format: Format,
+  size: Size,
+  formats: [Format] = built_in,
+) -> List<Packet> {
   if rng.chance(0.2) {
     return copy by_hand(rng.below(1 << 30), format, 20 + size)[20..]
   }
 
-  mimicked = built_in[rng.below(4)]
+  mimicked = one_of(edit rng, formats)
   var cycle = List<Packet>()
   for _ in 0..[1, 1, 2, 3, size][rng.below(5)] {
     cycle.push(awkward_packet(edit rng, format, mimicked))
@@ -79,7 +99,13 @@ fn awkward_packet(edit rng: random.Rng, format: Format, mimicked: Format) -> Pac
   var bytes: List<u8> = [format.header_bits() | u8(rng.chance(0.2))]
   for _ in 1..format.size() {
     byte = u8(rng.below(256))
-    bytes.push(if rng.chance(0.7) { mimicked.header_bits() | (byte & 0x37) } else { byte })
+    bytes.push(
+      if rng.chance(0.7) {
+        mimicked.header_bits() | (byte & ~mimicked.fixed_bits().masks[0])
+      } else {
+        byte
+      }
+    )
   }
 
   format.decode(bytes)
@@ -94,9 +120,14 @@ pub fn Scene.decode(self, stream: [TimedByte]) -> List<Event> {
   events
 }
 
+pub fn has_button(format: Format, button: Button) -> Bool {
+  format.can_carry(moving(0, 0, [button]))
+}
+
 // Gives the stroke clicks, drags and chords, which carry on from the buttons that are held.
 pub fn with_any_buttons(
   edit rng: random.Rng,
+  format: Format,
   stroke: [Packet],
   edit held: Buttons,
 ) -> List<Packet> {
@@ -105,7 +136,9 @@ pub fn with_any_buttons(
   for packet in stroke {
     if rng.chance(rate) {
       button = if rng.chance(0.6) { Button.left } else { Button.all[rng.below(Button.all.size)] }
-      held = if held.has(button) { held.minus(button) } else { held.plus(button) }
+      if has_button(format, button) {
+        held = if held.has(button) { held.minus(button) } else { held.plus(button) }
+      }
     }
 
     packets.push(Packet { ..packet, buttons: held })

@@ -7,10 +7,11 @@ import ./helpers {
   after, by_hand, check_buttons, feed, formats_in, is_within, moves_in, moves_of, moving,
   presses_in, presses_of, sent, timed, without,
 }
-import ./scenes { any_stroke, paces, with_any_buttons }
+import ./scenes { Listing, any_stroke, has_button, one_of, paces, with_any_buttons }
 
 data Session {
   decoder: Decoder,
+  formats: List<Format>,
   format: Format,
   pace: Pace,
   now: Duration = 0s,
@@ -22,8 +23,8 @@ data Session {
 }
 
 // It begins with a drag of these buttons, which is still held after a rest.
-fn Session.new(format: Format, pace: Pace, buttons: [Button]) -> Session {
-  var session = Session { decoder: Decoder.new(), format, pace }
+fn Session.new(formats: [Format], format: Format, pace: Pace, buttons: [Button]) -> Session {
+  var session = Session { decoder: Decoder.new(formats: formats), formats, format, pace }
   expect presses_in(session.stroke(List.filled(6, moving(1, 0, buttons)))) == buttons
   session
 }
@@ -63,40 +64,52 @@ fn presses_after(held: Buttons, packets: [Packet]) -> List<Button> {
 // Lets go, and then clicks twice without moving, so that each packet stands alone.
 fn Session.check_clicks_work(edit self) {
   _ = @stroke([moving(0, 0)])
-  for button in [Button.left, :right] {
+  for button in [Button.left, :right].filter(it => has_button(@format, it)) {
     expect presses_in(@stroke([moving(0, 0, [button])])) == [button]
-    expect @stroke([moving(0, 0)]) == [:release(button)]
+
+    // A described format's zeros may pass for headers, which is a doubt until the long pause.
+    events = @stroke([moving(0, 0)])
+    expect events.filter(event => @formats == built_in or event is not :alignment(_))
+      == [:release(button)]
+    expect @decoder.alignment() == :sure
   }
 
   @decoder.finish(event => @events.push(event))
   check_buttons(@events)
 }
 
-fn any_session(edit rng: random.Rng) -> Session {
+fn any_session(edit rng: random.Rng, formats: [Format]) -> Session {
+  format = one_of(edit rng, formats)
   buttons = Button.all.filter(button => rng.chance(if button is :left { 0.8 } else { 0.15 }))
-  Session.new(built_in[rng.below(4)], paces[rng.below(paces.size)], buttons)
+  Session.new(
+    formats,
+    format,
+    paces[rng.below(paces.size)],
+    buttons.filter(it => has_button(format, it)),
+  )
 }
 
 // Half of these leave the buttons as they are, so that a drag goes on all through them.
-fn next_stroke(edit rng: random.Rng, format: Format, held: Buttons) -> List<Packet> {
+fn next_stroke(edit rng: random.Rng, session: Session, held: Buttons) -> List<Packet> {
   size = if rng.chance(0.5) { rng.between(1, 5) } else { rng.between(6, 20) }
-  stroke = any_stroke(edit rng, format, size)
+  stroke = any_stroke(edit rng, session.format, size, session.formats)
   if rng.chance(0.5) {
     return stroke.map(packet => Packet { ..packet, buttons: held })
   }
 
   var buttons = held
-  with_any_buttons(edit rng, stroke, edit buttons)
+  with_any_buttons(edit rng, session.format, stroke, edit buttons)
 }
 
 test "whichever byte is lost, nothing is clicked twice, and the later strokes are exact" (
   seed: Int,
 ) {
+  listing = each(Listing.all)
   var rng = random.new(seed)
   for _ in 0..10 {
-    start = any_session(edit rng)
-    damaged = next_stroke(edit rng, start.format, start.held)
-    next = next_stroke(edit rng, start.format, damaged[damaged.size - 1].buttons)
+    start = any_session(edit rng, listing.draw(edit rng))
+    damaged = next_stroke(edit rng, start, start.held)
+    next = next_stroke(edit rng, start, damaged[damaged.size - 1].buttons)
     for lost in 0..damaged.size * start.format.size() {
       var session = copy start
       moves = moves_in(session.stroke(damaged, lost))
@@ -110,10 +123,11 @@ test "whichever byte is lost, nothing is clicked twice, and the later strokes ar
 }
 
 test "every click of a hand is reported in the stroke after a damaged one" (seed: Int) {
+  listing = each(Listing.all)
   var rng = random.new(seed)
   for _ in 0..10 {
-    start = any_session(edit rng)
-    damaged = next_stroke(edit rng, start.format, start.held)
+    start = any_session(edit rng, listing.draw(edit rng))
+    damaged = next_stroke(edit rng, start, start.held)
     next = [Packet {}] + by_hand(rng.below(1 << 30), start.format, 30)
     for lost in 0..damaged.size * start.format.size() {
       var session = copy start
@@ -126,7 +140,7 @@ test "every click of a hand is reported in the stroke after a damaged one" (seed
 test "a drag outlasts a rest, and a byte that's lost after one ends it for good" {
   format = each(built_in)
   drag = List.filled(8, moving(2, 1, [:left]))
-  var session = Session.new(format, timed, [:left])
+  var session = Session.new(built_in, format, timed, [:left])
   expect session.stroke(drag).all(event => event is :move(_))
 
   expect session.stroke(drag, lost: each(0..8 * format.size())).has(:release(:left))
