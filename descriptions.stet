@@ -2,6 +2,8 @@
 
 part of formats
 
+import hint
+
 // A bit of a packet. Bytes are counted from 0, and so are a byte's bits, from the lowest.
 pub data Bit { byte: Int, bit: Int }
 
@@ -185,6 +187,7 @@ internal fn Layout.nearest(self, packet: Packet) -> Packet {
 }
 
 fn Layout.encode(self, packet: Packet) -> List<u8> {
+  hint.no_inline()
   Motion { dx, dy, scroll } = packet.motion
   var word = @ones | @dx.write(dx) | @dy.write(dy) | @scroll.write(scroll)
   for button in Button.all {
@@ -197,6 +200,7 @@ fn Layout.encode(self, packet: Packet) -> List<u8> {
 fn Layout.decode(self, bytes: [u8]) -> Packet {
   require bytes.size == @size
 
+  hint.no_inline()  // It would slow the built-in formats down.
   var word = u64(0), buttons = Buttons {}
   for offset, byte in bytes { word |= u64(byte) << (8 * offset) }
   for button in Button.all {

@@ -5,14 +5,11 @@ import ../formats { Field, Layout }
 // A byte's score, plus one so that it's never negative.
 pub type Points = u8 where it <= 8
 
-// `earlier` is the same byte of the packet before. Buttons seldom change.
-pub fn header_points(byte: u8, earlier: u8) -> Points {
-  if byte == earlier { 8 } else { 3 }
-}
+// A byte of a built-in format is a header in one of its readings, and data in the rest.
+pub data Worth { as_header: Points, as_data: Points }
 
-pub fn data_points(byte: u8, earlier: u8) -> Points {
-  max(speed_points[byte], change_points[byte -% earlier])
-}
+// `earlier` is the same byte of the packet before.
+pub fn worth(byte: u8, earlier: u8) -> Worth { worths[speed_points[byte]][byte -% earlier] }
 
 // A described format's numbers and buttons may be spread over several bytes, so each is scored with
 // its last. The two words are this packet and the one before, up to that offset.
@@ -74,7 +71,21 @@ table points_for_change(change: Int) -> Points {
 }
 
 const speed_points = for_each_byte(byte => points_for_speed(magnitude(byte)))
-const change_points = for_each_byte(byte => points_for_change(magnitude(byte)))
+
+// A byte's worth, by its points for speed and then by its change.
+const worths = all_worths()
+
+fn all_worths() -> [[Worth; 256]; 9] {
+  var all = [[Worth { as_header: 0, as_data: 0 }; 256]; 9]
+  for for_speed in u8(0)..=8 {
+    all[for_speed] = for_each_byte(change => Worth {
+      as_header: if change == 0 { 8 } else { 3 },  // Buttons seldom change.
+      as_data: max(for_speed, points_for_change(magnitude(change))),
+    })
+  }
+
+  all
+}
 
 pub fn for_each_byte<T: Plain>(value: fn(u8) -> T) -> [T; 256] {
   var values = [value(0); 256]

@@ -4,8 +4,9 @@
 // rules a reading out. A reading's whole state is a bit and two bytes, and the bytes of one
 // format's readings share a word, so that a single addition updates them all.
 
+import hint
 import ../formats { Format, PacketSize, max_packet_size, built_in }
-import ./plausibility { data_points, described_points, for_each_byte, header_points }
+import ./plausibility { Worth, described_points, for_each_byte, worth }
 import ./roster { Listed, Roster, Row }
 
 // The longest run that can be scored.
@@ -61,10 +62,10 @@ pub fn Scores.new(roster: Roster) -> Scores {
 
 // Begins a new run, in which every reading is possible again.
 pub fn Scores.restart(edit self) {
-  self = Scores { ..self, size: 0, alive: @listed, points: [0; 4], pauses: [0; 4] }
+  (@size, @alive, @points, @pauses) = (0, @listed, [0; 4], [0; 4])
 }
 
-pub fn Scores.add(edit self, byte: u8, follows_pause: Bool, roster: Roster) {
+pub inline fn Scores.add(edit self, byte: u8, follows_pause: Bool, roster: Roster) {
   require @size < max_run
   claim every format: Listed {
     is_inside = follows_pause and old @size % format.size != 0
@@ -94,14 +95,14 @@ inline fn Scores.add_to_all_lanes(edit self, byte: u8) {
 
 // The byte is a header in one of the format's readings, and data in the rest.
 inline fn Scores.add_points(edit self, format: Format, row: Row, byte: u8, header_ones: Rows) {
-  earlier = @byte_before(format.size())
-  (as_header, as_data) = (header_points(byte, earlier), data_points(byte, earlier))
-  header = header_ones[row]
-  @points[row] +%= (header *% as_header) +% ((one_in_each_byte ^ header) *% as_data)
+  Worth { as_header, as_data } = worth(byte, @byte_before(format.size()))
+  @points[row] +%= (one_in_each_byte *% as_data)
+    +% (header_ones[row] *% (u64(as_header) -% as_data))
 }
 
 // This does the same for any list. Few readings are alive for long, and only those need points.
 fn Scores.add_lane_by_lane(edit self, byte: u8, roster: Roster) {
+  hint.no_inline()  // It would slow the default list down.
   for row in roster.rows {
     format = row else break
     position = @size % format.size
@@ -109,8 +110,11 @@ fn Scores.add_lane_by_lane(edit self, byte: u8, roster: Roster) {
       lane = 8 * format.row + start
       if not @is_alive(lane) { continue }
       offset = if start <= position { position - start } else { position - start + format.size }
-      if not format.allows(offset, byte) { @alive &= ~(u32(1) << lane) }
-      @points[format.row] +%= u64(@points_at(offset, byte, roster.format(format))) <<% (8 * start)
+      if format.allows(offset, byte) {
+        @points[format.row] +%= u64(@points_at(offset, byte, roster.format(format))) <<% (8 * start)
+      } else {
+        @alive &= ~(u32(1) << lane)
+      }
     }
   }
 
@@ -133,8 +137,8 @@ fn Scores.points_at(self, offset: Size, byte: u8, format: Format) -> Size {
     )
   }
 
-  earlier = @byte_before(format.size())
-  if offset == 0 { header_points(byte, earlier) } else { data_points(byte, earlier) }
+  Worth { as_header, as_data } = worth(byte, @byte_before(format.size()))
+  if offset == 0 { as_header } else { as_data }
 }
 
 // The byte that had the next one's place in the packet before.
@@ -184,7 +188,7 @@ pub fn Scores.confirms(self, format: Listed, head_start: u8, min_score: u8) -> B
   if inside > pauses or score - pause_score * inside < min_score { return false }
 
   @all_rivals(lane, rival => {
-    lead = min(@lead(lane, rival), @lead_on_pauses(lane, rival))
+    lead = @lead_on_pauses(lane, rival) + min(@lead_on_points(lane, rival), 0)
     if rival / 8 == format.row { return lead >= margin }
 
     // Pauses that fall everywhere begin more packets of a short format than of a long one. So the
@@ -257,17 +261,24 @@ pub fn Scores.leader(self, roster: Roster) -> Reading? {
     @size >= reading.format.size and reading.start == @size % reading.format.size
   }
 
-  for row in roster.rows {
-    format = row else continue
-    if @size < format.size { continue }
-    start = @size % format.size
-    lane = 8 * format.row + start
-    if @is_alive(lane) and @all_rivals(lane, rival => @lead(lane, rival) >= margin) {
-      return Reading { format, start }
+  var candidates = @alive & @boundary(roster).lanes
+  while candidates != 0 {
+    // This shows that there are at most 32 passes.
+    decreases candidates.count_ones()
+
+    lane = candidates.trailing_zeros()
+    candidates &= candidates - 1
+    format = roster.rows[lane / 8] else continue
+    if @size >= format.size and @leads_all(lane) {
+      return Reading { format, start: @size % format.size }
     }
   }
 
   none
+}
+
+fn Scores.leads_all(self, lane: Lane) -> Bool {
+  @all_rivals(lane, rival => @lead_on_pauses(lane, rival) + @lead_on_points(lane, rival) >= margin)
 }
 
 pub fn Scores.rules_out_all(self) -> Bool { @alive == 0 }
@@ -280,9 +291,9 @@ fn Scores.score(self, lane: Lane) -> Int {
 
 // A described format's points only tell it from noise. They can't be set against another reading's,
 // which may have more bits to score, or see perfect stillness in bytes that are really ignored.
-fn Scores.lead(self, lane: Lane, rival: Lane) -> Int {
-  is_described = (((@described >> lane) | (@described >> rival)) & 1) == 1
-  if is_described { @lead_on_pauses(lane, rival) } else { @score(lane) - @score(rival) }
+fn Scores.lead_on_points(self, lane: Lane, rival: Lane) -> Int {
+  if @described != 0 and (((@described >> lane) | (@described >> rival)) & 1) == 1 { return 0 }
+  byte_of(@points, lane) - byte_of(@points, rival)
 }
 
 fn Scores.lead_on_pauses(self, lane: Lane, rival: Lane) -> Int {
@@ -339,6 +350,7 @@ fn all_boundaries(roster: Roster) -> [Boundary; max_run + 1] {
 }
 
 fn Boundary.at(position: Size, roster: Roster) -> Boundary {
+  hint.no_inline()
   var boundary = Boundary { lanes: 0, ones: [0; 4] }
   for row in roster.rows {
     format = row else continue
