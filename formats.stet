@@ -13,7 +13,7 @@
 
 pub module
 
-part descriptions
+part descriptions, proofs/fields
 
 must not panic
 
@@ -110,6 +110,8 @@ pub fn Format.size(self) -> PacketSize {
 }
 
 pub fn Format.fixed_bits(self) -> FixedBits {
+  claim (result.values[0] & ~result.masks[0]) == 0
+
   match self {
     :mouse => FixedBits { masks: [header_mask, 0, 0, 0, 0, 0], values: [0x08, 0, 0, 0, 0, 0] }
     :wheel_mouse => FixedBits { masks: [header_mask, 0, 0, 0, 0, 0], values: [0x40, 0, 0, 0, 0, 0] }

@@ -1,14 +1,15 @@
 // This file is only here for its proofs, and the package's users can't import it. Its claims aren't
 // on the decoder's own methods, because there they would bind each user's listener too.
 
-part proofs/hiccups
+part proofs/hiccups, proofs/lists
 
 import ./formats { Format, Packet, max_packet_size }
 import ./internal/burst { Burst }
 import ./internal/distance { Distance }
 import ./internal/reporter { Reporter }
+import ./internal/roster { Roster, is_valid_list }
 import ./internal/scores { Scores }
-import ./realigner { Decoder, Timing }
+import ./realigner { Decoder, Timing, first_format }
 
 pub type Call = push(u8, Duration) | tick(Duration) | finish | deadline | alignment | format
 
@@ -95,17 +96,22 @@ spec fn last_burst(expected: Format?, timing: Timing, sendings: [Sending]) -> Bu
   sending.burst_after(sending.format.size(), at_header, timing)
 }
 
-// The move events of a clean stream add up to what was sent, whatever its packets hold, and with or
-// without ticks between them.
+// The move events of a clean stream add up to what was sent, whatever its formats and packets, and
+// with or without ticks between them.
 pub fn decode_clean_stream(
   expected: Format?,
   timing: Timing,
+  formats: [Format],
   packets: [Packet],
   sendings: [Sending],
 ) -> Decoder {
+  spec known = first_format(expected, formats)
+
   require packets.size == sendings.size
+  proved require is_valid_list(formats) and if expected is some(format) { formats.has(format) }
   proved require every i, sending in sendings {
-    sending.format.can_carry(packets[i])
+    formats.has(sending.format)
+      and sending.format.can_carry(packets[i])
       and sending.is_unbroken(timing)
       and (i == 0 or sending.may_follow(sendings[i - 1], timing))
       and (sending.tick else sending.times[0]) <= sending.times[0]
@@ -114,30 +120,40 @@ pub fn decode_clean_stream(
   // It may have short pauses inside its packets, but no three within 24 bytes of a burst. Nor may
   // it have a very short burst, in a new format, that those make look damaged.
   proved require every count in 1..=sendings.size {
-    burst = last_burst(expected, timing, sendings[..count])
+    burst = last_burst(known, timing, sendings[..count])
     ends = count == sendings.size or sendings[count].follows_rest(sendings[count - 1], timing)
     not burst.is_crowded and not (ends and burst.could_be_damaged())
   }
 
   claim succeeds and result.moved() == Distance.of(packets)
 
-  var decoder = Decoder.new(expected, timing)
+  var decoder = Decoder.new(expected, timing, formats)
+  spec roster = decoder.tracker.roster
   for i, sending in sendings {
+    invariant identical(decoder.tracker.roster, roster)
     invariant decoder.timing == timing and decoder.is_between_packets()
     invariant decoder.taken() == Distance.of(packets[..i])
-    invariant decoder.tracker.burst == last_burst(expected, timing, sendings[..i])
+    invariant decoder.tracker.burst == last_burst(known, timing, sendings[..i])
     invariant if i == 0 {
-      decoder.last_byte is none and decoder.format() == expected
+      decoder.last_byte is none
+        and decoder.tracker.last_format()
+          == if known is some(format) { roster.find(format) } else { none }
     } else {
       decoder.last_byte == sendings[i - 1].last_time()
         and decoder.tracker.format() == decoder.listed(sendings[i - 1].format)
     }
 
-    prove not last_burst(expected, timing, sendings[..i + 1]).is_crowded
+    prove not last_burst(known, timing, sendings[..i + 1]).is_crowded
     prove sendings[..i + 1][..i] == sendings[..i]
     prove if decoder.has_paused(sending.times[0]) { decoder.may_rest() }
+    prove roster.lists(sending.format)
+    proof header_tells_format(roster, sending.format, sending.format.header_bits())
+    spec previous = if i == 0 { known } else { some(sendings[i - 1].format) }
+    proof rows_tell_formats(roster, sending.format, previous)
+    prove (roster.find(sending.format) != decoder.tracker.last_format())
+      == (sending.format != previous)
     spec at_header = sending.header_seen_by(decoder)
-    prove last_burst(expected, timing, sendings[..i + 1])
+    prove last_burst(known, timing, sendings[..i + 1])
       == sending.burst_after(sending.format.size(), at_header, timing)
     if sending.tick is some(now) {
       decoder.tick(now, _ => {})
@@ -161,7 +177,7 @@ fn send(edit decoder: Decoder, bytes: [u8], sending: Sending) {
 
   proved require bytes.size == sending.format.size() and sending.is_unbroken(decoder.timing)
   proved require every offset, byte in bytes { sending.format.allows(offset, byte) }
-  proved require decoder.is_between_packets()
+  proved require decoder.is_between_packets() and decoder.lists(sending.format)
   proved require if decoder.has_paused(sending.times[0]) {
     decoder.may_rest()
   } else {
@@ -176,13 +192,17 @@ fn send(edit decoder: Decoder, bytes: [u8], sending: Sending) {
     and decoder.tracker.format() == decoder.listed(sending.format)
   claim decoder.taken() == (old decoder).taken().after(sending.format.decode(bytes).motion)
   claim decoder.tracker.burst == burst
+    and identical(decoder.tracker.roster, old decoder.tracker.roster)
 
   proof crowding_lasts(sending, sending.format.size(), at_header, decoder.timing)
+  proof header_tells_format(decoder.tracker.roster, sending.format, bytes[0])
+  proof header_tells_format(decoder.tracker.roster, sending.format, sending.format.header_bits())
   prove decoder.burst_after(bytes[0], sending.times[0]) == at_header
   prove not sending.burst_after(1, at_header, decoder.timing).is_crowded
   decoder.push(bytes[0], sending.times[0], _ => {})
   last = bytes.size - 1
   for i in 1..last {
+    invariant identical(decoder.tracker.roster, old decoder.tracker.roster)
     invariant decoder.timing == old decoder.timing and decoder.last_byte == sending.times[i - 1]
     invariant decoder.tracker.is_clean()
       and decoder.tracker.format() == decoder.listed(sending.format)

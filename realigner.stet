@@ -9,7 +9,7 @@ import ./formats { Format, built_in }
 import ./internal/burst { Burst }
 import ./internal/distance { Distance }
 import ./internal/reporter
-import ./internal/roster { Listed, Roster }
+import ./internal/roster { Listed, Roster, is_valid_list }
 import ./internal/tracker { Tracker }
 
 pub type Event = reporter.Event
@@ -49,6 +49,17 @@ pub fn Decoder.new(
   timing: Timing = Timing {},
   formats: [Format] = built_in,
 ) -> Decoder fails BadList {
+  claim succeeds == (is_valid_list(formats) and if expected is some(format) { formats.has(format) })
+  claim if succeeds {
+    every format: Format { result.lists(format) == formats.has(format) }
+  }
+
+  claim if succeeds { result.format() == first_format(expected, formats) }
+  claim if succeeds {
+    result.tracker.last_format()
+      == if first_format(expected, formats) is some(format) { result.listed(format) } else { none }
+  }
+
   claim if succeeds { result.may_rest() and result.taken() == Distance.of([]) }
 
   listed = Roster.of(formats)
@@ -60,7 +71,11 @@ pub fn Decoder.new(
 pub fn Decoder.alignment(self) -> Alignment { @tracker.reporter.alignment }
 
 // The format that was last confirmed, or else the expected one.
-pub fn Decoder.format(self) -> Format? { @tracker.roster.format(try @tracker.reporter.format) }
+pub fn Decoder.format(self) -> Format? {
+  claim if result is some(format) { @lists(format) }
+
+  @tracker.roster.format(try @tracker.reporter.format)
+}
 
 // Takes a byte and the time that it came, counted from any origin. The listener is called with
 // each event that's ready.
@@ -168,6 +183,12 @@ internal spec fn Decoder.may_rest(self) -> Bool { @tracker.may_end_burst() }
 internal spec fn Decoder.is_between_packets(self) -> Bool {
   @tracker.is_clean() and @tracker.pending().size == 0
 }
+
+internal spec fn first_format(expected: Format?, formats: [Format]) -> Format? {
+  if formats.size == 1 { formats[0] } else { expected }
+}
+
+internal spec fn Decoder.lists(self, format: Format) -> Bool { @tracker.roster.lists(format) }
 
 internal spec fn Decoder.listed(self, format: Format) -> Listed? { @tracker.roster.find(format) }
 

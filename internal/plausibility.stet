@@ -1,6 +1,6 @@
 // How much a byte looks like a hand's doing, and not like noise.
 
-import ../formats { Field, Layout }
+import ../formats { Field, Layout, union }
 
 // A byte's score, plus one so that it's never negative.
 pub type Points = u8 where it <= 8
@@ -19,8 +19,8 @@ pub fn worth(byte: u8, earlier: u8) -> Worth { worths[speed_points[byte]][byte -
 pub fn described_points(layout: Layout, offset: Int, packet: u64, earlier: u64) -> Int {
   require 0 <= offset < layout.size
 
-  var score = Int(u8.wrap(layout.fixed >> (8 * offset)).count_ones()), buttons = u64(0)
-  for mask in layout.buttons { buttons |= mask }
+  var score = Int(u8.wrap(layout.fixed >> (8 * offset)).count_ones())
+  buttons = union(layout.buttons)
   if ends_at(buttons, offset) {
     is_steady = ((packet ^ earlier) & (buttons | layout.fixed)) == 0
     score += if is_steady { max(Int(buttons.count_ones()) - 1, 1) } else { -1 }

@@ -38,6 +38,7 @@ pub type Reporter {
 pub fn Reporter.new(format: Listed?) -> Reporter { Reporter { format } }
 
 pub fn Reporter.become_sure(edit self, format: Listed, roster: Roster, listener: fn(Event)) {
+  proved require @reads_only(roster) and roster.has(format)
   claim @alignment is :sure and @format == format
   claim @moved == old @moved
   claim every button: Button { @is_barred(button) == (old self).is_barred(button) }
@@ -135,6 +136,10 @@ fn Reporter.emit(edit self, event: Event, listener: fn(Event)) {
 // Whether the button has to be seen up before it can be pressed.
 pub spec fn Reporter.is_barred(self, button: Button) -> Bool {
   @confirmed.has(button) and not @down.has(button) and not @lifted.has(button)
+}
+
+pub spec fn Reporter.reads_only(self, roster: Roster) -> Bool {
+  if @format is some(format) { roster.has(format) }
 }
 
 spec fn Reporter.may_emit(self, event: Event) -> Bool {

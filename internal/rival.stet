@@ -32,6 +32,8 @@ pub fn Rival.after(
     result is not :streak(_)
   }
 
+  claim if @is_among(roster) { result.is_among(roster) }
+
   match self {
     :opening(Opening { size, bytes }) if size == 0 or not follows_pause => {
       if size >= max_packet_size - 1 { return :absent }
@@ -73,6 +75,10 @@ pub fn Rival.winner(self) -> Listed? {
 // Whether the whole burst so far is just what a device would send if its first packet had lost its
 // beginning.
 pub fn Rival.fits_burst(self) -> Bool { self is :streak(streak) and streak.fits_burst }
+
+pub spec fn Rival.is_among(self, roster: Roster) -> Bool {
+  if self is :streak(streak) { roster.has(streak.format) }
+}
 
 // Whether the rival has had nothing to go on but the burst's last two hiccups.
 pub spec fn Rival.rests_on_hiccups(self, burst: Burst) -> Bool {

@@ -69,7 +69,7 @@ pub inline fn Scores.add(edit self, byte: u8, follows_pause: Bool, roster: Roste
   require @size < max_run
   claim every format: Listed {
     is_inside = follows_pause and old @size % format.size != 0
-    if (old self).has_exact_counts(format) {
+    if roster.has(format) and (old self).has_exact_counts(format) {
       @has_exact_counts(format)
         and @most_inside(format) <= (old self).most_inside(format) + Int(is_inside)
     }
@@ -148,16 +148,16 @@ fn Scores.byte_before(self, size: PacketSize) -> u8 { u8.wrap(@recent >> (8 * (s
 inline fn Scores.count_pause(edit self, roster: Roster) {
   claim every format: Listed {
     (before, after) = (old @pauses[format.row], @pauses[format.row])
-    has_counted(before, after, @size % format.size)
+    if roster.has(format) { has_counted(before, after, @size % format.size) }
   }
 
   spec before = @pauses
   for row, one in @boundary(roster).ones { @pauses[row] +%= one }
   prove every format: Listed {
-    has_counted(before[format.row], @pauses[format.row], @size % format.size)
+    if roster.has(format) {
+      has_counted(before[format.row], @pauses[format.row], @size % format.size)
+    }
   } by {
-    prove boundaries[@size].ones[format.row] == u64(1) << (8 * (@size % format.size))
-
     counts_one(before[format.row], @size % format.size)
   }
 }
@@ -169,6 +169,8 @@ pub fn Scores.add_long_pause(edit self, roster: Roster) {
 }
 
 inline fn Scores.boundary(self, roster: Roster) -> Boundary {
+  claim result.is_at(@size, roster)
+
   if roster.is_default { boundaries[@size] } else { Boundary.at(@size, roster) }
 }
 
@@ -258,7 +260,9 @@ spec fn byte_at(word: u64, index: Int) -> Int {
 // Returns the reading that has just completed a packet and clearly leads all the others, if any.
 pub fn Scores.leader(self, roster: Roster) -> Reading? {
   claim if result is some(reading) {
-    @size >= reading.format.size and reading.start == @size % reading.format.size
+    roster.has(reading.format)
+      and @size >= reading.format.size
+      and reading.start == @size % reading.format.size
   }
 
   var candidates = @alive & @boundary(roster).lanes
@@ -341,6 +345,14 @@ const one_in_each_byte: u64 = 0x0101_0101_0101_0101
 // The readings in which a packet begins at some position of the run, as bits and as bytes.
 data Boundary { lanes: u32, ones: Rows }
 
+spec fn Boundary.is_at(self, position: Size, roster: Roster) -> Bool {
+  every format: Listed {
+    if roster.has(format) {
+      @ones[format.row] == u64(1) << (8 * (position % format.size))
+    }
+  }
+}
+
 const boundaries = all_boundaries(Roster.of(built_in))
 
 fn all_boundaries(roster: Roster) -> [Boundary; max_run + 1] {
@@ -350,6 +362,8 @@ fn all_boundaries(roster: Roster) -> [Boundary; max_run + 1] {
 }
 
 fn Boundary.at(position: Size, roster: Roster) -> Boundary {
+  claim result.is_at(position, roster)
+
   hint.no_inline()
   var boundary = Boundary { lanes: 0, ones: [0; 4] }
   for row in roster.rows {

@@ -65,6 +65,7 @@ pub type Tracker {
 }
 
 pub fn Tracker.new(take roster: Roster, expected: Listed?) -> Tracker {
+  proved require if expected is some(format) { roster.has(format) }
   claim result.is_valid() and result.is_at_rest() and result.is_clean()
 
   Tracker { scores: Scores.new(roster), roster, reporter: Reporter.new(expected) }
@@ -146,7 +147,7 @@ fn Tracker.trusts_as_header(self, byte: u8) -> Bool {
 
 // The pauses have shown that the next byte begins a packet of this format.
 fn Tracker.yield_to(edit self, format: Listed, listener: fn(Event)) {
-  proved require @is_valid()
+  proved require @is_valid() and @roster.has(format)
   claim @is_valid()
   claim if (old self).is_empty() { @is_empty() }
 
@@ -229,7 +230,8 @@ fn Tracker.end_packet(edit self, track: Track, listener: fn(Event)) {
 
 // Returns whether the reading has won its trial, and tells the reporter.
 fn Tracker.judge(edit self, track: Track, listener: fn(Event)) -> Bool {
-  claim result == @has_won(track)
+  proved require @reads_only_listed() and @track == track
+  claim @reads_only_listed() and result == @has_won(track)
   claim @track == if result { some(Track { ..track, trust: :settled }) } else { old @track }
   claim @reporter.moved == old @reporter.moved
   claim if result {
@@ -260,7 +262,7 @@ fn Tracker.next_trial(edit self, listener: fn(Event)) {
   proved require @waiting <= @held_count <= max_held and @reporter.alignment is not :lost
   claim @held_count == old @held_count - old @waiting
   claim @waiting == @held_count and @scores.is_fresh()
-  claim @reporter.alignment == old @reporter.alignment
+  claim @reporter.alignment == old @reporter.alignment and @reporter.format == old @reporter.format
   claim @taken() == (old self).taken()
 
   for index, packet in @held[..@waiting] {
@@ -292,7 +294,7 @@ fn Tracker.search(edit self, listener: fn(Event)) {
 
 fn Tracker.follow(edit self, reading: Reading) {
   proved require @byte_count <= max_search and reading.start == @byte_count % reading.format.size
-  proved require @held_count < max_held
+  proved require @held_count < max_held and @roster.has(reading.format)
   claim @held_count <= max_waiting
 
   Reading { format, start } = reading
@@ -325,6 +327,7 @@ fn Tracker.hold(edit self, packet: Packet) {
 
 // Gives up the reading, along with the packets that nothing has vouched for.
 pub fn Tracker.lose(edit self, listener: fn(Event)) {
+  proved require @reads_only_listed()
   claim @is_valid() and @is_at_rest() and @reporter.alignment is :lost
   claim @track is none and @reporter.moved == old @reporter.moved
 
@@ -354,7 +357,7 @@ pub spec fn Tracker.is_valid(self) -> Bool {
 spec fn Tracker.is_valid_after_byte(self) -> Bool {
   on_trial = @held_count - @waiting
   is_lost = @reporter.alignment is :lost
-  @held_count < max_held and @byte_count <= max_search and match @track {
+  @reads_only_listed() and @held_count < max_held and @byte_count <= max_search and match @track {
     some(track) => {
       0 <= on_trial < max_trial_packets
         and @scores.size == on_trial * track.format.size + @byte_count
@@ -362,6 +365,12 @@ spec fn Tracker.is_valid_after_byte(self) -> Bool {
     }
     none => @scores.size == @byte_count and @waiting == 0 and is_lost
   }
+}
+
+pub spec fn Tracker.reads_only_listed(self) -> Bool {
+  @reporter.reads_only(@roster)
+    and @rival.is_among(@roster)
+    and if @track is some(track) { @roster.has(track.format) }
 }
 
 pub spec fn Tracker.is_empty(self) -> Bool { @held_count == 0 and @byte_count == 0 }
