@@ -43,6 +43,10 @@ These hold with no list of formats, and with every list that's accepted.
 - A description has a name that isn't empty, 3 to 6 bytes, at least three fixed bits with one in the
   first byte, 2 to 16 bits each for dx and dy, and none or 2 to 8 for scroll. No bit is used twice or
   lies outside the packet. All other bits are ignored, and a simulated device sends them as 0.
+- A described format has the same rules for doubt as a built-in one. Its movement counts only toward
+  telling it from noise, and counts for less if its numbers have under eight bits.
+- Two descriptions are the same format only if their names and all their bits agree.
+- A simulated hand keeps to a described format's range and buttons.
 - A stream is clean if it's made of whole packets in listed formats, changes format only across a
   long pause, has no long pause inside a packet, and its short pauses don't keep falling inside
   packets instead of between them. Odd movement only ever raises doubt.

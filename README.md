@@ -30,7 +30,7 @@ This prints `move by 3,1`, `press left` and `release left`.
 
 | Call | What it does |
 |-|-|
-| `Decoder.new(expected, timing)` | Makes a decoder. Both arguments are optional, and it finds the format by itself. |
+| `Decoder.new(expected, timing, formats)` | Makes a decoder. All three arguments are optional, and it finds the format by itself. It fails only for a bad list, or an expected format that isn't listed. |
 | `push(byte, at, listener)` | Takes a byte and the time that it came. It fails only if the clock has gone back. To accept the new clock, call `finish`. |
 | `deadline()`, `tick(now, listener)` | Say when a silence becomes a long pause, and report what was held back once it has. |
 | `finish(listener)` | Ends the stream, and releases the buttons. |
@@ -38,49 +38,115 @@ This prints `move by 3,1`, `press left` and `release left`.
 
 `Timing` sets the short pause that suggests a new packet (3 ms), and the long one that always ends a packet (20 ms). The short pause has to be longer than the gaps that your timestamps show inside a packet, with their jitter and the clock's step. Otherwise the decoder believes pauses that never happened, and can move and click falsely even if no byte is lost. That doesn't happen on a line so slow that every gap is a short pause. If you read bytes in batches, or your clock is coarse, make the two equal, which turns short pauses off.
 
-The module `formats` has the four invented formats, of 3 to 6 bytes with 3 or 4 fixed bits. The module `simulator` has devices that send them, and a hand to move those. The demo shows a lost byte and a change of format, packet by packet: `stet build demo/main.stet -o tmp/demo && tmp/demo`.
+The module `formats` has four invented formats built in, of 3 to 6 bytes with 3 or 4 fixed bits. The module `simulator` has devices that send those or described ones, and a hand to move those. The demo shows a lost byte and a change of format, packet by packet: `stet build demo/main.stet -o tmp/demo && tmp/demo`.
+
+## Listing and describing formats
+With no list, a decoder reads the four built-in formats. Pass `formats` to list the one to four that your device can send, built-in or described, in any order. It then reads no other, so a lost byte can't turn a mouse into a touchpad. If you list just one, it's the expected one. This is a PS/2 mouse:
+
+```stet
+import local/realigner { Decoder }
+import local/realigner/formats { Bit, Description, Format, bits_of }
+
+fn main() {
+  // 00YX1MRL  XXXXXXXX  YYYYYYYY
+  ps2 = Format.describe(Description {
+    name: "ps2",
+    size: 3,
+    zeros: bits_of(byte: 0, from: 7, to: 6),
+    ones: [Bit { byte: 0, bit: 3 }],
+    left: Bit { byte: 0, bit: 0 },
+    right: Bit { byte: 0, bit: 1 },
+    middle: Bit { byte: 0, bit: 2 },
+    dx: bits_of(byte: 0, from: 4, to: 4) + bits_of(byte: 1, from: 7, to: 0),
+    dy: bits_of(byte: 0, from: 5, to: 5) + bits_of(byte: 2, from: 7, to: 0),
+  })
+
+  var decoder = Decoder.new(formats: [ps2])
+  for index, byte in [u8(0x18), 0xff, 0, 0x29, 0xc8, 0xfd, 0x08, 0, 0] {
+    decoder.push(byte, at: index * 1ms, event => Console.print("{event}"))
+  }
+
+  decoder.finish(event => Console.print("{event}"))
+}
+```
+This prints:
+```text
+alignment(sure)
+move(Motion { dx: -1, dy: 0, scroll: 0 })
+move(Motion { dx: 200, dy: -3, scroll: 0 })
+press(left)
+release(left)
+alignment(lost)
+```
+Bytes are counted from 0, and so are a byte's bits, from the lowest. A number's bits are given highest first, in any bytes, and it's in two's complement. Bits that you leave out are ignored, and a simulated device sends them as 0.
+
+| In a `Description` | Limits |
+|-|-|
+| `name`, `size` | The name isn't empty, and the size is 3 to 6 bytes. |
+| `zeros`, `ones` | The fixed bits. There are at least three, with at least one in the first byte. |
+| `left`, `right`, `middle`, `back`, `forward` | A bit for each button that the device has, which is 1 while it's down. |
+| `dx`, `dy`, `scroll` | 2 to 16 bits each for dx and dy, and none or 2 to 8 for scroll. |
+
+`Format.describe` fails with a `BadDescription` if one of those is broken, or a bit is used twice or is outside the packet. `Decoder.new` fails with a `BadList` if the list is empty or longer than four, has two formats with one name or two that could begin with the same byte, or lacks the expected one. Both say what's wrong. So the PS/2 mouse can't be listed with the built-in mouse, since both can begin with `08`.
 
 ## How it works
-Each of the 18 formats and alignments has a bit and two bytes of state, which score its fixed bits, its pauses and how plausible its movement is. A packet is held back until the bytes after it show that the alignment was still right. That usually takes one more packet, or a long pause. If there's no verdict within seven more at most, its movement is reported in doubt, and it presses nothing.
+Each alignment of each listed format, of which there are 18 with no list, has a bit and two bytes of state, which score its fixed bits, its pauses and how plausible its movement is. A packet is held back until the bytes after it show that the alignment was still right. That usually takes one more packet, or a long pause. If there's no verdict within seven more at most, its movement is reported in doubt, and it presses nothing. A described format's movement only helps to tell it from noise, so fixed bits and pauses alone choose between it and another reading.
 
 The first byte after a long pause is presumed to be a header. Whenever a short pause falls where no packet was expected, the decoder also follows the packets that the pauses suggest, in whichever format, and goes over to them at the third such pause in a row.
 
-A byte took about 20 to 40 ns on a shared server, over ten million bytes of each kind of stream. To time it, run `stet build bench/main.stet -o tmp/bench && tmp/bench`.
+With no list, a byte took about 20 to 30 ns on a shared server, over ten million bytes of each kind of stream. It took 35 ns with the mouse listed alone, 160 ns with the widest format that can be described, and 500 ns with four of those. To time it, run `stet build bench/main.stet -o tmp/bench && tmp/bench`.
 
 ## What's proved
-The proofs about events follow the decoder's own record of what it has reported. That your listener gets just those events is only tested.
+The proofs about events follow the decoder's own record of what it has reported. That your listener gets just those events is only tested. They hold with no list and with any list that's accepted, whatever descriptions are in it.
 
+- No packet is ever read in a format that isn't listed, and no such format is announced or given by `format()`.
+- `Decoder.new` accepts just the lists and expected formats that it should, and a list of one expects that one. `Format.describe` never panics, and no format that it returns uses a bit twice or one outside the packet. That it refuses just what it should, and the words of each refusal, are only tested.
 - A button is pressed only while the decoder says that it's sure, and every button is released before it says that it's lost. It says so whenever it has no alignment or an untried guess, and the pointer doesn't move while it does. Whether it's right to be sure is only tested.
 - Once a packet is reported while the decoder is sure, the buttons that are down are just that packet's, even if their presses were withheld before. The exception is a button from before a loss that hasn't been seen up since. That the decoder gets sure again, and passes on the packets' own buttons, is only tested.
-- The move events of a clean stream add up exactly to what was sent, whatever the movement. The proof covers a new decoder and whole packets, with or without a tick before each, whose format changes only across a long pause. They may have short pauses inside them, with two limits:
+- The move events of a clean stream add up exactly to what was sent, whatever the movement. The proof covers a new decoder and whole packets in listed formats, with or without a tick before each, whose format changes only across a long pause. They may have short pauses inside them, with two limits:
   - No three such pauses fall within 24 bytes of one burst, which is the bytes between two long pauses.
   - No burst is one of the very short strokes below. The proof takes that to be any burst of under 18 bytes, in a format other than the last burst's (or at first, the expected one), with a pause inside a packet in its first six bytes and none between packets.
 - No byte from before a long pause is kept for a packet after it.
 - Between calls, at most seven packets and 17 more bytes are held back, and a tick after a long pause leaves none. `deadline` gives the first time at which a tick does that, unless it's beyond a Duration's 36,000 years, and gives none only if nothing is held back.
-- Whatever came before it, a call scores at most one byte, compares the scores at most four times, reads at most 12 packets and reports at most 16. Each loop within those jobs is over an array of fixed size or the bits of one word, which no claim requires of a new loop. The time that this takes is only measured.
+- Whatever came before it, a call scores at most one byte, compares the scores at most four times, reads at most 12 packets and reports at most 16. Each loop within those jobs is over an array of fixed size, the bytes of one packet or the bits of one word, which no claim requires of a new loop. The time that this takes is only measured.
 - No series of calls to the methods in the table above panics, allocates or loops for ever. This and the limits on work leave out what your listener does.
-- Every packet that fits a format reads back as it was written. That the layouts are the documented ones is only tested.
+- Every packet that fits a format, built-in or described, is written with its fixed bits and reads back as it was written. That the layouts are the documented or described ones, and which packets fit, are only tested.
 
 A `Timing` is checked at run time, and making one panics unless `0s < short_pause <= long_pause`.
 
 ## What's only tested
+These are tested with no list, and with drawn lists of built-in and described formats:
 - Where a device pauses between its packets and not inside them, one lost byte causes no false movement, no click and no false format event, wherever in a stroke it falls. Nor does joining a stroke partway through a packet. That goes for any movement and format, on a new decoder or a used one, apart from the lone packets and very short strokes below.
-- Such a loss typically costs three packets. It costs at most eight at the start of a stroke, or anywhere in a simulated hand's. Later in a stroke that's wild enough to keep the decoder in doubt, it can cost up to 13.
+- Such a loss costs at most eight packets at the start of a stroke. Later in a stroke that's wild enough to keep the decoder in doubt, it can cost up to 13.
 - With buttons held through the rests around it, such a loss presses none of them twice and leaves none stuck. The next stroke's movement is exact, and clicks work again once the buttons have been seen up.
-- At any steady pace, with or without pauses, one lost byte causes no click and no false format event, unless the decoder knows a format other than the device's. Nor does a change of format with nothing lost. Without pauses, a lost byte costs a gentle movement at most three packets.
+- At any steady pace, with or without pauses, one lost byte causes no click and no false format event, unless the decoder knows a format other than the device's. Nor does a change of format with nothing lost.
 - On a clean stream in one format, at any of those paces, a drag outlasts a rest, and a withheld press comes with the first packet that's sure, if the button is still down.
-- A clean stream's packets come out one by one and in order, where the proof has only their sum. They do so too with more pauses inside them than the proof allows, if the line is so slow that every byte has one. A coarse clock is tested only with a simulated hand, and steps that are shorter than the pause between packets.
-- With pauses between packets, a simulated hand's change of format is noticed, even if a byte is lost too. Without them, a gentle movement's is.
-- With pauses between packets, every click of a simulated hand is reported.
-- Ordinary movement is one packet late, and ticks change only when events come.
+- A clean stream's packets come out one by one and in order, where the proof has only their sum. They do so too with more pauses inside them than the proof allows, if the line is so slow that every byte has one.
+- With pauses between packets, every click of a simulated hand is reported, and its change of format is noticed.
 - The scores agree with a plain version.
+
+These are tested with drawn lists:
+- The order of a list changes no event.
+- Whatever came in other formats, a listed one's movement is exact again after a rest.
+- With pauses between packets, a described format's ignored bits change none of a simulated hand's moves and clicks.
+- Without pauses, a lost byte costs a slow, steady movement at most eight packets, unless 12 bytes of it also fit another reading.
+
+These are tested only with no list:
+- With pauses between packets, a lost byte typically costs three packets, and at most eight anywhere in a simulated hand's stroke. Without pauses, it costs a gentle movement at most three.
+- With pauses between packets, a simulated hand's change of format is noticed even if a byte is lost too. Without them, a gentle movement's is.
+- A coarse clock costs a simulated hand no movement, if its steps are shorter than the pause between packets.
+- Ordinary movement is one packet late, and ticks change only when events come.
 - The rates of missed and false clicks below are those of three million packets from a simulated hand.
+- The events of 500 rough streams are just what they were before there were lists.
 
 ## What it can't tell
-Some damaged streams are, byte for byte, clean streams of some other movement. A slow line, with a pause before every byte, is like one without pauses.
+Some damaged streams are, byte for byte, clean streams of some other movement. A slow line, with a pause before every byte, is like one without pauses. The examples and rates here are with no list. A stream can only be mistaken for a format that's listed, so a list of one ends each doubt between formats, though not those between alignments.
 - Without pauses between packets, a steady movement can look like a header. The decoder stays in doubt while that lasts, and a click that's over by then is missed. That was just under 9% of a simulated mouse's clicks. If a byte is lost just then, or the format changes, the pointer stops or moves the wrong way until the speed changes or the hand rests, but nothing is clicked. In 5,000 losses from a simulated mouse, that typically lasted two packets, but one in ten lasted 25 or more, and the longest about 200.
 - Where nothing in the timing tells the packets apart, a stroke that's missing its start can be a clean stream of another format, and is reported as one. The pointer can then go up to 32,768 along each axis for every six bytes, or scroll, for as long as the bytes fit that format, so the total has no limit. For example, 40 mouse packets of -10,-1 that lose their first byte come out as twelve moves of 2303,-10, which is over 27,000 to the right. It can click too, if that other format is the one that the decoder knows.
 - A lone packet that has lost its header can look like one of a shorter format, and then its movement is misread: a touchpad's pressure of 69 can come out as a scroll of 69. It can click too, if the decoder knows that shorter format. A packet is lone if it has a long pause on each side, even one that the lost byte made, so all of a device's are if it leaves 20 ms between them. The first packet of a format that changes with no long pause can be misread in the same way.
 - A stroke of two or three packets that's missing its start can be, even in its timing, a whole one of another format with a pause or two inside its packets. If that other format is the one that the decoder knows, it's reported as whole, which moves the pointer wrongly for up to five packets but clicks nothing. Otherwise it's dropped, even if it was whole.
 - Several bytes lost close together can cause a false click. With 1% of all bytes lost, a simulated mouse had fewer than one for every thousand losses if it paused between packets, and just over three if it didn't.
-- There's no checksum, so a flipped bit that isn't a fixed one goes unnoticed. Noise between two long pauses can pass for a packet too, and move or click.
+- There's no checksum, so a flipped bit that isn't a fixed one goes unnoticed. Noise between two long pauses can pass for a packet too, and move or click. With no pauses, or one before every byte, 100 MB of random bytes clicked nothing with no list, or with only a PS/2 or a serial mouse. They clicked 3 times with only the built-in mouse, and 8 times with a format that has three fixed bits and two bits for each axis.
+- A format that isn't listed is such noise. If its packets have a listed format's fixed bits, they're read as that one: a PS/2 mouse that moves left still presses the back button, if the built-in mouse is listed in its place.
+- A described format can only be found by the bits that it has. If its other bytes often pass for headers, as slow movement does where the fixed bits are all 0, only pauses can settle its alignment. Without them the decoder stays in doubt, so the pointer moves but clicks are missed, and after a lost byte the pointer stops until the bytes fit just one reading or the hand rests.
+- A format with few bits in use, such as two for each axis, is hard to tell from noise while its movement keeps changing. After a lost byte, its presses can then be withheld until the movement is steady or the hand rests, and without pauses the pointer stops until then too.

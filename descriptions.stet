@@ -73,6 +73,8 @@ BadDescription is Shown {
 }
 
 pub fn Format.describe(description: Description) -> Format fails BadDescription {
+  claim never panics
+
   :described(Frozen.of(Layout.of(description)))
 }
 

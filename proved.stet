@@ -42,6 +42,18 @@ fn make_call(edit decoder: Decoder, call: Call) {
   }
 }
 
+// Nothing is read or announced as a format that isn't listed. Decoder.new says that those are just
+// the ones that it was given.
+fn keeps_to_list(edit decoder: Decoder, call: Call) {
+  claim identical(decoder.tracker.roster, old decoder.tracker.roster)
+  claim before Format.decode(format, _) { (old decoder).lists(format) }
+  claim before Reporter.emit(_, event, _) {
+    if event is :format(format) { (old decoder).lists(format) }
+  }
+
+  make_call(edit decoder, call)
+}
+
 // How a packet is sent: its format, the time of each of its bytes, and any tick just before it.
 pub data Sending { format: Format, times: [Duration; max_packet_size], tick: Duration? }
 

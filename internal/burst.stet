@@ -43,7 +43,7 @@ pub spec fn Burst.has_had_at_most(self, hiccups: Int) -> Bool {
 }
 
 // Whether a burst that ends here could also be a short stroke that's missing its start. NOTES.md
-// has this as an open question.
+// calls this the very short stroke.
 pub spec fn Burst.could_be_damaged(self) -> Bool {
   @is_new_format and @size < 18 and @has_early_hiccup and not @has_pause_between_packets
 }

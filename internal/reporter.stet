@@ -15,6 +15,19 @@ pub type Event =
   | alignment(Alignment)
   | format(Format)  // The device has turned out to use this format, and no longer the one before.
 
+// Other packages couldn't print an event otherwise, since a format may hold a name.
+pub Event is Shown {
+  fn text(self) -> Text {
+    match self {
+      :move(motion) => "move({motion})"
+      :press(button) => "press({button})"
+      :release(button) => "release({button})"
+      :alignment(alignment) => "alignment({alignment})"
+      :format(format) => "format({format})"
+    }
+  }
+}
+
 pub type Reporter {
   // What the listener has been told. Only `emit` and `announce` change these.
   pub readonly alignment: Alignment = :lost,

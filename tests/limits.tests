@@ -1,10 +1,11 @@
 // The examples of what the decoder can't tell, which README.md and NOTES.md warn of.
-import formats { Format, Motion, Packet }
+import formats { Bit, Description, Format, Motion, Packet, bits_of }
 import realigner { Decoder }
 import simulator { Pace, TimedByte }
 import ./helpers {
   after, decode, feed, moves_in, moves_of, moving, presses_in, sent, slow_line, untimed, without,
 }
+import ./mice { ps2 }
 
 // A dx of -10 passes for a fine touchpad's header.
 test "without pauses, a lost byte can stop the pointer until the speed changes" {
@@ -46,4 +47,47 @@ test "a click is missed if the release before it lost a byte, and nothing came b
   (down, up) = (sent([moving(0, 0, [:left])]), sent([moving(0, 0)]))
   stream = down + after(1s, up[..2]) + after(1h, down) + after(2h, up)
   expect presses_in(decode(stream, :mouse)) == [:left]
+}
+
+// 000.....  XXXXXXXX  YYYYYYYY, with the left button lowest in the header.
+fn plain_mouse() -> Description {
+  Description {
+    name: "plain",
+    size: 3,
+    zeros: bits_of(0, 7, 5),
+    left: Bit { byte: 0, bit: 0 },
+    dx: bits_of(1, 7, 0),
+    dy: bits_of(2, 7, 0),
+  }
+}
+
+test "if a format's slow bytes all pass for headers, only pauses can make it sure" {
+  format = Format.describe(plain_mouse())
+  (up, down) = (List.filled(10, moving(1, 0)), List.filled(10, moving(1, 0, [:left])))
+  packets = up + down + up
+  expect presses_in(decode(sent(packets, format), formats: [format])) == [:left]
+
+  events = decode(sent(packets, format, untimed), formats: [format])
+  expect moves_in(events) == moves_of(packets) and presses_in(events).is_empty()
+}
+
+test "without pauses, a format with few bits is only found again when its movement is steady" {
+  narrow = Description {
+    ..plain_mouse(),
+    zeros: [],
+    ones: bits_of(0, 7, 5),
+    dx: bits_of(1, 1, 0),
+    dy: bits_of(2, 1, 0),
+  }
+
+  format = Format.describe(narrow)
+  shaky = List.filled_by(100, i => if i % 2 == 0 { moving(1, -1) } else { moving(-1, 1) })
+  steady = List.filled(20, moving(1, 1))
+  moves = moves_in(decode(sent(shaky + steady, format, untimed)[1..], formats: [format]))
+  expect moves.size < 30 and moves.last_items(15) == moves_of(steady[..15])
+}
+
+test "a format that isn't listed is read as a listed one whose fixed bits it has" {
+  stream = sent(List.filled(10, moving(-1, 0)), ps2())
+  expect presses_in(decode(stream, formats: [:mouse])) == [:back]
 }
