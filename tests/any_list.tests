@@ -59,6 +59,23 @@ test "whatever came in other formats, only listed ones are announced, and they w
   }
 }
 
+test "with pauses, a listed format works again when it returns, even with no rest" (seed: Int) {
+  var rng = random.new(seed)
+  for _ in 0..10 {
+    listed = any_list(edit rng)
+    (format, other) = (one_of(edit rng, listed), one_of(edit rng, any_list(edit rng)))
+    var device = Device { format }
+    for packet in by_hand(seed, format, 10) { device.send(packet) }
+    device.format = other
+    for packet in by_hand(seed ^ 1, other, rng.between(1, 20)) { device.send(packet) }
+    device.format = format
+    packets = by_hand(seed ^ 2, format, 30)
+    for packet in packets { device.send(packet) }
+    later = moves_of(packets[8..])
+    expect moves_in(decode(device.stream, formats: listed)).last_items(later.size) == later
+  }
+}
+
 test "any movement is reported exactly, in any listed formats and at any pace" (seed: Int) {
   var rng = random.new(seed)
   for _ in 0..10 {
