@@ -147,6 +147,6 @@ Some damaged streams are, byte for byte, clean streams of some other movement. A
 - A stroke of two or three packets that's missing its start can be, even in its timing, a whole one of another format with a pause or two inside its packets. If that other format is the one that the decoder knows, it's reported as whole, which moves the pointer wrongly for up to five packets but clicks nothing. Otherwise it's dropped, even if it was whole.
 - Several bytes lost close together can cause a false click. With 1% of all bytes lost, a simulated mouse had fewer than one for every thousand losses if it paused between packets, and just over three if it didn't.
 - There's no checksum, so a flipped bit that isn't a fixed one goes unnoticed. Noise between two long pauses can pass for a packet too, and move or click. With no pauses, or one before every byte, 100 MB of random bytes clicked nothing with no list, or with only a PS/2 or a serial mouse. They clicked 3 times with only the built-in mouse, and 8 times with a format that has three fixed bits and two bits for each axis.
-- A format that isn't listed is such noise. If its packets have a listed format's fixed bits, they're read as that one: a PS/2 mouse that moves left still presses the back button, if the built-in mouse is listed in its place.
+- A format that isn't listed is such noise. The end of its stroke can pass for a listed format's packets, and click, and without pauses so can any stretch that keeps fitting. If its own packets have a listed format's fixed bits, they're read as that one: a PS/2 mouse that moves left still presses the back button, if the built-in mouse is listed in its place.
 - A described format can only be found by the bits that it has. If its other bytes often pass for headers, as slow movement does where the fixed bits are all 0, only pauses can settle its alignment. Without them the decoder stays in doubt, so the pointer moves but clicks are missed, and after a lost byte the pointer stops until the bytes fit just one reading or the hand rests.
 - A format with few bits in use, such as two for each axis, is hard to tell from noise while its movement keeps changing. After a lost byte, its presses can then be withheld until the movement is steady or the hand rests, and without pauses the pointer stops until then too.

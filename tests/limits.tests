@@ -3,7 +3,8 @@ import formats { Bit, Description, Format, Motion, Packet, bits_of }
 import realigner { Decoder }
 import simulator { Pace, TimedByte }
 import ./helpers {
-  after, decode, feed, moves_in, moves_of, moving, presses_in, sent, slow_line, untimed, without,
+  after, by_hand, decode, feed, moves_in, moves_of, moving, presses_in, sent, slow_line, untimed,
+  without,
 }
 import ./mice { ps2 }
 
@@ -90,4 +91,10 @@ test "without pauses, a format with few bits is only found again when its moveme
 test "a format that isn't listed is read as a listed one whose fixed bits it has" {
   stream = sent(List.filled(10, moving(-1, 0)), ps2())
   expect presses_in(decode(stream, formats: [:mouse])) == [:back]
+}
+
+// This stroke ends with 2a 8a ec 2a 00 34, which is also two packets of a mouse.
+test "the end of a stroke in a format that isn't listed can click, as noise can before a long pause" {
+  stream = sent(by_hand(7611, :touchpad, 200), :touchpad)
+  expect presses_in(decode(stream, formats: [:mouse])) == [:right, :forward]
 }

@@ -61,8 +61,13 @@ test "a format that isn't listed ends a drag, and the listed one works when it r
 test "a hand in a format that isn't listed clicks nothing, and causes no format event" (seed: Int) {
   (listed, other) = (each(built_in), each(built_in))
   if listed == other { return }
-  events = decode(sent(by_hand(seed, other, 200), other), formats: [listed])
-  expect presses_in(events).is_empty() and formats_in(events).is_empty()
+  var decoder = Decoder.new(formats: [listed])
+  var events = feed(edit decoder, sent(by_hand(seed, other, 200), other))
+  expect presses_in(events).is_empty()
+
+  // A long pause can vouch for the last bytes of any noise, as limits.tests shows.
+  decoder.finish(event => events.push(event))
+  expect formats_in(events).is_empty()
 }
 
 test "a list of one expects that one, and a longer list expects none unless it's told" {
