@@ -1,7 +1,11 @@
 # Notes
 
 ## Open questions
-None.
+- **Should a byte that's lost just before a change of format be guarded against?** If the old
+  format's last packet loses a byte and the new format follows with no long pause, the new bytes can
+  vouch for the damaged packet, which then moves and clicks. That breaks rule 7. It's rare, and older
+  than lists. For now it stays, since a fix would change the events of a decoder with no list. The
+  drawn test of such changes, in tests/format_changes.tests, can meet it under `stet test --for`.
 
 ## Rules that must always hold
 These hold with no list of formats, and with every list that's accepted.

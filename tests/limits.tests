@@ -1,7 +1,7 @@
 // The examples of what the decoder can't tell, which README.md and NOTES.md warn of.
 import formats { Bit, Description, Format, Motion, Packet, bits_of }
 import realigner { Decoder }
-import simulator { Pace, TimedByte }
+import simulator { Device, Pace, TimedByte }
 import ./helpers {
   after, by_hand, decode, feed, moves_in, moves_of, moving, presses_in, sent, slow_line, untimed,
   without,
@@ -97,4 +97,16 @@ test "a format that isn't listed is read as a listed one whose fixed bits it has
 test "the end of a stroke in a format that isn't listed can click, as noise can before a long pause" {
   stream = sent(by_hand(7611, :touchpad, 200), :touchpad)
   expect presses_in(decode(stream, formats: [:mouse])) == [:right, :forward]
+}
+
+// What's left is 09 e1, 40 0c 06 00, which is also two packets of a mouse with a hiccup. NOTES.md
+// has this as an open question.
+test "a byte that's lost just before a change of format can click" {
+  seed = 3_999_141_879_371
+  var device = Device { format: :mouse }
+  for packet in by_hand(seed, :mouse, 20) { device.send(packet) }
+  device.format = :wheel_mouse
+  for packet in by_hand(seed ^ 1, :wheel_mouse, 20) { device.send(packet) }
+  expect presses_in(decode(device.stream)) == [:right, :middle]
+  expect presses_in(decode(without(device.stream, 19 * 3))) == [:right, :left, :middle]
 }
