@@ -42,14 +42,11 @@ fn make_call(edit decoder: Decoder, call: Call) {
   }
 }
 
-// Nothing is read or announced as a format that isn't listed. Decoder.new says that those are just
-// the ones that it was given.
+// Nothing is read as a format that isn't listed, and Reporter.emit sees to it that none is
+// announced. Decoder.new says that the listed ones are just those that it was given.
 fn keeps_to_list(edit decoder: Decoder, call: Call) {
   claim identical(decoder.tracker.roster, old decoder.tracker.roster)
   claim before Format.decode(format, _) { (old decoder).lists(format) }
-  claim before Reporter.emit(_, event, _) {
-    if event is :format(format) { (old decoder).lists(format) }
-  }
 
   make_call(edit decoder, call)
 }

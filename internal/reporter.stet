@@ -29,6 +29,9 @@ pub Event is Shown {
 }
 
 pub type Reporter {
+  // No other format may be announced.
+  listed: ProofOnly<Roster>,
+
   // What the listener has been told. Only `emit` and `announce` change these.
   pub readonly alignment: Alignment = :lost,
   pub readonly format: Listed?,
@@ -48,7 +51,9 @@ pub type Reporter {
   claim every button: Button { not (@lifted.has(button) and @down.has(button)) }
   claim @alignment is :in_doubt or @lifted == Buttons {}
 
-pub fn Reporter.new(format: Listed?) -> Reporter { Reporter { format } }
+pub fn Reporter.new(format: Listed?, roster: Roster) -> Reporter {
+  Reporter { listed: proof_only(roster), format }
+}
 
 pub fn Reporter.become_sure(edit self, format: Listed, roster: Roster, listener: fn(Event)) {
   proved require @reads_only(roster) and roster.has(format)
@@ -115,6 +120,8 @@ pub fn Reporter.report(edit self, packet: Packet, listener: fn(Event)) {
 }
 
 fn Reporter.announce(edit self, format: Listed, roster: Roster, listener: fn(Event)) {
+  proved require @reads_only(roster) and roster.has(format)
+
   @format = format
   @emit(:format(roster.format(format)), listener)
 }
@@ -152,7 +159,7 @@ pub spec fn Reporter.is_barred(self, button: Button) -> Bool {
 }
 
 pub spec fn Reporter.reads_only(self, roster: Roster) -> Bool {
-  if @format is some(format) { roster.has(format) }
+  identical(@listed, roster) and if @format is some(format) { roster.has(format) }
 }
 
 spec fn Reporter.may_emit(self, event: Event) -> Bool {
@@ -162,6 +169,7 @@ spec fn Reporter.may_emit(self, event: Event) -> Bool {
     :alignment(:lost) => @lifted == Buttons {} and every button: Button { not @down.has(button) }
     :alignment(:sure) => @lifted == Buttons {}
     :move(_) => @alignment is not :lost
-    :alignment(:in_doubt) | :format(_) => true
+    :alignment(:in_doubt) => true
+    :format(format) => @listed.lists(format)
   }
 }

@@ -12,7 +12,7 @@ type Call = become_sure(Format) | doubt | lose | report(Packet)
 
 // Returns the events that the calls cause in a reporter that's sure of a mouse with buttons down.
 fn events_after(buttons: [Button], calls: [Call]) -> List<Event> {
-  var reporter = Reporter.new(listed(:mouse)), events = List<Event>()
+  var reporter = Reporter.new(listed(:mouse), all), events = List<Event>()
   reporter.become_sure(listed(:mouse), all, _ => {})
   reporter.report(holding(buttons), _ => {})
   for call in calls {

@@ -68,7 +68,7 @@ pub fn Tracker.new(take roster: Roster, expected: Listed?) -> Tracker {
   proved require if expected is some(format) { roster.has(format) }
   claim result.is_valid() and result.is_at_rest() and result.is_clean()
 
-  Tracker { scores: Scores.new(roster), roster, reporter: Reporter.new(expected) }
+  Tracker { scores: Scores.new(roster), reporter: Reporter.new(expected, roster), roster }
 }
 
 // The first byte after a long pause is presumed to be a header, and so it tells the format. The
@@ -262,7 +262,7 @@ fn Tracker.next_trial(edit self, listener: fn(Event)) {
   proved require @waiting <= @held_count <= max_held and @reporter.alignment is not :lost
   claim @held_count == old @held_count - old @waiting
   claim @waiting == @held_count and @scores.is_fresh()
-  claim @reporter.alignment == old @reporter.alignment and @reporter.format == old @reporter.format
+  claim @reporter.alignment == old @reporter.alignment
   claim @taken() == (old self).taken()
 
   for index, packet in @held[..@waiting] {
@@ -303,6 +303,9 @@ fn Tracker.follow(edit self, reading: Reading) {
   // If the new reading begins just where the old one ended, no byte was lost between them.
   if start > 0 or @held_count + packet_count > max_waiting { @held_count = 0 }
   for index in 0..packet_count {
+    // This keeps the proofs of the limits on work short.
+    invariant identical(@roster, old @roster)
+
     at = start + index * format.size
     @hold(@roster.format(format).decode(@bytes[at..at + format.size]))
   }
