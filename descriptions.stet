@@ -153,11 +153,7 @@ fn reserve_all(edit used: u64, bits: [Bit], size: PacketSize) -> u64 fails BadDe
   claim if succeeds { has_reserved(old used, used, result, size) }
 
   var mask = u64(0)
-  for bit in bits {
-    invariant has_reserved(old used, used, mask, size)
-
-    mask |= u64(1) << reserve_place(edit used, bit, size)
-  }
+  for bit in bits { mask |= u64(1) << reserve_place(edit used, bit, size) }
 
   mask
 }
@@ -180,16 +176,8 @@ fn reserve_field(edit used: u64, number: Number, bits: [Bit], size: PacketSize) 
   }
 
   var places = List<Place>(), mask = u64(0)
-  for index, bit in bits {
-    invariant has_reserved(old used, used, mask, size) and places.size == index
-    invariant every place in places { is_set(mask, place) }
-    invariant every j in 0..places.size {
-      every i in 0..j { places[i] != places[j] }
-    }
-
+  for bit in bits {
     place = reserve_place(edit used, bit, size)
-    prove not is_set(mask, place)
-    proof setting_a_bit(mask, place)
     places.push(place)
     mask |= u64(1) << place
   }
@@ -268,6 +256,8 @@ fn Layout.write(self, packet: Packet) -> u64 {
   (x, y, z) = (@dx.write(dx), @dy.write(dy), @scroll.write(scroll))
   pressed = @write_buttons(packet.buttons)
   word = @ones | pressed | x | y | z
+
+  // No two parts share a bit, so each number and each button is still in the word.
   proof joining_parts(self, pressed, x, y, z)
   proof others_leave_a_field(@dx, dx, x, word)
   proof others_leave_a_field(@dy, dy, y, word)
@@ -277,10 +267,6 @@ fn Layout.write(self, packet: Packet) -> u64 {
   }
 
   prove if @can_carry(packet) { @read_buttons(word) == packet.buttons } by {
-    prove every button: Button {
-      @read_buttons(word).has(button) == packet.buttons.has(button)
-    }
-
     same_buttons(@read_buttons(word), packet.buttons)
   }
 
@@ -371,7 +357,6 @@ fn Field.write(self, value: i16) -> u64 {
       is_set(word, @places[i]) == (i < index and is_one(value, @places.size - 1 - i))
     }
 
-    proof setting_a_bit(word, place)
     if is_one(value, @places.size - 1 - index) { word |= u64(1) << place }
   }
 

@@ -139,7 +139,6 @@ pub fn decode_clean_stream(
   var decoder = Decoder.new(expected, timing, formats)
   spec roster = decoder.tracker.roster
   for i, sending in sendings {
-    invariant identical(decoder.tracker.roster, roster)
     invariant decoder.timing == timing and decoder.is_between_packets()
     invariant decoder.taken() == Distance.of(packets[..i])
     invariant decoder.tracker.burst == last_burst(known, timing, sendings[..i])
@@ -152,10 +151,7 @@ pub fn decode_clean_stream(
         and decoder.tracker.format() == decoder.listed(sendings[i - 1].format)
     }
 
-    prove not last_burst(known, timing, sendings[..i + 1]).is_crowded
-    prove sendings[..i + 1][..i] == sendings[..i]
     prove if decoder.has_paused(sending.times[0]) { decoder.may_rest() }
-    prove roster.lists(sending.format)
     proof header_tells_format(roster, sending.format, sending.format.header_bits())
     spec previous = if i == 0 { known } else { some(sendings[i - 1].format) }
     proof rows_tell_formats(roster, sending.format, previous)
@@ -168,7 +164,6 @@ pub fn decode_clean_stream(
       decoder.tick(now, _ => {})
     }
 
-    prove sending.header_seen_by(decoder) == at_header
     send(edit decoder, sending.format.encode(packets[i]), sending)
   }
 

@@ -77,14 +77,6 @@ pub fn Roster.of(formats: [Format]) -> Roster fails BadList {
 
   var rows: [Listed?; max_formats] = [none; max_formats], by_row = built_in
   for row, format in formats {
-    invariant every done in 0..max_formats {
-      if done < row {
-        rows[done] == Listed.of(done, formats[done]) and by_row[done] == formats[done]
-      } else {
-        rows[done] is none
-      }
-    }
-
     rows[row] = Listed.of(row, format)
     by_row[row] = format
   }

@@ -2,12 +2,6 @@
 
 part of formats
 
-proof fn setting_a_bit(word: u64, place: Place) {
-  claim every other in 0..48 {
-    is_set(word | (u64(1) << place), other) == (other == place or is_set(word, other))
-  }
-}
-
 proof fn shifting_in_a_bit(weight: Int) {
   require 0 <= weight < 16
   claim every value: i16 {

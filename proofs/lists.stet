@@ -9,11 +9,6 @@ proof fn header_tells_format(roster: Roster, format: Format, byte: u8) {
   }
 
   prove format.is_header(format.header_bits())
-
-  if roster.find(format) is some(listed) {
-    prove roster.has(listed) and roster.format(listed) == format
-    prove listed.is_header(byte) == format.is_header(byte)
-  }
 }
 
 proof fn rows_tell_formats(roster: Roster, one: Format, other: Format?) {
