@@ -94,7 +94,7 @@ Each alignment of each listed format, of which there are 18 with no list, has a 
 
 The first byte after a long pause is presumed to be a header. Whenever a short pause falls where no packet was expected, the decoder also follows the packets that the pauses suggest, in whichever format, and goes over to them at the third such pause in a row.
 
-With no list, a byte took about 20 to 30 ns on a shared server, over ten million bytes of each kind of stream. It took 35 ns with the mouse listed alone, 160 ns with the widest format that can be described, and 500 ns with four of those. To time it, run `stet build bench/main.stet -o tmp/bench && tmp/bench`.
+With no list, a byte took about 20 to 30 ns on a shared server, over ten million bytes of each kind of stream. It took about 35 ns with the mouse listed alone, 170 ns with the widest format that can be described, and 500 ns with four of those. To time it, run `stet build bench/main.stet -o tmp/bench && tmp/bench`.
 
 ## What's proved
 The proofs about events follow the decoder's own record of what it has reported. That your listener gets just those events is only tested. They hold with no list and with any list that's accepted, whatever descriptions are in it.

@@ -2,8 +2,6 @@
 
 part of formats
 
-import hint
-
 // A bit of a packet. Bytes are counted from 0, and so are a byte's bits, from the lowest.
 pub data Bit { byte: Int, bit: Int }
 
@@ -234,7 +232,6 @@ fn Layout.encode(self, packet: Packet) -> List<u8> {
   claim if @can_carry(packet) { @decode(result) == packet }
   claim every offset, byte in result { @fixed_bits().allows(offset, byte) }
 
-  hint.no_inline()
   word = @write(packet)
   bytes = copy bytes_of(word)[..@size]
   prove word_of(bytes) == word
@@ -244,7 +241,6 @@ fn Layout.encode(self, packet: Packet) -> List<u8> {
 fn Layout.decode(self, bytes: [u8]) -> Packet {
   require bytes.size == @size
 
-  hint.no_inline()  // It would slow the built-in formats down.
   @read(word_of(bytes))
 }
 

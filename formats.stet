@@ -179,7 +179,7 @@ pub fn Format.encode(self, packet: Packet) -> List<u8> fails DoesNotFit {
 }
 
 // Reads a packet's fields. It ignores the fixed bits, which `allows` tests.
-pub fn Format.decode(self, bytes: [u8]) -> Packet {
+pub inline fn Format.decode(self, bytes: [u8]) -> Packet {
   require bytes.size == @size()
 
   if self is :described(layout) { return layout.decode(bytes) }

@@ -4,7 +4,6 @@
 // rules a reading out. A reading's whole state is a bit and two bytes, and the bytes of one
 // format's readings share a word, so that a single addition updates them all.
 
-import hint
 import ../formats { Format, PacketSize, max_packet_size, built_in }
 import ./plausibility { Worth, described_points, for_each_byte, worth }
 import ./roster { Listed, Roster, Row }
@@ -102,7 +101,6 @@ inline fn Scores.add_points(edit self, format: Format, row: Row, byte: u8, heade
 
 // This does the same for any list. Few readings are alive for long, and only those need points.
 fn Scores.add_lane_by_lane(edit self, byte: u8, roster: Roster) {
-  hint.no_inline()  // It would slow the default list down.
   for row in roster.rows {
     format = row else break
     position = @size % format.size
@@ -265,7 +263,7 @@ pub fn Scores.leader(self, roster: Roster) -> Reading? {
       and reading.start == @size % reading.format.size
   }
 
-  var candidates = @alive & @boundary(roster).lanes
+  var candidates = @alive & @boundary(roster).after_packet
   while candidates != 0 {
     // This shows that there are at most 32 passes.
     decreases candidates.count_ones()
@@ -342,8 +340,9 @@ const bad_as_last = for_each_byte(byte => lanes_of(format => not format.is_last_
 
 const one_in_each_byte: u64 = 0x0101_0101_0101_0101
 
-// The readings in which a packet begins at some position of the run, as bits and as bytes.
-data Boundary { lanes: u32, ones: Rows }
+// The readings in which a packet begins at some position of the run, as bits and as bytes, and
+// those of them that have had a whole packet by then.
+data Boundary { lanes: u32, ones: Rows, after_packet: u32 = 0 }
 
 spec fn Boundary.is_at(self, position: Size, roster: Roster) -> Bool {
   every format: Listed {
@@ -364,12 +363,13 @@ fn all_boundaries(roster: Roster) -> [Boundary; max_run + 1] {
 fn Boundary.at(position: Size, roster: Roster) -> Boundary {
   claim result.is_at(position, roster)
 
-  hint.no_inline()
   var boundary = Boundary { lanes: 0, ones: [0; 4] }
   for row in roster.rows {
     format = row else continue
     start = position % format.size
-    boundary.lanes |= u32(1) << (8 * format.row + start)
+    lane = u32(1) << (8 * format.row + start)
+    boundary.lanes |= lane
+    if position >= format.size { boundary.after_packet |= lane }
     boundary.ones[format.row] = u64(1) << (8 * start)
   }
 

@@ -1,6 +1,5 @@
 // Decoders that are told which formats their device can send.
 import formats { Description, Format, Motion, Packet, built_in }
-import random
 import realigner { Decoder, Event }
 import simulator { Device, TimedByte }
 import ./helpers {

@@ -1,6 +1,5 @@
 // Strokes whose beginning is missing, and whole ones that look like them.
 import formats { Format, Motion, Packet, built_in }
-import realigner { Event }
 import simulator { Device, Pace, TimedByte }
 import ./helpers {
   decode, formats_in, is_within, moves_in, moves_of, moving, paused_at, presses_in, sent, timed,
