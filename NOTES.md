@@ -1,14 +1,14 @@
 # Notes
 
 ## Open questions
-- **Should a byte that's lost just before a change of format be guarded against?** If the old
-  format's last packet loses a byte and the new format follows with no long pause, the new bytes can
-  vouch for the damaged packet, which then moves and clicks. That breaks rule 7. It's rare, and older
-  than lists. For now it stays, since a fix would change the events of a decoder with no list. The
-  drawn test of such changes, in tests/format_changes.tests, can meet it under `stet test --for`.
+- **What should a press do, if a change of the swap gives it the name of a button that's held?** Say
+  that I hold left, turn the swap on, and press the device's right, which is now left too. For now
+  left is released and pressed again, so the new click counts and the old drag ends early. The other
+  way would be to keep the drag, and lose the click.
 
 ## Rules that must always hold
-These hold with no list of formats, and with every list that's accepted.
+These hold with no list of formats and with every list that's accepted, however the swap is set or
+changed.
 1. Nothing is clicked while the decoder isn't sure where the packets begin.
 2. When the decoder loses its place, it lets go of every button, so none sticks.
 3. If nothing was lost, the pointer moves exactly as far as I moved the mouse. The exception is a
@@ -19,10 +19,12 @@ These hold with no list of formats, and with every list that's accepted.
 6. The pointer never lags by more than a few packets, and no byte takes more than a fixed amount of
    work, which is counted in jobs.
 7. With pauses between packets, one lost byte in a stroke never moves the pointer in a way that I
-   didn't, wherever in the stroke it falls. The exceptions are a lone packet, and a very short stroke
-   that passes for one in the format that the decoder knows.
+   didn't, wherever in the stroke it falls. The exceptions are a lone packet, a very short stroke
+   that passes for one in the format that the decoder knows, and the last packet before a change of
+   format.
 8. Nothing is ever read or announced as a format that I didn't list. With no list, the four built-in
    formats are the listed ones.
+9. The swap never changes a move, alignment or format event, or when it comes.
 
 ## Other rules
 - **The very short stroke.** A stroke of two or three packets that's missing its start can have
@@ -36,9 +38,20 @@ These hold with no list of formats, and with every list that's accepted.
 - **The lone packet.** The movement of a lone packet in a new, shorter format is reported, though it
   may be a packet of the known format that has lost its header. So a touchpad can scroll by its
   pressure, if the wheel mouse is listed too.
+- **The last packet before a change of format.** If it loses a byte, and the new format follows with
+  no long pause, it may be misread, and move or click. What's left can be a whole stream with one
+  hiccup.
 - **The button that has to be seen up.** A button that a loss released has to be seen up before it's
   pressed again, however long the mouse rests. So does one that was released in doubt just before the
   loss. Being seen up in doubt counts only if the decoder then gets sure with no loss in between.
+- While the swap is on, the device's left button is pressed as right and its right as left, in every
+  format. What counts is the swap when the press is reported, and not when its packet came. It's off
+  in a new decoder, and only I change it.
+- A button is released under the name that it was pressed by, so a drag outlasts a change of the
+  swap, which makes no event of its own. But if the other button is then pressed under that name, the
+  held one is released first, and has to be seen up before it's pressed again.
+- A button that has to be seen up is the device's own, whatever the swap then calls it.
+- If a packet presses or releases both left and right, left is reported first, swapped or not.
 - A list has one to four formats, with different names, no two of which could begin with the same
   byte. Its order changes no event. The expected format has to be in it, and a list of one expects
   that one.
