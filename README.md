@@ -116,7 +116,7 @@ A `Timing` is checked at run time, and making one panics unless `0s < short_paus
 
 ## What's only tested
 These are tested with no list, and with drawn lists of built-in and described formats:
-- Where a device pauses between its packets and not inside them, one lost byte causes no false movement, no click and no false format event, wherever in a stroke it falls. Nor does joining a stroke partway through a packet. That goes for any movement and format, on a new decoder or a used one, apart from the lone packets and very short strokes below.
+- Where a device pauses between its packets and not inside them, one lost byte causes no false movement, no click and no false format event, wherever in a stroke it falls. Nor does joining a stroke partway through a packet. That goes for any movement and format, on a new decoder or a used one, apart from the lone packets, very short strokes and last packets before a change of format below.
 - Such a loss costs at most eight packets at the start of a stroke. Later in a stroke that's wild enough to keep the decoder in doubt, it can cost up to 13.
 - With buttons held through the rests around it, such a loss presses none of them twice and leaves none stuck. The next stroke's movement is exact, and clicks work again once the buttons have been seen up.
 - At any steady pace, with or without pauses, one lost byte causes no click and no false format event, unless the decoder knows a format other than the device's. Nor does a change of format with nothing lost.
@@ -145,7 +145,7 @@ Some damaged streams are, byte for byte, clean streams of some other movement. A
 - Where nothing in the timing tells the packets apart, a stroke that's missing its start can be a clean stream of another format, and is reported as one. The pointer can then go up to 32,768 along each axis for every six bytes, or scroll, for as long as the bytes fit that format, so the total has no limit. For example, 40 mouse packets of -10,-1 that lose their first byte come out as twelve moves of 2303,-10, which is over 27,000 to the right. It can click too, if that other format is the one that the decoder knows.
 - A lone packet that has lost its header can look like one of a shorter format, and then its movement is misread: a touchpad's pressure of 69 can come out as a scroll of 69. It can click too, if the decoder knows that shorter format. A packet is lone if it has a long pause on each side, even one that the lost byte made, so all of a device's are if it leaves 20 ms between them. The first packet of a format that changes with no long pause can be misread in the same way.
 - A stroke of two or three packets that's missing its start can be, even in its timing, a whole one of another format with a pause or two inside its packets. If that other format is the one that the decoder knows, it's reported as whole, which moves the pointer wrongly for up to five packets but clicks nothing. Otherwise it's dropped, even if it was whole.
-- If the last packet before a change of format loses a byte, and no long pause comes between them, it can rarely be misread, and move or click.
+- If the last packet before a change of format loses a byte, and no long pause comes between them, it can rarely be misread, and move or click, since what's left can be a whole stream with one hiccup.
 - Several bytes lost close together can cause a false click. With 1% of all bytes lost, a simulated mouse had fewer than one for every thousand losses if it paused between packets, and just over three if it didn't.
 - There's no checksum, so a flipped bit that isn't a fixed one goes unnoticed. Noise between two long pauses can pass for a packet too, and move or click. With no pauses, or one before every byte, 100 MB of random bytes clicked nothing with no list, or with only a PS/2 or a serial mouse. They clicked 3 times with only the built-in mouse, and 8 times with a format that has three fixed bits and two bits for each axis.
 - A format that isn't listed is such noise. The end of its stroke can pass for a listed format's packets, and click, and without pauses so can any stretch that keeps fitting. If its own packets have a listed format's fixed bits, they're read as that one: a PS/2 mouse that moves left still presses the back button, if the built-in mouse is listed in its place.

@@ -46,8 +46,11 @@ test "a change is noticed whatever the hand is doing, even if a byte is lost" (
   for lost in 18 * from.size()..20 * from.size() + 2 * to.size() {
     events = decode(without(stream, lost))
     expect formats_in(events) == if from == to { [from] } else { [from, to] }
-    expect is_within(presses_in(events), presses_of(before + after))
     expect moves_in(events).size >= moves_of(before + after).size - 16
+
+    // The last packet before a change may be misread, as one is in limits.tests.
+    may_be_misread = from != to and lost / from.size() == before.size - 1
+    expect may_be_misread or is_within(presses_in(events), presses_of(before + after))
   }
 }
 

@@ -99,8 +99,7 @@ test "the end of a stroke in a format that isn't listed can click, as noise can 
   expect presses_in(decode(stream, formats: [:mouse])) == [:right, :forward]
 }
 
-// What's left is 09 e1, 40 0c 06 00, which is also two packets of a mouse with a hiccup. NOTES.md
-// has this as an open question.
+// What's left is 09 e1, 40 0c 06 00, which is also two packets of a mouse with a hiccup.
 test "a byte that's lost just before a change of format can click" {
   seed = 3_999_141_879_371
   var device = Device { format: :mouse }
