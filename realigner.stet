@@ -77,6 +77,12 @@ pub fn Decoder.format(self) -> Format? {
   @tracker.roster.format(try @tracker.reporter.format)
 }
 
+pub fn Decoder.buttons_swapped(self) -> Bool { @tracker.reporter.is_swapped }
+
+// While this is on, the device's left button is pressed as right and its right as left, even if the
+// packet has already come. A button that's already down keeps its name until it's released.
+pub fn Decoder.set_buttons_swapped(edit self, is_swapped: Bool) { @tracker.set_swapped(is_swapped) }
+
 // Takes a byte and the time that it came, counted from any origin. The listener is called with
 // each event that's ready.
 pub fn Decoder.push(edit self, byte: u8, at: Duration, listener: fn(Event)) fails TimeWentBack {

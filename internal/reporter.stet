@@ -38,8 +38,13 @@ pub type Reporter {
   pub readonly down: Buttons = Buttons {},
   pub readonly moved: ProofOnly<Distance> = proof_only(Distance { dx: 0, dy: 0, scroll: 0 }),
 
+  // Whether a press of left or right is to be reported as the other, and whether the last one was.
+  // A release goes by the second, so that it matches its press.
+  pub readonly is_swapped: Bool = false,
+  was_swapped: Bool = false,
+
   // The buttons of the last packet that was confirmed. Only a change from these is a press, so a
-  // button that a loss released isn't clicked a second time.
+  // button that a loss released isn't clicked a second time. These and `lifted` are never swapped.
   pub readonly confirmed: Buttons = Buttons {},
 
   // The buttons that have been seen up in doubt. That counts if the alignment turns out to be
@@ -47,13 +52,15 @@ pub type Reporter {
   lifted: Buttons = Buttons {},
 }
   claim every button: Button { not (@alignment is :lost and @down.has(button)) }
-  claim every button: Button { @confirmed.has(button) or not @down.has(button) }
-  claim every button: Button { not (@lifted.has(button) and @down.has(button)) }
+  claim every button: Button { @confirmed.has(button) or not @holds(button) }
+  claim every button: Button { not (@lifted.has(button) and @holds(button)) }
   claim @alignment is :in_doubt or @lifted == Buttons {}
 
 pub fn Reporter.new(format: Listed?, roster: Roster) -> Reporter {
   Reporter { listed: proof_only(roster), format }
 }
+
+pub fn Reporter.set_swapped(edit self, is_swapped: Bool) { @is_swapped = is_swapped }
 
 pub fn Reporter.become_sure(edit self, format: Listed, roster: Roster, listener: fn(Event)) {
   proved require @reads_only(roster) and roster.has(format)
@@ -106,17 +113,31 @@ pub fn Reporter.report(edit self, packet: Packet, listener: fn(Event)) {
   }
 
   if packet.motion != Motion {} { @emit(:move(packet.motion), listener) }
-  if packet.buttons != @down { @release_all_but(packet.buttons, listener) }
-  if @alignment is :in_doubt {
-    @lifted = Buttons { bits: @lifted.bits | (@confirmed.bits & ~packet.buttons.bits) }
-  }
+  if packet.buttons == @confirmed { return }
 
-  if @alignment is not :sure or packet.buttons == @confirmed { return }
+  @release_all_but(swap_if(@was_swapped, packet.buttons), listener)
+  if @alignment is not :sure {
+    @lifted = Buttons { bits: @lifted.bits | (@confirmed.bits & ~packet.buttons.bits) }
+    return
+  }
 
   before = replace(edit @confirmed, packet.buttons)
-  for button in Button.all {
-    if packet.buttons.has(button) and not before.has(button) { @emit(:press(button), listener) }
+  pressed = swap_if(@is_swapped, Buttons { bits: packet.buttons.bits & ~before.bits })
+  if pressed == Buttons {} { return }
+  if @was_swapped != @is_swapped and (pressed.has(:left) or pressed.has(:right)) {
+    // If the other of the two is still down, it has the name that this press needs.
+    @release_all_but(@down.minus(:left).minus(:right), listener)
+    @was_swapped = @is_swapped
   }
+
+  for button in Button.all {
+    if pressed.has(button) { @emit(:press(button), listener) }
+  }
+}
+
+fn swap_if(is_swapped: Bool, buttons: Buttons) -> Buttons {
+  if not is_swapped or buttons.has(:left) == buttons.has(:right) { return buttons }
+  Buttons { bits: buttons.bits ^ (Button.left.bit | Button.right.bit) }
 }
 
 fn Reporter.announce(edit self, format: Listed, roster: Roster, listener: fn(Event)) {
@@ -153,9 +174,21 @@ fn Reporter.emit(edit self, event: Event, listener: fn(Event)) {
   listener(event)
 }
 
-// Whether the button has to be seen up before it can be pressed.
+// What the listener calls the device's button, and the other way around.
+spec fn name_of(button: Button, is_swapped: Bool) -> Button {
+  match button {
+    :left if is_swapped => :right
+    :right if is_swapped => :left
+    else => button
+  }
+}
+
+// Whether the device's button is down for the listener, under either name.
+spec fn Reporter.holds(self, button: Button) -> Bool { @down.has(name_of(button, @was_swapped)) }
+
+// Whether the device's button has to be seen up before it can be pressed.
 pub spec fn Reporter.is_barred(self, button: Button) -> Bool {
-  @confirmed.has(button) and not @down.has(button) and not @lifted.has(button)
+  @confirmed.has(button) and not @holds(button) and not @lifted.has(button)
 }
 
 pub spec fn Reporter.reads_only(self, roster: Roster) -> Bool {
@@ -164,7 +197,13 @@ pub spec fn Reporter.reads_only(self, roster: Roster) -> Bool {
 
 spec fn Reporter.may_emit(self, event: Event) -> Bool {
   match event {
-    :press(button) => @alignment is :sure and @confirmed.has(button) and not @down.has(button)
+    :press(button) => {
+      own = name_of(button, @is_swapped)
+      @alignment is :sure
+        and @confirmed.has(own)
+        and not @down.has(button)
+        and name_of(own, @was_swapped) == button
+    }
     :release(button) => @down.has(button)
     :alignment(:lost) => @lifted == Buttons {} and every button: Button { not @down.has(button) }
     :alignment(:sure) => @lifted == Buttons {}

@@ -71,6 +71,8 @@ pub fn Tracker.new(take roster: Roster, expected: Listed?) -> Tracker {
   Tracker { scores: Scores.new(roster), reporter: Reporter.new(expected, roster), roster }
 }
 
+pub fn Tracker.set_swapped(edit self, is_swapped: Bool) { @reporter.set_swapped(is_swapped) }
+
 // The first byte after a long pause is presumed to be a header, and so it tells the format. The
 // header may have been lost, though, which the rival will show.
 pub fn Tracker.begin_burst(edit self, byte: u8, listener: fn(Event)) {
@@ -258,7 +260,7 @@ fn Tracker.has_won(self, track: Track) -> Bool {
 }
 
 // Reports the packets that were waiting for this trial. Its own packets wait for the next.
-fn Tracker.next_trial(edit self, listener: fn(Event)) {
+inline fn Tracker.next_trial(edit self, listener: fn(Event)) {
   proved require @waiting <= @held_count <= max_held and @reporter.alignment is not :lost
   claim @held_count == old @held_count - old @waiting
   claim @waiting == @held_count and @scores.is_fresh()
