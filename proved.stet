@@ -11,7 +11,15 @@ import ./internal/roster { Roster, is_valid_list }
 import ./internal/scores { Scores }
 import ./realigner { Decoder, Timing, first_format }
 
-pub type Call = push(u8, Duration) | tick(Duration) | finish | deadline | alignment | format
+pub type Call =
+  | push(u8, Duration)
+  | tick(Duration)
+  | finish
+  | deadline
+  | alignment
+  | format
+  | set_buttons_swapped(Bool)
+  | buttons_swapped
 
 pub fn make_any_calls(expected: Format?, timing: Timing, formats: [Format], calls: [Call]) {
   claim never panics
@@ -39,6 +47,8 @@ fn make_call(edit decoder: Decoder, call: Call) {
     :deadline => _ = decoder.deadline()
     :alignment => _ = decoder.alignment()
     :format => _ = decoder.format()
+    :set_buttons_swapped(is_swapped) => decoder.set_buttons_swapped(is_swapped)
+    :buttons_swapped => _ = decoder.buttons_swapped()
   }
 }
 
@@ -51,8 +61,22 @@ fn keeps_to_list(edit decoder: Decoder, call: Call) {
   make_call(edit decoder, call)
 }
 
-// How a packet is sent: its format, the time of each of its bytes, and any tick just before it.
-pub data Sending { format: Format, times: [Duration; max_packet_size], tick: Duration? }
+// The swap lasts until it's changed.
+fn keeps_swap(edit decoder: Decoder, call: Call) {
+  claim call is :set_buttons_swapped(_)
+    or decoder.buttons_swapped() == (old decoder).buttons_swapped()
+
+  make_call(edit decoder, call)
+}
+
+// How a packet is sent: its format, the time of each of its bytes, any tick just before it, and
+// whether the buttons are swapped by then.
+pub data Sending {
+  format: Format,
+  times: [Duration; max_packet_size],
+  tick: Duration?,
+  is_swapped: Bool,
+}
 
 spec fn Sending.last_time(self) -> Duration { @times[@format.size() - 1] }
 
@@ -106,7 +130,7 @@ spec fn last_burst(expected: Format?, timing: Timing, sendings: [Sending]) -> Bu
 }
 
 // The move events of a clean stream add up to what was sent, whatever its formats and packets, and
-// with or without ticks between them.
+// with or without ticks and changes of the swap between them.
 pub fn decode_clean_stream(
   expected: Format?,
   timing: Timing,
@@ -164,6 +188,7 @@ pub fn decode_clean_stream(
       decoder.tick(now, _ => {})
     }
 
+    decoder.set_buttons_swapped(sending.is_swapped)
     send(edit decoder, sending.format.encode(packets[i]), sending)
   }
 

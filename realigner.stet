@@ -60,6 +60,7 @@ pub fn Decoder.new(
       == if first_format(expected, formats) is some(format) { result.listed(format) } else { none }
   }
 
+  claim if succeeds { not result.buttons_swapped() }
   claim if succeeds { result.may_rest() and result.taken() == Distance.of([]) }
 
   listed = Roster.of(formats)
@@ -81,7 +82,12 @@ pub fn Decoder.buttons_swapped(self) -> Bool { @tracker.reporter.is_swapped }
 
 // While this is on, the device's left button is pressed as right and its right as left, even if the
 // packet has already come. A button that's already down keeps its name until it's released.
-pub fn Decoder.set_buttons_swapped(edit self, is_swapped: Bool) { @tracker.set_swapped(is_swapped) }
+pub fn Decoder.set_buttons_swapped(edit self, is_swapped: Bool) {
+  claim @buttons_swapped() == is_swapped
+  claim if is_swapped == (old self).buttons_swapped() { identical(self, old self) }
+
+  @tracker.set_swapped(is_swapped)
+}
 
 // Takes a byte and the time that it came, counted from any origin. The listener is called with
 // each event that's ready.

@@ -100,15 +100,26 @@ pub fn Reporter.report(edit self, packet: Packet, listener: fn(Event)) {
   claim @alignment == old @alignment and @moved == (old @moved).after(packet.motion)
   claim every button: Button {
     is_new = @alignment is :sure and not (old @confirmed).has(button)
-    @down.has(button) == (packet.buttons.has(button) and (is_new or (old @down).has(button)))
+    may_stay = (old self).holds(button) and not (old self).gives_way(button, packet.buttons)
+    @holds(button) == (packet.buttons.has(button) and (is_new or may_stay))
   }
 
-  // Doubt never costs a button that's still down. Only a loss bars one, until it's seen up.
+  // A press goes by the swap as it is now, and a button that stays down keeps its name.
   claim every button: Button {
-    stays_barred = (old self).is_barred(button) and packet.buttons.has(button)
+    is_swapped = if (old self).holds(button) { old @was_swapped } else { @is_swapped }
+    if @holds(button) { name_of(button, @was_swapped) == name_of(button, is_swapped) }
+  }
+
+  claim @was_swapped == old @was_swapped or @was_swapped == @is_swapped
+
+  // Doubt never costs a button that's still down. Only a loss bars one, until it's seen up, or else
+  // a press that takes its name.
+  claim every button: Button {
+    is_barred = (old self).is_barred(button) or (old self).gives_way(button, packet.buttons)
+    stays_barred = is_barred and packet.buttons.has(button)
     @is_barred(button) == stays_barred
       and if @alignment is :sure {
-        @down.has(button) == (packet.buttons.has(button) and not stays_barred)
+        @holds(button) == (packet.buttons.has(button) and not stays_barred)
       }
   }
 
@@ -116,13 +127,38 @@ pub fn Reporter.report(edit self, packet: Packet, listener: fn(Event)) {
   if packet.buttons == @confirmed { return }
 
   @release_all_but(swap_if(@was_swapped, packet.buttons), listener)
-  if @alignment is not :sure {
-    @lifted = Buttons { bits: @lifted.bits | (@confirmed.bits & ~packet.buttons.bits) }
-    return
+  prove every button: Button {
+    @holds(button) == ((old self).holds(button) and packet.buttons.has(button))
   }
 
-  before = replace(edit @confirmed, packet.buttons)
-  pressed = swap_if(@is_swapped, Buttons { bits: packet.buttons.bits & ~before.bits })
+  if @alignment is :sure {
+    @confirm(packet.buttons, listener)
+  } else {
+    @lifted = union(@lifted, all_but(@confirmed, packet.buttons))
+  }
+}
+
+// Presses the buttons that weren't in the last packet that was confirmed.
+fn Reporter.confirm(edit self, buttons: Buttons, listener: fn(Event)) {
+  proved require @alignment is :sure
+  proved require every button: Button { buttons.has(button) or not @holds(button) }
+  claim @confirmed == buttons and @moved == old @moved and @alignment is :sure
+  claim every button: Button {
+    is_new = buttons.has(button) and not (old @confirmed).has(button)
+    stays = (old self).holds(button) and not (old self).gives_way(button, buttons)
+    @holds(button) == (is_new or stays)
+      and if is_new {
+        name_of(button, @was_swapped) == name_of(button, @is_swapped)
+      }
+      and if stays {
+        name_of(button, @was_swapped) == name_of(button, old @was_swapped)
+      }
+  }
+
+  claim @was_swapped == old @was_swapped or @was_swapped == @is_swapped
+
+  pressed = swap_if(@is_swapped, all_but(buttons, @confirmed))
+  @confirmed = buttons
   if pressed == Buttons {} { return }
   if @was_swapped != @is_swapped and (pressed.has(:left) or pressed.has(:right)) {
     // If the other of the two is still down, it has the name that this press needs.
@@ -130,12 +166,30 @@ pub fn Reporter.report(edit self, packet: Packet, listener: fn(Event)) {
     @was_swapped = @is_swapped
   }
 
-  for button in Button.all {
-    if pressed.has(button) { @emit(:press(button), listener) }
+  @press_all(pressed, listener)
+}
+
+fn union(buttons: Buttons, others: Buttons) -> Buttons {
+  claim every button: Button {
+    result.has(button) == (buttons.has(button) or others.has(button))
   }
+
+  Buttons { bits: buttons.bits | others.bits }
+}
+
+fn all_but(buttons: Buttons, others: Buttons) -> Buttons {
+  claim every button: Button {
+    result.has(button) == (buttons.has(button) and not others.has(button))
+  }
+
+  Buttons { bits: buttons.bits & ~others.bits }
 }
 
 fn swap_if(is_swapped: Bool, buttons: Buttons) -> Buttons {
+  claim every button: Button {
+    result.has(button) == buttons.has(name_of(button, is_swapped))
+  }
+
   if not is_swapped or buttons.has(:left) == buttons.has(:right) { return buttons }
   Buttons { bits: buttons.bits ^ (Button.left.bit | Button.right.bit) }
 }
@@ -145,6 +199,22 @@ fn Reporter.announce(edit self, format: Listed, roster: Roster, listener: fn(Eve
 
   @format = format
   @emit(:format(roster.format(format)), listener)
+}
+
+fn Reporter.press_all(edit self, buttons: Buttons, listener: fn(Event)) {
+  proved require every button: Button {
+    if buttons.has(button) { @may_emit(:press(button)) }
+  }
+
+  claim every button: Button {
+    @down.has(button) == ((old @down).has(button) or buttons.has(button))
+  }
+
+  claim @moved == old @moved and @alignment == old @alignment
+
+  for button in Button.all {
+    if buttons.has(button) { @emit(:press(button), listener) }
+  }
 }
 
 fn Reporter.release_all_but(edit self, kept: Buttons, listener: fn(Event)) {
@@ -185,6 +255,17 @@ spec fn name_of(button: Button, is_swapped: Bool) -> Button {
 
 // Whether the device's button is down for the listener, under either name.
 spec fn Reporter.holds(self, button: Button) -> Bool { @down.has(name_of(button, @was_swapped)) }
+
+// Whether a packet with these buttons presses another under the name that this one is down by. That
+// takes a change of the swap since this one was pressed.
+spec fn Reporter.gives_way(self, button: Button, buttons: Buttons) -> Bool {
+  other = name_of(name_of(button, @was_swapped), @is_swapped)
+  @holds(button)
+    and other != button
+    and @alignment is :sure
+    and buttons.has(other)
+    and not @confirmed.has(other)
+}
 
 // Whether the device's button has to be seen up before it can be pressed.
 pub spec fn Reporter.is_barred(self, button: Button) -> Bool {
