@@ -35,6 +35,7 @@ This prints `move by 3,1`, `press left` and `release left`.
 | `deadline()`, `tick(now, listener)` | Say when a silence becomes a long pause, and report what was held back once it has. |
 | `finish(listener)` | Ends the stream, and releases the buttons. |
 | `alignment()`, `format()` | Say whether the decoder is `sure`, `in_doubt` or `lost`, and of what format. Changes in these are events too. |
+| `set_buttons_swapped(is_swapped)`, `buttons_swapped()` | Turn the swap of left and right on or off, and say whether it's on. |
 
 `Timing` sets the short pause that suggests a new packet (3 ms), and the long one that always ends a packet (20 ms). The short pause has to be longer than the gaps that your timestamps show inside a packet, with their jitter and the clock's step. Otherwise the decoder believes pauses that never happened, and can move and click falsely even if no byte is lost. That doesn't happen on a line so slow that every gap is a short pause. If you read bytes in batches, or your clock is coarse, make the two equal, which turns short pauses off.
 
@@ -89,6 +90,37 @@ Bytes are counted from 0, and so are a byte's bits, from the lowest. A number's 
 
 `Format.describe` fails with a `BadDescription` if one of those is broken, or a bit is used twice or is outside the packet. `Decoder.new` fails with a `BadList` if the list is empty or longer than four, has two formats with one name or two that could begin with the same byte, or lacks the expected one. Both say what's wrong. So the PS/2 mouse can't be listed with the built-in mouse, since both can begin with `08`.
 
+## Swapping the buttons
+For a left hand, turn the swap on. The device's left button is then reported as right, and its right as left, in every format. The other buttons stay as they are.
+
+```stet
+import local/realigner { Decoder }
+
+fn main() {
+  var decoder = Decoder.new(expected: :mouse)
+  decoder.set_buttons_swapped(true)
+
+  // The device clicks its left button.
+  for index, byte in [u8(0x08), 3, 1, 0x09, 0, 0, 0x08, 0, 0] {
+    decoder.push(byte, at: index * 1ms, event => Console.print("{event}"))
+  }
+
+  decoder.finish(event => Console.print("{event}"))
+}
+```
+This prints:
+```text
+alignment(in_doubt)
+alignment(sure)
+move(Motion { dx: 3, dy: 1, scroll: 0 })
+press(right)
+release(right)
+alignment(lost)
+```
+The swap is off in a new decoder, and lasts until you change it, even through `finish`. You can change it at any time, and it counts for every press that's reported afterwards, even one whose packet was being held back.
+
+A button that's already down is released under the name that it was pressed by, so a drag carries on and nothing sticks. If the other button is pressed meanwhile, it needs that same name. The held one is then released first, and has to come up before it's pressed again.
+
 ## How it works
 Each alignment of each listed format, of which there are 18 with no list, has a bit and two bytes of state, which score its fixed bits, its pauses and how plausible its movement is. A packet is held back until the bytes after it show that the alignment was still right. That usually takes one more packet, or a long pause. If there's no verdict within seven more at most, its movement is reported in doubt, and it presses nothing. A described format's movement only helps to tell it from noise, so fixed bits and pauses alone choose between it and another reading.
 
@@ -102,8 +134,10 @@ The proofs about events follow the decoder's own record of what it has reported.
 - No packet is ever read in a format that isn't listed, and no such format is announced or given by `format()`.
 - `Decoder.new` accepts just the lists and expected formats that it should, and a list of one expects that one. `Format.describe` never panics, and no format that it returns uses a bit twice or one outside the packet. That it refuses just what it should, and the words of each refusal, are only tested.
 - A button is pressed only while the decoder says that it's sure, and every button is released before it says that it's lost. It says so whenever it has no alignment or an untried guess, and the pointer doesn't move while it does. Whether it's right to be sure is only tested.
-- Once a packet is reported while the decoder is sure, the buttons that are down are just that packet's, even if their presses were withheld before. The exception is a button from before a loss that hasn't been seen up since. That the decoder gets sure again, and passes on the packets' own buttons, is only tested.
-- The move events of a clean stream add up exactly to what was sent, whatever the movement. The proof covers a new decoder and whole packets in listed formats, with or without a tick before each, whose format changes only across a long pause. They may have short pauses inside them, with two limits:
+- Once a packet is reported while the decoder is sure, the buttons that are down are just that packet's, even if their presses were withheld before, each under the name that it was pressed by. The exception is a button that hasn't been seen up since a loss, or since a change of the swap let another press take its name. That the decoder gets sure again, and passes on the packets' own buttons, is only tested.
+- Each press is named by the swap as it is when the press is reported, and only left and right are ever renamed. However the swap changes, no button is pressed while it's down, or released while it's up.
+- The swap is off in a new decoder, and only `set_buttons_swapped` changes it. Setting it to what it already is changes nothing.
+- The move events of a clean stream add up exactly to what was sent, whatever the movement. The proof covers a new decoder and whole packets in listed formats, with or without a tick or a change of the swap before each, whose format changes only across a long pause. They may have short pauses inside them, with two limits:
   - No three such pauses fall within 24 bytes of one burst, which is the bytes between two long pauses.
   - No burst is one of the very short strokes below. The proof takes that to be any burst of under 18 bytes, in a format other than the last burst's (or at first, the expected one), with a pause inside a packet in its first six bytes and none between packets.
 - No byte from before a long pause is kept for a packet after it.
@@ -124,6 +158,7 @@ These are tested with no list, and with drawn lists of built-in and described fo
 - A clean stream's packets come out one by one and in order, where the proof has only their sum. They do so too with more pauses inside them than the proof allows, if the line is so slow that every byte has one.
 - With pauses between packets, every click of a simulated hand is reported, and its change of format is noticed.
 - The scores agree with a plain version.
+- Whenever the swap is changed, each call gives the same move, alignment and format events as without it, and the same presses under their new names.
 
 These are tested with drawn lists:
 - The order of a list changes no event.
@@ -137,7 +172,8 @@ These are tested only with no list:
 - A coarse clock costs a simulated hand no movement, if its steps are shorter than the pause between packets.
 - Ordinary movement is one packet late, and ticks change only when events come.
 - The rates of missed and false clicks below are those of three million packets from a simulated hand.
-- The events of 500 rough streams are just what they were before there were lists.
+- If a packet presses or releases both left and right, left comes first with the swap on too.
+- With the swap off, the events of 500 rough streams are just what they were before there were lists or a swap.
 
 ## What it can't tell
 Some damaged streams are, byte for byte, clean streams of some other movement. A slow line, with a pause before every byte, is like one without pauses. The examples and rates here are with no list. A stream can only be mistaken for a format that's listed, so a list of one ends each doubt between formats, though not those between alignments.

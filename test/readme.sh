@@ -25,3 +25,7 @@ printf 'move by 3,1\npress left\nrelease left\n' | diff - printed
 block stet 2 > src/main.stet
 stet run src/main.stet > printed
 block text 1 | diff - printed
+
+block stet 3 > src/main.stet
+stet run src/main.stet > printed
+block text 2 | diff - printed
