@@ -129,24 +129,37 @@ The first byte after a long pause is presumed to be a header. Whenever a short p
 With no list, a byte took about 20 to 30 ns on a shared server, over ten million bytes of each kind of stream. It took about 35 ns with the mouse listed alone, 170 ns with the widest format that can be described, and 500 ns with four of those. To time it, run `stet build bench/main.stet -o tmp/bench && tmp/bench`.
 
 ## What's proved
-The proofs about events follow the decoder's own record of what it has reported. That your listener gets just those events is only tested. They hold with no list and with any list that's accepted, whatever descriptions are in it.
+These hold with no list and with any list that's accepted, whatever descriptions are in it. They leave three gaps:
+- It isn't proved that the decoder is right when it says that it's sure, that it ever becomes sure, or that it passes on each packet's own buttons. So recovery from a lost byte or a change of format is only tested, and so is whether clicks are false or missed. "What it can't tell" below, and REVIEWS.md, give cases that go wrong.
+- The proofs follow the decoder's own record of what it has reported. That your listener gets just those events is only tested.
+- They leave out what your listener does, such as its time and its panics.
 
-- No packet is ever read in a format that isn't listed, and no such format is announced or given by `format()`.
-- `Decoder.new` accepts just the lists and expected formats that it should, and a list of one expects that one. `Format.describe` never panics, and no format that it returns uses a bit twice or one outside the packet. That it refuses just what it should, and the words of each refusal, are only tested.
-- A button is pressed only while the decoder says that it's sure, and every button is released before it says that it's lost. It says so whenever it has no alignment or an untried guess, and the pointer doesn't move while it does. Whether it's right to be sure is only tested.
-- Once a packet is reported while the decoder is sure, the buttons that are down are just that packet's, even if their presses were withheld before, each under the name that it was pressed by. The exception is a button that hasn't been seen up since a loss, or since a change of the swap let another press take its name. That the decoder gets sure again, and passes on the packets' own buttons, is only tested.
-- Each press is named by the swap as it is when the press is reported, and only left and right are ever renamed. However the swap changes, no button is pressed while it's down, or released while it's up.
+**Buttons**
+- A button is pressed only while the decoder says that it's sure.
+- The decoder says that it's lost whenever it has no alignment, or only an untried guess. It releases every button first, and the pointer doesn't move while it's lost.
+- Once a packet is reported while the decoder is sure, the buttons that are down are just that packet's, even if their presses were withheld before. But a button that was let go for you has to be seen up before it's pressed again. That happens at a loss, a change of format or `finish`, or when a change of the swap lets another press take its name.
+- No button is pressed while it's down, or released while it's up, however the swap changes.
+- A press is named by the swap as it is when the press is reported, and the button keeps that name until it's released. Only left and right are ever renamed.
 - The swap is off in a new decoder, and only `set_buttons_swapped` changes it. Setting it to what it already is changes nothing.
-- The move events of a clean stream add up exactly to what was sent, whatever the movement. The proof covers a new decoder and whole packets in listed formats, with or without a tick or a change of the swap before each, whose format changes only across a long pause. They may have short pauses inside them, with two limits:
-  - No three such pauses fall within 24 bytes of one burst, which is the bytes between two long pauses.
-  - No burst is one of the very short strokes below. The proof takes that to be any burst of under 18 bytes, in a format other than the last burst's (or at first, the expected one), with a pause inside a packet in its first six bytes and none between packets.
-- No byte from before a long pause is kept for a packet after it.
-- Between calls, at most seven packets and 17 more bytes are held back, and a tick after a long pause leaves none. `deadline` gives the first time at which a tick does that, unless it's beyond a Duration's 36,000 years, and gives none only if nothing is held back.
-- Whatever came before it, a call scores at most one byte, compares the scores at most four times, reads at most 12 packets and reports at most 16. Each loop within those jobs is over an array of fixed size, the bytes of one packet or the bits of one word, which no claim requires of a new loop. The time that this takes is only measured.
-- No series of calls to the methods in the table above panics, allocates or loops for ever. This and the limits on work leave out what your listener does.
-- Every packet that fits a format, built-in or described, is written with its fixed bits and reads back as it was written. That the layouts are the documented or described ones, and which packets fit, are only tested.
 
-A `Timing` is checked at run time, and making one panics unless `0s < short_pause <= long_pause`.
+**Movement**
+- No packet joins bytes from before and after a long pause.
+- If a new decoder is sent a clean stream and then finished, its move events add up exactly to what was sent, whatever the movement, and even with ticks and changes of the swap between packets. For this proof, a stream is clean if all of these hold, where a burst is the bytes between two long pauses:
+  - It's made of whole packets in listed formats, with no long pause inside one, and changes format only across a long pause.
+  - No 24 bytes of a burst have three short pauses inside packets. So a slow line, with a short pause before every byte, is only tested.
+  - No burst could pass for a very short stroke that's missing its start. That's a burst of under 18 bytes, with no pause between its packets but one inside a packet in its first six bytes, whose format isn't the last burst's (or at first, the expected one).
+
+**Delay and work**
+- Between calls, at most seven packets and 17 more bytes are held back, and a tick after a long pause leaves none. Unless the stream is clean, they may be dropped instead of reported, so this doesn't limit how long the pointer can stop.
+- `deadline` gives the first time at which a tick counts as a long pause, unless that's beyond a Duration's 36,000 years. It gives none only if nothing is held back.
+- Whatever came before it, a call scores at most one byte, compares the scores at most four times, reads at most 12 packets and reports at most 16. The time that each of those jobs takes is only measured.
+- No series of calls to a decoder panics, allocates or loops for ever. But making a `Timing` panics unless `0s < short_pause <= long_pause`.
+
+**Formats**
+- No packet is ever read in a format that isn't listed, and no such format is announced or given by `format()`.
+- `Decoder.new` accepts just the lists and expected formats that it should, and a list of one expects that one.
+- `Format.describe` never panics, and no format that it returns uses a bit twice or one outside the packet. That it refuses just what it should, and the words of each refusal, are only tested.
+- Every packet that fits a format, built-in or described, is written with its fixed bits and reads back as it was written. That the layouts are the documented or described ones, and which packets fit, are only tested.
 
 ## What's only tested
 These are tested with no list, and with drawn lists of built-in and described formats:
