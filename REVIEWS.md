@@ -4,8 +4,8 @@
 I called the package from a program of my own, with packets that I encoded separately.
 
 - 180,000 drawn sessions on ten lists, with uneven gaps, slow lines and no pauses. Each was clean, or
-  had a lost byte, changes of format or both. Every clean one was exact. Where the format didn't
-  change, a lost byte never clicked, and with pauses it moved falsely only in a lone packet.
+  had a lost byte, changes of format or both. Every clean one's movement was exact. Where the format
+  didn't change, a lost byte never clicked, and with pauses it moved falsely only in a lone packet.
 - 120,000 brief changes of format, fast circles with a byte lost at each of 60 places, and lone first
   clicks at each pace.
 - 20,000 rough streams with the swap changed at random, against the same with it off. No fault.
@@ -57,9 +57,9 @@ there's no list, the mouse is expected, and bytes come 1 ms apart within a packe
 ### Known gaps, for the owner to decide
 I saw each of these, and each could hurt a user. The documents name them, apart from where I say.
 
-- **A drag can stick.** Without pauses, hold left through ten of `09 09 00`, and lose the fifth one's
-  header. Then let go, and send 200 of `08 09 00`. Left stays down until the finish, and the pointer
-  goes down instead of right. The README mentions the wrong movement, but not the stuck button.
+- **A drag can stick.** Without pauses, hold left through six of `09 01 00` and ten of `09 09 00`, and
+  lose the header of packet 11. Then let go, and send 200 of `08 09 00`. Left stays down until the
+  finish, and the pointer moves along the wrong axis. The README mentions only the wrong movement.
 - **The pointer can fly.** Without pauses, 40 mouse packets of -10,-1 that lose their first byte move it
   27,636 to the right. Listing only the mouse prevents that.
 - **The pointer can stop.** Without pauses, 200 packets of -10,1 give 9 moves if the 11th loses a byte.
