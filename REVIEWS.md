@@ -77,3 +77,78 @@ I saw each of these, and each could hurt a user. The documents name them, apart 
   left.
 - **A drag ends early** if the swap changes and the other button is then pressed. That's the open
   question in NOTES.md.
+
+## 2027-01-07, at f71c216
+A second look, where the review above didn't go. I called the package from another project, with
+packets that I encoded separately.
+
+- 720,000 drawn strokes on 21 lists: clean, with hiccups, stalls of the host, an extra byte, pauses
+  before only some packets, a stream cut short, and two losses far apart or in strokes that follow
+  each other. Also reading in batches, and 40,000 clean sessions of four strokes, whose movement was
+  always exact.
+- 450,000 awkward strokes with pauses, on 4,500 drawn lists, with the ignored bits set too. One lost
+  byte never clicked, and moved falsely only in the very short stroke that NOTES.md allows.
+- Bad lists and descriptions and their messages, extreme seeds for the hand, and a listener that
+  fails, which the compiler refuses. No fault.
+- The benchmark before and after the swap. Any difference was less than this machine's noise.
+
+### Bugs, worst first
+The timing and pace are as in the review above, a rest is 1 s, and each stream is finished at its end.
+
+1. **One lone packet makes a format count as known, so a lost header then clicks.**
+   - Input: with no list, expect the touchpad, and send `88 01 00 00 28` ten times. Rest, and send the
+     wheel mouse's `40 01 00 00` once. Rest, and send `88 42 03 00 45` without its header.
+   - Right: no click and no format event. The touchpad is still the known format, since no other was
+     confirmed. The README says that one lost byte causes neither "unless the decoder knows a format
+     other than the device's", and that a lone packet can click only "if the decoder knows that shorter
+     format".
+   - Got: `format(wheel_mouse)`, `sure`, and a click of right. Without the wheel mouse's packet, there's
+     only the misread move that the README allows.
+   - It needs no second device. After the ten packets, send `88 41 03 00 45` twice, each after a rest
+     and without its header. That announces the wheel mouse, and holds left down until the next byte or
+     the finish. A tick an hour later doesn't release it.
+   - The very short stroke goes wrong in the same way. Expect the mouse, send `08 01 00` ten times, rest,
+     send `88 01 00 00 28` once, rest, and send `08 88 01` twice without the first header. NOTES.md says
+     that it's dropped, and rule 7 has no exception for it. It moves by 1,8 and scrolls by -120.
+2. **Without pauses, a stream that ends partway through a packet clicks, if a byte was lost long before.**
+   - Input: expect the mouse, and send every byte 1 ms apart, or 8 ms. Send `08 01 00` ten times and
+     `08 09 00` 200 times, and lose the header of packet 11. Then send one more `08`, and finish, as when
+     the mouse is unplugged.
+   - Right: no click, since no packet has a button down. The README says of a byte lost in such a
+     movement that "nothing is clicked", and warns only of several bytes lost "close together".
+   - Got: after 200 packets in doubt, `finish` gives `sure` and a click of left. Without the last `08`,
+     it doesn't. It's the same with only the mouse listed.
+   - This is close to bug 2 above, but needs no change of format, so a cure for that one may miss it.
+3. **A described mouse's clicks are missed for as long as it moves briskly, though nothing is lost.**
+   - Input: list only the PS/2 mouse, and leave 23 ms between packets, which is 40 a second. Send 400
+     packets that alternate between `08 46 46` and `08 50 50`, with left down in packets 101 to 120.
+   - Right: a click of left. The stream is clean, its format is expected, and a long pause marks every
+     packet. NOTES.md lets fast movement withhold only the press of a first packet, and the README's
+     missed clicks in a described format need a line without pauses, or few bits in use.
+   - Got: 400 moves and no click. It's never `sure`, in ten seconds. The built-in mouse clicks with those
+     very bytes and times. Ten packets of `08 01 00` beforehand cure it, but then one lost byte brings
+     it back.
+   - With the PS/2 and serial mice listed, send the serial stream of bug 1 above, 8 ms a byte, and lose
+     nothing. If no format is expected, or it follows ten PS/2 packets and a rest, there's no click and
+     no format event for serial. With no rest, the pointer stops too. Rule 5 says that it soon works.
+   - It's close to bug 1 above, which needs a lost byte and no pauses. It's narrow, since circles at
+     speeds of 30 to 100 did click.
+
+### More known gaps, for the owner to decide
+I saw each of these, and each could hurt a user.
+
+- **The README's advice on batches isn't enough for a slow reader.** It says to make the two pauses
+  equal, but not that they then have to be longer than the time between batches. With both at 20 ms, 200
+  packets of `08 0a 01` that are read every 33 ms lose about 40% of their movement. Read every 24 or
+  40 ms, with each batch ending after a header, they move by 1,8 and hold right down. With both at
+  100 ms, they're exact.
+- **A stall of the host can send the pointer flying, or click, with nothing lost.** Send 60 packets of
+  `08 f6 ff`. If the host stalls for 200 ms after the 11th header, and then gets the waiting bytes at
+  once, the pointer moves 18,424 to the right. In a run of `08 09 00`, two stalls of 100 ms that each
+  follow a header, with 27 bytes at once between them, click left. The README doesn't mention stalls.
+- **A withheld press can land far from where it was made.** Without pauses, send five of `08 0a 00`,
+  100 of `09 0a 00` and three of `09 01 00`. Left is pressed 950 to the right of where it went down, on
+  whatever is there. NOTES.md says that the press comes late, but not that the pointer moves on.
+- **A lost byte and one more mishap can misread a short stroke, even with pauses.** After a rest,
+  `08 09 00` without its header, and then just `08` and a finish, clicks left. Two of `08 bd 2d`,
+  without the first header and with a 4 ms hiccup before the first `2d`, scroll by -67.
