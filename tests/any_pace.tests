@@ -1,20 +1,9 @@
 // Any stroke at any steady pace, even one that says nothing about where the packets begin. The
 // pointer may then stop or stray, but nothing may be clicked.
 import random
-import simulator { Device, Pace }
-import ./helpers { check_clicks_and_format, decode, slow_line, sparse, timed, untimed, without }
+import simulator { Device }
+import ./helpers { all_paces, check_clicks_and_format, decode, without }
 import ./scenes { Listing, any_scene, any_stroke, one_of }
-
-// In the last two, the gap that a lost byte leaves is a short pause and a long one.
-const all_paces = [
-  timed,
-  untimed,
-  slow_line,
-  sparse,
-  Pace { ..sparse, within_packet: 8ms },
-  Pace { within_packet: 2ms, between_packets: 2ms },
-  Pace { within_packet: 11ms, between_packets: 11ms },
-]
 
 test "one lost byte causes no click and no false format event" (seed: Int) {
   listing = each(Listing.all)

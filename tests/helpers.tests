@@ -10,6 +10,17 @@ pub const untimed = Pace { between_packets: 1ms }
 pub const slow_line = Pace { within_packet: 8ms, between_packets: 8ms }
 pub const sparse = Pace { between_packets: 25ms }
 
+// In the last two, the gap that a lost byte leaves is a short pause and a long one.
+pub const all_paces = [
+  timed,
+  untimed,
+  slow_line,
+  sparse,
+  Pace { ..sparse, within_packet: 8ms },
+  Pace { within_packet: 2ms, between_packets: 2ms },
+  Pace { within_packet: 11ms, between_packets: 11ms },
+]
+
 pub fn feed(edit decoder: Decoder, stream: [TimedByte]) -> List<Event> {
   var events = List<Event>()
   for sample in stream {
