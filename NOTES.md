@@ -25,6 +25,8 @@ changed.
 8. Nothing is ever read or announced as a format that I didn't list. With no list, the four built-in
    formats are the listed ones.
 9. The swap never changes a move, alignment or format event, or when it comes.
+10. Where only one reading fits the fixed bits, a described mouse moves and clicks again within 16
+    packets of the start, a lost byte or a change of format, however briskly it moves.
 
 ## Other rules
 - **The very short stroke.** A stroke of two or three packets that's missing its start can have
@@ -61,7 +63,8 @@ changed.
   first byte, 2 to 16 bits each for dx and dy, and none or 2 to 8 for scroll. No bit is used twice or
   lies outside the packet. All other bits are ignored, and a simulated device sends them as 0.
 - A described format has the same rules for doubt as a built-in one. Its movement counts only toward
-  telling it from noise, and counts for less if its numbers have under eight bits.
+  telling it from noise, and counts for less if its numbers have under eight bits. Once 12 packets in
+  a row have fit its fixed bits, even with long pauses among them, no movement is taken for noise.
 - Two descriptions are the same format only if their names and all their bits agree.
 - A simulated hand keeps to a described format's range and buttons.
 - A stream is clean if it's made of whole packets in listed formats, changes format only across a

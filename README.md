@@ -122,7 +122,7 @@ The swap is off in a new decoder, and lasts until you change it, even through `f
 A button that's already down is released under the name that it was pressed by, so a drag carries on and nothing sticks. If the other button is pressed meanwhile, it needs that same name. The held one is then released first, and has to come up before it's pressed again.
 
 ## How it works
-Each alignment of each listed format, of which there are 18 with no list, has a bit and two bytes of state, which score its fixed bits, its pauses and how plausible its movement is. A packet is held back until the bytes after it show that the alignment was still right. That usually takes one more packet, or a long pause. If there's no verdict within seven more at most, its movement is reported in doubt, and it presses nothing. A described format's movement only helps to tell it from noise, so fixed bits and pauses alone choose between it and another reading.
+Each alignment of each listed format, of which there are 18 with no list, has a bit and two bytes of state, which score its fixed bits, its pauses and how plausible its movement is. A packet is held back until the bytes after it show that the alignment was still right. That usually takes one more packet, or a long pause. If there's no verdict within seven more at most, its movement is reported in doubt, and it presses nothing. A described format's movement only helps to tell it from noise, so fixed bits and pauses alone choose between it and another reading. However wild that movement is, 12 packets in a row with the right fixed bits are taken for a device.
 
 The first byte after a long pause is presumed to be a header. Whenever a short pause falls where no packet was expected, the decoder also follows the packets that the pauses suggest, in whichever format, and goes over to them at the third such pause in a row.
 
@@ -175,6 +175,7 @@ These are tested with no list, and with drawn lists of built-in and described fo
 
 These are tested with drawn lists:
 - The order of a list changes no event.
+- At any speed and any steady pace, a described mouse moves and clicks within 16 packets of the start, a lost byte or a change of format, unless nine bytes in a row also fit another reading.
 - Whatever came in other formats, a listed one's movement is exact again after a rest.
 - With pauses between packets, a described format's ignored bits change none of a simulated hand's moves and clicks.
 - Without pauses, a lost byte costs a slow, steady movement at most eight packets, unless 12 bytes of it also fit another reading.
@@ -199,4 +200,4 @@ Some damaged streams are, byte for byte, clean streams of some other movement. A
 - There's no checksum, so a flipped bit that isn't a fixed one goes unnoticed. Noise between two long pauses can pass for a packet too, and move or click. With no pauses, or one before every byte, 100 MB of random bytes clicked nothing with no list, or with only a PS/2 or a serial mouse. They clicked 3 times with only the built-in mouse, and 8 times with a format that has three fixed bits and two bits for each axis.
 - A format that isn't listed is such noise. The end of its stroke can pass for a listed format's packets, and click, and without pauses so can any stretch that keeps fitting. If its own packets have a listed format's fixed bits, they're read as that one: a PS/2 mouse that moves left still presses the back button, if the built-in mouse is listed in its place.
 - A described format can only be found by the bits that it has. If its other bytes often pass for headers, as slow movement does where the fixed bits are all 0, only pauses can settle its alignment. Without them the decoder stays in doubt, so the pointer moves but clicks are missed, and after a lost byte the pointer stops until the bytes fit just one reading or the hand rests.
-- A format with few bits in use, such as two for each axis, is hard to tell from noise while its movement keeps changing. After a lost byte, its presses can then be withheld until the movement is steady or the hand rests, and without pauses the pointer stops until then too.
+- A described format is hard to tell from noise while it moves briskly, or if it has few bits in use, such as two for each axis, while its movement keeps changing. At the start, or after a lost byte or a change of format, its presses can then be withheld for about 12 packets. Without pauses, a lost byte or a change can stop the pointer for as long.

@@ -172,12 +172,12 @@ inline fn Scores.boundary(self, roster: Roster) -> Boundary {
   if roster.is_default { boundaries[@size] } else { Boundary.at(@size, roster) }
 }
 
-// Whether the run shows that it begins with a packet of this format. That reading has to score at
-// least `min_score`, and lead every other, with a head start over those of other formats.
+// Whether the run shows that it begins with a packet of this format. That reading has to reach any
+// `min_score`, and lead every other, with a head start over those of other formats.
 //
 // It also has to lead on pauses alone. Movement can look like anything, so it may cast doubt on a
 // reading but never proves one.
-pub fn Scores.confirms(self, format: Listed, head_start: u8, min_score: u8) -> Bool {
+pub fn Scores.confirms(self, format: Listed, head_start: u8, min_score: u8?) -> Bool {
   lane = 8 * format.row
   if not @is_alive(lane) { return false }
   (score, pauses) = (@score(lane), byte_of(@pauses, lane))
@@ -185,7 +185,8 @@ pub fn Scores.confirms(self, format: Listed, head_start: u8, min_score: u8) -> B
   // Pauses inside its packets count against it, even if they suit no rival that's left, since a
   // second lost byte can rule out the true reading.
   inside = largest_byte(@pauses[format.row] >> 8)
-  if inside > pauses or score - pause_score * inside < min_score { return false }
+  if inside > pauses { return false }
+  if min_score is some(least) and score - pause_score * inside < least { return false }
 
   @all_rivals(lane, rival => {
     lead = @lead_on_pauses(lane, rival) + min(@lead_on_points(lane, rival), 0)
@@ -195,6 +196,12 @@ pub fn Scores.confirms(self, format: Listed, head_start: u8, min_score: u8) -> B
     // lead over another format is only as many as it has beyond those inside its own packets.
     min(lead, pause_score * (pauses - inside)) + head_start >= margin
   })
+}
+
+// How many more pauses there are between the packets of the reading that begins the run than at any
+// one offset inside them.
+pub fn Scores.pauses_in_favor(self, format: Listed) -> Int {
+  byte_of(@pauses, 8 * format.row) - largest_byte(@pauses[format.row] >> 8)
 }
 
 // Whether the pauses keep falling inside the packets of the reading that begins the run, and

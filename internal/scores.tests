@@ -196,11 +196,14 @@ fn plain_lead(own: Fit, rival: Fit) -> Int {
   }
 }
 
-fn plain_confirms(own: Fit, fits: [Fit], head_start: Int, min_score: Int) -> Bool {
+fn plain_confirms(own: Fit, fits: [Fit], head_start: Int, min_score: u8?) -> Bool {
   format = own.reading.format
   shifted = fits.filter(fit => fit.reading.format == format and fit.reading != own.reading)
-  is_in_step =
-    shifted.all(fit => fit.pauses <= own.pauses and own.score - 6 * fit.pauses >= min_score)
+  is_in_step = shifted.all(fit => {
+    is_too_low = min_score is some(least) and own.score - 6 * fit.pauses < least
+    fit.pauses <= own.pauses and not is_too_low
+  })
+
   own.is_possible and is_in_step and rivals_of(own, fits).all(rival => {
     is_same_format = rival.reading.format == format
     needed = if is_same_format { 8 } else { 8 - head_start }
@@ -248,6 +251,9 @@ fn random_run(edit rng: random.Rng, format: Format) -> Run {
   Run { before, samples, ends_in_long_pause: rng.below(4) == 0 }
 }
 
+// Each head start and least score that the tracker asks for.
+const demands: [(u8, u8?); 5] = [(0, 16), (16, 16), (16, 4), (0, none), (16, none)]
+
 test "the scores agree with the plain version" (seed: Int) {
   is_default = each(true, false)
   var rng = random.new(seed)
@@ -273,7 +279,7 @@ test "the scores agree with the plain version" (seed: Int) {
 
     for own in fits.filter(fit => fit.reading.start == 0) {
       format = own.reading.format
-      for (head_start, min_score) in [(u8(0), u8(16)), (16, 16), (16, 4)] {
+      for (head_start, min_score) in demands {
         expected = plain_confirms(own, fits, head_start, min_score)
         expect scores.confirms(format, head_start, min_score) == expected
       }

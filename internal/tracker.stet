@@ -45,6 +45,11 @@ const max_held = 2 * max_trial_packets
 const max_waiting = max_held - 2
 const max_search = max_waiting * min_packet_size
 
+// A described format may have too few bits ever to reach a least score while it moves briskly. It
+// needs none once this many packets in a row have fit. That's 36 fixed bits or more, which noise
+// has right about once in 70 GB.
+const convincing_fits = 12
+
 pub type Tracker {
   pub readonly roster: Roster,
 
@@ -57,6 +62,9 @@ pub type Tracker {
   held: [Packet; max_held] = [Packet {}; max_held],
   held_count: Size = 0,
   waiting: Size = 0,
+
+  // How many packets in a row have fit the reading, until that's convincing.
+  fits: Size = 0,
 
   scores: Scores,
   rival: Rival = :absent,
@@ -82,8 +90,8 @@ pub fn Tracker.begin_burst(edit self, byte: u8, listener: fn(Event)) {
   claim if (old self).is_clean() { @is_clean() and @format() == @roster.with_header(byte) }
 
   @burst = proof_only(@next_burst(byte))
-  if not (@track is some(track) and track.format.is_header(byte)) {
-    @lose(listener)
+  if not (@track is some(track) and track.format.is_header(byte)) { @lose(listener) }
+  if (@track?.trust else :guessed) is :guessed {
     format = @roster.with_header(byte) else return
     @track = Track { format, trust: if @reporter.format == format { :familiar } else { :new } }
   }
@@ -178,8 +186,9 @@ pub fn Tracker.end_burst(edit self, listener: fn(Event)) {
 
   @scores.add_long_pause(@roster)
   @rival = @rival.after_long_pause()
-  if not @judge(track, listener) {
-    if track.trust is :guessed { return @lose(listener) }
+  if not @judge(track, is_over: true, listener) {
+    // A guess's packets are dropped, but they still count as fits if its format carries on.
+    if track.trust is :guessed { return @guess_again(track.format, dropped: @held_count) }
 
     // This burst has either lost its beginning, or is whole and had a hiccup or two. It's only
     // taken for whole if that needs no new format.
@@ -208,13 +217,18 @@ fn Tracker.end_packet(edit self, track: Track, listener: fn(Event)) {
   @hold(@roster.format(track.format).decode(@bytes[..@byte_count]))
   @byte_count = 0
 
-  if @judge(track, listener) {
+  is_over = @held_count - @waiting == max_trial_packets or @held_count == max_held
+  if @judge(track, is_over, listener) {
     @next_trial(listener)
   } else if @scores.is_out_of_step(track.format) {
     @lose(listener)
-  } else if @held_count - @waiting == max_trial_packets or @held_count == max_held {
+  } else if is_over {
     if track.trust is :guessed {
-      if @rival.winner() != track.format { return @lose(listener) }
+      if @rival.winner() != track.format {
+        // A described format may yet fit for long enough, unless the pauses are against it.
+        may_convince = @is_described(track) and @scores.pauses_in_favor(track.format) >= 0
+        return if may_convince { @guess_again(track.format, @waiting) } else { @lose(listener) }
+      }
 
       // Odd movement can keep a right guess from ever winning, and it mustn't stop the pointer.
       @track = Track { ..track, trust: :new }
@@ -230,10 +244,11 @@ fn Tracker.end_packet(edit self, track: Track, listener: fn(Event)) {
   }
 }
 
-// Returns whether the reading has won its trial, and tells the reporter.
-fn Tracker.judge(edit self, track: Track, listener: fn(Event)) -> Bool {
+// Returns whether the reading has won its trial, and tells the reporter. A trial that's over has
+// no room for another packet, or has met a long pause.
+fn Tracker.judge(edit self, track: Track, is_over: Bool, listener: fn(Event)) -> Bool {
   proved require @reads_only_listed() and @track == track
-  claim @reads_only_listed() and result == @has_won(track)
+  claim @reads_only_listed() and result == @has_won(track, is_over)
   claim @track == if result { some(Track { ..track, trust: :settled }) } else { old @track }
   claim @reporter.moved == old @reporter.moved
   claim if result {
@@ -244,7 +259,7 @@ fn Tracker.judge(edit self, track: Track, listener: fn(Event)) -> Bool {
     @reporter.alignment is :in_doubt
   }
 
-  if not @has_won(track) {
+  if not @has_won(track, is_over) {
     if track.trust is not :guessed { @reporter.doubt(listener) }
     return false
   }
@@ -254,9 +269,21 @@ fn Tracker.judge(edit self, track: Track, listener: fn(Event)) -> Bool {
   true
 }
 
-fn Tracker.has_won(self, track: Track) -> Bool {
+fn Tracker.has_won(self, track: Track, is_over: Bool) -> Bool {
   not @rival.fits_burst()
-    and @scores.confirms(track.format, track.trust.head_start, track.trust.min_score)
+    and @scores.confirms(track.format, track.trust.head_start, @min_score(track, is_over))
+}
+
+// A settled reading is only let off once its trial is over, since an earlier win would let more
+// pairs of lost bytes click.
+fn Tracker.min_score(self, track: Track, is_over: Bool) -> u8? {
+  is_due = is_over or track.trust is not :settled
+  if is_due and @fits == convincing_fits and @is_described(track) { return none }
+  track.trust.min_score
+}
+
+fn Tracker.is_described(self, track: Track) -> Bool {
+  @roster.format(track.format) is :described(_)
 }
 
 // Reports the packets that were waiting for this trial. Its own packets wait for the next.
@@ -275,11 +302,17 @@ inline fn Tracker.next_trial(edit self, listener: fn(Event)) {
 
   spec kept = @held[@waiting..@held_count]
   prove @held[..@held_count] == @held[..@waiting] + kept
-  @held_count -= @waiting
-  for i in 0..@held_count { @held[i] = @held[@waiting + i] }
+  @drop_first(@waiting)
   prove @held[..@held_count] == kept
   @waiting = @held_count
   @scores.restart()
+}
+
+inline fn Tracker.drop_first(edit self, count: Size) {
+  proved require count <= @held_count <= max_held
+
+  @held_count -= count
+  for i in 0..@held_count { @held[i] = @held[count + i] }
 }
 
 fn Tracker.search(edit self, listener: fn(Event)) {
@@ -312,6 +345,20 @@ fn Tracker.follow(edit self, reading: Reading) {
     @hold(@roster.format(format).decode(@bytes[at..at + format.size]))
   }
 
+  @guess(format)
+}
+
+// Gives a guess another trial, without the oldest of its packets.
+fn Tracker.guess_again(edit self, format: Listed, dropped: Size) {
+  proved require dropped <= @held_count <= max_held
+
+  @drop_first(dropped)
+  @guess(format)
+}
+
+fn Tracker.guess(edit self, format: Listed) {
+  proved require @held_count <= max_held
+
   // The trial will only vouch for the alignment after these packets, and another byte may have been
   // lost among them. So their movement is kept, but not what they say of the buttons.
   for edit packet in @held[..@held_count] { packet.buttons = @reporter.confirmed }
@@ -328,6 +375,7 @@ fn Tracker.hold(edit self, packet: Packet) {
 
   @held[@held_count] = packet
   @held_count += 1
+  if @fits < convincing_fits { @fits += 1 }
 }
 
 // Gives up the reading, along with the packets that nothing has vouched for.
@@ -349,6 +397,7 @@ fn Tracker.begin_search(edit self, listener: fn(Event)) {
   @rival = @rival.after_loss()
   @byte_count = 0
   @waiting = 0
+  @fits = 0
   @scores.restart()
 }
 

@@ -1,7 +1,7 @@
 // A described mouse that moves so briskly that only its fixed bits tell it from noise.
-import formats { Motion }
+import formats { Bit, Buttons, Description, Format, Motion, Packet, bits_of }
 import realigner { Event }
-import simulator { Pace }
+import simulator { Device, Pace }
 import ./helpers {
   decode, moves_in, moves_of, moving, presses_in, sent, slow_line, untimed, without,
 }
@@ -38,4 +38,29 @@ test "a brisk mouse that wasn't expected is announced and clicks, even on a slow
   events = decode(sent(stroke, serial(), slow_line), formats: [ps2(), serial()])
   expect moves_in(events) == moves_of(stroke)
   expect other_input(events) == [Event.format(serial())] + click
+}
+
+// With its button changing too, such a packet scores less than noise would.
+test "a mouse with one button that scrolls briskly can click between two rests" {
+  format = Format.describe(Description {
+    name: "one button",
+    size: 4,
+    ones: bits_of(0, 7, 5),
+    left: Bit { byte: 0, bit: 0 },
+    dx: bits_of(1, 7, 0),
+    dy: bits_of(2, 7, 0),
+    scroll: bits_of(3, 7, 0),
+  })
+
+  var device = Device { format, pace: slow_line }
+  for index, packet in stroke[..24] {
+    device.send(Packet {
+      motion: Motion { ..packet.motion, scroll: i8(packet.motion.dx) },
+      buttons: Buttons.of(if index == 20 or index == 22 { [:left] } else { [] }),
+    })
+
+    if index == 19 or index == 22 { device.rest(1s) }
+  }
+
+  expect other_input(decode(device.stream, formats: [format])) == click + click
 }

@@ -72,7 +72,7 @@ test "if a format's slow bytes all pass for headers, only pauses can make it sur
   expect moves_in(events) == moves_of(packets) and presses_in(events).is_empty()
 }
 
-test "without pauses, a format with few bits is only found again when its movement is steady" {
+test "without pauses, a format with few bits takes longer to find while its movement is shaky" {
   narrow = Description {
     ..plain_mouse(),
     zeros: [],
@@ -84,8 +84,10 @@ test "without pauses, a format with few bits is only found again when its moveme
   format = Format.describe(narrow)
   shaky = List.filled_by(100, i => if i % 2 == 0 { moving(1, -1) } else { moving(-1, 1) })
   steady = List.filled(20, moving(1, 1))
-  moves = moves_in(decode(sent(shaky + steady, format, untimed)[1..], formats: [format]))
-  expect moves.size < 30 and moves.last_items(15) == moves_of(steady[..15])
+  expect moves_in(decode(sent(shaky + steady, format, untimed)[1..], formats: [format]))
+    == moves_of(shaky[6..] + steady)
+  expect moves_in(decode(sent(steady, format, untimed)[1..], formats: [format]))
+    == moves_of(steady[1..])
 }
 
 test "a format that isn't listed is read as a listed one whose fixed bits it has" {
