@@ -85,8 +85,12 @@ test "it moves and clicks within 16 packets of the start, a lost byte or a chang
     expected = if rng.chance(0.5) { one_of(edit rng, listed) } else { none }
     events = decode(device.stream, expected, listed)
     expect moves_in(events).last_items(24) == moves_of(packets[16..])
-    expect upset is :change_of_format or moves_in(events).size >= before.size + packets.size - 16
     expect presses_in(events) == presses_of(packets)
     expect listed.size == 1 or (formats_in(events).last() else expected) == format
+
+    // This counts those from before the loss that were held back. A rest can cut a guess short too.
+    if upset is not :change_of_format and rests == 0.0 {
+      expect moves_in(events).size >= before.size + packets.size - 16
+    }
   }
 }
