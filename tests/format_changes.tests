@@ -4,7 +4,7 @@ import realigner { Decoder }
 import simulator { Device, Pace, TimedByte }
 import ./helpers {
   BuiltIn, by_hand, decode, feed, formats_in, is_within, moves_in, moves_of, moving, presses_in,
-  presses_of, sent, timed, untimed, without,
+  presses_of, sent, slow_line, timed, untimed, without,
 }
 
 fn switching(
@@ -85,4 +85,17 @@ test "until a format is confirmed, the decoder gives the expected one, or none" 
   var decoder = Decoder.new(expected)
   _ = feed(edit decoder, sent([moving(1, 0)]))
   expect decoder.format() == expected
+}
+
+// Without the header, each dx passes for one with left down, until the touchpad's second byte.
+test "a byte that was lost long ago doesn't click when the format changes" {
+  before = List.filled(10, moving(1, 0)) + List.filled(each(5, 20, 200), moving(9, 0))
+  after = List.filled(10, Packet { ..moving(1, 0), pressure: 0x28 })
+  stream = without(switching(:mouse, before, :touchpad, after, each(untimed, slow_line)), 10 * 3)
+
+  events = decode(stream, :mouse)
+  expect presses_in(events).is_empty() and formats_in(events) == [:touchpad]
+
+  alone = decode(stream, formats: [:mouse])
+  expect presses_in(alone).is_empty() and formats_in(alone).is_empty()
 }
