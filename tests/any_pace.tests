@@ -1,9 +1,12 @@
 // Any stroke at any steady pace, even one that says nothing about where the packets begin. The
 // pointer may then stop or stray, but nothing may be clicked.
+import formats { Buttons, Format, Packet }
 import random
-import simulator { Device }
-import ./helpers { all_paces, check_clicks_and_format, decode, without }
-import ./scenes { Listing, any_scene, any_stroke, one_of }
+import simulator { Device, TimedByte }
+import ./helpers {
+  all_paces, check_clicks_and_format, decode, is_within, presses_in, presses_of, without,
+}
+import ./scenes { Listing, any_scene, any_stroke, has_button, one_of }
 
 test "one lost byte causes no click and no false format event" (seed: Int) {
   listing = each(Listing.all)
@@ -34,5 +37,55 @@ test "nor does a change of format" (seed: Int) {
     device.format = to
     for packet in after { device.send(packet) }
     check_clicks_and_format(decode(device.stream, from, formats), before + after, to)
+  }
+}
+
+// Whether a reading fits the bytes from `from` through the packet that has the byte at `change`,
+// and one more packet or the stream's end. The old format's own reading never does.
+fn goes_on_fitting(stream: [TimedByte], from: Size, change: Size, formats: [Format]) -> Bool {
+  formats.any(format => {
+    size = format.size()
+    any start in change - size + 1..=change {
+      every index in from..min(start + 2 * size, stream.size) {
+        format.allows((index - start).floor_mod(size), stream[index].byte)
+      }
+    }
+  })
+}
+
+test "nor does a byte that's lost well before a change, unless the new bytes fit the misread packets" (
+  seed: Int,
+) {
+  listing = each(Listing.all)
+  var rng = random.new(seed)
+  for _ in 0..300 {
+    formats = listing.draw(edit rng)
+    (from, to) = (one_of(edit rng, formats), one_of(edit rng, formats))
+    if from == to { continue }
+
+    // A button that's held all through mustn't be pressed a second time either.
+    held = Buttons.of(
+      if rng.chance(0.5) and has_button(from, :left) and has_button(to, :left) {
+        [:left]
+      } else {
+        []
+      }
+    )
+    (before, after) = (
+      any_stroke(edit rng, from, rng.between(4, 30), formats)
+        .map(it => Packet { ..it, buttons: held }),
+      any_stroke(edit rng, to, 10, formats).map(it => Packet { ..it, buttons: held }),
+    )
+
+    var device = Device { format: from, pace: all_paces[rng.below(all_paces.size)] }
+    for packet in before { device.send(packet) }
+    change = device.stream.size
+    device.format = to
+    for packet in after { device.send(packet) }
+
+    last_three = change - 3 * from.size()
+    stream = without(device.stream, rng.below(last_three))
+    if goes_on_fitting(stream, last_three - 1, change - 1, formats) { continue }
+    expect is_within(presses_in(decode(stream, from, formats)), presses_of(before + after))
   }
 }
