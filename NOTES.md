@@ -81,6 +81,9 @@ changed.
 - A packet with no movement makes no move event. A touchpad's pressure isn't reported.
 - A release is reported even in doubt. A press that was withheld comes once the decoder is sure, if
   the button is still down. That includes a button that came up and went down again in doubt.
+- If no pause bears out the end of a doubt, and more than three packets are held back, a press waits
+  until one more packet has fit, or a long pause comes. So does the movement after it, but the oldest
+  of eight packets is reported in doubt. If the decoder loses its place first, they're dropped.
 - The pointer doesn't move while the decoder says that it's lost.
 - A change of format releases the buttons as a loss does, and so does `finish`. They too have to be
   seen up before they're pressed again.

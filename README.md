@@ -122,7 +122,7 @@ The swap is off in a new decoder, and lasts until you change it, even through `f
 A button that's already down is released under the name that it was pressed by, so a drag carries on and nothing sticks. If the other button is pressed meanwhile, it needs that same name. The held one is then released first, and has to come up before it's pressed again.
 
 ## How it works
-Each alignment of each listed format, of which there are 18 with no list, has a bit and two bytes of state, which score its fixed bits, its pauses and how plausible its movement is. A packet is held back until the bytes after it show that the alignment was still right. That usually takes one more packet, or a long pause. If there's no verdict within seven more at most, its movement is reported in doubt, and it presses nothing. A described format's movement only helps to tell it from noise, so fixed bits and pauses alone choose between it and another reading. However wild that movement is, 12 packets in a row with the right fixed bits are taken for a device.
+Each alignment of each listed format, of which there are 18 with no list, has a bit and two bytes of state, which score its fixed bits, its pauses and how plausible its movement is. A packet is held back until the bytes after it show that the alignment was still right. That usually takes one more packet, or a long pause. If there's no verdict within seven more at most, its movement is reported in doubt, and it presses nothing. A change of format can end such a doubt the wrong way, so without pauses a withheld press waits for one more packet to fit. A described format's movement only helps to tell it from noise, so fixed bits and pauses alone choose between it and another reading. However wild that movement is, 12 packets in a row with the right fixed bits are taken for a device.
 
 The first byte after a long pause is presumed to be a header. Whenever a short pause falls where no packet was expected, the decoder also follows the packets that the pauses suggest, in whichever format, and goes over to them at the third such pause in a row.
 
@@ -167,6 +167,7 @@ These are tested with no list, and with drawn lists of built-in and described fo
 - Such a loss costs at most eight packets at the start of a stroke. Later in a stroke that's wild enough to keep the decoder in doubt, it can cost up to 13.
 - With buttons held through the rests around it, such a loss presses none of them twice and leaves none stuck. The next stroke's movement is exact, and clicks work again once the buttons have been seen up.
 - At any steady pace, with or without pauses, one lost byte causes no click and no false format event, unless the decoder knows a format other than the device's. Nor does a change of format with nothing lost.
+- At those paces, a byte that's lost more than three packets before a change of format causes no click, unless the new format's bytes go on fitting a wrong reading.
 - On a clean stream in one format, at any of those paces, a drag outlasts a rest, and a withheld press comes with the first packet that's sure, if the button is still down.
 - A clean stream's packets come out one by one and in order, where the proof has only their sum. They do so too with more pauses inside them than the proof allows, if the line is so slow that every byte has one.
 - With pauses between packets, every click of a simulated hand is reported, and its change of format is noticed.
@@ -187,11 +188,12 @@ These are tested only with no list:
 - Ordinary movement is one packet late, and ticks change only when events come.
 - The rates of missed and false clicks below are those of three million packets from a simulated hand.
 - If a packet presses or releases both left and right, left comes first with the swap on too.
-- With the swap off, the events of 500 rough streams are just what they were before there were lists or a swap.
+- With the swap off, the events of 500 rough streams match a recorded hash.
 
 ## What it can't tell
 Some damaged streams are, byte for byte, clean streams of some other movement. A slow line, with a pause before every byte, is like one without pauses. The examples and rates here are with no list. A stream can only be mistaken for a format that's listed, so a list of one ends each doubt between formats, though not those between alignments.
-- Without pauses between packets, a steady movement can look like a header. The decoder stays in doubt while that lasts, and a click that's over by then is missed. That was just under 9% of a simulated mouse's clicks. If a byte is lost just then, or the format changes, the pointer stops or moves the wrong way until the speed changes or the hand rests, but nothing is clicked. In 5,000 losses from a simulated mouse, that typically lasted two packets, but one in ten lasted 25 or more, and the longest about 200.
+- Without pauses between packets, a steady movement can look like a header. The decoder stays in doubt while that lasts, and a click that's over by then is missed. That was just under 9% of a simulated mouse's clicks. If a byte is lost just then, or the format changes, the pointer stops or moves the wrong way until the speed changes or the hand rests. That clicks nothing, apart from the next case. In 5,000 losses from a simulated mouse, that typically lasted two packets, but one in ten lasted 25 or more, and the longest about 200.
+- If the format changes while such a loss is still in doubt, and the new format's bytes go on fitting the misread packets for one more packet, nothing can settle it. Those packets are then believed, and can click. A mouse's steady 9,0 that has lost a header clicks left if a touchpad's 9,0 follows it, however much later.
 - Where nothing in the timing tells the packets apart, a stroke that's missing its start can be a clean stream of another format, and is reported as one. The pointer can then go up to 32,768 along each axis for every six bytes, or scroll, for as long as the bytes fit that format, so the total has no limit. For example, 40 mouse packets of -10,-1 that lose their first byte come out as twelve moves of 2303,-10, which is over 27,000 to the right. It can click too, if that other format is the one that the decoder knows.
 - A lone packet that has lost its header can look like one of a shorter format, and then its movement is misread: a touchpad's pressure of 69 can come out as a scroll of 69. It can click too, if the decoder knows that shorter format. A packet is lone if it has a long pause on each side, even one that the lost byte made, so all of a device's are if it leaves 20 ms between them. The first packet of a format that changes with no long pause can be misread in the same way.
 - A stroke of two or three packets that's missing its start can be, even in its timing, a whole one of another format with a pause or two inside its packets. If that other format is the one that the decoder knows, it's reported as whole, which moves the pointer wrongly for up to five packets but clicks nothing. Otherwise it's dropped, even if it was whole.

@@ -68,7 +68,7 @@ pub fn Reporter.become_sure(edit self, format: Listed, roster: Roster, listener:
   claim @moved == old @moved
   claim every button: Button { @is_barred(button) == (old self).is_barred(button) }
 
-  if @format?.row != format.row { @announce(format, roster, listener) }
+  @announce(format, roster, listener)
   if @alignment is :sure { return }
   @confirmed = Buttons { bits: @confirmed.bits & ~@lifted.bits }
   @lifted = Buttons {}
@@ -92,6 +92,24 @@ pub fn Reporter.lose(edit self, listener: fn(Event)) {
   @lifted = Buttons {}
   @release_all_but(Buttons {}, listener)
   @emit(:alignment(:lost), listener)
+}
+
+// Whether being sure of these packets would count any button as having gone down or come up.
+pub fn Reporter.would_change_buttons(self, packets: [Packet]) -> Bool {
+  @lifted != Buttons {} or packets.any(packet => packet.buttons != @confirmed)
+}
+
+// How many of these packets come before the first that would press a button, if they were sure.
+pub fn Reporter.count_before_press(self, packets: [Packet]) -> Size {
+  claim result <= packets.size
+
+  var before = all_but(@confirmed, @lifted)
+  for index, packet in packets {
+    if all_but(packet.buttons, before) != Buttons {} { return index }
+    before = packet.buttons
+  }
+
+  packets.size
 }
 
 // Reports a packet's movement and then its buttons. Unless the alignment is sure, it presses none.
@@ -194,9 +212,11 @@ fn swap_if(is_swapped: Bool, buttons: Buttons) -> Buttons {
   Buttons { bits: buttons.bits ^ (Button.left.bit | Button.right.bit) }
 }
 
-fn Reporter.announce(edit self, format: Listed, roster: Roster, listener: fn(Event)) {
+// Tells the listener of the format, unless it's the one that it knows.
+pub fn Reporter.announce(edit self, format: Listed, roster: Roster, listener: fn(Event)) {
   proved require @reads_only(roster) and roster.has(format)
 
+  if @format?.row == format.row { return }
   @format = format
   @emit(:format(roster.format(format)), listener)
 }

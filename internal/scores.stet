@@ -41,6 +41,9 @@ pub type Scores {
   points: Rows = [0; 4],
   pauses: Rows = [0; 4],
 
+  // The lanes that were alive before the tracker's latest packet.
+  were_alive: u32,
+
   // The last eight bytes, with the latest lowest. They may be from before the run. Only a described
   // format needs the eight before those.
   recent: u64 = 0,
@@ -56,13 +59,20 @@ pub fn Scores.new(roster: Roster) -> Scores {
     if roster.format(format) is :described(_) { described |= lanes }
   }
 
-  Scores { listed, described, alive: listed }
+  Scores { listed, described, alive: listed, were_alive: listed }
 }
 
 // Begins a new run, in which every reading is possible again.
 pub fn Scores.restart(edit self) {
   (@size, @alive, @points, @pauses) = (0, @listed, [0; 4], [0; 4])
+  @were_alive = @listed
 }
+
+// Says that the tracker is done with its latest packet.
+pub fn Scores.end_packet(edit self) { @were_alive = @alive }
+
+// Whether the tracker's latest packet has ruled out any reading.
+pub fn Scores.has_just_ruled_out(self) -> Bool { @alive != @were_alive }
 
 pub inline fn Scores.add(edit self, byte: u8, follows_pause: Bool, roster: Roster) {
   require @size < max_run

@@ -8,6 +8,9 @@
 // When the reading breaks, the tracker searches: it keeps the bytes until one reading leads, and
 // then follows that one from where the search began. It too has to win a trial.
 //
+// A change of format rules out the true reading too, and can leave a wrong one as the winner. So
+// after a long doubt a win may be provisional: its presses wait until one more packet has fit.
+//
 // Fixed bits can stay right for ever in a wrong reading, and even in a wrong format. So when pauses
 // fall where the tracker doesn't expect them, it also follows the rival reading that they suggest.
 
@@ -50,6 +53,9 @@ const max_search = max_waiting * min_packet_size
 // has right about once in 70 GB.
 const convincing_fits = 12
 
+// A byte that's lost in this many packets before a change of format may be misread.
+const misread_before_change = 3
+
 pub type Tracker {
   pub readonly roster: Roster,
 
@@ -62,6 +68,9 @@ pub type Tracker {
   held: [Packet; max_held] = [Packet {}; max_held],
   held_count: Size = 0,
   waiting: Size = 0,
+
+  // If the last trial's win was provisional, how many of the waiting packets are left from it.
+  provisional: Size? = none,
 
   // How many packets in a row have fit the reading, until that's convincing.
   fits: Size = 0,
@@ -184,9 +193,10 @@ pub fn Tracker.end_burst(edit self, listener: fn(Event)) {
   track = @track else return @lose(listener)
   if @byte_count > 0 { return @lose(listener) }
 
+  @uphold_win(track, listener)
   @scores.add_long_pause(@roster)
   @rival = @rival.after_long_pause()
-  if not @judge(track, is_over: true, listener) {
+  if not @judge(track, is_over: true, is_provisional: false, listener) {
     // A guess's packets are dropped, but they still count as fits if its format carries on.
     if track.trust is :guessed { return @guess_again(track.format, dropped: @held_count) }
 
@@ -216,9 +226,13 @@ fn Tracker.end_packet(edit self, track: Track, listener: fn(Event)) {
 
   @hold(@roster.format(track.format).decode(@bytes[..@byte_count]))
   @byte_count = 0
+  @uphold_win(track, listener)
 
   is_over = @held_count - @waiting == max_trial_packets or @held_count == max_held
-  if @judge(track, is_over, listener) {
+  is_provisional = @needs_one_more_packet(track)
+  @scores.end_packet()
+  if @judge(track, is_over, is_provisional, listener) {
+    if is_provisional { @withhold_presses() }
     @next_trial(listener)
   } else if @scores.is_out_of_step(track.format) {
     @lose(listener)
@@ -246,13 +260,19 @@ fn Tracker.end_packet(edit self, track: Track, listener: fn(Event)) {
 
 // Returns whether the reading has won its trial, and tells the reporter. A trial that's over has
 // no room for another packet, or has met a long pause.
-fn Tracker.judge(edit self, track: Track, is_over: Bool, listener: fn(Event)) -> Bool {
+fn Tracker.judge(
+  edit self,
+  track: Track,
+  is_over: Bool,
+  is_provisional: Bool,
+  listener: fn(Event),
+) -> Bool {
   proved require @reads_only_listed() and @track == track
   claim @reads_only_listed() and result == @has_won(track, is_over)
   claim @track == if result { some(Track { ..track, trust: :settled }) } else { old @track }
   claim @reporter.moved == old @reporter.moved
   claim if result {
-    @reporter.alignment is :sure
+    @reporter.alignment == if is_provisional { :in_doubt } else { :sure }
   } else if track.trust is :guessed {
     @reporter.alignment == old @reporter.alignment
   } else {
@@ -265,7 +285,13 @@ fn Tracker.judge(edit self, track: Track, is_over: Bool, listener: fn(Event)) ->
   }
 
   @track = Track { ..track, trust: :settled }
-  @reporter.become_sure(track.format, @roster, listener)
+  if is_provisional {
+    @reporter.announce(track.format, @roster, listener)
+    @reporter.doubt(listener)
+  } else {
+    @reporter.become_sure(track.format, @roster, listener)
+  }
+
   true
 }
 
@@ -286,6 +312,34 @@ fn Tracker.is_described(self, track: Track) -> Bool {
   @roster.format(track.format) is :described(_)
 }
 
+// Whether a win now could click because a new format has just ruled out the true reading. With few
+// packets held, a byte can only have been lost just before the change, which nothing can settle.
+fn Tracker.needs_one_more_packet(self, track: Track) -> Bool {
+  proved require @waiting <= max_held
+
+  @held_count > misread_before_change
+    and @scores.has_just_ruled_out()
+    and @scores.pauses_in_favor(track.format) <= 0
+    and @reporter.would_change_buttons(@held[..@waiting])
+}
+
+// Keeps back the waiting packets from the first press on, as far as there's room for them.
+fn Tracker.withhold_presses(edit self) {
+  proved require 0 <= @held_count - @waiting <= max_trial_packets and @held_count <= max_held
+
+  ready = max(@reporter.count_before_press(@held[..@waiting]), Int(@held_count == max_held))
+  @provisional = @waiting - ready
+  @waiting = ready
+}
+
+// A packet or a long pause has fit the reading, so any provisional win stands.
+inline fn Tracker.uphold_win(edit self, track: Track, listener: fn(Event)) {
+  count = @provisional.take() else return
+  @reporter.become_sure(track.format, @roster, listener)
+  @report_first(count, listener)
+  @waiting -= count
+}
+
 // Reports the packets that were waiting for this trial. Its own packets wait for the next.
 inline fn Tracker.next_trial(edit self, listener: fn(Event)) {
   proved require @waiting <= @held_count <= max_held and @reporter.alignment is not :lost
@@ -294,18 +348,27 @@ inline fn Tracker.next_trial(edit self, listener: fn(Event)) {
   claim @reporter.alignment == old @reporter.alignment
   claim @taken() == (old self).taken()
 
-  for index, packet in @held[..@waiting] {
+  @report_first(@waiting, listener)
+  @waiting = @held_count
+  @scores.restart()
+}
+
+inline fn Tracker.report_first(edit self, count: Size, listener: fn(Event)) {
+  proved require count <= @held_count <= max_held and @reporter.alignment is not :lost
+  claim @held_count == old @held_count - count
+  claim @reporter.alignment == old @reporter.alignment
+  claim @taken() == (old self).taken()
+
+  for index, packet in @held[..count] {
     invariant @reporter.moved == (old @reporter.moved).plus(Distance.of(@held[..index]))
 
     @reporter.report(packet, listener)
   }
 
-  spec kept = @held[@waiting..@held_count]
-  prove @held[..@held_count] == @held[..@waiting] + kept
-  @drop_first(@waiting)
+  spec kept = @held[count..@held_count]
+  prove @held[..@held_count] == @held[..count] + kept
+  @drop_first(count)
   prove @held[..@held_count] == kept
-  @waiting = @held_count
-  @scores.restart()
 }
 
 inline fn Tracker.drop_first(edit self, count: Size) {
@@ -397,6 +460,7 @@ fn Tracker.begin_search(edit self, listener: fn(Event)) {
   @rival = @rival.after_loss()
   @byte_count = 0
   @waiting = 0
+  @provisional = none
   @fits = 0
   @scores.restart()
 }
@@ -416,8 +480,9 @@ spec fn Tracker.is_valid_after_byte(self) -> Bool {
       0 <= on_trial < max_trial_packets
         and @scores.size == on_trial * track.format.size + @byte_count
         and (is_lost or track.trust is not :guessed)
+        and if @provisional is some(count) { count <= @waiting and track.trust is :settled }
     }
-    none => @scores.size == @byte_count and @waiting == 0 and is_lost
+    none => @scores.size == @byte_count and @waiting == 0 and @provisional is none and is_lost
   }
 }
 

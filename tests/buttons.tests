@@ -98,6 +98,23 @@ test "a button that comes up and goes down again in doubt is pressed again" {
   ]
 }
 
+test "after a doubt without pauses, a press waits for one more packet, and keeps its place" {
+  packets = [moving(9, 0)] + List.filled(3, moving(9, 0, [:left])) + List.filled(2, moving(1, 0))
+  stream = sent(packets, :mouse, each(untimed, slow_line))
+  var decoder = Decoder.new(:mouse)
+  step = Event.move(Motion { dx: 9 })
+  expect feed(edit decoder, stream[..stream.size - 1]) == [:alignment(:in_doubt), step]
+  expect feed(edit decoder, stream[stream.size - 1..]) == [
+    :alignment(:sure),
+    step,
+    :press(:left),
+    step,
+    step,
+    :move(Motion { dx: 1 }),
+    :release(:left),
+  ]
+}
+
 test "a button that a finish released has to be seen up before it's pressed again" {
   (down, up) = (moving(0, 0, [:left]), moving(0, 0))
   var decoder = Decoder.new(:mouse)

@@ -111,3 +111,15 @@ test "a byte that's lost just before a change of format can click" {
   expect presses_in(decode(device.stream)) == [:right, :middle]
   expect presses_in(decode(without(device.stream, 19 * 3))) == [:right, :left, :middle]
 }
+
+// A touchpad's dx of 9 falls just where the misread packets have their headers.
+test "without pauses, an old lost byte clicks if a new format's bytes go on fitting the misread packets" {
+  var device = Device { format: :mouse, pace: each(untimed, slow_line) }
+  for packet in List.filled(10, moving(1, 0)) + List.filled(200, moving(9, 0)) {
+    device.send(packet)
+  }
+
+  device.format = :touchpad
+  for _ in 0..10 { device.send(moving(9, 0)) }
+  expect presses_in(decode(without(device.stream, 10 * 3), :mouse)) == [:left]
+}
