@@ -1,7 +1,8 @@
 // A line so slow that every byte follows a short pause, which then says nothing about the packets.
-import formats { Packet }
+import formats { Format, Motion, Packet, built_in }
 import simulator { Device }
 import ./helpers { check_clicks_and_format, decode, moving, sent, slow_line, without }
+import ./mice { ps2, serial }
 
 fn touching(dx: i16, dy: i16, pressure: u8) -> Packet { Packet { ..moving(dx, dy), pressure } }
 
@@ -30,4 +31,15 @@ test "a change of format doesn't click as a third one, when nothing is lost" {
   device.format = :fine_touchpad
   for packet in stroke { device.send(packet) }
   check_clicks_and_format(decode(device.stream, :wheel_mouse), stroke, :fine_touchpad)
+}
+
+test "a first click counts, though the mouse moves a little as it's made" {
+  (format, formats) =
+    each((Format.mouse, built_in[..]), (ps2(), [ps2()][..]), (serial(), [serial()][..]))
+  var device = Device { format, pace: slow_line }
+  device.send(moving(1, 1, [:left]))
+  device.rest(200ms)
+  device.send(moving(0, 0))
+  expect decode(device.stream, format, formats).filter(event => event is not :alignment(_))
+    == [:move(Motion { dx: 1, dy: 1 }), :press(:left), :release(:left)]
 }
