@@ -1,8 +1,14 @@
 // A line so slow that every byte follows a short pause, which then says nothing about the packets.
 import formats { Format, Motion, Packet, built_in }
+import random
+import realigner { Decoder, Event }
 import simulator { Device }
-import ./helpers { check_clicks_and_format, decode, moving, sent, slow_line, without }
+import ./helpers {
+  after, check_clicks_and_format, decode, feed, moving, presses_in, sent, slow_line, untimed,
+  without,
+}
 import ./mice { ps2, serial }
+import ./scenes { Listing, any_scene, any_stroke, one_of }
 
 fn touching(dx: i16, dy: i16, pressure: u8) -> Packet { Packet { ..moving(dx, dy), pressure } }
 
@@ -42,4 +48,45 @@ test "a first click counts, though the mouse moves a little as it's made" {
   device.send(moving(0, 0))
   expect decode(device.stream, format, formats).filter(event => event is not :alignment(_))
     == [:move(Motion { dx: 1, dy: 1 }), :press(:left), :release(:left)]
+}
+
+fn up_to_first_press(events: [Event]) -> [Event] {
+  events[..=events.find_where(event => event is :press(_)) else events.size - 1]
+}
+
+test "up to the first press, a clean stream gives just the events that it would without pauses" (
+  seed: Int,
+) {
+  listing = each(Listing.all)
+  var rng = random.new(seed)
+  for _ in 0..100 {
+    scene = any_scene(edit rng, listing.draw(edit rng))
+    var slow = Device { format: scene.format, pace: slow_line, now: 1s }
+    var fast = Device { ..slow, pace: untimed }
+    for _ in 0..4 {
+      format = if rng.chance(0.8) { slow.format } else { one_of(edit rng, scene.formats) }
+      (slow.format, fast.format) = (format, format)
+      for packet in any_stroke(edit rng, format, [1, 1, 2, 3, 12][rng.below(5)], scene.formats) {
+        slow.send(packet)
+        fast.send(packet)
+      }
+
+      slow.rest(1s)
+      fast.rest(1s)
+    }
+
+    expect up_to_first_press(scene.decode(slow.stream))
+      == up_to_first_press(scene.decode(fast.stream))
+  }
+}
+
+test "a finish makes the next click a first one, even after a loss or another click" {
+  click = sent([moving(1, 1, [:left])], :mouse, slow_line)
+  up = sent([moving(100, 100)], :mouse, slow_line)
+  var decoder = Decoder.new(:mouse)
+  _ = feed(edit decoder, each(up[1..], click + after(1s, up)))
+  decoder.finish(_ => {})
+  var events = feed(edit decoder, click)
+  decoder.finish(event => events.push(event))
+  expect presses_in(events) == [:left]
 }
