@@ -5,6 +5,13 @@
   that I hold left, turn the swap on, and press the device's right, which is now left too. For now
   left is released and pressed again, so the new click counts and the old drag ends early. The other
   way would be to keep the drag, and lose the click.
+- **Should a slow line be let off after a loss too?** It's judged like a line without pauses only up to
+  the device's first press or loss. So after a lost byte and a rest, a lone click that moves by 1,1 can
+  still be missed there. Letting it off always would make bursts of noise on a slow line click about
+  as often as without pauses, which is over a hundred times as often as now.
+- **Which comes first on a slow line, the first click or a damaged packet?** Where the decoder knows
+  a format other than the device's, what a lost byte leaves can be a first click in that format, byte
+  for byte. For now the click counts, so such a loss can click as it does without pauses.
 
 ## Rules that must always hold
 These hold with no list of formats and with every list that's accepted, however the swap is set or
@@ -92,6 +99,8 @@ changed.
 - If a device's first packet stands alone and its format wasn't expected, its movement counts, but
   its press may be withheld, since it could be the end of a longer packet. If it was expected, the
   press is withheld only if the packet moves fast, as noise would.
+- A slow line withholds a first press just where the same bytes without pauses would. That lasts from a
+  new decoder or a `finish` until a button is pressed, or a byte comes that's no part of a packet.
 - Packets that are held back when the alignment is lost are dropped, unless a new format turns out to
   begin exactly where they ended, and they couldn't be the end of its first packet. So are those of a
   search that a long pause cuts short.

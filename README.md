@@ -171,6 +171,7 @@ These are tested with no list, and with drawn lists of built-in and described fo
 - On a clean stream in one format, at any of those paces, a drag outlasts a rest, and a withheld press comes with the first packet that's sure, if the button is still down.
 - A clean stream's packets come out one by one and in order, where the proof has only their sum. They do so too with more pauses inside them than the proof allows, if the line is so slow that every byte has one.
 - With pauses between packets, every click of a simulated hand is reported, and its change of format is noticed.
+- Up to its first press, a clean stream gives the same events on a slow line as without pauses.
 - The scores agree with a plain version.
 - Whenever the swap is changed, each call gives the same move, alignment and format events as without it, and the same presses under their new names.
 
@@ -191,7 +192,7 @@ These are tested only with no list:
 - With the swap off, the events of 500 rough streams match a recorded hash.
 
 ## What it can't tell
-Some damaged streams are, byte for byte, clean streams of some other movement. A slow line, with a pause before every byte, is like one without pauses. The examples and rates here are with no list. A stream can only be mistaken for a format that's listed, so a list of one ends each doubt between formats, though not those between alignments.
+Some damaged streams are, byte for byte, clean streams of some other movement. A slow line, with a pause before every byte, is like one without pauses, except that after a loss, a lone click there has to move less to count. The examples and rates here are with no list. A stream can only be mistaken for a format that's listed, so a list of one ends each doubt between formats, though not those between alignments.
 - Without pauses between packets, a steady movement can look like a header. The decoder stays in doubt while that lasts, and a click that's over by then is missed. That was just under 9% of a simulated mouse's clicks. If a byte is lost just then, or the format changes, the pointer stops or moves the wrong way until the speed changes or the hand rests. That clicks nothing, apart from the next case. In 5,000 losses from a simulated mouse, that typically lasted two packets, but one in ten lasted 25 or more, and the longest about 200.
 - If the format changes while such a loss is still in doubt, and the new format's bytes go on fitting the misread packets for one more packet, nothing can settle it. Those packets are then believed, and can click. A mouse's steady 9,0 that has lost a header clicks left if a touchpad's 9,0 follows it, however much later.
 - Where nothing in the timing tells the packets apart, a stroke that's missing its start can be a clean stream of another format, and is reported as one. The pointer can then go up to 32,768 along each axis for every six bytes, or scroll, for as long as the bytes fit that format, so the total has no limit. For example, 40 mouse packets of -10,-1 that lose their first byte come out as twelve moves of 2303,-10, which is over 27,000 to the right. It can click too, if that other format is the one that the decoder knows.

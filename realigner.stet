@@ -151,7 +151,7 @@ pub fn Decoder.finish(edit self, listener: fn(Event)) {
   claim if (old self).may_rest() { @moved() == (old self).taken() }
 
   @end_burst(listener)
-  @tracker.lose(listener)
+  @tracker.finish(listener)
 }
 
 fn Decoder.end_burst(edit self, listener: fn(Event)) {

@@ -41,6 +41,10 @@ pub type Scores {
   points: Rows = [0; 4],
   pauses: Rows = [0; 4],
 
+  // Whether every byte has followed a pause, and the counts of just the long ones.
+  pub readonly is_slow_line: Bool = true,
+  long_pauses: Rows = [0; 4],
+
   // The lanes that were alive before the tracker's latest packet.
   were_alive: u32,
 
@@ -65,7 +69,7 @@ pub fn Scores.new(roster: Roster) -> Scores {
 // Begins a new run, in which every reading is possible again.
 pub fn Scores.restart(edit self) {
   (@size, @alive, @points, @pauses) = (0, @listed, [0; 4], [0; 4])
-  @were_alive = @listed
+  (@is_slow_line, @long_pauses, @were_alive) = (true, [0; 4], @listed)
 }
 
 // Says that the tracker is done with its latest packet.
@@ -84,7 +88,7 @@ pub inline fn Scores.add(edit self, byte: u8, follows_pause: Bool, roster: Roste
     }
   }
 
-  if follows_pause { @count_pause(roster) }
+  if follows_pause { @count_pause(roster) } else { @is_slow_line = false }
   if roster.is_default { @add_to_all_lanes(byte) } else { @add_lane_by_lane(byte, roster) }
   @recent = (@recent <<% 8) | byte
   @size += 1
@@ -174,7 +178,17 @@ inline fn Scores.count_pause(edit self, roster: Roster) {
 pub fn Scores.add_long_pause(edit self, roster: Roster) {
   @alive &= @boundary(roster).lanes
   @count_pause(roster)
+  @count_long_pause(roster)
 }
+
+// Says that the pause before the next byte is a long one.
+pub fn Scores.begin_burst(edit self, roster: Roster) { @count_long_pause(roster) }
+
+fn Scores.count_long_pause(edit self, roster: Roster) {
+  for row, one in @boundary(roster).ones { @long_pauses[row] +%= one }
+}
+
+pub fn Scores.without_short_pauses(self) -> Scores { Scores { ..self, pauses: @long_pauses } }
 
 inline fn Scores.boundary(self, roster: Roster) -> Boundary {
   claim result.is_at(@size, roster)

@@ -14,7 +14,7 @@
 // Fixed bits can stay right for ever in a wrong reading, and even in a wrong format. So when pauses
 // fall where the tracker doesn't expect them, it also follows the rival reading that they suggest.
 
-import ../formats { Packet, max_packet_size, min_packet_size }
+import ../formats { Buttons, Packet, max_packet_size, min_packet_size }
 import ./burst { Burst }
 import ./distance { Distance }
 import ./reporter { Event, Reporter }
@@ -75,6 +75,9 @@ pub type Tracker {
   // How many packets in a row have fit the reading, until that's convincing.
   fits: Size = 0,
 
+  // Whether the device has yet to press a button, or to send a byte that's no part of a packet.
+  awaits_first_press: Bool = true,
+
   scores: Scores,
   rival: Rival = :absent,
   pub readonly reporter: Reporter,
@@ -106,6 +109,7 @@ pub fn Tracker.begin_burst(edit self, byte: u8, listener: fn(Event)) {
   }
 
   @rival = :opening(Opening {})
+  @scores.begin_burst(@roster)
 }
 
 pub fn Tracker.add(edit self, byte: u8, follows_pause: Bool, listener: fn(Event)) {
@@ -191,7 +195,10 @@ pub fn Tracker.end_burst(edit self, listener: fn(Event)) {
   }
 
   track = @track else return @lose(listener)
-  if @byte_count > 0 { return @lose(listener) }
+  if @byte_count > 0 {
+    @awaits_first_press = false
+    return @lose(listener)
+  }
 
   @uphold_win(track, listener)
   @scores.add_long_pause(@roster)
@@ -296,8 +303,16 @@ fn Tracker.judge(
 }
 
 fn Tracker.has_won(self, track: Track, is_over: Bool) -> Bool {
-  not @rival.fits_burst()
-    and @scores.confirms(track.format, track.trust.head_start, @min_score(track, is_over))
+  if @rival.fits_burst() { return false }
+
+  // A slow line's pauses say nothing, so they mustn't cost the first press. Later they do count
+  // against a reading, or noise on such a line would click far more often.
+  (head_start, min_score) = (track.trust.head_start, @min_score(track, is_over))
+  if @awaits_first_press and @scores.is_slow_line {
+    return @scores.without_short_pauses().confirms(track.format, head_start, min_score)
+  }
+
+  @scores.confirms(track.format, head_start, min_score)
 }
 
 // A settled reading is only let off once its trial is over, since an earlier win would let more
@@ -363,6 +378,7 @@ inline fn Tracker.report_first(edit self, count: Size, listener: fn(Event)) {
     invariant @reporter.moved == (old @reporter.moved).plus(Distance.of(@held[..index]))
 
     @reporter.report(packet, listener)
+    if @reporter.down != Buttons {} { @awaits_first_press = false }
   }
 
   spec kept = @held[count..@held_count]
@@ -381,8 +397,11 @@ inline fn Tracker.drop_first(edit self, count: Size) {
 fn Tracker.search(edit self, listener: fn(Event)) {
   proved require @track is none and @is_valid_after_byte()
   claim @is_valid()
-  claim if old @byte_count == 1 { @is_empty() or identical(self, old self) }
+  claim if old @byte_count == 1 {
+    @is_empty() or (@held_count == old @held_count and @pending() == (old self).pending())
+  }
 
+  @awaits_first_press = false
   if @scores.leader(@roster) is some(reading) {
     @follow(reading)
   } else if @scores.rules_out_all() or @byte_count == max_search {
@@ -441,8 +460,18 @@ fn Tracker.hold(edit self, packet: Packet) {
   if @fits < convincing_fits { @fits += 1 }
 }
 
+// The device is gone, and the next may be another.
+pub fn Tracker.finish(edit self, listener: fn(Event)) {
+  proved require @reads_only_listed()
+  claim @is_valid() and @is_at_rest() and @reporter.alignment is :lost
+  claim @reporter.moved == old @reporter.moved
+
+  @lose(listener)
+  @awaits_first_press = true
+}
+
 // Gives up the reading, along with the packets that nothing has vouched for.
-pub fn Tracker.lose(edit self, listener: fn(Event)) {
+fn Tracker.lose(edit self, listener: fn(Event)) {
   proved require @reads_only_listed()
   claim @is_valid() and @is_at_rest() and @reporter.alignment is :lost
   claim @track is none and @reporter.moved == old @reporter.moved
