@@ -1,5 +1,5 @@
 // Devices that change their format with no pause to show it.
-import formats { Format, Packet, built_in }
+import formats { Format, Motion, Packet, built_in }
 import realigner { Decoder }
 import simulator { Device, Pace, TimedByte }
 import ./helpers {
@@ -98,4 +98,19 @@ test "a byte that was lost long ago doesn't click when the format changes" {
 
   alone = decode(stream, formats: [:mouse])
   expect presses_in(alone).is_empty() and formats_in(alone).is_empty()
+}
+
+// The wheel mouse's last three bytes, 2f bb 00, pass for a packet of the mouse.
+test "one packet of another format isn't misread" {
+  var device = Device { format: :mouse }
+  for index in 0..21 {
+    device.format = if index == 10 { :wheel_mouse } else { :mouse }
+    device.send(if index == 10 { moving(47, -69) } else { moving(1, 0) })
+  }
+
+  events = decode(device.stream, :mouse)
+  others = moves_in(events).filter(motion => motion != Motion { dx: 1 })
+  expect moves_in(events).size - others.size >= 17
+  expect is_within(others, [Motion { dx: 47, dy: -69 }])
+  expect (formats_in(events).last() else :mouse) == :mouse
 }
