@@ -1,9 +1,12 @@
 // Any stroke of a device that pauses between its packets and not inside them, on any decoder.
+import formats { Format, Packet }
 import random
+import simulator { Device }
 import ./helpers {
-  check_clicks_and_format, is_within, moves_in, moves_of, paused_at, timed, untimed, without,
+  check_clicks_and_format, formats_in, is_within, moves_in, moves_of, paused_at, presses_in,
+  presses_of, timed, untimed, without,
 }
-import ./scenes { Listing, any_scene, paces }
+import ./scenes { Listing, any_scene, any_stroke, one_of, paces }
 
 test "a stroke that's missing the start of its first packet reports nothing false" (seed: Int) {
   listing = each(Listing.all)
@@ -106,5 +109,33 @@ test "a whole stroke is reported exactly, wherever the odd pause falls inside a 
     check_clicks_and_format(events, scene.packets, scene.format)
     if scene.pace == untimed and stream.size < 18 and scene.known != scene.format { continue }
     expect moves_in(events) == moves_of(scene.packets)
+  }
+}
+
+test "with nothing lost, every move and click is real, however briefly the format changes" (
+  seed: Int,
+) {
+  listing = each(Listing.all)
+  var rng = random.new(seed)
+  for _ in 0..200 {
+    scene = any_scene(edit rng, listing.draw(edit rng))
+    var device = Device { format: scene.format, pace: scene.pace, now: 1s }
+    var packets = List<Packet>(), used = List<Format>()
+    for _ in 0..rng.between(2, 8) {
+      device.format = one_of(edit rng, scene.formats)
+      used.push(device.format)
+      size = [1, 1, 2, 3, 10][rng.below(5)]
+      for packet in any_stroke(edit rng, device.format, size, scene.formats) {
+        packets.push(packet)
+        device.send(packet)
+      }
+
+      if rng.chance(0.1) { device.rest(1s) }
+    }
+
+    events = scene.decode(device.stream)
+    expect is_within(moves_in(events), moves_of(packets))
+    expect is_within(presses_in(events), presses_of(packets))
+    expect is_within(formats_in(events), used)
   }
 }
