@@ -34,6 +34,8 @@ changed.
 9. The swap never changes a move, alignment or format event, or when it comes.
 10. Where only one reading fits the fixed bits, a described mouse moves and clicks again within 16
     packets of the start, a lost byte or a change of format, however briskly it moves.
+11. With pauses between packets and nothing lost, every move is one that I made, however briefly the
+    device changes to another listed format. The packets around such a change may be dropped.
 
 ## Other rules
 - **The very short stroke.** A stroke of two or three packets that's missing its start can have

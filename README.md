@@ -171,6 +171,7 @@ These are tested with no list, and with drawn lists of built-in and described fo
 - On a clean stream in one format, at any of those paces, a drag outlasts a rest, and a withheld press comes with the first packet that's sure, if the button is still down.
 - A clean stream's packets come out one by one and in order, where the proof has only their sum. They do so too with more pauses inside them than the proof allows, if the line is so slow that every byte has one.
 - With pauses between packets, every click of a simulated hand is reported, and its change of format is noticed.
+- With pauses between packets and nothing lost, every move, click and format event is real, however briefly the device changes to another listed format.
 - Up to its first press, a clean stream gives the same events on a slow line as without pauses.
 - The scores agree with a plain version.
 - Whenever the swap is changed, each call gives the same move, alignment and format events as without it, and the same presses under their new names.

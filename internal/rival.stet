@@ -17,13 +17,23 @@ pub data Opening { size: Size = 0, bytes: u64 = 0 }
 
 // Packets in a row that each follow a pause, the last of which has `byte_count` bytes so far. They
 // fit the burst if all that came before them could be the end of such a packet.
-pub data Streak { format: Listed, pauses: Size, byte_count: Size, fits_burst: Bool }
+pub data Streak {
+  format: Listed,
+  pauses: Size,
+  byte_count: Size,
+  fits_burst: Bool,
 
-// `is_expected` says whether the tracker trusts this byte to be a header.
+  // Whether the last of them began just where a whole packet ended, in any format.
+  follows_packet: Bool,
+}
+
+// `follows_packet` says whether the tracker trusts that a packet has just ended, and `is_expected`
+// whether it trusts this byte to be the next one's header too.
 pub fn Rival.after(
   self,
   byte: u8,
   follows_pause: Bool,
+  follows_packet: Bool,
   is_expected: Bool,
   roster: Roster,
 ) -> Rival {
@@ -39,7 +49,9 @@ pub fn Rival.after(
       if size >= max_packet_size - 1 { return :absent }
       :opening(Opening { size: size + 1, bytes: (bytes <<% 8) | byte })
     }
-    _ if follows_pause => if is_expected { :absent } else { @after_pause(byte, roster) }
+    _ if follows_pause => {
+      if is_expected { :absent } else { @after_pause(byte, follows_packet or @is_whole(), roster) }
+    }
     :streak(streak) if streak.goes_on_with(byte) => {
       :streak(Streak { ..streak, byte_count: streak.byte_count + 1 })
     }
@@ -47,20 +59,22 @@ pub fn Rival.after(
   }
 }
 
-fn Rival.after_pause(self, byte: u8, roster: Roster) -> Rival {
+fn Rival.after_pause(self, byte: u8, follows_packet: Bool, roster: Roster) -> Rival {
   format = roster.with_header(byte) else return :absent
   if self is :streak(streak) and streak.format == format and streak.is_whole() {
     pauses = min(streak.pauses + 1, pauses_to_overrule)
-    return :streak(Streak { ..streak, pauses, byte_count: 1 })
+    return :streak(Streak { ..streak, pauses, byte_count: 1, follows_packet })
   }
 
   fits_burst = self is :opening(opening) and opening.could_end(format)
-  :streak(Streak { format, pauses: 1, byte_count: 1, fits_burst })
+  :streak(Streak { format, pauses: 1, byte_count: 1, fits_burst, follows_packet })
 }
 
 pub fn Rival.after_long_pause(self) -> Rival {
-  if self is :streak(streak) and streak.is_whole() { self } else { :absent }
+  if @is_whole() { self } else { :absent }
 }
+
+fn Rival.is_whole(self) -> Bool { self is :streak(streak) and streak.is_whole() }
 
 // The tracker has dropped the burst's opening, so it no longer matters what that was.
 pub fn Rival.after_loss(self) -> Rival {
@@ -76,6 +90,16 @@ pub fn Rival.winner(self) -> Listed? {
 // beginning.
 pub fn Rival.fits_burst(self) -> Bool { self is :streak(streak) and streak.fits_burst }
 
+// A search has found `count` packets of this format that end here. This says how many of the last
+// of them are real. A pause and a header just after a whole packet outweigh any score.
+pub fn Rival.packets_allowed(self, format: Listed, count: Size) -> Size {
+  claim result <= count
+
+  :streak(streak) = self else return count
+  if not streak.follows_packet { return count }
+  if streak.format == format and streak.is_whole() { min(count, streak.pauses) } else { 0 }
+}
+
 pub spec fn Rival.is_among(self, roster: Roster) -> Bool {
   if self is :streak(streak) { roster.has(streak.format) }
 }
@@ -85,7 +109,7 @@ pub spec fn Rival.rests_on_hiccups(self, burst: Burst) -> Bool {
   match self {
     :absent => true
     :opening(opening) => opening.size == burst.size and not burst.has_pause_between_packets
-    :streak(Streak { format, pauses, byte_count, fits_burst }) => {
+    :streak(Streak { format, pauses, byte_count, fits_burst, .. }) => {
       start = if pauses == 1 { burst.last_hiccup } else { burst.earlier_hiccup }
       1 <= pauses <= 2
         and byte_count == burst.size - burst.last_hiccup

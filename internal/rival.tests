@@ -11,7 +11,7 @@ fn rival_after(burst: Str, roster: Roster = all) -> Rival {
   for word in burst.words() {
     if word != "," {
       byte = u8.of(word.parse_digits(16) else fail NotABurst {}) else fail NotABurst {}
-      rival = rival.after(byte, follows_pause, is_expected: false, roster)
+      rival = rival.after(byte, follows_pause, follows_packet: false, is_expected: false, roster)
     }
 
     follows_pause = word == ","
@@ -56,4 +56,14 @@ test "each byte of the opening has to have the fixed bits of its place in that p
 test "a long pause ends it, unless its last packet is whole" {
   expect rival_after("01 , 08 01 02").after_long_pause().fits_burst()
   expect rival_after("01 , 08 01").after_long_pause() is :absent
+}
+
+test "once a pause has followed a whole packet, a search may only have the packets that it marks" {
+  mouse = all.find(:mouse) else panic("it's listed")
+  expect rival_after("01 , 40 2f bb 00 , 08 01 00").packets_allowed(mouse, 2) == 1
+  expect rival_after("01 , 40 2f bb 00 , 08 01").packets_allowed(mouse, 2) == 0
+  expect rival_after("01 , 08 01 00 , 40 2f bb 00").packets_allowed(mouse, 2) == 0
+
+  // One hiccup, or a pause before every byte, marks nothing.
+  expect rival_after(each("01 , 08 01", "01 , 08 , 08 , 08")).packets_allowed(mouse, 2) == 2
 }

@@ -129,7 +129,7 @@ pub fn Tracker.add(edit self, byte: u8, follows_pause: Bool, listener: fn(Event)
   // There's usually no rival, and then only a pause that's unexpected can start one.
   is_expected = follows_pause and @trusts_as_header(byte)
   if @rival is not :absent or (follows_pause and not is_expected) {
-    @rival = @rival.after(byte, follows_pause, is_expected, @roster)
+    @rival = @rival.after(byte, follows_pause, @trusts_boundary(), is_expected, @roster)
     prove if stays_clean { @rival.rests_on_hiccups(@burst) }
     prove if stays_clean { @rival.winner() is none }
     if follows_pause and @rival.winner() is some(format) { @yield_to(format, listener) }
@@ -164,8 +164,11 @@ pub fn Tracker.add(edit self, byte: u8, follows_pause: Bool, listener: fn(Event)
 }
 
 fn Tracker.trusts_as_header(self, byte: u8) -> Bool {
-  track = @track else return false
-  @byte_count == 0 and track.trust is not :guessed and track.format.is_header(byte)
+  @trusts_boundary() and @track is some(track) and track.format.is_header(byte)
+}
+
+fn Tracker.trusts_boundary(self) -> Bool {
+  @byte_count == 0 and @track is some(track) and track.trust is not :guessed
 }
 
 // The pauses have shown that the next byte begins a packet of this format.
@@ -176,7 +179,7 @@ fn Tracker.yield_to(edit self, format: Listed, listener: fn(Event)) {
 
   // A search's packets are kept if the rival has seen them all.
   if @track is none and @byte_count < pauses_to_overrule * format.size {
-    @follow(Reading { format, start: @byte_count % format.size })
+    @follow(format, @byte_count / format.size)
   }
 
   guess = Track { format, trust: :guessed }
@@ -402,20 +405,21 @@ fn Tracker.search(edit self, listener: fn(Event)) {
   }
 
   @awaits_first_press = false
-  if @scores.leader(@roster) is some(reading) {
-    @follow(reading)
-  } else if @scores.rules_out_all() or @byte_count == max_search {
-    @lose(listener)
+  if @scores.leader(@roster) is some(Reading { format, .. }) {
+    packet_count = @rival.packets_allowed(format, @byte_count / format.size)
+    if packet_count > 0 { return @follow(format, packet_count) }
   }
+
+  if @scores.rules_out_all() or @byte_count == max_search { @lose(listener) }
 }
 
-fn Tracker.follow(edit self, reading: Reading) {
-  proved require @byte_count <= max_search and reading.start == @byte_count % reading.format.size
-  proved require @held_count < max_held and @roster.has(reading.format)
+// Takes the search's last bytes for this many packets of the format.
+fn Tracker.follow(edit self, format: Listed, packet_count: Size) {
+  proved require @byte_count <= max_search and packet_count <= @byte_count / format.size
+  proved require @held_count < max_held and @roster.has(format)
   claim @held_count <= max_waiting
 
-  Reading { format, start } = reading
-  packet_count = @byte_count / format.size
+  start = @byte_count - packet_count * format.size
 
   // If the new reading begins just where the old one ended, no byte was lost between them.
   if start > 0 or @held_count + packet_count > max_waiting { @held_count = 0 }

@@ -3,8 +3,8 @@ import formats { Format, Packet }
 import random
 import simulator { Device }
 import ./helpers {
-  check_clicks_and_format, formats_in, is_within, moves_in, moves_of, paused_at, presses_in,
-  presses_of, timed, untimed, without,
+  check_clicks, check_clicks_and_format, formats_in, is_within, moves_in, moves_of, paused_at,
+  timed, untimed, without,
 }
 import ./scenes { Listing, any_scene, any_stroke, one_of, paces }
 
@@ -135,7 +135,7 @@ test "with nothing lost, every move and click is real, however briefly the forma
 
     events = scene.decode(device.stream)
     expect is_within(moves_in(events), moves_of(packets))
-    expect is_within(presses_in(events), presses_of(packets))
+    check_clicks(events, packets)
     expect is_within(formats_in(events), used)
   }
 }

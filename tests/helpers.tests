@@ -124,12 +124,17 @@ pub fn formats_in(events: [Event]) -> List<Format> {
   events.filter_map(event => if event is :format(format) { format } else { none })
 }
 
-// No button is pressed more often than the packets press it, and no other format is announced.
-pub fn check_clicks_and_format(events: [Event], packets: [Packet], format: Format) {
+// No button is pressed more often than the packets press it.
+pub fn check_clicks(events: [Event], packets: [Packet]) {
   (reported, made) = (presses_in(events), presses_of(packets))
   expect Button.all.all(
     button => reported.count(it => it == button) <= made.count(it => it == button)
   )
+}
+
+// Nor is any other format announced.
+pub fn check_clicks_and_format(events: [Event], packets: [Packet], format: Format) {
+  check_clicks(events, packets)
   expect formats_in(events).all(announced => announced == format)
 }
 

@@ -36,8 +36,8 @@ test "with no list, every event is as it was" {
     }
   }
 
-  expect count == 195_964
-  expect hash == 11260101289319231230
+  expect count == 195_991
+  expect hash == 6361443690696472181
 }
 
 fn mixed(hash: u64, text: Str) -> u64 {
