@@ -1,10 +1,6 @@
 # Notes
 
 ## Open questions
-- **What should a press do, if a change of the swap gives it the name of a button that's held?** Say
-  that I hold left, turn the swap on, and press the device's right, which is now left too. For now
-  left is released and pressed again, so the new click counts and the old drag ends early. The other
-  way would be to keep the drag, and lose the click.
 - **Should a slow line be let off after a loss too?** It's judged like a line without pauses only up to
   the device's first press or loss. So after a lost byte and a rest, a lone click that moves by 1,1 can
   still be missed there. Letting it off always would make bursts of noise on a slow line click about
@@ -27,8 +23,8 @@ changed.
    work, which is counted in jobs.
 7. With pauses between packets, one lost byte in a stroke never moves the pointer in a way that I
    didn't, wherever in the stroke it falls. The exceptions are a lone packet, a very short stroke
-   that passes for one in the format that the decoder knows, and the last packet before a change of
-   format.
+   that passes for one in the format that the decoder knows, and a byte that's lost in the last three
+   packets before a change of format with no long pause, or in the first after it.
 8. Nothing is ever read or announced as a format that I didn't list. With no list, the four built-in
    formats are the listed ones.
 9. The swap never changes a move, alignment or format event, or when it comes.
@@ -42,16 +38,21 @@ changed.
   exactly the bytes and times of a clean burst in another listed format, with one or two pauses inside
   its packets. The mouse's `88 01, 08 88 01` is also one touchpad packet with a hiccup. Such a burst
   is clean if it's in the format that the decoder knows, and is reported in doubt. Otherwise it's
-  dropped. The decoder knows the format that was last confirmed, or else the expected one.
+  dropped.
+- **The known format** is the one that was last confirmed, or else the expected one. It can also be
+  that of an unconfirmed burst that was just reported, such as a lone packet. Otherwise a device whose
+  packets are all lone could never be confirmed.
 - **The pointer that stops without pauses.** A steady movement can fit two alignments or listed
   formats for as long as it lasts, as a mouse's -10,1 does. A search reports nothing until just one
   fits, and doesn't prefer the known format.
 - **The lone packet.** The movement of a lone packet in a new, shorter format is reported, though it
   may be a packet of the known format that has lost its header. So a touchpad can scroll by its
   pressure, if the wheel mouse is listed too.
-- **The last packet before a change of format.** If it loses a byte, and the new format follows with
-  no long pause, it may be misread, and move or click. What's left can be a whole stream with one
-  hiccup.
+- **The packets around a change of format.** If the change has no long pause, a byte that's lost in the
+  last three packets before it, or the first after it, may be misread, and move or click. What's left
+  can be a whole stream of something else.
+- **The loss that's still in doubt.** Without pauses, it can click if the stream is cut off partway
+  through a packet, or if a new format's bytes go on fitting the misread packets.
 - **The button that has to be seen up.** A button that a loss released has to be seen up before it's
   pressed again, however long the mouse rests. So does one that was released in doubt just before the
   loss. Being seen up in doubt counts only if the decoder then gets sure with no loss in between.

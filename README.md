@@ -130,7 +130,7 @@ With no list, a byte took about 20 to 30 ns on a shared server, over ten million
 
 ## What's proved
 These hold with no list and with any list that's accepted, whatever descriptions are in it. They leave three gaps:
-- It isn't proved that the decoder is right when it says that it's sure, that it ever becomes sure, or that it passes on each packet's own buttons. So recovery from a lost byte or a change of format is only tested, and so is whether clicks are false or missed. "What it can't tell" below, and REVIEWS.md, give cases that go wrong.
+- It isn't proved that the decoder is right when it says that it's sure, that it ever becomes sure, or that it passes on each packet's own buttons. So recovery from a lost byte or a change of format is only tested, and so is whether clicks are false or missed. "What it can't tell" below, and the known gaps in REVIEWS.md, give cases that go wrong.
 - The proofs follow the decoder's own record of what it has reported. That your listener gets just those events is only tested.
 - They leave out what your listener does, such as its time and its panics.
 
@@ -163,10 +163,10 @@ These hold with no list and with any list that's accepted, whatever descriptions
 
 ## What's only tested
 These are tested with no list, and with drawn lists of built-in and described formats:
-- Where a device pauses between its packets and not inside them, one lost byte causes no false movement, no click and no false format event, wherever in a stroke it falls. Nor does joining a stroke partway through a packet. That goes for any movement and format, on a new decoder or a used one, apart from the lone packets, very short strokes and last packets before a change of format below.
+- Where a device pauses between its packets and not inside them, one lost byte causes no false movement, no click and no false format event, wherever in a stroke it falls. Nor does joining a stroke partway through a packet. That goes for any movement and format, on a new decoder or a used one, apart from the lone packets, very short strokes and packets around a change of format below.
 - Such a loss costs at most eight packets at the start of a stroke. Later in a stroke that's wild enough to keep the decoder in doubt, it can cost up to 13.
 - With buttons held through the rests around it, such a loss presses none of them twice and leaves none stuck. The next stroke's movement is exact, and clicks work again once the buttons have been seen up.
-- At any steady pace, with or without pauses, one lost byte causes no click and no false format event, unless the decoder knows a format other than the device's. Nor does a change of format with nothing lost.
+- At any steady pace, with or without pauses, one lost byte causes no click and no false format event, unless the decoder knows a format other than the device's, or the stream is cut off partway through a packet. Nor does a change of format with nothing lost.
 - At those paces, a byte that's lost more than three packets before a change of format causes no click, unless the new format's bytes go on fitting a wrong reading.
 - On a clean stream in one format, at any of those paces, a drag outlasts a rest, and a withheld press comes with the first packet that's sure, if the button is still down.
 - A clean stream's packets come out one by one and in order, where the proof has only their sum. They do so too with more pauses inside them than the proof allows, if the line is so slow that every byte has one.
@@ -194,12 +194,15 @@ These are tested only with no list:
 
 ## What it can't tell
 Some damaged streams are, byte for byte, clean streams of some other movement. A slow line, with a pause before every byte, is like one without pauses, except that after a loss, a lone click there has to move less to count. The examples and rates here are with no list. A stream can only be mistaken for a format that's listed, so a list of one ends each doubt between formats, though not those between alignments.
-- Without pauses between packets, a steady movement can look like a header. The decoder stays in doubt while that lasts, and a click that's over by then is missed. That was just under 9% of a simulated mouse's clicks. If a byte is lost just then, or the format changes, the pointer stops or moves the wrong way until the speed changes or the hand rests. That clicks nothing, apart from the next case. In 5,000 losses from a simulated mouse, that typically lasted two packets, but one in ten lasted 25 or more, and the longest about 200.
+
+The format that the decoder knows is the one that was last confirmed, or else the expected one. It can also be that of an unconfirmed burst that was just reported, such as a lone packet, since otherwise a device whose packets are all lone could never be confirmed.
+- Without pauses between packets, a steady movement can look like a header. The decoder stays in doubt while that lasts, and a click that's over by then is missed. That was just under 9% of a simulated mouse's clicks. If a byte is lost just then, or the format changes, the pointer stops or moves the wrong way until the speed changes or the hand rests. That clicks nothing, apart from the next two cases. In 5,000 losses from a simulated mouse, that typically lasted two packets, but one in ten lasted 25 or more, and the longest about 200.
 - If the format changes while such a loss is still in doubt, and the new format's bytes go on fitting the misread packets for one more packet, nothing can settle it. Those packets are then believed, and can click. A mouse's steady 9,0 that has lost a header clicks left if a touchpad's 9,0 follows it, however much later.
+- If the stream is cut off partway through a packet while such a loss is still in doubt, the misread packets can end just there, and click. That steady 9,0 clicks left if one more header comes before a `finish` or a long pause.
 - Where nothing in the timing tells the packets apart, a stroke that's missing its start can be a clean stream of another format, and is reported as one. The pointer can then go up to 32,768 along each axis for every six bytes, or scroll, for as long as the bytes fit that format, so the total has no limit. For example, 40 mouse packets of -10,-1 that lose their first byte come out as twelve moves of 2303,-10, which is over 27,000 to the right. It can click too, if that other format is the one that the decoder knows.
-- A lone packet that has lost its header can look like one of a shorter format, and then its movement is misread: a touchpad's pressure of 69 can come out as a scroll of 69. It can click too, if the decoder knows that shorter format. A packet is lone if it has a long pause on each side, even one that the lost byte made, so all of a device's are if it leaves 20 ms between them. The first packet of a format that changes with no long pause can be misread in the same way.
+- A lone packet that has lost its header can look like one of a shorter format, and then its movement is misread: a touchpad's pressure of 69 can come out as a scroll of 69. It can click too, if the decoder knows that shorter format, which one such misread packet just before it is enough for. A packet is lone if it has a long pause on each side, even one that the lost byte made, so all of a device's are if it leaves 20 ms between them.
 - A stroke of two or three packets that's missing its start can be, even in its timing, a whole one of another format with a pause or two inside its packets. If that other format is the one that the decoder knows, it's reported as whole, which moves the pointer wrongly for up to five packets but clicks nothing. Otherwise it's dropped, even if it was whole.
-- If the last packet before a change of format loses a byte, and no long pause comes between them, it can rarely be misread, and move or click, since what's left can be a whole stream with one hiccup.
+- At a change of format with no long pause, a byte that's lost in the last three packets before it, or the first after it, can rarely be misread, and move or click, since what's left can be a whole stream of something else.
 - Several bytes lost close together can cause a false click. With 1% of all bytes lost, a simulated mouse had fewer than one for every thousand losses if it paused between packets, and just over three if it didn't.
 - There's no checksum, so a flipped bit that isn't a fixed one goes unnoticed. Noise between two long pauses can pass for a packet too, and move or click. With no pauses, or one before every byte, 100 MB of random bytes clicked nothing with no list, or with only a PS/2 or a serial mouse. They clicked 3 times with only the built-in mouse, and 8 times with a format that has three fixed bits and two bits for each axis.
 - A format that isn't listed is such noise. The end of its stroke can pass for a listed format's packets, and click, and without pauses so can any stretch that keeps fitting. If its own packets have a listed format's fixed bits, they're read as that one: a PS/2 mouse that moves left still presses the back button, if the built-in mouse is listed in its place.

@@ -31,6 +31,19 @@ test "a lone packet without its header is misread, and clicks if that's the know
   expect presses_in(decode(fragment, :wheel_mouse)) == [:right]
 }
 
+test "the format of a lone packet that was just reported counts as known, though it's unconfirmed" {
+  fragment = sent([touch], :touchpad)[1..]
+  lone = each(
+    sent([moving(1, 0)], :wheel_mouse),
+    sent([Packet { ..touch, motion: Motion { dx: 64, dy: 3 } }], :touchpad)[1..],
+  )
+  events = decode(
+    sent(List.filled(10, touch), :touchpad) + after(1s, lone) + after(2s, fragment),
+    :touchpad,
+  )
+  expect presses_in(events) == [:right] and events.has(:format(:wheel_mouse))
+}
+
 test "a stroke's last packet is a lone one, if its lost header makes the gap a long pause" {
   stream = sent(List.filled(10, touch), :touchpad, Pace { between_packets: 19ms })
   expect moves_in(decode(without(stream, 9 * 5), :touchpad))
@@ -110,6 +123,26 @@ test "a byte that's lost just before a change of format can click" {
   for packet in by_hand(seed ^ 1, :wheel_mouse, 20) { device.send(packet) }
   expect presses_in(decode(device.stream)) == [:right, :middle]
   expect presses_in(decode(without(device.stream, 19 * 3))) == [:right, :left, :middle]
+}
+
+// What's left is 8a 30, 08 8a 30, which is also a touchpad's packet with a hiccup.
+test "so can one that's lost two packets before it" {
+  var device = Device { format: :mouse }
+  for _ in 0..10 { device.send(moving(1, 0)) }
+  device.rest(400ms)
+  for _ in 0..2 { device.send(moving(-118, 48)) }
+  device.format = :touchpad
+  for _ in 0..10 { device.send(Packet { ..moving(1, 0), pressure: 0x28 }) }
+  events = decode(without(device.stream, 10 * 3), :mouse)
+  expect presses_in(events) == [:right]
+    and moves_in(events).has(Motion { dx: 48, dy: 8, scroll: -118 })
+}
+
+test "without pauses, an old lost byte clicks if the stream is cut off where a misread packet ends" {
+  packets = List.filled(10, moving(1, 0)) + List.filled(201, moving(9, 0))
+  stream = without(sent(packets, :mouse, each(untimed, slow_line)), 10 * 3)
+  expect presses_in(decode(stream[..stream.size - 2], :mouse)) == [:left]
+  expect presses_in(decode(stream, :mouse)).is_empty()
 }
 
 // A touchpad's dx of 9 falls just where the misread packets have their headers.
