@@ -1,7 +1,7 @@
 // Scores every way of reading a short run of bytes: each listed format, at each alignment.
 //
 // A score is the evidence, in bits, that the run is such packets and not noise. One wrong fixed bit
-// rules a reading out. A reading's whole state is a bit and two bytes, and the bytes of one
+// rules a reading out. A reading's whole state is two bits and three bytes, and the bytes of one
 // format's readings share a word, so that a single addition updates them all.
 
 import ../formats { Format, PacketSize, max_packet_size, built_in }
@@ -73,7 +73,7 @@ pub fn Scores.restart(edit self) {
 }
 
 // Says that the tracker is done with its latest packet.
-pub fn Scores.end_packet(edit self) { @were_alive = @alive }
+pub inline fn Scores.end_packet(edit self) { @were_alive = @alive }
 
 // Whether the tracker's latest packet has ruled out any reading.
 pub fn Scores.has_just_ruled_out(self) -> Bool { @alive != @were_alive }

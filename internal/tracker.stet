@@ -122,6 +122,12 @@ pub fn Tracker.add(edit self, byte: u8, follows_pause: Bool, listener: fn(Event)
 
   claim @burst == (old @burst).after(follows_pause, is_header: old @byte_count == 0)
 
+  // The counts of calls, here and below, keep the proofs of the limits on work short.
+  claim Scores.is_out_of_step.calls.size <= 1 except [listener]
+  claim Scores.leader.calls.size <= 1 except [listener]
+  claim Scores.confirms.calls.size <= 1 except [listener]
+  claim Reporter.report.calls.size <= max_held except [listener]
+
   // The steps below show that a clean stream's hiccups are too few to displace the reading.
   spec stays_clean = @format() is some(format) and @expects(format, byte, follows_pause)
   @burst = proof_only(@burst.after(follows_pause, is_header: @byte_count == 0))
@@ -193,6 +199,8 @@ fn Tracker.yield_to(edit self, format: Listed, listener: fn(Event)) {
 pub fn Tracker.end_burst(edit self, listener: fn(Event)) {
   proved require @is_valid()
   claim @is_valid() and @is_at_rest()
+  claim Scores.confirms.calls.size <= 1 except [listener]
+  claim Reporter.report.calls.size <= max_held except [listener]
   claim if (old self).may_end_burst() {
     @is_clean() and @taken() == (old self).taken() and @last_format() == (old self).last_format()
   }
@@ -226,6 +234,8 @@ pub fn Tracker.end_burst(edit self, listener: fn(Event)) {
 fn Tracker.end_packet(edit self, track: Track, listener: fn(Event)) {
   proved require @track == track and @is_valid_after_byte() and @byte_count == track.format.size
   claim @is_valid()
+  claim Scores.confirms.calls.size <= 1 except [listener]
+  claim Reporter.report.calls.size <= max_held except [listener]
   claim if (old self).is_clean() {
     @is_clean()
       and @format() == track.format
@@ -306,6 +316,8 @@ fn Tracker.judge(
 }
 
 fn Tracker.has_won(self, track: Track, is_over: Bool) -> Bool {
+  claim Scores.confirms.calls.size <= 1
+
   if @rival.fits_burst() { return false }
 
   // A slow line's pauses say nothing, so they mustn't cost the first press. Later they do count
@@ -344,6 +356,8 @@ fn Tracker.needs_one_more_packet(self, track: Track) -> Bool {
 // Keeps back the waiting packets from the first press on, as far as there's room for them.
 fn Tracker.withhold_presses(edit self) {
   proved require 0 <= @held_count - @waiting <= max_trial_packets and @held_count <= max_held
+  claim @waiting <= old @waiting and @provisional == old @waiting - @waiting
+  claim @held_count - @waiting < max_held
 
   ready = max(@reporter.count_before_press(@held[..@waiting]), Int(@held_count == max_held))
   @provisional = @waiting - ready
@@ -373,6 +387,7 @@ inline fn Tracker.next_trial(edit self, listener: fn(Event)) {
 
 inline fn Tracker.report_first(edit self, count: Size, listener: fn(Event)) {
   proved require count <= @held_count <= max_held and @reporter.alignment is not :lost
+  claim Reporter.report.calls.size <= count except [listener]
   claim @held_count == old @held_count - count
   claim @reporter.alignment == old @reporter.alignment
   claim @taken() == (old self).taken()
@@ -437,6 +452,7 @@ fn Tracker.follow(edit self, format: Listed, packet_count: Size) {
 // Gives a guess another trial, without the oldest of its packets.
 fn Tracker.guess_again(edit self, format: Listed, dropped: Size) {
   proved require dropped <= @held_count <= max_held
+  claim @held_count == old @held_count - dropped and @is_new_guess(format)
 
   @drop_first(dropped)
   @guess(format)
@@ -444,6 +460,7 @@ fn Tracker.guess_again(edit self, format: Listed, dropped: Size) {
 
 fn Tracker.guess(edit self, format: Listed) {
   proved require @held_count <= max_held
+  claim @is_new_guess(format)
 
   // The trial will only vouch for the alignment after these packets, and another byte may have been
   // lost among them. So their movement is kept, but not what they say of the buttons.
@@ -523,6 +540,13 @@ pub spec fn Tracker.reads_only_listed(self) -> Bool {
   @reporter.reads_only(@roster)
     and @rival.is_among(@roster)
     and if @track is some(track) { @roster.has(track.format) }
+}
+
+spec fn Tracker.is_new_guess(self, format: Listed) -> Bool {
+  @track == Track { format, trust: :guessed }
+    and @byte_count == 0
+    and @waiting == @held_count
+    and @scores.is_fresh()
 }
 
 pub spec fn Tracker.is_empty(self) -> Bool { @held_count == 0 and @byte_count == 0 }
