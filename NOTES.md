@@ -7,7 +7,8 @@
   as often as without pauses, which is over a hundred times as often as now.
 - **Which comes first on a slow line, the first click or a damaged packet?** Where the decoder knows
   a format other than the device's, what a lost byte leaves can be a first click in that format, byte
-  for byte. For now the click counts, so such a loss can click as it does without pauses.
+  for byte. So can what two lost bytes leave. For now the click counts, so before the first press such
+  a loss can click as it does without pauses, which is more often than it did.
 
 ## Rules that must always hold
 These hold with no list of formats and with every list that's accepted, however the swap is set or

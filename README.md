@@ -122,7 +122,7 @@ The swap is off in a new decoder, and lasts until you change it, even through `f
 A button that's already down is released under the name that it was pressed by, so a drag carries on and nothing sticks. If the other button is pressed meanwhile, it needs that same name. The held one is then released first, and has to come up before it's pressed again.
 
 ## How it works
-Each alignment of each listed format, of which there are 18 with no list, has a bit and two bytes of state, which score its fixed bits, its pauses and how plausible its movement is. A packet is held back until the bytes after it show that the alignment was still right. That usually takes one more packet, or a long pause. If there's no verdict within seven more at most, its movement is reported in doubt, and it presses nothing. A change of format can end such a doubt the wrong way, so without pauses a withheld press waits for one more packet to fit. A described format's movement only helps to tell it from noise, so fixed bits and pauses alone choose between it and another reading. However wild that movement is, 12 packets in a row with the right fixed bits are taken for a device.
+Each alignment of each listed format, of which there are 18 with no list, has two bits and three bytes of state, which score its fixed bits, its pauses and how plausible its movement is. A packet is held back until the bytes after it show that the alignment was still right. That usually takes one more packet, or a long pause. If there's no verdict within seven more at most, its movement is reported in doubt, and it presses nothing. A change of format can end such a doubt the wrong way, so without pauses a withheld press waits for one more packet to fit. A described format's movement only helps to tell it from noise, so fixed bits and pauses alone choose between it and another reading. However wild that movement is, 12 packets in a row with the right fixed bits are taken for a device.
 
 The first byte after a long pause is presumed to be a header. Whenever a short pause falls where no packet was expected, the decoder also follows the packets that the pauses suggest, in whichever format, and goes over to them at the third such pause in a row.
 
@@ -203,8 +203,8 @@ The format that the decoder knows is the one that was last confirmed, or else th
 - A lone packet that has lost its header can look like one of a shorter format, and then its movement is misread: a touchpad's pressure of 69 can come out as a scroll of 69. It can click too, if the decoder knows that shorter format, which one such misread packet just before it is enough for. A packet is lone if it has a long pause on each side, even one that the lost byte made, so all of a device's are if it leaves 20 ms between them.
 - A stroke of two or three packets that's missing its start can be, even in its timing, a whole one of another format with a pause or two inside its packets. If that other format is the one that the decoder knows, it's reported as whole, which moves the pointer wrongly for up to five packets but clicks nothing. Otherwise it's dropped, even if it was whole.
 - At a change of format with no long pause, a byte that's lost in the last three packets before it, or the first after it, can rarely be misread, and move or click, since what's left can be a whole stream of something else.
-- Several bytes lost close together can cause a false click. With 1% of all bytes lost, a simulated mouse had fewer than one for every thousand losses if it paused between packets, and just over three if it didn't.
-- There's no checksum, so a flipped bit that isn't a fixed one goes unnoticed. Noise between two long pauses can pass for a packet too, and move or click. With no pauses, or one before every byte, 100 MB of random bytes clicked nothing with no list, or with only a PS/2 or a serial mouse. They clicked 3 times with only the built-in mouse, and 8 times with a format that has three fixed bits and two bits for each axis.
+- Several bytes lost close together can cause a false click. With 1% of all bytes lost, a simulated mouse had fewer than one for every thousand losses if it paused between packets, and just over two if it didn't.
+- There's no checksum, so a flipped bit that isn't a fixed one goes unnoticed. Noise between two long pauses can pass for a packet too, and move or click. With no pauses, or one before every byte, 100 MB of random bytes clicked at most five times. That was with no list, and with only the built-in mouse, a PS/2 or a serial one, or a format that has three fixed bits and two bits for each axis.
 - A format that isn't listed is such noise. The end of its stroke can pass for a listed format's packets, and click, and without pauses so can any stretch that keeps fitting. If its own packets have a listed format's fixed bits, they're read as that one: a PS/2 mouse that moves left still presses the back button, if the built-in mouse is listed in its place.
 - A described format can only be found by the bits that it has. If its other bytes often pass for headers, as slow movement does where the fixed bits are all 0, only pauses can settle its alignment. Without them the decoder stays in doubt, so the pointer moves but clicks are missed, and after a lost byte the pointer stops until the bytes fit just one reading or the hand rests.
 - A described format is hard to tell from noise while it moves briskly, or if it has few bits in use, such as two for each axis, while its movement keeps changing. At the start, or after a lost byte or a change of format, its presses can then be withheld for about 12 packets. Without pauses, a lost byte or a change can stop the pointer for as long.
