@@ -1,15 +1,5 @@
 # Notes
 
-## Open questions
-- **Should a slow line be let off after a loss too?** It's judged like a line without pauses only up to
-  the device's first press or loss. So after a lost byte and a rest, a lone click that moves by 1,1 can
-  still be missed there. Letting it off always would make bursts of noise on a slow line click about
-  as often as without pauses, which is over a hundred times as often as now.
-- **Which comes first on a slow line, the first click or a damaged packet?** Where the decoder knows
-  a format other than the device's, what a lost byte leaves can be a first click in that format, byte
-  for byte. So can what two lost bytes leave. For now the click counts, so before the first press such
-  a loss can click as it does without pauses, which is more often than it did.
-
 ## Rules that must always hold
 These hold with no list of formats and with every list that's accepted, however the swap is set or
 changed.

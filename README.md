@@ -201,6 +201,8 @@ The format that the decoder knows is the one that was last confirmed, or else th
 - If the stream is cut off partway through a packet while such a loss is still in doubt, the misread packets can end just there, and click. That steady 9,0 clicks left if one more header comes before a `finish` or a long pause.
 - Where nothing in the timing tells the packets apart, a stroke that's missing its start can be a clean stream of another format, and is reported as one. The pointer can then go up to 32,768 along each axis for every six bytes, or scroll, for as long as the bytes fit that format, so the total has no limit. For example, 40 mouse packets of -10,-1 that lose their first byte come out as twelve moves of 2303,-10, which is over 27,000 to the right. It can click too, if that other format is the one that the decoder knows.
 - A lone packet that has lost its header can look like one of a shorter format, and then its movement is misread: a touchpad's pressure of 69 can come out as a scroll of 69. It can click too, if the decoder knows that shorter format, which one such misread packet just before it is enough for. A packet is lone if it has a long pause on each side, even one that the lost byte made, so all of a device's are if it leaves 20 ms between them.
+- A slow line is judged like one without pauses only until the device's first press or loss. After that, a lone click that moves by as little as 1,1 can be missed.
+- Before then, what a lost byte leaves on a slow line can click just as it does without pauses, if the decoder knows a format other than the device's. So can what two lost bytes leave.
 - A stroke of two or three packets that's missing its start can be, even in its timing, a whole one of another format with a pause or two inside its packets. If that other format is the one that the decoder knows, it's reported as whole, which moves the pointer wrongly for up to five packets but clicks nothing. Otherwise it's dropped, even if it was whole.
 - At a change of format with no long pause, a byte that's lost in the last three packets before it, or the first after it, can rarely be misread, and move or click, since what's left can be a whole stream of something else.
 - Several bytes lost close together can cause a false click. With 1% of all bytes lost, a simulated mouse had fewer than one for every thousand losses if it paused between packets, and just over two if it didn't.
