@@ -7,6 +7,12 @@ test "a device times its bytes by its pace" {
   expect device.stream.map(timed => timed.at.ms()) == [6, 7, 8, 1014, 1015, 1016]
 }
 
+test "a device refuses a packet that doesn't fit, with words that name its format" {
+  var device = Device { format: :mouse }, refusal = ""
+  device.send(Packet { motion: Motion { dx: 128 } }) catch problem { refusal = "{problem}" }
+  expect refusal == "the packet doesn't fit the mouse format"
+}
+
 test "a hand moves slowly and fast, and clicks, in packets that fit" (seed: Int) {
   format = each(formats.built_in)
   var hand = Hand.new(seed), packets = List<Packet>()

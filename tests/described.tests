@@ -2,7 +2,7 @@
 import formats { DoesNotFit, Format, Motion, Packet }
 import realigner { Decoder, Event }
 import simulator { Device, Pace, TimedByte }
-import ./helpers { after, decode, moving, sent, slow_line, timed, without }
+import ./helpers { after, decode, moving, sent, slow_line, steady_moves, timed, without }
 import ./mice { ps2, serial }
 
 // Each packet's bytes, ten times over.
@@ -18,13 +18,9 @@ fn ten_of_each(packets: [[u8; 3]], pace: Pace = timed) -> List<TimedByte> {
   stream
 }
 
-fn moves(count: Size, dx: i16, dy: i16) -> List<Event> {
-  List.filled(count, Event.move(Motion { dx, dy }))
-}
-
 // Ten moves with the left button down, which then comes up.
 fn drag(dx: i16, dy: i16) -> List<Event> {
-  moves(1, dx, dy) + [:press(:left)] + moves(9, dx, dy) + [:release(:left)]
+  steady_moves(1, dx, dy) + [:press(:left)] + steady_moves(9, dx, dy) + [:release(:left)]
 }
 
 fn input_from(stream: [TimedByte], formats: [Format], expected: Format? = none) -> List<Event> {
@@ -34,7 +30,7 @@ fn input_from(stream: [TimedByte], formats: [Format], expected: Format? = none) 
 const ps2_stream = ten_of_each([[0x18, 0xff, 0x00], [0x29, 0xc8, 0xfd], [0x08, 0x00, 0x00]])
 
 test "a PS/2 mouse that moves left doesn't press the back button" {
-  expect input_from(ps2_stream, [ps2()]) == moves(10, -1, 0) + drag(200, -3)
+  expect input_from(ps2_stream, [ps2()]) == steady_moves(10, -1, 0) + drag(200, -3)
 }
 
 test "a simulated PS/2 mouse sends those bytes, and refuses what they can't carry" {
@@ -53,14 +49,14 @@ test "a serial mouse works on a slow line, whatever the top bit of each byte" {
   stream = ten_of_each([[0x4c, 0x05, 0x3d], [0x66, 0x1c, 0x06], [0x40, 0x00, 0x00]], slow_line)
   expect input_from(stream.map(sample => TimedByte { ..sample, byte: sample.byte | top }), [
     serial(),
-  ]) == moves(10, 5, -3) + drag(-100, 70)
+  ]) == steady_moves(10, 5, -3) + drag(-100, 70)
 }
 
 test "a change from one described format to the other is announced" {
   before = ten_of_each([[0x19, 0xff, 0x00]])
   stream = before + after(before[29].at + 500ms, ten_of_each([[0x4c, 0x05, 0x3d]]))
   expect input_from(stream, each([ps2(), serial()], [serial(), ps2()]), expected: ps2())
-    == drag(-1, 0) + [:format(serial())] + moves(10, 5, -3)
+    == drag(-1, 0) + [:format(serial())] + steady_moves(10, 5, -3)
 }
 
 test "either mouse can lose any early byte of a stroke, at any steady speed" {
@@ -73,7 +69,7 @@ test "either mouse can lose any early byte of a stroke, at any steady speed" {
     for lost in 30..60 {
       events = input_from(without(stream, lost), [format])
       expect 27 <= events.size - 10 <= 39
-      expect events == moves(10, 1, 0) + moves(events.size - 10, dx, dy)
+      expect events == steady_moves(10, 1, 0) + steady_moves(events.size - 10, dx, dy)
     }
   }
 }

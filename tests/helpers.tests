@@ -1,5 +1,5 @@
 import formats { Button, Buttons, Format, Motion, Packet, built_in }
-import realigner { Alignment, Decoder, Event }
+import realigner { Alignment, Decoder, Event, Timing }
 import simulator { Device, Hand, Pace, TimedByte }
 
 // A test that takes one of these gets each of the four.
@@ -35,8 +35,9 @@ pub fn decode(
   stream: [TimedByte],
   expected: Format? = none,
   formats: [Format] = built_in,
+  timing: Timing = Timing {},
 ) -> List<Event> {
-  var decoder = Decoder.new(expected, formats: formats)
+  var decoder = Decoder.new(expected, timing, formats)
   var events = feed(edit decoder, stream)
   decoder.finish(event => events.push(event))
   check_buttons(events)
@@ -94,6 +95,15 @@ pub fn after(start: Duration, stream: [TimedByte]) -> List<TimedByte> {
 pub fn paused_at(stream: [TimedByte], index: Int, gap: Duration) -> List<TimedByte> {
   delay = gap - (stream[index].at - stream[index - 1].at)
   stream[..index] + stream[index..].map(later => TimedByte { ..later, at: later.at + delay })
+}
+
+// All the events but those about the alignment.
+pub fn input_in(events: [Event]) -> List<Event> {
+  events.filter(event => event is not :alignment(_))
+}
+
+pub fn steady_moves(count: Size, dx: i16, dy: i16) -> List<Event> {
+  List.filled(count, Event.move(Motion { dx, dy }))
 }
 
 pub fn moves_in(events: [Event]) -> List<Motion> {

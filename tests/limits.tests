@@ -1,10 +1,10 @@
 // The examples of what the decoder can't tell, which README.md and NOTES.md warn of.
 import formats { Bit, Description, Format, Motion, Packet, bits_of }
-import realigner { Decoder }
+import realigner { Decoder, Event, Timing }
 import simulator { Device, Pace, TimedByte }
 import ./helpers {
-  after, by_hand, decode, feed, moves_in, moves_of, moving, presses_in, sent, slow_line, untimed,
-  without,
+  after, by_hand, decode, feed, input_in, moves_in, moves_of, moving, paused_at, presses_in, sent,
+  slow_line, steady_moves, untimed, without,
 }
 import ./mice { ps2 }
 
@@ -155,4 +155,75 @@ test "without pauses, an old lost byte clicks if a new format's bytes go on fitt
   device.format = :touchpad
   for _ in 0..10 { device.send(moving(9, 0)) }
   expect presses_in(decode(without(device.stream, 10 * 3), :mouse)) == [:left]
+}
+
+const left_click: List<Event> = [:press(:left), :release(:left)]
+
+test "batches lose movement unless both pauses are longer than the time between them" {
+  (pause, count) = each((100ms, 200), (20ms, 122))
+  stream = sent(List.filled(200, moving(10, 1)))
+  batches = stream.map(sample => TimedByte { ..sample, at: sample.at.round_up(33ms) })
+  events = decode(batches, :mouse, timing: Timing { short_pause: pause, long_pause: pause })
+  expect input_in(events) == steady_moves(count, 10, 1)
+}
+
+test "a host's long stall inside a packet is a loss, which can send the pointer flying" {
+  stream = sent(List.filled(60, moving(-10, -1)))
+  stall_end = stream[10 * 3].at + 200ms
+  stalled = stream[..=10 * 3]
+    + stream[10 * 3 + 1..].map(sample => TimedByte { ..sample, at: max(sample.at, stall_end) })
+  expect input_in(decode(stalled, :mouse))
+    == steady_moves(9, -10, -1) + steady_moves(8, 2303, -10) + steady_moves(22, -10, -1)
+  expect input_in(decode(stalled, formats: [:mouse])) == steady_moves(58, -10, -1)
+}
+
+// Without the header, each dx of 9 passes for one with left down.
+test "without pauses, a lost byte can leave a drag stuck while the movement stays steady" {
+  packets = List.filled(6, moving(1, 0, [:left]))
+    + List.filled(10, moving(9, 0, [:left]))
+    + List.filled(200, moving(9, 0))
+  events = decode(without(sent(packets, :mouse, untimed), 10 * 3), :mouse)
+  dragged =
+    steady_moves(5, 1, 0) + steady_moves(4, 9, 0) + steady_moves(5, 0, 9) + steady_moves(195, 0, 8)
+  expect input_in(events) == steady_moves(1, 1, 0) + [:press(:left)] + dragged + [:release(:left)]
+}
+
+// A dx of 10 passes for a header, so without pauses the decoder is in doubt while it lasts.
+test "the pointer moves on while a press is withheld" {
+  (pace, before_press) = each((untimed, 101), (Pace {}, 6))
+  packets = List.filled(5, moving(10, 0))
+    + List.filled(100, moving(10, 0, [:left]))
+    + List.filled(3, moving(1, 0, [:left]))
+  all_moves = steady_moves(105, 10, 0) + steady_moves(3, 1, 0)
+  expect input_in(decode(sent(packets, :mouse, pace), :mouse))
+    == all_moves[..before_press] + [:press(:left)] + all_moves[before_press..] + [:release(:left)]
+}
+
+// What's left is 09 00, 08, which is also a packet of the mouse with a hiccup.
+test "even with pauses, a short stroke that loses a byte and is cut off can move and click" {
+  stroke = sent(List.filled(2, moving(9, 0)))[1..4]
+  events = decode(sent(List.filled(10, moving(1, 0))) + after(1s, stroke), :mouse)
+  expect input_in(events) == steady_moves(10, 1, 0) + steady_moves(1, 0, 8) + left_click
+}
+
+// What's left is bd, 2d, 08 bd 2d, which is also a touchpad's packet with two hiccups.
+test "even with pauses, a short stroke that loses a byte and has a hiccup can scroll" {
+  stroke = paused_at(sent(List.filled(2, moving(-67, 45)))[1..], 1, 4ms)
+  events = decode(sent(List.filled(10, moving(1, 0))) + after(1s, stroke), :mouse)
+  expect input_in(events) == steady_moves(10, 1, 0) + [:move(Motion { dx: 45, dy: 8, scroll: -67 })]
+}
+
+test "after a loss, a slow line misses a lone click that counts without pauses" {
+  (pace, click) = each((slow_line, left_click[..0]), (untimed, left_click[..]))
+  stream = sent([moving(1, 0)], :mouse, pace)[..2]
+    + after(1s, sent([moving(1, 1, [:left])], :mouse, pace))
+    + after(2s, sent([moving(0, 0)], :mouse, pace))
+  expect input_in(decode(stream, :mouse)) == steady_moves(1, 1, 1) + click
+}
+
+test "a first packet without its header is misread on a slow line just as it is without pauses" {
+  fragment = sent([touch], :touchpad, each(slow_line, untimed))[1..]
+  misread = Event.move(Motion { dx: 3, scroll: 69 })
+  expect input_in(decode(fragment, :touchpad)) == [misread]
+  expect input_in(decode(fragment, :wheel_mouse)) == [misread, :press(:right), :release(:right)]
 }

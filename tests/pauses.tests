@@ -50,6 +50,13 @@ test "a byte from the past is refused, and changes nothing" {
   expect moves_in(tick(edit decoder, 1s)) == [Motion { dx: 1, dy: 2 }]
 }
 
+test "a byte from the past is refused with words that say how early it is" {
+  var decoder = Decoder.new(:mouse), refusal = ""
+  _ = feed(edit decoder, all_at(5ms, [0x08]))
+  decoder.push(7, 3ms, _ => {}) catch problem { refusal = "{problem}" }
+  expect refusal == "a byte is timed 2ms before the one that it follows"
+}
+
 test "the clock may start over after a finish, or a tick that has seen a long pause" {
   var decoder = Decoder.new()
   _ = feed(edit decoder, all_at(1h, [0x08]))
