@@ -38,6 +38,9 @@ pub type Reporter {
   pub readonly down: Buttons = Buttons {},
   pub readonly moved: ProofOnly<Distance> = proof_only(Distance { dx: 0, dy: 0, scroll: 0 }),
 
+  // Whether any button has been pressed in this stream.
+  pub readonly has_pressed: Bool = false,
+
   // Whether a press of left or right is to be reported as the other, and whether the last one was.
   // A release goes by the second, so that it matches its press.
   pub readonly is_swapped: Bool = false,
@@ -61,6 +64,9 @@ pub fn Reporter.new(format: Listed?, roster: Roster) -> Reporter {
 }
 
 pub fn Reporter.set_swapped(edit self, is_swapped: Bool) { @is_swapped = is_swapped }
+
+// Says that the stream has ended, so the next press will be a first one.
+pub fn Reporter.forget_presses(edit self) { @has_pressed = false }
 
 pub fn Reporter.become_sure(edit self, format: Listed, roster: Roster, listener: fn(Event)) {
   proved require @reads_only(roster) and roster.has(format)
@@ -255,7 +261,7 @@ fn Reporter.emit(edit self, event: Event, listener: fn(Event)) {
 
   match event {
     :move(motion) => @moved = proof_only(@moved.after(motion))
-    :press(button) => @down = @down.plus(button)
+    :press(button) => (@down, @has_pressed) = (@down.plus(button), true)
     :release(button) => @down = @down.minus(button)
     :alignment(alignment) => @alignment = alignment
     :format(_) => {}

@@ -3,7 +3,8 @@
 // The tracker follows one reading of the stream, which is a format and an alignment. A packet that
 // has lost a byte can look perfect, so each is held back until later bytes vouch for it. That's a
 // trial: all readings are scored afresh from a packet boundary, and if the tracker's own clearly
-// wins, the packets from before that boundary are reported. Most trials last one packet.
+// wins, the packets from before that boundary are reported. Most trials last one packet, and
+// verdict.stet has their rules.
 //
 // When the reading breaks, the tracker searches: it keeps the bytes until one reading leads, and
 // then follows that one from where the search began. It too has to win a trial.
@@ -14,30 +15,15 @@
 // Fixed bits can stay right for ever in a wrong reading, and even in a wrong format. So when pauses
 // fall where the tracker doesn't expect them, it also follows the rival reading that they suggest.
 
-import ../formats { Buttons, Packet, max_packet_size, min_packet_size }
+part verdict
+
+import ../formats { Packet, max_packet_size, min_packet_size }
 import ./burst { Burst }
 import ./distance { Distance }
 import ./reporter { Event, Reporter }
 import ./rival { Opening, Rival }
 import ./roster { Listed, Roster }
 import ./scores { Reading, Scores, max_run, pauses_to_overrule }
-
-// What a reading has to show in a trial: its head start over other formats, and its least score.
-table Trust | head_start: u8 | min_score: u8 {
-  // A search or the rival found it. Nothing of it is reported unless it wins its first trial, or
-  // the pauses bear it out.
-  guessed   | 0              | 16
-
-  // It began after a long pause, in a format that the device wasn't using. Or it's a guess that
-  // only the pauses bear out.
-  new       | 0              | 16
-
-  // It began after a long pause, in the format that the device was using.
-  familiar  | 16             | 16
-
-  // It has won a trial, or was familiar and lasted through one.
-  settled   | 16             | 4
-}
 
 type Track { format: Listed, trust: Trust }
 
@@ -47,14 +33,6 @@ const max_held = 2 * max_trial_packets
 // A search has to leave room in `held` for a trial of two packets.
 const max_waiting = max_held - 2
 const max_search = max_waiting * min_packet_size
-
-// A described format may have too few bits ever to reach a least score while it moves briskly. It
-// needs none once this many packets in a row have fit. That's 36 fixed bits or more, which noise
-// has right about once in 70 GB.
-const convincing_fits = 12
-
-// A byte that's lost in this many packets before a change of format may be misread.
-const misread_before_change = 3
 
 pub type Tracker {
   pub readonly roster: Roster,
@@ -75,8 +53,8 @@ pub type Tracker {
   // How many packets in a row have fit the reading, until that's convincing.
   fits: Size = 0,
 
-  // Whether the device has yet to press a button, or to send a byte that's no part of a packet.
-  awaits_first_press: Bool = true,
+  // Whether any byte of this stream has needed a search, or had its packet cut by a long pause.
+  has_had_stray_byte: Bool = false,
 
   scores: Scores,
   rival: Rival = :absent,
@@ -207,28 +185,23 @@ pub fn Tracker.end_burst(edit self, listener: fn(Event)) {
 
   track = @track else return @lose(listener)
   if @byte_count > 0 {
-    @awaits_first_press = false
+    @has_had_stray_byte = true
     return @lose(listener)
   }
 
   @uphold_win(track, listener)
   @scores.add_long_pause(@roster)
   @rival = @rival.after_long_pause()
-  if not @judge(track, is_over: true, is_provisional: false, listener) {
-    // A guess's packets are dropped, but they still count as fits if its format carries on.
-    if track.trust is :guessed { return @guess_again(track.format, dropped: @held_count) }
-
-    // This burst has either lost its beginning, or is whole and had a hiccup or two. It's only
-    // taken for whole if that needs no new format.
-    if track.trust is :new and @rival.fits_burst() { return @lose(listener) }
-
-    // A slow device pauses after each packet, and one short packet could always be the end of a
-    // longer one. So a format that has filled one burst gets the benefit of the doubt in the next.
-    if track.trust is :new { @track = Track { ..track, trust: :familiar } }
+  prove if (old self).may_end_burst() { @rival.rests_on_hiccups(@burst) }
+  prove if (old self).may_end_burst() and track.trust is :new { not @rival.fits_burst() }
+  verdict = @verdict_at_long_pause(track)
+  prove if (old self).may_end_burst() { verdict is not :loss | :retrial }
+  @pronounce(verdict, track, listener)
+  match verdict {
+    :retrial => @guess_again(track.format, dropped: @held_count)
+    :loss => @lose(listener)
+    else => @next_trial(ready: @held_count, listener)
   }
-
-  @waiting = @held_count
-  @next_trial(listener)
 }
 
 fn Tracker.end_packet(edit self, track: Track, listener: fn(Event)) {
@@ -248,120 +221,74 @@ fn Tracker.end_packet(edit self, track: Track, listener: fn(Event)) {
   @byte_count = 0
   @uphold_win(track, listener)
 
-  is_over = @held_count - @waiting == max_trial_packets or @held_count == max_held
-  is_provisional = @needs_one_more_packet(track)
-  @scores.end_packet()
-  if @judge(track, is_over, is_provisional, listener) {
-    if is_provisional { @withhold_presses() }
-    @next_trial(listener)
-  } else if @scores.is_out_of_step(track.format) {
-    @lose(listener)
-  } else if is_over {
-    if track.trust is :guessed {
-      if @rival.winner() != track.format {
-        // A described format may yet fit for long enough, unless the pauses are against it.
-        may_convince = @is_described(track) and @scores.pauses_in_favor(track.format) >= 0
-        return if may_convince { @guess_again(track.format, @waiting) } else { @lose(listener) }
-      }
+  spec taken =
+    (old self).taken().after(@roster.format(track.format).decode((old self).pending()).motion)
+  prove @taken() == taken
+  verdict = @verdict_after_packet(track)
+  prove if (old self).is_clean() { verdict is not :loss | :retrial }
+  @pronounce(verdict, track, listener)
+  prove @taken() == taken
+  prove if (old self).is_clean() { @is_clean() }
+  match verdict {
+    :pending => @scores.end_packet()
+    :win => @next_trial(ready: @waiting, listener)
+    :provisional_win => @withhold_presses(listener)
+    :doubt(_) => @next_trial(ready: if @waits_for_rival() { 0 } else { @waiting }, listener)
+    :retrial => @guess_again(track.format, dropped: @waiting)
+    :loss => @lose(listener)
+  }
+}
 
-      // Odd movement can keep a right guess from ever winning, and it mustn't stop the pointer.
-      @track = Track { ..track, trust: :new }
+// Gives the reading the trust that the verdict does, and tells the reporter how sure to be.
+fn Tracker.pronounce(edit self, verdict: Verdict, track: Track, listener: fn(Event)) {
+  proved require @reads_only_listed() and @track == track
+  claim @reads_only_listed() and @reporter.moved == old @reporter.moved
+  claim @track == match verdict {
+    :win | :provisional_win => Track { ..track, trust: :settled }
+    :doubt(trust) => Track { ..track, trust }
+    :pending | :retrial | :loss => track
+  }
+
+  claim @reporter.alignment == match verdict {
+    :win => :sure
+    :pending | :retrial | :loss if track.trust is :guessed => old @reporter.alignment
+    else => :in_doubt
+  }
+
+  match verdict {
+    :win => {
+      @track = Track { ..track, trust: :settled }
+      @reporter.become_sure(track.format, @roster, listener)
+    }
+    :provisional_win => {
+      @track = Track { ..track, trust: :settled }
+      @reporter.announce(track.format, @roster, listener)
+      @reporter.doubt(listener)
+    }
+    :doubt(trust) => {
+      @track = Track { ..track, trust }
       @reporter.doubt(listener)
     }
 
-    // The stream may well be clean, so its movement can't be dropped, and has waited long enough.
-    if track.trust is :familiar { @track = Track { ..track, trust: :settled } }
-
-    // A rival with longer packets may need one more trial to reach its third pause.
-    if @rival.fits_burst() and @held_count < max_held { @waiting = 0 }
-    @next_trial(listener)
+    // The decoder stays lost for as long as its reading is only a guess.
+    :pending | :retrial | :loss => if track.trust is not :guessed { @reporter.doubt(listener) }
   }
 }
 
-// Returns whether the reading has won its trial, and tells the reporter. A trial that's over has
-// no room for another packet, or has met a long pause.
-fn Tracker.judge(
-  edit self,
-  track: Track,
-  is_over: Bool,
-  is_provisional: Bool,
-  listener: fn(Event),
-) -> Bool {
-  proved require @reads_only_listed() and @track == track
-  claim @reads_only_listed() and result == @has_won(track, is_over)
-  claim @track == if result { some(Track { ..track, trust: :settled }) } else { old @track }
-  claim @reporter.moved == old @reporter.moved
-  claim if result {
-    @reporter.alignment == if is_provisional { :in_doubt } else { :sure }
-  } else if track.trust is :guessed {
-    @reporter.alignment == old @reporter.alignment
-  } else {
-    @reporter.alignment is :in_doubt
-  }
+// A rival with longer packets may need one more trial to reach its third pause.
+fn Tracker.waits_for_rival(self) -> Bool { @rival.fits_burst() and @held_count < max_held }
 
-  if not @has_won(track, is_over) {
-    if track.trust is not :guessed { @reporter.doubt(listener) }
-    return false
-  }
-
-  @track = Track { ..track, trust: :settled }
-  if is_provisional {
-    @reporter.announce(track.format, @roster, listener)
-    @reporter.doubt(listener)
-  } else {
-    @reporter.become_sure(track.format, @roster, listener)
-  }
-
-  true
-}
-
-fn Tracker.has_won(self, track: Track, is_over: Bool) -> Bool {
-  claim Scores.confirms.calls.size <= 1
-
-  if @rival.fits_burst() { return false }
-
-  // A slow line's pauses say nothing, so they mustn't cost the first press. Later they do count
-  // against a reading, or noise on such a line would click far more often.
-  (head_start, min_score) = (track.trust.head_start, @min_score(track, is_over))
-  if @awaits_first_press and @scores.is_slow_line {
-    return @scores.without_short_pauses().confirms(track.format, head_start, min_score)
-  }
-
-  @scores.confirms(track.format, head_start, min_score)
-}
-
-// A settled reading is only let off once its trial is over, since an earlier win would let more
-// pairs of lost bytes click.
-fn Tracker.min_score(self, track: Track, is_over: Bool) -> u8? {
-  is_due = is_over or track.trust is not :settled
-  if is_due and @fits == convincing_fits and @is_described(track) { return none }
-  track.trust.min_score
-}
-
-fn Tracker.is_described(self, track: Track) -> Bool {
-  @roster.format(track.format) is :described(_)
-}
-
-// Whether a win now could click because a new format has just ruled out the true reading. With few
-// packets held, a byte can only have been lost just before the change, which nothing can settle.
-fn Tracker.needs_one_more_packet(self, track: Track) -> Bool {
-  proved require @waiting <= max_held
-
-  @held_count > misread_before_change
-    and @scores.has_just_ruled_out()
-    and @scores.pauses_in_favor(track.format) <= 0
-    and @reporter.would_change_buttons(@held[..@waiting])
-}
-
-// Keeps back the waiting packets from the first press on, as far as there's room for them.
-fn Tracker.withhold_presses(edit self) {
+// Begins the next trial, but keeps back the waiting packets from the first press on, as far as
+// there's room for them.
+inline fn Tracker.withhold_presses(edit self, listener: fn(Event)) {
   proved require 0 <= @held_count - @waiting <= max_trial_packets and @held_count <= max_held
-  claim @waiting <= old @waiting and @provisional == old @waiting - @waiting
-  claim @held_count - @waiting < max_held
+  proved require @reporter.alignment is not :lost
+  claim @held_count <= old @held_count and @held_count < max_held
+  claim @provisional == old @waiting - (old @held_count - @held_count)
 
   ready = max(@reporter.count_before_press(@held[..@waiting]), Int(@held_count == max_held))
   @provisional = @waiting - ready
-  @waiting = ready
+  @next_trial(ready, listener)
 }
 
 // A packet or a long pause has fit the reading, so any provisional win stands.
@@ -372,15 +299,15 @@ inline fn Tracker.uphold_win(edit self, track: Track, listener: fn(Event)) {
   @waiting -= count
 }
 
-// Reports the packets that were waiting for this trial. Its own packets wait for the next.
-inline fn Tracker.next_trial(edit self, listener: fn(Event)) {
-  proved require @waiting <= @held_count <= max_held and @reporter.alignment is not :lost
-  claim @held_count == old @held_count - old @waiting
+// Reports the oldest packets, which are ready. The rest wait for the next trial.
+inline fn Tracker.next_trial(edit self, ready: Size, listener: fn(Event)) {
+  proved require ready <= @held_count <= max_held and @reporter.alignment is not :lost
+  claim @held_count == old @held_count - ready
   claim @waiting == @held_count and @scores.is_fresh()
   claim @reporter.alignment == old @reporter.alignment
   claim @taken() == (old self).taken()
 
-  @report_first(@waiting, listener)
+  @report_first(ready, listener)
   @waiting = @held_count
   @scores.restart()
 }
@@ -396,7 +323,6 @@ inline fn Tracker.report_first(edit self, count: Size, listener: fn(Event)) {
     invariant @reporter.moved == (old @reporter.moved).plus(Distance.of(@held[..index]))
 
     @reporter.report(packet, listener)
-    if @reporter.down != Buttons {} { @awaits_first_press = false }
   }
 
   spec kept = @held[count..@held_count]
@@ -419,7 +345,7 @@ fn Tracker.search(edit self, listener: fn(Event)) {
     @is_empty() or (@held_count == old @held_count and @pending() == (old self).pending())
   }
 
-  @awaits_first_press = false
+  @has_had_stray_byte = true
   if @scores.leader(@roster) is some(Reading { format, .. }) {
     packet_count = @rival.packets_allowed(format, @byte_count / format.size)
     if packet_count > 0 { return @follow(format, packet_count) }
@@ -488,7 +414,8 @@ pub fn Tracker.finish(edit self, listener: fn(Event)) {
   claim @reporter.moved == old @reporter.moved
 
   @lose(listener)
-  @awaits_first_press = true
+  @reporter.forget_presses()
+  @has_had_stray_byte = false
 }
 
 // Gives up the reading, along with the packets that nothing has vouched for.
