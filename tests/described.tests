@@ -2,7 +2,7 @@
 import formats { DoesNotFit, Format, Motion, Packet }
 import realigner { Decoder, Event }
 import simulator { Device, Pace, TimedByte }
-import ./helpers { after, decode, moving, sent, slow_line, steady_moves, timed, without }
+import ./helpers { after, decode, input_in, moving, sent, slow_line, steady_moves, timed, without }
 import ./mice { ps2, serial }
 
 // Each packet's bytes, ten times over.
@@ -24,7 +24,7 @@ fn drag(dx: i16, dy: i16) -> List<Event> {
 }
 
 fn input_from(stream: [TimedByte], formats: [Format], expected: Format? = none) -> List<Event> {
-  decode(stream, expected, formats).filter(event => event is not :alignment(_))
+  input_in(decode(stream, expected, formats))
 }
 
 const ps2_stream = ten_of_each([[0x18, 0xff, 0x00], [0x29, 0xc8, 0xfd], [0x08, 0x00, 0x00]])

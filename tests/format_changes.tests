@@ -3,8 +3,8 @@ import formats { Format, Motion, Packet, built_in }
 import realigner { Decoder }
 import simulator { Device, Pace, TimedByte }
 import ./helpers {
-  BuiltIn, by_hand, decode, feed, formats_in, is_within, moves_in, moves_of, moving, presses_in,
-  presses_of, sent, slow_line, timed, untimed, without,
+  BuiltIn, buttons_and_formats_in, by_hand, decode, feed, formats_in, is_within, moves_in, moves_of,
+  moving, presses_in, presses_of, sent, slow_line, timed, untimed, without,
 }
 
 fn switching(
@@ -32,7 +32,7 @@ test "a change of format is announced, and costs none of a gentle movement" {
 test "a change of format ends a drag" {
   drag = List.filled(8, moving(1, 1, [:left]))
   events = decode(switching(:mouse, drag, :touchpad, drag, timed))
-  expect events.filter(event => event is not :move(_) | :alignment(_))
+  expect buttons_and_formats_in(events)
     == [:format(:mouse), :press(:left), :release(:left), :format(:touchpad)]
 }
 
@@ -76,7 +76,7 @@ test "a change of format across a rest ends a drag too" {
     device.rest(1s)
   }
 
-  expect decode(device.stream).filter(event => event is not :move(_) | :alignment(_))
+  expect buttons_and_formats_in(decode(device.stream))
     == [:format(:mouse), :press(:left), :release(:left), :format(:touchpad)]
 }
 

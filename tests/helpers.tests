@@ -102,6 +102,15 @@ pub fn input_in(events: [Event]) -> List<Event> {
   events.filter(event => event is not :alignment(_))
 }
 
+// Just the presses, the releases and the format events.
+pub fn buttons_and_formats_in(events: [Event]) -> List<Event> {
+  events.filter(event => event is not :move(_) | :alignment(_))
+}
+
+pub fn clicks(buttons: [Button]) -> List<Event> {
+  buttons.flat_map(button => [Event.press(button), :release(button)])
+}
+
 pub fn steady_moves(count: Size, dx: i16, dy: i16) -> List<Event> {
   List.filled(count, Event.move(Motion { dx, dy }))
 }

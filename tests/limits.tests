@@ -3,8 +3,8 @@ import formats { Bit, Description, Format, Motion, Packet, bits_of }
 import realigner { Decoder, Event, Timing }
 import simulator { Device, Pace, TimedByte }
 import ./helpers {
-  after, by_hand, decode, feed, input_in, moves_in, moves_of, moving, paused_at, presses_in, sent,
-  slow_line, steady_moves, untimed, without,
+  after, by_hand, clicks, decode, feed, input_in, moves_in, moves_of, moving, paused_at, presses_in,
+  sent, slow_line, steady_moves, untimed, without,
 }
 import ./mice { ps2 }
 
@@ -157,8 +157,6 @@ test "without pauses, an old lost byte clicks if a new format's bytes go on fitt
   expect presses_in(decode(without(device.stream, 10 * 3), :mouse)) == [:left]
 }
 
-const left_click: List<Event> = [:press(:left), :release(:left)]
-
 test "batches lose movement unless both pauses are longer than the time between them" {
   (pause, count) = each((100ms, 200), (20ms, 122))
   stream = sent(List.filled(200, moving(10, 1)))
@@ -203,7 +201,7 @@ test "the pointer moves on while a press is withheld" {
 test "even with pauses, a short stroke that loses a byte and is cut off can move and click" {
   stroke = sent(List.filled(2, moving(9, 0)))[1..4]
   events = decode(sent(List.filled(10, moving(1, 0))) + after(1s, stroke), :mouse)
-  expect input_in(events) == steady_moves(10, 1, 0) + steady_moves(1, 0, 8) + left_click
+  expect input_in(events) == steady_moves(10, 1, 0) + steady_moves(1, 0, 8) + clicks([:left])
 }
 
 // What's left is bd, 2d, 08 bd 2d, which is also a touchpad's packet with two hiccups.
@@ -214,7 +212,7 @@ test "even with pauses, a short stroke that loses a byte and has a hiccup can sc
 }
 
 test "after a loss, a slow line misses a lone click that counts without pauses" {
-  (pace, click) = each((slow_line, left_click[..0]), (untimed, left_click[..]))
+  (pace, click) = each((slow_line, clicks([])), (untimed, clicks([:left])))
   stream = sent([moving(1, 0)], :mouse, pace)[..2]
     + after(1s, sent([moving(1, 1, [:left])], :mouse, pace))
     + after(2s, sent([moving(0, 0)], :mouse, pace))
@@ -225,5 +223,5 @@ test "a first packet without its header is misread on a slow line just as it is 
   fragment = sent([touch], :touchpad, each(slow_line, untimed))[1..]
   misread = Event.move(Motion { dx: 3, scroll: 69 })
   expect input_in(decode(fragment, :touchpad)) == [misread]
-  expect input_in(decode(fragment, :wheel_mouse)) == [misread, :press(:right), :release(:right)]
+  expect input_in(decode(fragment, :wheel_mouse)) == [misread] + clicks([:right])
 }

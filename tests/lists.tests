@@ -3,8 +3,8 @@ import formats { Description, Format, Motion, Packet, built_in }
 import realigner { Decoder, Event }
 import simulator { Device, TimedByte }
 import ./helpers {
-  by_hand, decode, feed, formats_in, moves_in, moves_of, moving, presses_in, sent, sparse, untimed,
-  without,
+  by_hand, decode, feed, formats_in, input_in, moves_in, moves_of, moving, presses_in, sent, sparse,
+  untimed, without,
 }
 import ./mice { ps2, serial, serial_description }
 
@@ -49,11 +49,10 @@ test "a format that isn't listed ends a drag, and the listed one works when it r
   for _ in 0..10 { device.send(moving(3, 0)) }
 
   var decoder = Decoder.new(formats: [:mouse])
-  drag =
-    feed(edit decoder, device.stream[..before_rest]).filter(event => event is not :alignment(_))
+  drag = input_in(feed(edit decoder, device.stream[..before_rest]))
   step = Event.move(Motion { dx: 1 })
   expect drag == [step, :press(:left)] + List.filled(9, step) + [:release(:left)]
-  expect decode(device.stream, formats: [:mouse]).filter(event => event is not :alignment(_))
+  expect input_in(decode(device.stream, formats: [:mouse]))
     == drag + List.filled(10, Event.move(Motion { dx: 3 }))
 }
 

@@ -4,8 +4,8 @@ import random
 import realigner { Decoder, Event }
 import simulator { Device }
 import ./helpers {
-  after, check_clicks_and_format, decode, feed, moving, presses_in, sent, slow_line, untimed,
-  without,
+  after, check_clicks_and_format, decode, feed, input_in, moving, presses_in, sent, slow_line,
+  untimed, without,
 }
 import ./mice { ps2, serial }
 import ./scenes { Listing, any_scene, any_stroke, one_of }
@@ -46,7 +46,7 @@ test "a first click counts, though the mouse moves a little as it's made" {
   device.send(moving(1, 1, [:left]))
   device.rest(200ms)
   device.send(moving(0, 0))
-  expect decode(device.stream, format, formats).filter(event => event is not :alignment(_))
+  expect input_in(decode(device.stream, format, formats))
     == [:move(Motion { dx: 1, dy: 1 }), :press(:left), :release(:left)]
 }
 

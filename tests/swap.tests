@@ -2,7 +2,7 @@
 import formats { Button, Description, Format, Motion, built_in }
 import realigner { Decoder, Event }
 import simulator { TimedByte }
-import ./helpers { check_buttons, feed, moves_in, timed, without }
+import ./helpers { buttons_and_formats_in, check_buttons, clicks, feed, moves_in, timed, without }
 import ./mice { ps2, ps2_description, serial }
 
 // A decoder, and all that it has reported.
@@ -43,20 +43,11 @@ fn Desk.tick(edit self) {
 
 fn Desk.finish(edit self) { @decoder.finish(event => @events.push(event)) }
 
-// The presses, releases and format events so far.
-fn Desk.input(self) -> List<Event> {
-  @events.filter(event => event is not :move(_) | :alignment(_))
-}
-
 fn Desk.check_end(edit self, moves: Size, input: [Event]) {
   @finish()
   check_buttons(@events)
   expect moves_in(@events) == List.filled(moves, Motion { dx: 1 })
-  expect @input() == input
-}
-
-fn clicks(buttons: [Button]) -> List<Event> {
-  buttons.flat_map(button => [Event.press(button), :release(button)])
+  expect buttons_and_formats_in(@events) == input
 }
 
 test "left is clicked as right, and right as left" {
@@ -102,15 +93,15 @@ test "a press that was being held back is swapped too" {
   var desk = Desk.new(is_swapped: false)
   desk.send([0x08])
   desk.send([0x09], times: 1, dx: 0)
-  expect desk.input().is_empty()
+  expect buttons_and_formats_in(desk.events).is_empty()
 
   desk.decoder.set_buttons_swapped(true)
   desk.tick()
-  expect desk.input() == [:press(:right)]
+  expect buttons_and_formats_in(desk.events) == [:press(:right)]
 
   desk.rest()
   desk.send([0x08], times: 1, dx: 0)
-  expect desk.input() == [:press(:right)]
+  expect buttons_and_formats_in(desk.events) == [:press(:right)]
   desk.check_end(moves: 5, clicks([:right]))
 }
 
@@ -152,7 +143,7 @@ test "a drag outlasts a change of the swap, and ends as the button that it began
   (was_swapped, before, after) = each(left_and_right)
   var desk = changed_in_drag(was_swapped)
   desk.send([0x09, 0x0d, 0x09])
-  expect desk.input() == [Event.press(before)] + clicks([:middle])
+  expect buttons_and_formats_in(desk.events) == [Event.press(before)] + clicks([:middle])
 
   desk.send([0x08, 0x09, 0x08])
   desk.check_end(
@@ -166,7 +157,7 @@ test "a loss releases such a drag, and its button has to be seen up whatever it'
   var desk = changed_in_drag(was_swapped)
   stream = desk.stream([0x09], times: 20)
   desk.take_in(without(stream, 5 * 3 + 1))
-  expect desk.input() == clicks([before])
+  expect buttons_and_formats_in(desk.events) == clicks([before])
 
   desk.send([0x08, 0x09, 0x08])
   desk.check_end(moves: 42, clicks([before, after]))
@@ -176,7 +167,7 @@ test "a press that takes the name of such a drag ends it, and the drag's button 
   (was_swapped, before, after) = each(left_and_right)
   var desk = changed_in_drag(was_swapped)
   desk.send([0x0b])
-  expect desk.input() == clicks([before]) + [:press(before)]
+  expect buttons_and_formats_in(desk.events) == clicks([before]) + [:press(before)]
 
   // Either button may come up first.
   desk.send([each(u8(0x09), 0x0a), 0x08, 0x09, 0x08])
