@@ -8,6 +8,7 @@ import ./helpers {
   sparse, timed, untimed, without,
 }
 import ./mice { ps2, serial }
+import ./readings { is_ambiguous }
 import ./scenes { any_stroke, has_button, one_of }
 
 // Strokes in these formats at any pace, with or without rests between them.
@@ -136,25 +137,6 @@ test "with pauses, a hand's change to another listed format is noticed" (seed: I
   }
 }
 
-// Whether a wrong reading has the right fixed bits for any 12 bytes of this packet, over and over.
-fn is_ambiguous(packet: Packet, format: Format, listed: [Format]) -> Bool {
-  bytes = format.encode(packet)
-  for other in listed {
-    for first in 0..bytes.size {
-      for offset in 0..other.size() {
-        if other == format and offset == first { continue }
-        if every i in 0..12 {
-          other.allows((offset + i) % other.size(), bytes[(first + i) % bytes.size])
-        } {
-          return true
-        }
-      }
-    }
-  }
-
-  false
-}
-
 test "without pauses, a steady movement comes again after a lost byte, unless its bytes are ambiguous" (
   seed: Int,
 ) {
@@ -163,8 +145,8 @@ test "without pauses, a steady movement comes again after a lost byte, unless it
     listed = any_list(edit rng)
     format = one_of(edit rng, listed)
     packet = moving(i16(rng.between(-2, 1)), -1)
-    if is_ambiguous(packet, format, listed) { continue }
     stream = sent(List.filled(30, packet), format, [untimed, slow_line][rng.below(2)])
+    if is_ambiguous(stream, format, listed, span: 12) { continue }
     events = decode(without(stream, rng.below(10 * format.size())), format, listed)
     expect moves_in(events).count(motion => motion == packet.motion) >= 30 - 8
   }

@@ -6,6 +6,7 @@ import simulator { Device, TimedByte }
 import ./helpers {
   all_paces, check_clicks_and_format, decode, is_within, presses_in, presses_of, without,
 }
+import ./readings { goes_on_fitting }
 import ./scenes { Listing, any_scene, any_stroke, has_button, one_of }
 
 test "one lost byte causes no click and no false format event" (seed: Int) {
@@ -38,19 +39,6 @@ test "nor does a change of format" (seed: Int) {
     for packet in after { device.send(packet) }
     check_clicks_and_format(decode(device.stream, from, formats), before + after, to)
   }
-}
-
-// Whether a reading fits the bytes from `from` through the packet that has the byte at `change`,
-// and one more packet or the stream's end. The old format's own reading never does.
-fn goes_on_fitting(stream: [TimedByte], from: Size, change: Size, formats: [Format]) -> Bool {
-  formats.any(format => {
-    size = format.size()
-    any start in change - size + 1..=change {
-      every index in from..min(start + 2 * size, stream.size) {
-        format.allows((index - start).floor_mod(size), stream[index].byte)
-      }
-    }
-  })
 }
 
 test "nor does a byte that's lost well before a change, unless the new bytes fit the misread packets" (

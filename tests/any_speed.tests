@@ -6,6 +6,7 @@ import ./drawn_lists { any_list }
 import ./helpers {
   all_paces, decode, formats_in, moves_in, moves_of, presses_in, presses_of, without,
 }
+import ./readings { is_ambiguous }
 import ./scenes { has_button, one_of }
 
 // Any movement that the format can carry, either new in each packet or two packets by turns.
@@ -18,26 +19,6 @@ fn wild_stroke(edit rng: random.Rng, format: Format, size: Size) -> List<Packet>
   }
 
   List.filled_by(size, i => cycle[i % period])
-}
-
-// Whether a wrong reading has the right fixed bits for nine bytes in a row.
-fn is_ambiguous(stream: [TimedByte], format: Format, listed: [Format]) -> Bool {
-  for other in listed {
-    for shift in Int(other == format)..other.size() {
-      var fitting = 0
-      for index, sample in stream {
-        fitting = if other.allows((index + shift) % other.size(), sample.byte) {
-          fitting + 1
-        } else {
-          0
-        }
-
-        if fitting == 9 { return true }
-      }
-    }
-  }
-
-  false
 }
 
 type Upset = start | lost_byte | change_of_format
@@ -76,7 +57,7 @@ test "it moves and clicks within 16 packets of the start, a lost byte or a chang
       if rng.chance(rests) { device.rest(1s) }
     }
 
-    if is_ambiguous(device.stream[start..], format, listed) { continue }
+    if is_ambiguous(device.stream[start..], format, listed, span: 9) { continue }
     tried += 1
     if upset is :lost_byte {
       device.stream = without(device.stream, start + rng.below(format.size()))
