@@ -1,3 +1,4 @@
+import ./tests/helpers { moving }
 import ./tests/mice
 
 test "each format has the documented layout" {
@@ -55,10 +56,6 @@ fn check_layout(description: Description, packet: Packet, bytes: [u8]) {
   layout = Layout.of(description)
   expect layout.can_carry(packet)
   expect layout.encode(packet) == bytes and layout.decode(bytes) == packet
-}
-
-fn moving(dx: i16, dy: i16, buttons: [Button] = []) -> Packet {
-  Packet { motion: Motion { dx, dy }, buttons: Buttons.of(buttons) }
 }
 
 test "a described format has the layout that it was given" {

@@ -1,12 +1,6 @@
-import ../formats { built_in }
+import ./fixtures { all, listed }
 
 fn holding(buttons: [Button]) -> Packet { Packet { buttons: Buttons.of(buttons) } }
-
-const all = Roster.of(built_in)
-
-fn listed(format: Format) -> Listed {
-  all.find(format) else panic("each built-in format is listed")
-}
 
 type Call = become_sure(Format) | doubt | lose | report(Packet)
 

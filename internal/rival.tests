@@ -1,20 +1,11 @@
-import ../formats { built_in }
 import ../tests/mice { serial }
+import ./fixtures { Sample, all, listed, samples_of }
 
-data NotABurst {}
-
-const all = Roster.of(built_in)
-
-// The rival after a burst's bytes in hex, where a comma stands for a pause that wasn't expected.
-fn rival_after(burst: Str, roster: Roster = all) -> Rival {
-  var rival = Rival.opening(Opening {}), follows_pause = true
-  for word in burst.words() {
-    if word != "," {
-      byte = u8.of(word.parse_digits(16) else fail NotABurst {}) else fail NotABurst {}
-      rival = rival.after(byte, follows_pause, follows_packet: false, is_expected: false, roster)
-    }
-
-    follows_pause = word == ","
+// The rival after a burst in which the tracker expected none of the pauses.
+fn rival_after(hex: Str, roster: Roster = all) -> Rival {
+  var rival = Rival.opening(Opening {})
+  for Sample { byte, follows_pause } in samples_of(hex) {
+    rival = rival.after(byte, follows_pause, follows_packet: false, is_expected: false, roster)
   }
 
   rival
@@ -22,7 +13,7 @@ fn rival_after(burst: Str, roster: Roster = all) -> Rival {
 
 test "it wins at the third pause in a row that begins a packet of one format" {
   expect rival_after("01 , 08 01 02 , 08 01 02").winner() is none
-  expect rival_after("01 , 08 01 02 , 08 01 02 , 08").winner() == all.find(:mouse)
+  expect rival_after("01 , 08 01 02 , 08 01 02 , 08").winner() == listed(:mouse)
 }
 
 test "those packets have to be whole, of one format, and with no other pause among them" {
@@ -59,7 +50,7 @@ test "a long pause ends it, unless its last packet is whole" {
 }
 
 test "once a pause has followed a whole packet, a search may only have the packets that it marks" {
-  mouse = all.find(:mouse) else panic("it's listed")
+  mouse = listed(:mouse)
   expect rival_after("01 , 40 2f bb 00 , 08 01 00").packets_allowed(mouse, 2) == 1
   expect rival_after("01 , 40 2f bb 00 , 08 01").packets_allowed(mouse, 2) == 0
   expect rival_after("01 , 08 01 00 , 40 2f bb 00").packets_allowed(mouse, 2) == 0

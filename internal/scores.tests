@@ -1,29 +1,18 @@
 import random
 import ../formats { Bit, Description }
 import ../tests/drawn_lists { any_description }
+import ./fixtures { Sample, all, listed, samples_of }
 
 data NotARun {}
-
-const all = Roster.of(built_in)
-
-fn listed(format: Format) -> Listed {
-  all.find(format) else panic("each built-in format is listed")
-}
 
 const mouse = listed(:mouse)
 const touchpad = listed(:touchpad)
 
-// Scores bytes in hex, where a comma stands for a short pause.
-fn scored(run: Str) -> Scores {
-  var scores = Scores.new(all), follows_pause = false
-  for word in run.words() {
-    if word != "," {
-      byte = u8.of(word.parse_digits(16) else fail NotARun {}) else fail NotARun {}
-      if scores.size == max_run { fail NotARun {} }
-      scores.add(byte, follows_pause, all)
-    }
-
-    follows_pause = word == ","
+fn scored(hex: Str) -> Scores {
+  var scores = Scores.new(all)
+  for Sample { byte, follows_pause } in samples_of(hex) {
+    if scores.size == max_run { fail NotARun {} }
+    scores.add(byte, follows_pause, all)
   }
 
   scores
@@ -89,7 +78,6 @@ test "pauses tell two formats apart, unless every byte has one" {
 
 // The plain version, which scores each reading by itself from the whole run.
 
-data Sample { byte: u8, follows_pause: Bool }
 data Run { before: [u8; 12], samples: List<Sample>, ends_in_long_pause: Bool }
 data Fit { reading: Reading, is_described: Bool, is_possible: Bool, pauses: Int, score: Int }
 

@@ -1,22 +1,11 @@
 // A PS/2 mouse and a serial one, which the decoder only knows from their descriptions.
 import formats { DoesNotFit, Format, Motion, Packet }
 import realigner { Decoder, Event }
-import simulator { Device, Pace, TimedByte }
-import ./helpers { after, decode, input_in, moving, sent, slow_line, steady_moves, timed, without }
-import ./mice { ps2, serial }
-
-// Each packet's bytes, ten times over.
-fn ten_of_each(packets: [[u8; 3]], pace: Pace = timed) -> List<TimedByte> {
-  var stream = List<TimedByte>(), now = 0s
-  for packet in packets {
-    for index in 0..30 {
-      now += if index % 3 == 0 { pace.between_packets } else { pace.within_packet }
-      stream.push(TimedByte { byte: packet[index % 3], at: now })
-    }
-  }
-
-  stream
+import simulator { Device, TimedByte }
+import ./helpers {
+  after, decode, input_in, moving, sent, sent_bytes, slow_line, steady_moves, without,
 }
+import ./mice { ps2, serial }
 
 // Ten moves with the left button down, which then comes up.
 fn drag(dx: i16, dy: i16) -> List<Event> {
@@ -27,7 +16,8 @@ fn input_from(stream: [TimedByte], formats: [Format], expected: Format? = none) 
   input_in(decode(stream, expected, formats))
 }
 
-const ps2_stream = ten_of_each([[0x18, 0xff, 0x00], [0x29, 0xc8, 0xfd], [0x08, 0x00, 0x00]])
+const ps2_stream =
+  sent_bytes([[0x18, 0xff, 0x00], [0x29, 0xc8, 0xfd], [0x08, 0x00, 0x00]], times: 10)
 
 test "a PS/2 mouse that moves left doesn't press the back button" {
   expect input_from(ps2_stream, [ps2()]) == steady_moves(10, -1, 0) + drag(200, -3)
@@ -46,15 +36,16 @@ test "a simulated PS/2 mouse sends those bytes, and refuses what they can't carr
 
 test "a serial mouse works on a slow line, whatever the top bit of each byte" {
   top = each(u8(0), 0x80)
-  stream = ten_of_each([[0x4c, 0x05, 0x3d], [0x66, 0x1c, 0x06], [0x40, 0x00, 0x00]], slow_line)
+  stream =
+    sent_bytes([[0x4c, 0x05, 0x3d], [0x66, 0x1c, 0x06], [0x40, 0x00, 0x00]], times: 10, slow_line)
   expect input_from(stream.map(sample => TimedByte { ..sample, byte: sample.byte | top }), [
     serial(),
   ]) == steady_moves(10, 5, -3) + drag(-100, 70)
 }
 
 test "a change from one described format to the other is announced" {
-  before = ten_of_each([[0x19, 0xff, 0x00]])
-  stream = before + after(before[29].at + 500ms, ten_of_each([[0x4c, 0x05, 0x3d]]))
+  before = sent_bytes([[0x19, 0xff, 0x00]], times: 10)
+  stream = before + after(before[29].at + 500ms, sent_bytes([[0x4c, 0x05, 0x3d]], times: 10))
   expect input_from(stream, each([ps2(), serial()], [serial(), ps2()]), expected: ps2())
     == drag(-1, 0) + [:format(serial())] + steady_moves(10, 5, -3)
 }

@@ -83,6 +83,19 @@ pub fn sent(packets: [Packet], format: Format = :mouse, pace: Pace = timed) -> L
   device.stream
 }
 
+// Sends each packet's bytes several times over, with no simulated device to encode them.
+pub fn sent_bytes(packets: [[u8; 3]], times: Size, pace: Pace = timed) -> List<TimedByte> {
+  var stream = List<TimedByte>(), now = 0s
+  for packet in packets {
+    for index in 0..3 * times {
+      now += if index % 3 == 0 { pace.between_packets } else { pace.within_packet }
+      stream.push(TimedByte { byte: packet[index % 3], at: now })
+    }
+  }
+
+  stream
+}
+
 pub fn without(stream: [TimedByte], index: Int) -> List<TimedByte> {
   stream[..index] + stream[index + 1..]
 }

@@ -2,7 +2,9 @@
 import formats { Button, Description, Format, Motion, built_in }
 import realigner { Decoder, Event }
 import simulator { TimedByte }
-import ./helpers { buttons_and_formats_in, check_buttons, clicks, feed, moves_in, timed, without }
+import ./helpers {
+  after, buttons_and_formats_in, check_buttons, clicks, feed, moves_in, sent_bytes, without,
+}
 import ./mice { ps2, ps2_description, serial }
 
 // A decoder, and all that it has reported.
@@ -16,14 +18,8 @@ fn Desk.new(is_swapped: Bool, expected: Format = :mouse, formats: [Format] = bui
 
 // A packet that moves by 1,0 for each header, several times over.
 fn Desk.stream(edit self, headers: [u8], times: Size = 5, dx: u8 = 1) -> List<TimedByte> {
-  var stream = List<TimedByte>()
-  for header in headers {
-    for index in 0..3 * times {
-      @now += if index % 3 == 0 { timed.between_packets } else { timed.within_packet }
-      stream.push(TimedByte { byte: [header, dx, 0][index % 3], at: @now })
-    }
-  }
-
+  stream = after(@now, sent_bytes(headers.map(header => [header, dx, 0]), times))
+  @now = stream[stream.size - 1].at
   stream
 }
 
