@@ -5,7 +5,7 @@ import simulator { Device, Pace, TimedByte }
 import ./drawn_lists { any_description, any_list }
 import ./helpers {
   by_hand, decode, formats_in, moves_in, moves_of, moving, presses_in, presses_of, sent, slow_line,
-  sparse, timed, untimed, without,
+  sparse, switching, timed, untimed, without,
 }
 import ./mice { ps2, serial }
 import ./readings { is_ambiguous }
@@ -65,15 +65,11 @@ test "with pauses, a listed format works again when it returns, even with no res
   for _ in 0..10 {
     listed = any_list(edit rng)
     (format, other) = (one_of(edit rng, listed), one_of(edit rng, any_list(edit rng)))
-    var device = Device { format }
-    for packet in by_hand(seed, format, 10) { device.send(packet) }
-    device.format = other
-    for packet in by_hand(seed ^ 1, other, rng.between(1, 20)) { device.send(packet) }
-    device.format = format
+    (before, between) = (by_hand(seed, format, 10), by_hand(seed ^ 1, other, rng.between(1, 20)))
     packets = by_hand(seed ^ 2, format, 30)
-    for packet in packets { device.send(packet) }
+    stream = switching([(format, before), (other, between), (format, packets)])
     later = moves_of(packets[8..])
-    expect moves_in(decode(device.stream, formats: listed)).last_items(later.size) == later
+    expect moves_in(decode(stream, formats: listed)).last_items(later.size) == later
   }
 }
 
@@ -129,11 +125,8 @@ test "with pauses, a hand's change to another listed format is noticed" (seed: I
   for _ in 0..10 {
     listed = any_list(edit rng)
     (from, to) = (one_of(edit rng, listed), one_of(edit rng, listed))
-    var device = Device { format: from }
-    for packet in by_hand(seed, from, 20) { device.send(packet) }
-    device.format = to
-    for packet in by_hand(seed ^ 1, to, 20) { device.send(packet) }
-    expect formats_in(decode(device.stream, from, listed)) == if from == to { [] } else { [to][..] }
+    stream = switching([(from, by_hand(seed, from, 20)), (to, by_hand(seed ^ 1, to, 20))])
+    expect formats_in(decode(stream, from, listed)) == if from == to { [] } else { [to][..] }
   }
 }
 

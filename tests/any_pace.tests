@@ -2,9 +2,8 @@
 // pointer may then stop or stray, but nothing may be clicked.
 import formats { Buttons, Format, Packet }
 import random
-import simulator { Device, TimedByte }
 import ./helpers {
-  all_paces, check_clicks_and_format, decode, is_within, presses_in, presses_of, without,
+  all_paces, check_clicks_and_format, decode, is_within, presses_in, presses_of, switching, without,
 }
 import ./readings { goes_on_fitting }
 import ./scenes { Listing, any_scene, any_stroke, has_button, one_of }
@@ -33,11 +32,8 @@ test "nor does a change of format" (seed: Int) {
     (from, to) = (one_of(edit rng, formats), one_of(edit rng, formats))
     before = any_stroke(edit rng, from, rng.between(1, 5), formats)
     after = any_stroke(edit rng, to, rng.between(1, 20), formats)
-    var device = Device { format: from, pace: all_paces[rng.below(all_paces.size)] }
-    for packet in before { device.send(packet) }
-    device.format = to
-    for packet in after { device.send(packet) }
-    check_clicks_and_format(decode(device.stream, from, formats), before + after, to)
+    stream = switching([(from, before), (to, after)], all_paces[rng.below(all_paces.size)])
+    check_clicks_and_format(decode(stream, from, formats), before + after, to)
   }
 }
 
@@ -65,14 +61,10 @@ test "nor does a byte that's lost well before a change, unless the new bytes fit
       any_stroke(edit rng, to, 10, formats).map(it => Packet { ..it, buttons: held }),
     )
 
-    var device = Device { format: from, pace: all_paces[rng.below(all_paces.size)] }
-    for packet in before { device.send(packet) }
-    change = device.stream.size
-    device.format = to
-    for packet in after { device.send(packet) }
-
+    whole = switching([(from, before), (to, after)], all_paces[rng.below(all_paces.size)])
+    change = before.size * from.size()
     last_three = change - 3 * from.size()
-    stream = without(device.stream, rng.below(last_three))
+    stream = without(whole, rng.below(last_three))
     if goes_on_fitting(stream, last_three - 1, change - 1, formats) { continue }
     expect is_within(presses_in(decode(stream, from, formats)), presses_of(before + after))
   }

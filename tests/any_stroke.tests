@@ -3,10 +3,10 @@ import formats { Format, Packet }
 import random
 import simulator { Device }
 import ./helpers {
-  check_clicks, check_clicks_and_format, formats_in, is_within, moves_in, moves_of, paused_at,
-  timed, untimed, without,
+  check_clicks, check_clicks_and_format, formats_in, is_within, marking_paces, moves_in, moves_of,
+  paused_at, timed, untimed, without,
 }
-import ./scenes { Listing, any_scene, any_stroke, one_of, paces }
+import ./scenes { Listing, any_scene, any_stroke, one_of }
 
 test "a stroke that's missing the start of its first packet reports nothing false" (seed: Int) {
   listing = each(Listing.all)
@@ -96,7 +96,7 @@ test "a whole stroke is reported exactly, wherever the odd pause falls inside a 
   var rng = random.new(seed)
   for _ in 0..100 {
     var scene = any_scene(edit rng, listing.draw(edit rng))
-    scene.pace = (paces[..] + [untimed])[rng.below(paces.size + 1)]
+    scene.pace = (marking_paces[..] + [untimed])[rng.below(marking_paces.size + 1)]
     var stream = scene.stream(), first = rng.between(1, stream.size - 1)
     apart = rng.between(1, 12)
     for index in first..stream.size {

@@ -1,37 +1,22 @@
 // Devices that change their format with no pause to show it.
 import formats { Format, Motion, Packet, built_in }
 import realigner { Decoder }
-import simulator { Device, Pace, TimedByte }
 import ./helpers {
   BuiltIn, buttons_and_formats_in, by_hand, decode, feed, formats_in, is_within, moves_in, moves_of,
-  moving, presses_in, presses_of, sent, slow_line, timed, untimed, without,
-}
-
-fn switching(
-  from: Format,
-  before: [Packet],
-  to: Format,
-  after: [Packet],
-  pace: Pace,
-) -> List<TimedByte> {
-  var device = Device { format: from, pace }
-  for packet in before { device.send(packet) }
-  device.format = to
-  for packet in after { device.send(packet) }
-  device.stream
+  moving, presses_in, presses_of, sent, slow_line, switching, timed, untimed, without,
 }
 
 test "a change of format is announced, and costs none of a gentle movement" {
   (from, to) = (each(built_in), each(built_in))
   packets = List.filled_by(24, i => moving(i16(i % 5), -2))
-  events = decode(switching(from, packets[..12], to, packets[12..], each(timed, untimed)))
+  events = decode(switching([(from, packets[..12]), (to, packets[12..])], each(timed, untimed)))
   expect formats_in(events) == if from == to { [from] } else { [from, to] }
   expect moves_in(events) == moves_of(packets)
 }
 
 test "a change of format ends a drag" {
   drag = List.filled(8, moving(1, 1, [:left]))
-  events = decode(switching(:mouse, drag, :touchpad, drag, timed))
+  events = decode(switching([(:mouse, drag), (:touchpad, drag)]))
   expect buttons_and_formats_in(events)
     == [:format(:mouse), :press(:left), :release(:left), :format(:touchpad)]
 }
@@ -42,7 +27,7 @@ test "a change is noticed whatever the hand is doing, even if a byte is lost" (
   to: BuiltIn,
 ) {
   (before, after) = (by_hand(seed, from, 20), by_hand(seed ^ 1, to, 20))
-  stream = switching(from, before, to, after, timed)
+  stream = switching([(from, before), (to, after)])
   for lost in 18 * from.size()..20 * from.size() + 2 * to.size() {
     events = decode(without(stream, lost))
     expect formats_in(events) == if from == to { [from] } else { [from, to] }
@@ -62,21 +47,15 @@ test "the end of a packet isn't taken for a shorter format that then changed" {
 // Without its first header, the mouse's stream has all the fine touchpad's fixed bits.
 test "pauses that suit another format displace the old one" {
   (before, after) = (List.filled(10, moving(1, 0)), List.filled(40, moving(-10, -1)))
-  events = decode(without(switching(:fine_touchpad, before, :mouse, after, timed), 10 * 6))
+  events = decode(without(switching([(:fine_touchpad, before), (:mouse, after)]), 10 * 6))
   expect is_within(moves_in(events), moves_of(before + after)) and moves_in(events).size >= 42
   expect formats_in(events) == [:fine_touchpad, :mouse]
 }
 
 test "a change of format across a rest ends a drag too" {
   drag = List.filled(8, moving(1, 1, [:left]))
-  var device = Device { format: :mouse }
-  for format in [Format.mouse, :touchpad] {
-    device.format = format
-    for packet in drag { device.send(packet) }
-    device.rest(1s)
-  }
-
-  expect buttons_and_formats_in(decode(device.stream))
+  events = decode(switching([(:mouse, drag), (:touchpad, drag)], rest: 1s))
+  expect buttons_and_formats_in(events)
     == [:format(:mouse), :press(:left), :release(:left), :format(:touchpad)]
 }
 
@@ -91,7 +70,8 @@ test "until a format is confirmed, the decoder gives the expected one, or none" 
 test "a byte that was lost long ago doesn't click when the format changes" {
   before = List.filled(10, moving(1, 0)) + List.filled(each(5, 20, 200), moving(9, 0))
   after = List.filled(10, Packet { ..moving(1, 0), pressure: 0x28 })
-  stream = without(switching(:mouse, before, :touchpad, after, each(untimed, slow_line)), 10 * 3)
+  stream =
+    without(switching([(:mouse, before), (:touchpad, after)], each(untimed, slow_line)), 10 * 3)
 
   events = decode(stream, :mouse)
   expect presses_in(events).is_empty() and formats_in(events) == [:touchpad]
@@ -102,13 +82,9 @@ test "a byte that was lost long ago doesn't click when the format changes" {
 
 // The wheel mouse's last three bytes, 2f bb 00, pass for a packet of the mouse.
 test "one packet of another format isn't misread" {
-  var device = Device { format: :mouse }
-  for index in 0..21 {
-    device.format = if index == 10 { :wheel_mouse } else { :mouse }
-    device.send(if index == 10 { moving(47, -69) } else { moving(1, 0) })
-  }
-
-  events = decode(device.stream, :mouse)
+  gentle = List.filled(10, moving(1, 0))
+  stream = switching([(:mouse, gentle), (:wheel_mouse, [moving(47, -69)]), (:mouse, gentle)])
+  events = decode(stream, :mouse)
   others = moves_in(events).filter(motion => motion != Motion { dx: 1 })
   expect moves_in(events).size - others.size >= 17
   expect is_within(others, [Motion { dx: 47, dy: -69 }])

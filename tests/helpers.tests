@@ -10,7 +10,16 @@ pub const untimed = Pace { between_packets: 1ms }
 pub const slow_line = Pace { within_packet: 8ms, between_packets: 8ms }
 pub const sparse = Pace { between_packets: 25ms }
 
-// In the last two, the gap that a lost byte leaves is a short pause and a long one.
+// The paces that mark every packet, with a short pause before each and none inside. The last two
+// are the nearest that gaps can come to being taken for another kind.
+pub const marking_paces = [
+  timed,
+  Pace { within_packet: 2ms, between_packets: 3ms },
+  Pace { within_packet: 0ms, between_packets: 19ms },
+]
+
+// A pace of each kind, whether or not it marks the packets. In the last two, the gap that a lost
+// byte leaves is a short pause and a long one.
 pub const all_paces = [
   timed,
   untimed,
@@ -80,6 +89,22 @@ pub fn by_hand(seed: Int, format: Format, count: Size) -> List<Packet> {
 pub fn sent(packets: [Packet], format: Format = :mouse, pace: Pace = timed) -> List<TimedByte> {
   var device = Device { format, pace }
   for packet in packets { device.send(packet) }
+  device.stream
+}
+
+// Sends each stroke in its own format, with this much of a rest after each.
+pub fn switching(
+  strokes: [(Format, [Packet])],
+  pace: Pace = timed,
+  rest: Duration = 0s,
+) -> List<TimedByte> {
+  var device = Device { format: :mouse, pace }
+  for (format, packets) in strokes {
+    device.format = format
+    for packet in packets { device.send(packet) }
+    device.rest(rest)
+  }
+
   device.stream
 }
 

@@ -1,10 +1,10 @@
 // The examples of what the decoder can't tell, which README.md and NOTES.md warn of.
 import formats { Bit, Description, Format, Motion, Packet, bits_of }
 import realigner { Decoder, Event, Timing }
-import simulator { Device, Pace, TimedByte }
+import simulator { Pace, TimedByte }
 import ./helpers {
   after, by_hand, clicks, decode, feed, input_in, moves_in, moves_of, moving, paused_at, presses_in,
-  sent, slow_line, steady_moves, untimed, without,
+  sent, slow_line, steady_moves, switching, untimed, without,
 }
 import ./mice { ps2 }
 
@@ -117,23 +117,19 @@ test "the end of a stroke in a format that isn't listed can click, as noise can 
 // What's left is 09 e1, 40 0c 06 00, which is also two packets of a mouse with a hiccup.
 test "a byte that's lost just before a change of format can click" {
   seed = 3_999_141_879_371
-  var device = Device { format: :mouse }
-  for packet in by_hand(seed, :mouse, 20) { device.send(packet) }
-  device.format = :wheel_mouse
-  for packet in by_hand(seed ^ 1, :wheel_mouse, 20) { device.send(packet) }
-  expect presses_in(decode(device.stream)) == [:right, :middle]
-  expect presses_in(decode(without(device.stream, 19 * 3))) == [:right, :left, :middle]
+  (before, later) = (by_hand(seed, :mouse, 20), by_hand(seed ^ 1, :wheel_mouse, 20))
+  stream = switching([(:mouse, before), (:wheel_mouse, later)])
+  expect presses_in(decode(stream)) == [:right, :middle]
+  expect presses_in(decode(without(stream, 19 * 3))) == [:right, :left, :middle]
 }
 
 // What's left is 8a 30, 08 8a 30, which is also a touchpad's packet with a hiccup.
 test "so can one that's lost two packets before it" {
-  var device = Device { format: :mouse }
-  for _ in 0..10 { device.send(moving(1, 0)) }
-  device.rest(400ms)
-  for _ in 0..2 { device.send(moving(-118, 48)) }
-  device.format = :touchpad
-  for _ in 0..10 { device.send(Packet { ..moving(1, 0), pressure: 0x28 }) }
-  events = decode(without(device.stream, 10 * 3), :mouse)
+  before = sent(List.filled(10, moving(1, 0)))
+  touches = List.filled(10, Packet { ..moving(1, 0), pressure: 0x28 })
+  stroke = switching([(:mouse, List.filled(2, moving(-118, 48))), (:touchpad, touches)])
+  stream = before + after(before[29].at + 400ms, stroke)
+  events = decode(without(stream, 10 * 3), :mouse)
   expect presses_in(events) == [:right]
     and moves_in(events).has(Motion { dx: 48, dy: 8, scroll: -118 })
 }
@@ -147,14 +143,10 @@ test "without pauses, an old lost byte clicks if the stream is cut off where a m
 
 // A touchpad's dx of 9 falls just where the misread packets have their headers.
 test "without pauses, an old lost byte clicks if a new format's bytes go on fitting the misread packets" {
-  var device = Device { format: :mouse, pace: each(untimed, slow_line) }
-  for packet in List.filled(10, moving(1, 0)) + List.filled(200, moving(9, 0)) {
-    device.send(packet)
-  }
-
-  device.format = :touchpad
-  for _ in 0..10 { device.send(moving(9, 0)) }
-  expect presses_in(decode(without(device.stream, 10 * 3), :mouse)) == [:left]
+  before = List.filled(10, moving(1, 0)) + List.filled(200, moving(9, 0))
+  touches = List.filled(10, moving(9, 0))
+  stream = switching([(:mouse, before), (:touchpad, touches)], each(untimed, slow_line))
+  expect presses_in(decode(without(stream, 10 * 3), :mouse)) == [:left]
 }
 
 test "batches lose movement unless both pauses are longer than the time between them" {

@@ -1,19 +1,15 @@
 // Decoders that are told which formats their device can send.
 import formats { Description, Format, Motion, Packet, built_in }
 import realigner { Decoder, Event }
-import simulator { Device, TimedByte }
 import ./helpers {
   by_hand, decode, feed, formats_in, input_in, moves_in, moves_of, moving, presses_in, sent, sparse,
-  untimed, without,
+  switching, untimed, without,
 }
 import ./mice { ps2, serial, serial_description }
 
 test "a mouse that's listed alone isn't read as a fine touchpad, even without pauses" {
-  var device = Device { format: :mouse, pace: untimed }
-  for _ in 0..10 { device.send(moving(1, 0)) }
-  device.rest(500ms)
-  for _ in 0..40 { device.send(moving(-10, -1)) }
-  stream = without(device.stream, 30)
+  (before, stroke) = (List.filled(10, moving(1, 0)), List.filled(40, moving(-10, -1)))
+  stream = without(switching([(:mouse, before), (:mouse, stroke)], untimed, rest: 500ms), 30)
   first_ten = List.filled(10, Motion { dx: 1 })
 
   events = decode(stream, formats: [:mouse])
@@ -38,21 +34,16 @@ test "a touchpad that's listed alone doesn't scroll by its pressure" {
 }
 
 test "a format that isn't listed ends a drag, and the listed one works when it returns" {
-  var device = Device { format: :mouse }
-  for _ in 0..10 { device.send(moving(1, 0, [:left])) }
-  device.rest(500ms)
-  device.format = :wheel_mouse
-  for _ in 0..10 { device.send(moving(2, 1)) }
-  before_rest = device.stream.size
-  device.rest(500ms)
-  device.format = :mouse
-  for _ in 0..10 { device.send(moving(3, 0)) }
+  (before, unlisted) = (List.filled(10, moving(1, 0, [:left])), List.filled(10, moving(2, 1)))
+  later = List.filled(10, moving(3, 0))
+  stream = switching([(:mouse, before), (:wheel_mouse, unlisted), (:mouse, later)], rest: 500ms)
+  before_rest = 10 * 3 + 10 * 4
 
   var decoder = Decoder.new(formats: [:mouse])
-  drag = input_in(feed(edit decoder, device.stream[..before_rest]))
+  drag = input_in(feed(edit decoder, stream[..before_rest]))
   step = Event.move(Motion { dx: 1 })
   expect drag == [step, :press(:left)] + List.filled(9, step) + [:release(:left)]
-  expect input_in(decode(device.stream, formats: [:mouse]))
+  expect input_in(decode(stream, formats: [:mouse]))
     == drag + List.filled(10, Event.move(Motion { dx: 3 }))
 }
 

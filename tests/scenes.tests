@@ -4,7 +4,7 @@ import random
 import realigner { Decoder, Event }
 import simulator { Pace, TimedByte }
 import ./drawn_lists { any_list }
-import ./helpers { after, by_hand, feed, moving, sent, timed }
+import ./helpers { after, by_hand, feed, marking_paces, moving, sent }
 
 type History = fresh | expecting(Format) | rested(Format) | finished(Format)
 
@@ -48,13 +48,6 @@ pub data Scene {
   pace: Pace,
 }
 
-// These include the nearest that gaps can come to being taken for another kind.
-pub const paces = [
-  timed,
-  Pace { within_packet: 2ms, between_packets: 3ms },
-  Pace { within_packet: 0ms, between_packets: 19ms },
-]
-
 // The stroke has at least two packets, since a lone one can be misread.
 pub fn any_scene(edit rng: random.Rng, formats: [Format]) -> Scene {
   (format, other) = (one_of(edit rng, formats), one_of(edit rng, formats))
@@ -66,7 +59,7 @@ pub fn any_scene(edit rng: random.Rng, formats: [Format]) -> Scene {
     known: if formats is [only] { only } else { history.known_format() },
     format,
     packets: any_stroke(edit rng, format, size, formats),
-    pace: paces[rng.below(paces.size)],
+    pace: marking_paces[rng.below(marking_paces.size)],
   }
 }
 

@@ -4,10 +4,10 @@ import random
 import realigner { Decoder, Event }
 import simulator { Pace }
 import ./helpers {
-  after, by_hand, check_buttons, feed, formats_in, is_within, moves_in, moves_of, moving,
-  presses_in, presses_of, sent, timed, without,
+  after, by_hand, check_buttons, feed, formats_in, is_within, marking_paces, moves_in, moves_of,
+  moving, presses_in, presses_of, sent, timed, without,
 }
-import ./scenes { Listing, any_stroke, has_button, one_of, paces, with_any_buttons }
+import ./scenes { Listing, any_stroke, has_button, one_of, with_any_buttons }
 
 data Session {
   decoder: Decoder,
@@ -84,7 +84,7 @@ fn any_session(edit rng: random.Rng, formats: [Format]) -> Session {
   Session.new(
     formats,
     format,
-    paces[rng.below(paces.size)],
+    marking_paces[rng.below(marking_paces.size)],
     buttons.filter(it => has_button(format, it)),
   )
 }

@@ -5,7 +5,7 @@ import realigner { Decoder, Event }
 import simulator { Device }
 import ./helpers {
   after, check_clicks_and_format, decode, feed, input_in, moving, presses_in, sent, slow_line,
-  untimed, without,
+  switching, untimed, without,
 }
 import ./mice { ps2, serial }
 import ./scenes { Listing, any_scene, any_stroke, one_of }
@@ -32,11 +32,8 @@ test "a fine touchpad that loses any byte doesn't click as a wheel mouse" {
 test "a change of format doesn't click as a third one, when nothing is lost" {
   cycle = [touching(0x2c09, 0x2c00, 13), touching(0x0039, 0x393a, 40)]
   stroke = List.filled_by(20, i => cycle[i % 2])
-  var device = Device { format: :wheel_mouse, pace: slow_line }
-  device.send(moving(104, 94))
-  device.format = :fine_touchpad
-  for packet in stroke { device.send(packet) }
-  check_clicks_and_format(decode(device.stream, :wheel_mouse), stroke, :fine_touchpad)
+  stream = switching([(:wheel_mouse, [moving(104, 94)]), (:fine_touchpad, stroke)], slow_line)
+  check_clicks_and_format(decode(stream, :wheel_mouse), stroke, :fine_touchpad)
 }
 
 test "a first click counts, though the mouse moves a little as it's made" {

@@ -1,9 +1,9 @@
 // Strokes whose beginning is missing, and whole ones that look like them.
 import formats { Format, Motion, Packet, built_in }
-import simulator { Device, Pace, TimedByte }
+import simulator { Pace, TimedByte }
 import ./helpers {
-  decode, formats_in, is_within, moves_in, moves_of, moving, paused_at, presses_in, sent, timed,
-  untimed, without,
+  decode, formats_in, is_within, moves_in, moves_of, moving, paused_at, presses_in, sent, switching,
+  timed, untimed, without,
 }
 
 fn steady(format: Format, dx: i16, dy: i16, count: Size) -> List<Packet> {
@@ -21,12 +21,8 @@ fn after_rest(
   missing: Size,
   pace: Pace = timed,
 ) -> List<TimedByte> {
-  var device = Device { format: before, pace }
-  for packet in steady(before, 1, 0, 10) { device.send(packet) }
-  device.rest(500ms)
-  device.format = format
-  for packet in stroke { device.send(packet) }
-  device.stream[..10 * before.size()] + device.stream[10 * before.size() + missing..]
+  stream = switching([(before, steady(before, 1, 0, 10)), (format, stroke)], pace, rest: 500ms)
+  stream[..10 * before.size()] + stream[10 * before.size() + missing..]
 }
 
 const first_ten = List.filled(10, Motion { dx: 1 })
