@@ -1,5 +1,5 @@
-import ./tests/helpers { moving }
-import ./tests/mice
+import ./tests/support/helpers { moving }
+import ./tests/support/mice
 
 test "each format has the documented layout" {
   buttons = Buttons.of([:left, :forward])

@@ -1,4 +1,4 @@
-import ../tests/mice { serial }
+import ../tests/support/mice { serial }
 import ./fixtures { Sample, all, listed, samples_of }
 
 // The rival after a burst in which the tracker expected none of the pauses.

@@ -1,6 +1,6 @@
 import random
 import ../formats { Bit, Description }
-import ../tests/drawn_lists { any_description }
+import ../tests/support/drawn_lists { any_description }
 import ./fixtures { Sample, all, listed, samples_of }
 
 data NotARun {}

@@ -1,6 +1,6 @@
 // Whatever a caller does, and whatever came before.
 import realigner { Decoder, Event }
-import ./helpers {
+import ./support/helpers {
   BuiltIn, after, by_hand, check_buttons, decode, feed, moves_in, moves_of, sent, sparse, timed,
   untimed, without,
 }

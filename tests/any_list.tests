@@ -2,14 +2,14 @@
 import formats { Bit, Description, Format, Motion, Number, Packet }
 import random
 import simulator { Device, Pace, TimedByte }
-import ./drawn_lists { any_description, any_list }
-import ./helpers {
+import ./support/drawn_lists { any_description, any_list }
+import ./support/helpers {
   by_hand, decode, formats_in, moves_in, moves_of, moving, presses_in, presses_of, sent, slow_line,
   sparse, switching, timed, untimed, without,
 }
-import ./mice { ps2, serial }
-import ./readings { is_ambiguous }
-import ./scenes { any_stroke, has_button, one_of }
+import ./support/mice { ps2, serial }
+import ./support/readings { is_ambiguous }
+import ./support/scenes { any_stroke, has_button, one_of }
 
 // Strokes in these formats at any pace, with or without rests between them.
 fn any_strokes(edit rng: random.Rng, formats: [Format]) -> List<TimedByte> {

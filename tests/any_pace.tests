@@ -2,11 +2,11 @@
 // pointer may then stop or stray, but nothing may be clicked.
 import formats { Buttons, Format, Packet }
 import random
-import ./helpers {
+import ./support/helpers {
   all_paces, check_clicks_and_format, decode, is_within, presses_in, presses_of, switching, without,
 }
-import ./readings { goes_on_fitting }
-import ./scenes { Listing, any_scene, any_stroke, has_button, one_of }
+import ./support/readings { goes_on_fitting }
+import ./support/scenes { Listing, any_scene, any_stroke, has_button, one_of }
 
 test "one lost byte causes no click and no false format event" (seed: Int) {
   listing = each(Listing.all)

@@ -2,12 +2,12 @@
 import formats { Buttons, Format, Motion, Packet }
 import random
 import simulator { Device, TimedByte }
-import ./drawn_lists { any_list }
-import ./helpers {
+import ./support/drawn_lists { any_list }
+import ./support/helpers {
   all_paces, decode, formats_in, moves_in, moves_of, presses_in, presses_of, without,
 }
-import ./readings { is_ambiguous }
-import ./scenes { has_button, one_of }
+import ./support/readings { is_ambiguous }
+import ./support/scenes { has_button, one_of }
 
 // Any movement that the format can carry, either new in each packet or two packets by turns.
 fn wild_stroke(edit rng: random.Rng, format: Format, size: Size) -> List<Packet> {

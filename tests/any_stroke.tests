@@ -2,11 +2,11 @@
 import formats { Format, Packet }
 import random
 import simulator { Device }
-import ./helpers {
+import ./support/helpers {
   check_clicks, check_clicks_and_format, formats_in, is_within, marking_paces, moves_in, moves_of,
   paused_at, timed, untimed, without,
 }
-import ./scenes { Listing, any_scene, any_stroke, one_of }
+import ./support/scenes { Listing, any_scene, any_stroke, one_of }
 
 test "a stroke that's missing the start of its first packet reports nothing false" (seed: Int) {
   listing = each(Listing.all)

@@ -3,8 +3,8 @@ import formats { Button, Buttons, Format }
 import random
 import realigner { Decoder, Event }
 import simulator { Device, TimedByte }
-import ./helpers { check_buttons, slow_line, sparse, timed, untimed }
-import ./scenes { Listing, any_stroke, one_of, with_any_buttons }
+import ./support/helpers { check_buttons, slow_line, sparse, timed, untimed }
+import ./support/scenes { Listing, any_stroke, one_of, with_any_buttons }
 
 type Call = push(TimedByte) | tick(Duration) | finish
 

@@ -2,11 +2,11 @@
 import formats { Bit, Buttons, Description, Format, Motion, Packet, bits_of }
 import realigner { Event }
 import simulator { Device, Pace }
-import ./helpers {
+import ./support/helpers {
   buttons_and_formats_in, clicks, decode, moves_in, moves_of, moving, presses_in, sent, slow_line,
   untimed, without,
 }
-import ./mice { ps2, serial }
+import ./support/mice { ps2, serial }
 
 // Left is down in packets 101 to 120.
 const stroke = List.filled_by(400, i => {

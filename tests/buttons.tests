@@ -3,8 +3,10 @@ import formats { Button, Buttons, Motion, Packet }
 import random
 import realigner { Alignment, Decoder, Event }
 import simulator { Device }
-import ./helpers { decode, feed, moving, presses_in, sent, slow_line, sparse, timed, untimed }
-import ./scenes { Listing, any_scene, any_stroke, with_any_buttons }
+import ./support/helpers {
+  decode, feed, moving, presses_in, sent, slow_line, sparse, timed, untimed,
+}
+import ./support/scenes { Listing, any_scene, any_stroke, with_any_buttons }
 
 // What a listener knows. Every packet moves, so each move event says which is being reported.
 data Screen {

@@ -2,7 +2,7 @@
 import formats { Buttons, Format, Motion, Packet, Pressure, built_in }
 import realigner { Decoder, Event, Timing }
 import simulator { Device, Pace, TimedByte }
-import ./helpers {
+import ./support/helpers {
   BuiltIn, by_hand, decode, feed, formats_in, moves_in, moves_of, moving, presses_in, presses_of,
   sent, slow_line, sparse, timed, untimed,
 }

@@ -3,7 +3,7 @@ import formats { Format, Motion, built_in }
 import random
 import realigner { Decoder }
 import simulator { TimedByte }
-import ./helpers {
+import ./support/helpers {
   BuiltIn, after, by_hand, decode, feed, formats_in, is_within, moves_in, moves_of, moving,
   paused_at, presses_in, presses_of, sent, slow_line, sparse, timed, untimed, without,
 }

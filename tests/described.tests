@@ -2,10 +2,10 @@
 import formats { DoesNotFit, Format, Motion, Packet }
 import realigner { Decoder, Event }
 import simulator { Device, TimedByte }
-import ./helpers {
+import ./support/helpers {
   after, decode, input_in, moving, sent, sent_bytes, slow_line, steady_moves, without,
 }
-import ./mice { ps2, serial }
+import ./support/mice { ps2, serial }
 
 // Ten moves with the left button down, which then comes up.
 fn drag(dx: i16, dy: i16) -> List<Event> {

@@ -1,7 +1,7 @@
 // Devices that change their format with no pause to show it.
 import formats { Format, Motion, Packet, built_in }
 import realigner { Decoder }
-import ./helpers {
+import ./support/helpers {
   BuiltIn, buttons_and_formats_in, by_hand, decode, feed, formats_in, is_within, moves_in, moves_of,
   moving, presses_in, presses_of, sent, slow_line, switching, timed, untimed, without,
 }

@@ -2,11 +2,11 @@
 import formats { Bit, Description, Format, Motion, Packet, bits_of }
 import realigner { Decoder, Event, Timing }
 import simulator { Pace, TimedByte }
-import ./helpers {
+import ./support/helpers {
   after, by_hand, clicks, decode, feed, input_in, moves_in, moves_of, moving, paused_at, presses_in,
   sent, slow_line, steady_moves, switching, untimed, without,
 }
-import ./mice { ps2 }
+import ./support/mice { ps2 }
 
 // A dx of -10 passes for a fine touchpad's header.
 test "without pauses, a lost byte can stop the pointer until the speed changes" {

@@ -1,11 +1,11 @@
 // Decoders that are told which formats their device can send.
 import formats { Description, Format, Motion, Packet, built_in }
 import realigner { Decoder, Event }
-import ./helpers {
+import ./support/helpers {
   by_hand, decode, feed, formats_in, input_in, moves_in, moves_of, moving, presses_in, sent, sparse,
   switching, untimed, without,
 }
-import ./mice { ps2, serial, serial_description }
+import ./support/mice { ps2, serial, serial_description }
 
 test "a mouse that's listed alone isn't read as a fine touchpad, even without pauses" {
   (before, stroke) = (List.filled(10, moving(1, 0)), List.filled(40, moving(-10, -1)))

@@ -4,8 +4,8 @@ import formats { Format, built_in }
 import random
 import realigner { Decoder }
 import simulator { Device, TimedByte }
-import ./helpers { feed, slow_line, sparse, timed, untimed }
-import ./scenes { any_stroke }
+import ./support/helpers { feed, slow_line, sparse, timed, untimed }
+import ./support/scenes { any_stroke }
 
 // Awkward strokes at any pace, with rests, changes of format, noise and lost bytes.
 fn rough_stream(edit rng: random.Rng) -> List<TimedByte> {

@@ -2,8 +2,8 @@
 import formats { Format, built_in }
 import random
 import simulator { TimedByte }
-import ./helpers { decode, presses_in }
-import ./mice { ps2, serial }
+import ./support/helpers { decode, presses_in }
+import ./support/mice { ps2, serial }
 
 fn clicks_of_noise(formats: [Format], gap: Duration) -> Size {
   var rng = random.new(1), stream = List<TimedByte>(), now = 0s

@@ -2,7 +2,7 @@
 import formats { Motion, built_in }
 import realigner { Decoder, Event, TimeWentBack, Timing }
 import simulator { TimedByte }
-import ./helpers {
+import ./support/helpers {
   BuiltIn, by_hand, decode, feed, moves_in, moving, paused_at, sent, sparse, timed, untimed,
   without,
 }

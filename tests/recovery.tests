@@ -3,7 +3,7 @@ import formats { Button, Buttons, Format, Packet, built_in }
 import random
 import realigner { Decoder }
 import simulator { Device, Hand, Pace }
-import ./helpers {
+import ./support/helpers {
   decode, feed, moves_in, moves_of, moving, presses_in, sent, slow_line, timed, untimed, without,
 }
 

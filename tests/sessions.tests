@@ -3,11 +3,11 @@ import formats { Button, Buttons, Format, Packet, built_in }
 import random
 import realigner { Decoder, Event }
 import simulator { Pace }
-import ./helpers {
+import ./support/helpers {
   after, by_hand, check_buttons, feed, formats_in, is_within, marking_paces, moves_in, moves_of,
   moving, presses_in, presses_of, sent, timed, without,
 }
-import ./scenes { Listing, any_stroke, has_button, one_of, with_any_buttons }
+import ./support/scenes { Listing, any_stroke, has_button, one_of, with_any_buttons }
 
 data Session {
   decoder: Decoder,

@@ -3,12 +3,12 @@ import formats { Format, Motion, Packet, built_in }
 import random
 import realigner { Decoder, Event }
 import simulator { Device }
-import ./helpers {
+import ./support/helpers {
   after, check_clicks_and_format, decode, feed, input_in, moving, presses_in, sent, slow_line,
   switching, untimed, without,
 }
-import ./mice { ps2, serial }
-import ./scenes { Listing, any_scene, any_stroke, one_of }
+import ./support/mice { ps2, serial }
+import ./support/scenes { Listing, any_scene, any_stroke, one_of }
 
 fn touching(dx: i16, dy: i16, pressure: u8) -> Packet { Packet { ..moving(dx, dy), pressure } }
 

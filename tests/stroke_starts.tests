@@ -1,7 +1,7 @@
 // Strokes whose beginning is missing, and whole ones that look like them.
 import formats { Format, Motion, Packet, built_in }
 import simulator { Pace, TimedByte }
-import ./helpers {
+import ./support/helpers {
   decode, formats_in, is_within, moves_in, moves_of, moving, paused_at, presses_in, sent, switching,
   timed, untimed, without,
 }

@@ -2,10 +2,10 @@
 import formats { Button, Description, Format, Motion, built_in }
 import realigner { Decoder, Event }
 import simulator { TimedByte }
-import ./helpers {
+import ./support/helpers {
   after, buttons_and_formats_in, check_buttons, clicks, feed, moves_in, sent_bytes, without,
 }
-import ./mice { ps2, ps2_description, serial }
+import ./support/mice { ps2, ps2_description, serial }
 
 // A decoder, and all that it has reported.
 data Desk { decoder: Decoder, now: Duration = 0s, events: List<Event> = [] }
