@@ -1,5 +1,5 @@
 // Any list that's accepted, with any descriptions in it.
-import formats { Bit, Description, Format, Motion, Number, Packet }
+import formats { Bit, Description, Format, Motion, Number, Packet, built_in }
 import random
 import simulator { Device, Pace, TimedByte }
 import ./support/drawn_lists { any_description, any_list }
@@ -7,7 +7,6 @@ import ./support/helpers {
   by_hand, decode, formats_in, moves_in, moves_of, moving, presses_in, presses_of, sent, slow_line,
   sparse, switching, timed, untimed, without,
 }
-import ./support/mice { ps2, serial }
 import ./support/readings { is_ambiguous }
 import ./support/scenes { any_stroke, has_button, one_of }
 
@@ -30,7 +29,7 @@ test "the order of the list changes no event" (seed: Int) {
   var rng = random.new(seed)
   for round in 0..10 {
     // In their own order, the built-in formats are scored by other code.
-    listed: List<Format> = if round == 0 { formats.built_in } else { any_list(edit rng) }
+    listed: List<Format> = if round == 0 { built_in } else { any_list(edit rng) }
     var shuffled = copy listed
     rng.shuffle(edit shuffled)
     expected = if rng.chance(0.5) { one_of(edit rng, listed) } else { none }
@@ -143,15 +142,6 @@ test "without pauses, a steady movement comes again after a lost byte, unless it
     events = decode(without(stream, rng.below(10 * format.size())), format, listed)
     expect moves_in(events).count(motion => motion == packet.motion) >= 30 - 8
   }
-}
-
-test "noise clicks nothing, though a short list has fewer readings to doubt it by" {
-  set_time_limit(120s)
-  listed = each([Format.mouse][..], [ps2()][..], [serial()][..], [ps2(), serial()][..])
-  var rng = random.new(1)
-  noise = rng.bytes(2_000_000)
-  stream = List.filled_by(noise.size, i => TimedByte { byte: noise[i], at: 1ms * i })
-  expect presses_in(decode(stream, formats: listed)).is_empty()
 }
 
 fn used_bits(description: Description) -> List<Bit> {

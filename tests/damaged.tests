@@ -1,11 +1,9 @@
 // Streams that lose bytes.
-import formats { Format, Motion, built_in }
-import random
+import formats { Motion, built_in }
 import realigner { Decoder }
-import simulator { TimedByte }
 import ./support/helpers {
-  BuiltIn, after, by_hand, decode, feed, formats_in, is_within, moves_in, moves_of, moving,
-  paused_at, presses_in, presses_of, sent, slow_line, sparse, timed, untimed, without,
+  BuiltIn, by_hand, decode, feed, formats_in, is_within, moves_in, moves_of, moving, paused_at,
+  presses_in, presses_of, sent, slow_line, sparse, timed, untimed, without,
 }
 
 test "a lost byte ends a drag, and costs three packets" {
@@ -70,6 +68,18 @@ test "without pauses, that alignment stays in doubt and clicks nothing" {
   expect presses_in(events).is_empty() and decoder.alignment() == :in_doubt
 }
 
+test "without pauses, a gentle movement and its clicks soon come again after a lost byte" {
+  format = each(built_in)
+  packets = List.filled_by(24, i => moving(i16(i % 5), -2, if i == 18 { [:left] } else { [] }))
+  stream = sent(packets, format, each(untimed, slow_line))
+  for lost in 0..10 * format.size() {
+    events = decode(without(stream, lost))
+    later = moves_of(packets[lost / format.size() + 3..])
+    expect moves_in(events).last_items(later.size) == later
+    expect presses_in(events) == [:left]
+  }
+}
+
 test "a stream can be joined in the middle of a packet" (seed: Int, format: BuiltIn) {
   packets = by_hand(seed, format, 30)
   events = decode(sent(packets, format)[each(1..format.size())..])
@@ -89,35 +99,4 @@ test "two lost bytes don't turn steady movement into a click" {
       expect presses_in(decode(without(without(stream, first), second))).is_empty()
     }
   }
-}
-
-// It takes this much noise to be sure that some of it fits a format for several packets.
-test "noise clicks nothing" {
-  var rng = random.new(1)
-  gap = each(1ms, 8ms)
-  noise = rng.bytes(2_000_000)
-  stream = List.filled_by(noise.size, i => TimedByte { byte: noise[i], at: gap * i })
-  expect presses_in(decode(stream)).is_empty()
-}
-
-// Noise has the fixed bits of a mouse's packet one time in eight.
-test "a stray burst that has nothing in its favor but its fixed bits clicks nothing" {
-  stray = after(1s, sent([moving(112, -111, [:right])]))
-  expect presses_in(decode(stray, each(none, Format.mouse, Format.touchpad))).is_empty()
-
-  // One lone packet doesn't earn the format any more trust than being expected does.
-  expect presses_in(decode(sent([moving(1, 0)]) + stray)).is_empty()
-}
-
-test "nor does a run of such packets, for as long as no pause bears them out" {
-  cycle = [moving(112, -111, [:left]), moving(-79, 83, [:right])]
-  wild = List.filled_by(20, i => cycle[i % 2])
-  before = List.filled(each(0, 10), moving(1, 0))
-  var decoder = Decoder.new(each(none, Format.mouse))
-  expect presses_in(feed(edit decoder, sent(before + wild, :mouse, untimed))).is_empty()
-}
-
-test "nor do two of them in a format that's new, even with a long pause on each side" {
-  wild = [moving(112, -111, [:left]), moving(-79, 83, [:right])]
-  expect presses_in(decode(sent(wild, :mouse, untimed), each(none, Format.touchpad))).is_empty()
 }

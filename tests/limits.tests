@@ -1,4 +1,4 @@
-// The examples of what the decoder can't tell, which README.md and NOTES.md warn of.
+// The examples of what the decoder can't tell, which README.md warns of.
 import formats { Bit, Description, Format, Motion, Packet, bits_of }
 import realigner { Decoder, Event, Timing }
 import simulator { Pace, TimedByte }
@@ -19,6 +19,12 @@ test "without pauses, a lost byte can stop the pointer until the speed changes" 
   expect moves_in(feed(edit decoder, stream[200 * 3 - 1..])).last_items(15)
     == moves_of(gentle[..15])
   expect decoder.alignment() == :sure
+}
+
+test "without pauses, a mouse that loses a stroke's first byte can pass for a fine touchpad" {
+  (before, stroke) = (List.filled(10, moving(1, 0)), List.filled(40, moving(-10, -1)))
+  stream = without(switching([(:mouse, before), (:mouse, stroke)], untimed, rest: 500ms), 10 * 3)
+  expect input_in(decode(stream, :mouse)) == steady_moves(10, 1, 0) + steady_moves(12, 2303, -10)
 }
 
 // Without its header, this is a wheel mouse's packet with the right button down.

@@ -1,8 +1,8 @@
 // Decoders that are told which formats their device can send.
-import formats { Description, Format, Motion, Packet, built_in }
+import formats { Description, Format, Motion, built_in }
 import realigner { Decoder, Event }
 import ./support/helpers {
-  by_hand, decode, feed, formats_in, input_in, moves_in, moves_of, moving, presses_in, sent, sparse,
+  by_hand, decode, feed, formats_in, input_in, moves_in, moving, presses_in, sent, sparse,
   switching, untimed, without,
 }
 import ./support/mice { ps2, serial, serial_description }
@@ -17,8 +17,6 @@ test "a mouse that's listed alone isn't read as a fine touchpad, even without pa
   expect moves[..10] == first_ten and 32 <= moves.size - 10 <= 39
   expect moves[10..].all(motion => motion == Motion { dx: -10, dy: -1 })
   expect presses_in(events).is_empty() and formats_in(events).is_empty()
-  expect moves_in(decode(stream, :mouse))
-    == first_ten + List.filled(12, Motion { dx: 2303, dy: -10 })
 }
 
 test "a touchpad that's listed alone doesn't scroll by its pressure" {

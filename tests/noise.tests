@@ -1,9 +1,50 @@
-// Short bursts of noise between long pauses, which can pass for packets and click.
+// Noise, which can pass for packets and click, above all in a short burst between long pauses.
 import formats { Format, built_in }
 import random
+import realigner { Decoder }
 import simulator { TimedByte }
-import ./support/helpers { decode, presses_in }
+import ./support/helpers { after, decode, feed, moving, presses_in, sent, untimed }
 import ./support/mice { ps2, serial }
+
+// It takes this much noise to be sure that some of it fits a format for several packets.
+test "noise clicks nothing" {
+  var rng = random.new(1)
+  gap = each(1ms, 8ms)
+  noise = rng.bytes(2_000_000)
+  stream = List.filled_by(noise.size, i => TimedByte { byte: noise[i], at: gap * i })
+  expect presses_in(decode(stream)).is_empty()
+}
+
+test "noise clicks nothing, though a short list has fewer readings to doubt it by" {
+  set_time_limit(120s)
+  listed = each([Format.mouse][..], [ps2()][..], [serial()][..], [ps2(), serial()][..])
+  var rng = random.new(1)
+  noise = rng.bytes(2_000_000)
+  stream = List.filled_by(noise.size, i => TimedByte { byte: noise[i], at: 1ms * i })
+  expect presses_in(decode(stream, formats: listed)).is_empty()
+}
+
+// Noise has the fixed bits of a mouse's packet one time in eight.
+test "a stray burst that has nothing in its favor but its fixed bits clicks nothing" {
+  stray = after(1s, sent([moving(112, -111, [:right])]))
+  expect presses_in(decode(stray, each(none, Format.mouse, Format.touchpad))).is_empty()
+
+  // One lone packet doesn't earn the format any more trust than being expected does.
+  expect presses_in(decode(sent([moving(1, 0)]) + stray)).is_empty()
+}
+
+test "nor does a run of such packets, for as long as no pause bears them out" {
+  cycle = [moving(112, -111, [:left]), moving(-79, 83, [:right])]
+  wild = List.filled_by(20, i => cycle[i % 2])
+  before = List.filled(each(0, 10), moving(1, 0))
+  var decoder = Decoder.new(each(none, Format.mouse))
+  expect presses_in(feed(edit decoder, sent(before + wild, :mouse, untimed))).is_empty()
+}
+
+test "nor do two of them in a format that's new, even with a long pause on each side" {
+  wild = [moving(112, -111, [:left]), moving(-79, 83, [:right])]
+  expect presses_in(decode(sent(wild, :mouse, untimed), each(none, Format.touchpad))).is_empty()
+}
 
 fn clicks_of_noise(formats: [Format], gap: Duration) -> Size {
   var rng = random.new(1), stream = List<TimedByte>(), now = 0s

@@ -95,14 +95,6 @@ test "a stroke that wobbles is found again, whichever of its first bytes is lost
   expect is_within(moves, moves_of(stroke)) and moves.size >= 32
 }
 
-// This is the example in README.md.
-test "without pauses, the damaged mouse can't be told from that fine touchpad" {
-  stream = after_rest(:mouse, :mouse, steady(:mouse, -10, -1, 40), missing: 1, untimed)
-  events = decode(stream, :mouse)
-  expect moves_in(events) == first_ten + List.filled(12, Motion { dx: 2303, dy: -10 })
-  expect presses_in(events).is_empty()
-}
-
 // The pause comes before what could be a touchpad's header, but the burst ends too soon after it.
 test "a whole burst in a new format counts if its hiccup can't be a pause between packets" {
   bytes: List<u8> = each([0x08, 1, 2, 0x08, 0x88, 3], [0x88, 1, 0x88, 0, 9])

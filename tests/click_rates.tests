@@ -1,23 +1,9 @@
-// Lost bytes where the pauses are no help, or where there are many.
-import formats { Button, Buttons, Format, Packet, built_in }
+// How often a simulated mouse's clicks are false or missed. These are the figures in README.md.
+import formats { Button, Buttons, Format }
 import random
 import realigner { Decoder }
 import simulator { Device, Hand, Pace }
-import ./support/helpers {
-  decode, feed, moves_in, moves_of, moving, presses_in, sent, slow_line, timed, untimed, without,
-}
-
-test "without pauses, a gentle movement and its clicks soon come again after a lost byte" {
-  format = each(built_in)
-  packets = List.filled_by(24, i => moving(i16(i % 5), -2, if i == 18 { [:left] } else { [] }))
-  stream = sent(packets, format, each(untimed, slow_line))
-  for lost in 0..10 * format.size() {
-    events = decode(without(stream, lost))
-    later = moves_of(packets[lost / format.size() + 3..])
-    expect moves_in(events).last_items(later.size) == later
-    expect presses_in(events) == [:left]
-  }
-}
+import ./support/helpers { feed, presses_in, timed, untimed }
 
 data Clicks { losses: Int = 0, made: Int = 0, reported: Int = 0, wrong: Int = 0 }
 
@@ -50,7 +36,6 @@ fn clicks_of_mouse(pace: Pace, loss: F64) -> Clicks {
   clicks
 }
 
-// The next three are the figures in README.md.
 test "with pauses and 1% of bytes lost, under one loss in a thousand clicks" {
   set_time_limit(120s)
   clicks = clicks_of_mouse(timed, loss: 0.01)

@@ -1,6 +1,6 @@
-// A decoder with no list has to go on giving the same events, unless a change is meant to alter
-// them.
-import formats { Format, built_in }
+// A hash of every event of 500 rough streams, which only a change that's meant to alter them may
+// change.
+import formats { built_in }
 import random
 import realigner { Decoder }
 import simulator { Device, TimedByte }
