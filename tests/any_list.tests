@@ -5,9 +5,8 @@ import simulator { Device, Pace, TimedByte }
 import ./support/drawn_lists { any_description, any_list }
 import ./support/helpers {
   by_hand, decode, formats_in, moves_in, moves_of, moving, presses_in, presses_of, sent, slow_line,
-  sparse, switching, timed, untimed, without,
+  sparse, switching, timed, untimed,
 }
-import ./support/readings { is_ambiguous }
 import ./support/scenes { any_stroke, has_button, one_of }
 
 // Strokes in these formats at any pace, with or without rests between them.
@@ -116,31 +115,6 @@ test "a lone first click counts if the format was expected" (seed: Int) {
     if not has_button(format, :left) { continue }
     click = sent([moving(0, 0, [:left]), moving(0, 0)], format, Pace { between_packets: 90ms })
     expect presses_in(decode(click, format, listed)) == [:left]
-  }
-}
-
-test "with pauses, a hand's change to another listed format is noticed" (seed: Int) {
-  var rng = random.new(seed)
-  for _ in 0..10 {
-    listed = any_list(edit rng)
-    (from, to) = (one_of(edit rng, listed), one_of(edit rng, listed))
-    stream = switching([(from, by_hand(seed, from, 20)), (to, by_hand(seed ^ 1, to, 20))])
-    expect formats_in(decode(stream, from, listed)) == if from == to { [] } else { [to][..] }
-  }
-}
-
-test "without pauses, a steady movement comes again after a lost byte, unless its bytes are ambiguous" (
-  seed: Int,
-) {
-  var rng = random.new(seed)
-  for _ in 0..20 {
-    listed = any_list(edit rng)
-    format = one_of(edit rng, listed)
-    packet = moving(i16(rng.between(-2, 1)), -1)
-    stream = sent(List.filled(30, packet), format, [untimed, slow_line][rng.below(2)])
-    if is_ambiguous(stream, format, listed, span: 12) { continue }
-    events = decode(without(stream, rng.below(10 * format.size())), format, listed)
-    expect moves_in(events).count(motion => motion == packet.motion) >= 30 - 8
   }
 }
 

@@ -1,11 +1,13 @@
 // Streams from which nothing is lost.
 import formats { Buttons, Format, Motion, Packet, Pressure, built_in }
+import random
 import realigner { Decoder, Event, Timing }
 import simulator { Device, Pace, TimedByte }
 import ./support/helpers {
-  BuiltIn, by_hand, decode, feed, formats_in, moves_in, moves_of, moving, presses_in, presses_of,
-  sent, slow_line, sparse, timed, untimed,
+  BuiltIn, by_hand, check_clicks_and_format, decode, feed, formats_in, marking_paces, moves_in,
+  moves_of, moving, paused_at, presses_in, presses_of, sent, slow_line, sparse, timed, untimed,
 }
+import ./support/scenes { Listing, any_scene }
 
 test "a click comes out in order, at the place where it was made" {
   expect decode(sent([moving(1, 2), moving(3, 0, [:left]), moving(0, 0)])) == [
@@ -54,6 +56,48 @@ test "any movement is reported exactly, in any formats and at any pace" (bursts:
   }
 
   expect moves_in(decode(device.stream)) == moves_of(packets)
+}
+
+// A host's hiccup mustn't be taken for a lost byte.
+test "a whole stroke is reported exactly, even with two pauses inside its packets" (seed: Int) {
+  listing = each(Listing.all)
+  var rng = random.new(seed)
+  for _ in 0..200 {
+    var scene = any_scene(edit rng, listing.draw(edit rng))
+    scene.pace = [timed, untimed][rng.below(2)]
+    var stream = scene.stream()
+    for _ in 0..2 {
+      stream = paused_at(stream, rng.between(1, min(stream.size - 1, 12)), 5ms)
+    }
+
+    // Without pauses between its packets, a short stroke in a new format can be a damaged one.
+    if scene.pace == untimed and stream.size < 18 and scene.known != scene.format { continue }
+    expect moves_in(scene.decode(stream)) == moves_of(scene.packets)
+  }
+}
+
+// Two pauses come close together, as often as a clean stream is sure to be allowed them.
+test "a whole stroke is reported exactly, wherever the odd pause falls inside a packet" (
+  seed: Int,
+) {
+  listing = each(Listing.all)
+  var rng = random.new(seed)
+  for _ in 0..100 {
+    var scene = any_scene(edit rng, listing.draw(edit rng))
+    scene.pace = (marking_paces[..] + [untimed])[rng.below(marking_paces.size + 1)]
+    var stream = scene.stream(), first = rng.between(1, stream.size - 1)
+    apart = rng.between(1, 12)
+    for index in first..stream.size {
+      if (index - first) % 24 == 0 or (index - first) % 24 == apart {
+        stream = paused_at(stream, index, [3ms, 5ms, 19ms][rng.below(3)])
+      }
+    }
+
+    events = scene.decode(stream)
+    check_clicks_and_format(events, scene.packets, scene.format)
+    if scene.pace == untimed and stream.size < 18 and scene.known != scene.format { continue }
+    expect moves_in(events) == moves_of(scene.packets)
+  }
 }
 
 test "movement that looks like a header for ever is reported in doubt, eight packets late at most" {

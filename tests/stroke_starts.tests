@@ -1,10 +1,12 @@
 // Strokes whose beginning is missing, and whole ones that look like them.
 import formats { Format, Motion, Packet, built_in }
+import random
 import simulator { Pace, TimedByte }
 import ./support/helpers {
-  decode, formats_in, is_within, moves_in, moves_of, moving, paused_at, presses_in, sent, switching,
-  timed, untimed, without,
+  BuiltIn, by_hand, check_clicks_and_format, decode, formats_in, is_within, moves_in, moves_of,
+  moving, paused_at, presses_in, sent, switching, timed, untimed, without,
 }
+import ./support/scenes { Listing, any_scene }
 
 fn steady(format: Format, dx: i16, dy: i16, count: Size) -> List<Packet> {
   List.filled(count, Packet {
@@ -47,6 +49,14 @@ test "a fine touchpad that loses a stroke's first byte doesn't scroll" {
 test "a stroke can lose its first byte at any steady speed" {
   (format, dy) = (each(built_in), each(-40, -10, -1, 0, 3, 10, 40, 66))
   for dx in -127..=127 { check_steady_stroke(format, i16(dx), i16(dy)) }
+}
+
+test "a stream can be joined in the middle of a packet" (seed: Int, format: BuiltIn) {
+  packets = by_hand(seed, format, 30)
+  events = decode(sent(packets, format)[each(1..format.size())..])
+  expect is_within(moves_in(events), moves_of(packets))
+  expect moves_in(events).size >= moves_of(packets).size - 8
+  expect formats_in(events) == [format]
 }
 
 test "a moving mouse can be joined at a packet's last byte" {
@@ -101,4 +111,37 @@ test "a whole burst in a new format counts if its hiccup can't be a pause betwee
   stream = List.filled_by(bytes.size, i => TimedByte { byte: bytes[i], at: 1ms * i })
   hiccup = bytes.find_last(0x88) else panic("each burst has one")
   expect moves_in(decode(paused_at(stream, hiccup, 5ms))) == moves_in(decode(stream))
+}
+
+test "a stroke that's missing the start of its first packet reports nothing false" (seed: Int) {
+  listing = each(Listing.all)
+  var rng = random.new(seed)
+  for _ in 0..200 {
+    scene = any_scene(edit rng, listing.draw(edit rng))
+    stream = scene.stream()
+    for missing in 1..scene.format.size() {
+      events = scene.decode(stream[missing..])
+      check_clicks_and_format(events, scene.packets, scene.format)
+
+      // A stroke this short can be, byte for byte, a clean one in the format that the decoder
+      // knows.
+      if scene.packets.size <= 3 and scene.known is some(known) and known != scene.format {
+        continue
+      }
+
+      expect is_within(moves_in(events), moves_of(scene.packets))
+    }
+  }
+}
+
+test "a stroke that's missing the start of its first packet loses at most eight" (seed: Int) {
+  listing = each(Listing.all)
+  var rng = random.new(seed)
+  for _ in 0..200 {
+    scene = any_scene(edit rng, listing.draw(edit rng))
+    stream = scene.stream()
+    for missing in 1..scene.format.size() {
+      expect moves_in(scene.decode(stream[missing..])).size >= moves_of(scene.packets).size - 8
+    }
+  }
 }

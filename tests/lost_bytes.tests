@@ -1,10 +1,16 @@
-// Streams that lose bytes.
+// Streams that lose a byte or two. Where the pauses don't mark the packets, the pointer may stop or
+// stray, but nothing may be clicked. stroke_starts.tests has the strokes that lose their beginning.
 import formats { Motion, built_in }
+import random
 import realigner { Decoder }
+import ./support/drawn_lists { any_list }
 import ./support/helpers {
-  BuiltIn, by_hand, decode, feed, formats_in, is_within, moves_in, moves_of, moving, paused_at,
-  presses_in, presses_of, sent, slow_line, sparse, timed, untimed, without,
+  BuiltIn, all_paces, by_hand, check_clicks_and_format, decode, feed, formats_in, is_within,
+  moves_in, moves_of, moving, paused_at, presses_in, presses_of, sent, slow_line, sparse, timed,
+  untimed, without,
 }
+import ./support/readings { is_ambiguous }
+import ./support/scenes { Listing, any_scene, one_of }
 
 test "a lost byte ends a drag, and costs three packets" {
   var packets = List.filled_by(8, i => moving(i16(i), 1, [:left]))
@@ -37,11 +43,56 @@ test "whichever byte is lost, nothing false is reported and little is missed" (s
   }
 }
 
+test "a stroke that loses any later byte reports nothing false" (seed: Int) {
+  listing = each(Listing.all)
+  var rng = random.new(seed)
+  for _ in 0..20 {
+    scene = any_scene(edit rng, listing.draw(edit rng))
+    stream = scene.stream()
+    for lost in 1..stream.size {
+      events = scene.decode(without(stream, lost))
+      check_clicks_and_format(events, scene.packets, scene.format)
+      expect is_within(moves_in(events), moves_of(scene.packets))
+    }
+  }
+}
+
+// Seven may be held in doubt, one is damaged, two pass before the third pause, and the stroke may
+// end three packets into the new reading's trial.
+test "a stroke that loses any later byte loses at most 13 packets" (seed: Int) {
+  listing = each(Listing.all)
+  var rng = random.new(seed)
+  for _ in 0..20 {
+    scene = any_scene(edit rng, listing.draw(edit rng))
+    stream = scene.stream()
+    for lost in 1..stream.size {
+      events = scene.decode(without(stream, lost))
+      expect moves_in(events).size >= moves_of(scene.packets).size - 13
+    }
+  }
+}
+
 test "at any pace, one lost byte never causes a click" (seed: Int, format: BuiltIn) {
   packets = by_hand(seed, format, 25)
   stream = sent(packets, format, each(timed, untimed, slow_line, sparse))
   for index in 0..stream.size {
     expect is_within(presses_in(decode(without(stream, index))), presses_of(packets))
+  }
+}
+
+test "one lost byte causes no click and no false format event" (seed: Int) {
+  listing = each(Listing.all)
+  var rng = random.new(seed)
+  for _ in 0..200 {
+    var scene = any_scene(edit rng, listing.draw(edit rng))
+    scene.pace = all_paces[rng.below(all_paces.size)]
+
+    // What's left of the stroke could be a clean one in the format that the decoder knows.
+    if scene.known is some(known) and known != scene.format { continue }
+    stream = scene.stream()
+    for lost in 0..stream.size {
+      check_clicks_and_format(scene.decode(without(stream, lost)), scene.packets, scene.format)
+    }
   }
 }
 
@@ -80,12 +131,19 @@ test "without pauses, a gentle movement and its clicks soon come again after a l
   }
 }
 
-test "a stream can be joined in the middle of a packet" (seed: Int, format: BuiltIn) {
-  packets = by_hand(seed, format, 30)
-  events = decode(sent(packets, format)[each(1..format.size())..])
-  expect is_within(moves_in(events), moves_of(packets))
-  expect moves_in(events).size >= moves_of(packets).size - 8
-  expect formats_in(events) == [format]
+test "without pauses, a steady movement comes again after a lost byte, unless its bytes are ambiguous" (
+  seed: Int,
+) {
+  var rng = random.new(seed)
+  for _ in 0..20 {
+    listed = any_list(edit rng)
+    format = one_of(edit rng, listed)
+    packet = moving(i16(rng.between(-2, 1)), -1)
+    stream = sent(List.filled(30, packet), format, [untimed, slow_line][rng.below(2)])
+    if is_ambiguous(stream, format, listed, span: 12) { continue }
+    events = decode(without(stream, rng.below(10 * format.size())), format, listed)
+    expect moves_in(events).count(motion => motion == packet.motion) >= 30 - 8
+  }
 }
 
 // The second loss can rule out the true reading, or make a wrong one right from then on.
