@@ -1,10 +1,12 @@
-// Presses that are withheld in doubt, in streams from which nothing is lost.
-import formats { Button, Buttons, Motion, Packet }
+// When buttons are pressed and released: presses that are withheld in doubt, and the rules that
+// hold whatever a caller does.
+import formats { Buttons, Motion, Packet }
 import random
 import realigner { Alignment, Decoder, Event }
 import simulator { Device }
 import ./support/helpers {
-  decode, feed, moving, presses_in, sent, slow_line, sparse, timed, untimed,
+  BuiltIn, after, by_hand, check_buttons, decode, feed, moves_in, moves_of, moving, presses_in,
+  sent, slow_line, sparse, timed, untimed,
 }
 import ./support/scenes { Listing, any_scene, any_stroke, with_any_buttons }
 
@@ -123,4 +125,39 @@ test "a button that a finish released has to be seen up before it's pressed agai
   _ = feed(edit decoder, sent([down]))
   decoder.finish(_ => {})
   expect presses_in(feed(edit decoder, sent([down, down, up, down, up, up]))) == [:left]
+}
+
+type Gap = Int where 0 <= it <= 25
+type Step = byte(u8, Gap) | packets(BuiltIn, Int) | tick(Gap) | finish
+
+test "the rules about buttons always hold, and a long pause puts everything right" (
+  steps: List<Step>,
+  format: BuiltIn,
+) {
+  var decoder = Decoder.new(), events = List<Event>(), now = 0s
+  for step in steps {
+    match step {
+      :byte(byte, gap) => {
+        now += gap * 1ms
+        decoder.push(byte, now, event => events.push(event))
+      }
+      :packets(other, seed) => {
+        events.append(feed(edit decoder, after(now, sent(by_hand(seed, other, 12), other))))
+        now += 12 * (5 + other.size()) * 1ms
+      }
+      :tick(gap) => {
+        now += gap * 1ms
+        decoder.tick(now, event => events.push(event))
+      }
+      :finish => decoder.finish(event => events.push(event))
+    }
+  }
+
+  decoder.tick(now + 1s, event => events.push(event))
+  packets = by_hand(1, format, 20)
+  var later = feed(edit decoder, after(now + 1s, sent(packets, format)))
+  expect decoder.format() == format
+  decoder.finish(event => later.push(event))
+  expect moves_in(later) == moves_of(packets)
+  check_buttons(events + later)
 }

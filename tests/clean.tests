@@ -1,13 +1,14 @@
 // Streams from which nothing is lost.
 import formats { Buttons, Format, Motion, Packet, Pressure, built_in }
 import random
-import realigner { Decoder, Event, Timing }
-import simulator { Device, Pace, TimedByte }
+import realigner { Decoder, Event }
+import simulator { Device, Pace }
+import ./support/drawn_lists { any_list }
 import ./support/helpers {
   BuiltIn, by_hand, check_clicks_and_format, decode, feed, formats_in, marking_paces, moves_in,
   moves_of, moving, paused_at, presses_in, presses_of, sent, slow_line, sparse, timed, untimed,
 }
-import ./support/scenes { Listing, any_scene }
+import ./support/scenes { Listing, any_scene, any_stroke, has_button, one_of }
 
 test "a click comes out in order, at the place where it was made" {
   expect decode(sent([moving(1, 2), moving(3, 0, [:left]), moving(0, 0)])) == [
@@ -28,6 +29,18 @@ test "a hand's every move and click is reported" (seed: Int, format: BuiltIn) {
   expect moves_in(events) == moves_of(packets)
   expect presses_in(events) == presses_of(packets)
   expect formats_in(events) == [format]
+}
+
+test "with pauses, a hand's every move and click is reported" (seed: Int) {
+  var rng = random.new(seed)
+  for _ in 0..5 {
+    listed = any_list(edit rng)
+    format = one_of(edit rng, listed)
+    packets = [Packet {}] + by_hand(seed, format, 200)
+    events = decode(sent(packets, format, [timed, sparse][rng.below(2)]), formats: listed)
+    expect moves_in(events) == moves_of(packets) and presses_in(events) == presses_of(packets)
+    expect formats_in(events) == if listed.size == 1 { [] } else { [format][..] }
+  }
 }
 
 // Any bytes at all, sent a few times over, as a steady movement would be.
@@ -56,6 +69,30 @@ test "any movement is reported exactly, in any formats and at any pace" (bursts:
   }
 
   expect moves_in(decode(device.stream)) == moves_of(packets)
+}
+
+test "any movement is reported exactly, in any listed formats and at any pace" (seed: Int) {
+  var rng = random.new(seed)
+  for _ in 0..10 {
+    listed = any_list(edit rng)
+    var device = Device {
+      format: listed[0],
+      pace: [timed, untimed, slow_line, sparse][rng.below(4)],
+    }
+
+    var packets = List<Packet>()
+    for _ in 0..10 {
+      device.format = one_of(edit rng, listed)
+      for packet in any_stroke(edit rng, device.format, rng.between(1, 20), listed) {
+        packets.push(packet)
+        device.send(packet)
+      }
+
+      device.rest(20ms)
+    }
+
+    expect moves_in(decode(device.stream, formats: listed)) == moves_of(packets)
+  }
 }
 
 // A host's hiccup mustn't be taken for a lost byte.
@@ -130,24 +167,13 @@ test "a lone first click counts if the format was expected, and could be a fragm
   expect presses_in(decode(click)).is_empty()
 }
 
-test "timestamps from a coarse clock cost no movement" (seed: Int, format: BuiltIn) {
-  packets = by_hand(seed, format, 200)
-  step = each(2ms, 3ms, 4ms, 5ms)
-  stream = sent(packets, format).map(sample => TimedByte { ..sample, at: sample.at.round_up(step) })
-  expect moves_in(decode(stream)) == moves_of(packets)
-}
-
-test "a host that reads in batches can turn short pauses off" (seed: Int, format: BuiltIn) {
-  packets = by_hand(seed, format, 200)
-  var decoder = Decoder.new(timing: Timing { short_pause: 20ms, long_pause: 20ms })
-  period = (5 + format.size()) * 1ms
-
-  // Each batch ends just after a header.
-  stream = sent(packets, format).map(sample => {
-    TimedByte { ..sample, at: (sample.at - 6ms).round_up(period) }
-  })
-
-  var events = feed(edit decoder, stream)
-  decoder.finish(event => events.push(event))
-  expect moves_in(events) == moves_of(packets)
+test "a lone first click counts if the format was expected" (seed: Int) {
+  var rng = random.new(seed)
+  for _ in 0..20 {
+    listed = any_list(edit rng)
+    format = one_of(edit rng, listed)
+    if not has_button(format, :left) { continue }
+    click = sent([moving(0, 0, [:left]), moving(0, 0)], format, Pace { between_packets: 90ms })
+    expect presses_in(decode(click, format, listed)) == [:left]
+  }
 }

@@ -1,9 +1,13 @@
-// A PS/2 mouse and a serial one, which the decoder only knows from their descriptions.
-import formats { DoesNotFit, Format, Motion, Packet }
+// Formats that the decoder only knows from their descriptions: a PS/2 mouse, a serial one, and any
+// that's drawn.
+import formats { Bit, Description, DoesNotFit, Format, Motion, Number, Packet }
+import random
 import realigner { Decoder, Event }
 import simulator { Device, TimedByte }
+import ./support/drawn_lists { any_description }
 import ./support/helpers {
-  after, decode, input_in, moving, sent, sent_bytes, slow_line, steady_moves, without,
+  after, by_hand, decode, input_in, moves_in, moves_of, moving, presses_in, presses_of, sent,
+  sent_bytes, slow_line, steady_moves, without,
 }
 import ./support/mice { ps2, serial }
 
@@ -70,4 +74,53 @@ test "the decoder gives the described format by its name" {
   expect format == serial()
     and format.name() == "serial"
     and "{Event.format(ps2())}" == "format(ps2)"
+}
+
+fn used_bits(description: Description) -> List<Bit> {
+  Description { zeros, ones, left, right, middle, back, forward, dx, dy, scroll, .. } = description
+  zeros + ones + [left, right, middle, back, forward].filter_map(bit => bit) + dx + dy + scroll
+}
+
+test "a simulated device leaves the ignored bits 0, and any others give the same moves and clicks" (
+  seed: Int,
+) {
+  var rng = random.new(seed)
+  description = any_description(edit rng, "drawn")
+  format = Format.describe(description)
+  var ignored = List.filled(format.size(), u8(0xff))
+  for Bit { byte, bit } in used_bits(description) { ignored[byte] &= ~(u8(1) << bit) }
+
+  packets = [Packet {}] + by_hand(seed, format, 200)
+  var stream = sent(packets, format)
+  for index in 0..stream.size {
+    expect (stream[index].byte & ignored[index % ignored.size]) == 0
+    stream[index].byte |= u8(rng.below(256)) & ignored[index % ignored.size]
+  }
+
+  events = decode(stream, formats: [format])
+  expect moves_in(events) == moves_of(packets) and presses_in(events) == presses_of(packets)
+}
+
+test "a number can be carried just if it's in the range of its bits, and reads back" (seed: Int) {
+  var rng = random.new(seed)
+  description = any_description(edit rng, "drawn")
+  format = Format.describe(description)
+  for (number, bits) in [
+    (Number.dx, description.dx),
+    (Number.dy, description.dy),
+    (Number.scroll, description.scroll),
+  ] {
+    end = (1 << bits.size) / 2
+    for value in [-end - 1, -end, -1, 0, 1, end - 1, end] {
+      motion = match number {
+        :dx => Motion { dx: i16.of(value) else continue }
+        :dy => Motion { dy: i16.of(value) else continue }
+        :scroll => Motion { scroll: i8.of(value) else continue }
+      }
+
+      packet = Packet { motion }
+      expect format.can_carry(packet) == (value == 0 or -end <= value < end)
+      if format.can_carry(packet) { expect format.decode(format.encode(packet)) == packet }
+    }
+  }
 }

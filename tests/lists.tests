@@ -1,11 +1,15 @@
 // Decoders that are told which formats their device can send.
 import formats { Description, Format, Motion, built_in }
+import random
 import realigner { Decoder, Event }
+import simulator { Device, TimedByte }
+import ./support/drawn_lists { any_list }
 import ./support/helpers {
-  by_hand, decode, feed, formats_in, input_in, moves_in, moving, presses_in, sent, sparse,
-  switching, untimed, without,
+  by_hand, decode, feed, formats_in, input_in, moves_in, moves_of, moving, presses_in, sent,
+  slow_line, sparse, switching, timed, untimed, without,
 }
 import ./support/mice { ps2, serial, serial_description }
+import ./support/scenes { any_stroke, one_of }
 
 test "a mouse that's listed alone isn't read as a fine touchpad, even without pauses" {
   (before, stroke) = (List.filled(10, moving(1, 0)), List.filled(40, moving(-10, -1)))
@@ -55,6 +59,68 @@ test "a hand in a format that isn't listed clicks nothing, and causes no format 
   // A long pause can vouch for the last bytes of any noise, as limits.tests shows.
   decoder.finish(event => events.push(event))
   expect formats_in(events).is_empty()
+}
+
+// Strokes in these formats at any pace, with or without rests between them.
+fn any_strokes(edit rng: random.Rng, formats: [Format]) -> List<TimedByte> {
+  var device = Device { format: formats[0] }
+  for _ in 0..10 {
+    device.format = one_of(edit rng, formats)
+    device.pace = [timed, untimed, slow_line, sparse][rng.below(4)]
+    if rng.chance(0.5) { device.rest(1s) }
+    for packet in any_stroke(edit rng, device.format, rng.between(1, 20), formats) {
+      device.send(packet)
+    }
+  }
+
+  device.stream
+}
+
+test "the order of the list changes no event" (seed: Int) {
+  var rng = random.new(seed)
+  for round in 0..10 {
+    // In their own order, the built-in formats are scored by other code.
+    listed: List<Format> = if round == 0 { built_in } else { any_list(edit rng) }
+    var shuffled = copy listed
+    rng.shuffle(edit shuffled)
+    expected = if rng.chance(0.5) { one_of(edit rng, listed) } else { none }
+    stream = any_strokes(edit rng, listed).filter(_ => not rng.chance(0.02))
+    expect decode(stream, expected, shuffled) == decode(stream, expected, listed)
+  }
+}
+
+test "whatever came in other formats, only listed ones are announced, and they work again" (
+  seed: Int,
+) {
+  var rng = random.new(seed)
+  for _ in 0..10 {
+    listed = any_list(edit rng)
+    format = one_of(edit rng, listed)
+    var device = Device {
+      format,
+      stream: any_strokes(edit rng, listed + any_list(edit rng)),
+      now: 1h,
+    }
+
+    packets = by_hand(seed, format, 30)
+    for packet in packets { device.send(packet) }
+    events = decode(device.stream, formats: listed)
+    expect formats_in(events).all(announced => listed.has(announced))
+    expect moves_in(events).last_items(moves_of(packets).size) == moves_of(packets)
+  }
+}
+
+test "with pauses, a listed format works again when it returns, even with no rest" (seed: Int) {
+  var rng = random.new(seed)
+  for _ in 0..10 {
+    listed = any_list(edit rng)
+    (format, other) = (one_of(edit rng, listed), one_of(edit rng, any_list(edit rng)))
+    (before, between) = (by_hand(seed, format, 10), by_hand(seed ^ 1, other, rng.between(1, 20)))
+    packets = by_hand(seed ^ 2, format, 30)
+    stream = switching([(format, before), (other, between), (format, packets)])
+    later = moves_of(packets[8..])
+    expect moves_in(decode(stream, formats: listed)).last_items(later.size) == later
+  }
 }
 
 test "a list of one expects that one, and a longer list expects none unless it's told" {

@@ -1,10 +1,10 @@
-// Long pauses, and the clock.
+// Long pauses, ticks and the clock.
 import formats { Motion, built_in }
 import realigner { Decoder, Event, TimeWentBack, Timing }
 import simulator { TimedByte }
 import ./support/helpers {
-  BuiltIn, by_hand, decode, feed, moves_in, moving, paused_at, sent, sparse, timed, untimed,
-  without,
+  BuiltIn, by_hand, decode, feed, moves_in, moves_of, moving, paused_at, sent, sparse, timed,
+  untimed, without,
 }
 
 test "a packet can span a gap that's just short of a long pause, and no more" {
@@ -33,6 +33,19 @@ test "a tick reports the last packet at the deadline, and keeps its button down"
   expect tick(edit decoder, 1050ms - 1us).is_empty()
   expect tick(edit decoder, 1050ms) == [:move(Motion { dx: 1 }), :press(:left)]
   expect decoder.deadline() is none and tick(edit decoder, 1h).is_empty()
+}
+
+test "ticks bring events forward, and never change them" (seed: Int, format: BuiltIn, lost: u8) {
+  whole = sent(by_hand(seed, format, 30), format, each(timed, untimed, sparse))
+  stream = without(whole, Int(lost) % whole.size)
+  var decoder = Decoder.new(), events = List<Event>()
+  for sample in stream {
+    decoder.tick(sample.at, event => events.push(event))
+    decoder.push(sample.byte, sample.at, event => events.push(event))
+  }
+
+  decoder.finish(event => events.push(event))
+  expect events == decode(stream)
 }
 
 test "a button doesn't stick when its release is cut short" {
@@ -80,4 +93,26 @@ test "a slower device is decoded just the same, if the timing is slowed to match
   var events = feed(edit decoder, stream.map(sample => TimedByte { ..sample, at: sample.at * 10 }))
   decoder.finish(event => events.push(event))
   expect events == decode(stream)
+}
+
+test "timestamps from a coarse clock cost no movement" (seed: Int, format: BuiltIn) {
+  packets = by_hand(seed, format, 200)
+  step = each(2ms, 3ms, 4ms, 5ms)
+  stream = sent(packets, format).map(sample => TimedByte { ..sample, at: sample.at.round_up(step) })
+  expect moves_in(decode(stream)) == moves_of(packets)
+}
+
+test "a host that reads in batches can turn short pauses off" (seed: Int, format: BuiltIn) {
+  packets = by_hand(seed, format, 200)
+  var decoder = Decoder.new(timing: Timing { short_pause: 20ms, long_pause: 20ms })
+  period = (5 + format.size()) * 1ms
+
+  // Each batch ends just after a header.
+  stream = sent(packets, format).map(sample => {
+    TimedByte { ..sample, at: (sample.at - 6ms).round_up(period) }
+  })
+
+  var events = feed(edit decoder, stream)
+  decoder.finish(event => events.push(event))
+  expect moves_in(events) == moves_of(packets)
 }
