@@ -11,12 +11,12 @@ fn rival_after(hex: Str, roster: Roster = all) -> Rival {
   rival
 }
 
-test "it wins at the third pause in a row that begins a packet of one format" {
+test "a rival wins at the third pause in a row that begins a packet of one format" {
   expect rival_after("01 , 08 01 02 , 08 01 02").winner() is none
   expect rival_after("01 , 08 01 02 , 08 01 02 , 08").winner() == listed(:mouse)
 }
 
-test "those packets have to be whole, of one format, and with no other pause among them" {
+test "a rival's packets have to be whole, of one format, and with no other pause among them" {
   burst = each(
     "01 , 08 01 , 08 01 02 , 08",
     "01 , 08 01 02 03 , 08 01 02 , 08",
@@ -29,7 +29,7 @@ test "those packets have to be whole, of one format, and with no other pause amo
   expect rival_after(burst).winner() is none
 }
 
-test "it fits the burst only if the opening could be the end of one of its packets" {
+test "a rival fits the burst only if the opening could be the end of one of its packets" {
   expect rival_after("01 02 , 08").fits_burst()
   expect not rival_after("01 02 03 , 08").fits_burst()
   expect rival_after("01 7f , 88").fits_burst()
@@ -38,13 +38,13 @@ test "it fits the burst only if the opening could be the end of one of its packe
 }
 
 // A serial mouse has a fixed 0 at 0x40 in each byte but the first.
-test "each byte of the opening has to have the fixed bits of its place in that packet" {
+test "each byte of an opening has to have the fixed bits of its place in the rival's packet" {
   roster = Roster.of([serial()])
   expect rival_after("3f 3f , 40", roster).fits_burst()
   expect not rival_after(each("7f 3f , 40", "3f 7f , 40"), roster).fits_burst()
 }
 
-test "a long pause ends it, unless its last packet is whole" {
+test "a long pause ends a rival, unless its last packet is whole" {
   expect rival_after("01 , 08 01 02").after_long_pause().fits_burst()
   expect rival_after("01 , 08 01").after_long_pause() is :absent
 }

@@ -78,7 +78,7 @@ fn wild_stroke(edit rng: random.Rng, format: Format, size: Size) -> List<Packet>
 
 type Upset = start | lost_byte | change_of_format
 
-test "it moves and clicks within 16 packets of the start, a lost byte or a change of format" (
+test "a brisk mouse moves and clicks within 16 packets of the start, a loss or a change of format" (
   seed: Int,
 ) {
   upset = each(Upset.all)

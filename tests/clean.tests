@@ -23,7 +23,10 @@ test "a click comes out in order, at the place where it was made" {
   ]
 }
 
-test "a hand's every move and click is reported" (seed: Int, format: BuiltIn) {
+test "with pauses and no list, a hand's every move and click is reported" (
+  seed: Int,
+  format: BuiltIn,
+) {
   packets = [Packet {}] + by_hand(seed, format, 200)
   events = decode(sent(packets, format, each(timed, sparse)))
   expect moves_in(events) == moves_of(packets)
@@ -31,7 +34,7 @@ test "a hand's every move and click is reported" (seed: Int, format: BuiltIn) {
   expect formats_in(events) == [format]
 }
 
-test "with pauses, a hand's every move and click is reported" (seed: Int) {
+test "with pauses and any list, a hand's every move and click is reported" (seed: Int) {
   var rng = random.new(seed)
   for _ in 0..5 {
     listed = any_list(edit rng)
@@ -54,7 +57,7 @@ fn packet_of(stroke: Stroke, format: Format) -> Packet {
   format.decode(bytes[..format.size()])
 }
 
-test "any movement is reported exactly, in any formats and at any pace" (bursts: List<Burst>) {
+test "with no list, any movement is reported exactly, at any pace" (bursts: List<Burst>) {
   var device = Device { format: :mouse, pace: each(timed, untimed, slow_line, sparse) }
   var packets = List<Packet>()
   for burst in bursts {
@@ -71,7 +74,7 @@ test "any movement is reported exactly, in any formats and at any pace" (bursts:
   expect moves_in(decode(device.stream)) == moves_of(packets)
 }
 
-test "any movement is reported exactly, in any listed formats and at any pace" (seed: Int) {
+test "with any list, any movement is reported exactly, at any pace" (seed: Int) {
   var rng = random.new(seed)
   for _ in 0..10 {
     listed = any_list(edit rng)
@@ -167,7 +170,7 @@ test "a lone first click counts if the format was expected, and could be a fragm
   expect presses_in(decode(click)).is_empty()
 }
 
-test "a lone first click counts if the format was expected" (seed: Int) {
+test "with any list, a lone first click counts if the format was expected" (seed: Int) {
   var rng = random.new(seed)
   for _ in 0..20 {
     listed = any_list(edit rng)

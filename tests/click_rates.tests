@@ -42,7 +42,7 @@ test "with pauses and 1% of bytes lost, under one loss in a thousand clicks" {
   expect 1000 * clicks.wrong < clicks.losses and 100 * clicks.reported > 97 * clicks.made
 }
 
-test "without pauses, under 2.5 in a thousand do" {
+test "without pauses and with 1% of bytes lost, under 2.5 losses in a thousand click" {
   set_time_limit(120s)
   clicks = clicks_of_mouse(untimed, loss: 0.01)
   expect 2000 * clicks.wrong < 5 * clicks.losses and 100 * clicks.reported > 80 * clicks.made

@@ -27,7 +27,7 @@ test "a PS/2 mouse that moves left doesn't press the back button" {
   expect input_from(ps2_stream, [ps2()]) == steady_moves(10, -1, 0) + drag(200, -3)
 }
 
-test "a simulated PS/2 mouse sends those bytes, and refuses what they can't carry" {
+test "a simulated PS/2 mouse sends a real one's bytes, and refuses what they can't carry" {
   var device = Device { format: ps2() }
   for packet in [moving(-1, 0), moving(200, -3, [:left]), moving(0, 0)] {
     for _ in 0..10 { device.send(packet) }
@@ -54,7 +54,7 @@ test "a change from one described format to the other is announced" {
     == drag(-1, 0) + [:format(serial())] + steady_moves(10, 5, -3)
 }
 
-test "either mouse can lose any early byte of a stroke, at any steady speed" {
+test "a PS/2 or serial mouse can lose any early byte of a stroke, at any steady speed" {
   set_time_limit(120s)
   (format, dy) = (each(ps2(), serial()), each(i16(-40), -1, 0, 10))
   before = sent(List.filled(10, moving(1, 0)), format)

@@ -27,7 +27,7 @@ test "a change of format ends a drag" {
     == [:format(:mouse), :press(:left), :release(:left), :format(:touchpad)]
 }
 
-test "a change is noticed whatever the hand is doing, even if a byte is lost" (
+test "a change of format is noticed whatever the hand is doing, even if a byte is lost" (
   seed: Int,
   from: BuiltIn,
   to: BuiltIn,
@@ -68,7 +68,7 @@ test "pauses that suit another format displace the old one" {
   expect formats_in(events) == [:fine_touchpad, :mouse]
 }
 
-test "a change of format across a rest ends a drag too" {
+test "a change of format across a rest ends a drag" {
   drag = List.filled(8, moving(1, 1, [:left]))
   events = decode(switching([(:mouse, drag), (:touchpad, drag)], rest: 1s))
   expect buttons_and_formats_in(events)
@@ -82,7 +82,7 @@ test "until a format is confirmed, the decoder gives the expected one, or none" 
   expect decoder.format() == expected
 }
 
-test "nor does a change of format" (seed: Int) {
+test "at any pace, a change of format causes no click and no false format event" (seed: Int) {
   listing = each(Listing.all)
   var rng = random.new(seed)
   for _ in 0..300 {
@@ -109,7 +109,7 @@ test "a byte that was lost long ago doesn't click when the format changes" {
   expect presses_in(alone).is_empty() and formats_in(alone).is_empty()
 }
 
-test "nor does a byte that's lost well before a change, unless the new bytes fit the misread packets" (
+test "a byte lost well before a change of format clicks nothing, unless a wrong reading goes on" (
   seed: Int,
 ) {
   listing = each(Listing.all)

@@ -130,7 +130,7 @@ test "a byte that's lost just before a change of format can click" {
 }
 
 // What's left is 8a 30, 08 8a 30, which is also a touchpad's packet with a hiccup.
-test "so can one that's lost two packets before it" {
+test "a byte that's lost two packets before a change of format can click and scroll" {
   before = sent(List.filled(10, moving(1, 0)))
   touches = List.filled(10, Packet { ..moving(1, 0), pressure: 0x28 })
   stroke = switching([(:mouse, List.filled(2, moving(-118, 48))), (:touchpad, touches)])

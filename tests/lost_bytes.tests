@@ -72,7 +72,7 @@ test "a stroke that loses any later byte loses at most 13 packets" (seed: Int) {
   }
 }
 
-test "at any pace, one lost byte never causes a click" (seed: Int, format: BuiltIn) {
+test "at any pace, one lost byte of a hand's stroke causes no click" (seed: Int, format: BuiltIn) {
   packets = by_hand(seed, format, 25)
   stream = sent(packets, format, each(timed, untimed, slow_line, sparse))
   for index in 0..stream.size {
@@ -80,7 +80,9 @@ test "at any pace, one lost byte never causes a click" (seed: Int, format: Built
   }
 }
 
-test "one lost byte causes no click and no false format event" (seed: Int) {
+test "at any pace, one lost byte of any stroke causes no click and no false format event" (
+  seed: Int,
+) {
   listing = each(Listing.all)
   var rng = random.new(seed)
   for _ in 0..200 {
@@ -105,7 +107,7 @@ test "pauses displace an alignment that no fixed bit contradicts" {
   expect is_within(moves_in(events), moves_of(mimics)) and moves_in(events).size >= 35
 }
 
-test "they do so even if each packet has a second pause inside it" {
+test "pauses displace a wrong alignment even if each packet has a second pause inside it" {
   var stream = sent(mimics)
   for index in 35..stream.size by 3 { stream = paused_at(stream, index, 4ms) }
   events = decode(without(stream, 32))
@@ -113,7 +115,7 @@ test "they do so even if each packet has a second pause inside it" {
   expect is_within(moves_in(events), moves_of(mimics)) and moves_in(events).size >= 35
 }
 
-test "without pauses, that alignment stays in doubt and clicks nothing" {
+test "without pauses, a wrong alignment that keeps fitting stays in doubt and clicks nothing" {
   var decoder = Decoder.new()
   events = feed(edit decoder, without(sent(mimics, :mouse, untimed), each(30..33)))
   expect presses_in(events).is_empty() and decoder.alignment() == :in_doubt

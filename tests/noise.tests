@@ -33,7 +33,7 @@ test "a stray burst that has nothing in its favor but its fixed bits clicks noth
   expect presses_in(decode(sent([moving(1, 0)]) + stray)).is_empty()
 }
 
-test "nor does a run of such packets, for as long as no pause bears them out" {
+test "a run of wild packets clicks nothing, for as long as no pause bears them out" {
   cycle = [moving(112, -111, [:left]), moving(-79, 83, [:right])]
   wild = List.filled_by(20, i => cycle[i % 2])
   before = List.filled(each(0, 10), moving(1, 0))
@@ -41,7 +41,7 @@ test "nor does a run of such packets, for as long as no pause bears them out" {
   expect presses_in(feed(edit decoder, sent(before + wild, :mouse, untimed))).is_empty()
 }
 
-test "nor do two of them in a format that's new, even with a long pause on each side" {
+test "two wild packets in a new format click nothing, even with a long pause on each side" {
   wild = [moving(112, -111, [:left]), moving(-79, 83, [:right])]
   expect presses_in(decode(sent(wild, :mouse, untimed), each(none, Format.touchpad))).is_empty()
 }

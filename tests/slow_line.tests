@@ -13,14 +13,14 @@ import ./support/scenes { Listing, any_scene, any_stroke, one_of }
 fn touching(dx: i16, dy: i16, pressure: u8) -> Packet { Packet { ..moving(dx, dy), pressure } }
 
 // Without its first byte, this has the fixed bits of three packets of a mouse with buttons down.
-test "a touchpad that loses a stroke's first byte doesn't click as a mouse" {
+test "on a slow line, a touchpad that loses a stroke's first byte doesn't click as a mouse" {
   stroke = [touching(10, 10, 56), touching(13, 15, 63)]
   stream = sent(stroke, :touchpad, slow_line)
   check_clicks_and_format(decode(stream[1..], :touchpad), stroke, :touchpad)
 }
 
 // The low bytes of dx and dy, and the pressure, all pass for a wheel mouse's header.
-test "a fine touchpad that loses any byte doesn't click as a wheel mouse" {
+test "on a slow line, a fine touchpad that loses any byte doesn't click as a wheel mouse" {
   cycle = [touching(119, 102, 80), touching(103, 87, 104)]
   stroke = List.filled_by(20, i => cycle[i % 2])
   stream = sent(stroke, :fine_touchpad, slow_line)
@@ -29,14 +29,14 @@ test "a fine touchpad that loses any byte doesn't click as a wheel mouse" {
   }
 }
 
-test "a change of format doesn't click as a third one, when nothing is lost" {
+test "on a slow line, a change of format doesn't click as a third one, when nothing is lost" {
   cycle = [touching(0x2c09, 0x2c00, 13), touching(0x0039, 0x393a, 40)]
   stroke = List.filled_by(20, i => cycle[i % 2])
   stream = switching([(:wheel_mouse, [moving(104, 94)]), (:fine_touchpad, stroke)], slow_line)
   check_clicks_and_format(decode(stream, :wheel_mouse), stroke, :fine_touchpad)
 }
 
-test "a first click counts, though the mouse moves a little as it's made" {
+test "on a slow line, a first click counts, though the mouse moves a little as it's made" {
   (format, formats) =
     each((Format.mouse, built_in[..]), (ps2(), [ps2()][..]), (serial(), [serial()][..]))
   var device = Device { format, pace: slow_line }
@@ -51,7 +51,7 @@ fn up_to_first_press(events: [Event]) -> [Event] {
   events[..=events.find_where(event => event is :press(_)) else events.size - 1]
 }
 
-test "up to the first press, a clean stream gives just the events that it would without pauses" (
+test "up to the first press, a clean slow line gives just the events that it would without pauses" (
   seed: Int,
 ) {
   listing = each(Listing.all)
@@ -77,7 +77,7 @@ test "up to the first press, a clean stream gives just the events that it would 
   }
 }
 
-test "a finish makes the next click a first one, even after a loss or another click" {
+test "a finish makes a slow line's next click a first one, even after a loss or another click" {
   click = sent([moving(1, 1, [:left])], :mouse, slow_line)
   up = sent([moving(100, 100)], :mouse, slow_line)
   var decoder = Decoder.new(:mouse)

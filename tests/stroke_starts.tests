@@ -79,7 +79,7 @@ test "a stroke that ends before its third pause isn't read as a new format" {
   expect moves_in(decode(after_rest(:mouse, :mouse, stroke, missing: 1))) == first_ten
 }
 
-test "those bytes count as a hiccup in the format that's known, but click nothing" {
+test "a very short stroke that passes for one in the known format moves, but clicks nothing" {
   events = decode(sent(steady(:mouse, -119, 1, 2))[1..], :touchpad)
   expect moves_in(events) == [Motion { dx: 1, dy: 8, scroll: -119 }]
   expect presses_in(events).is_empty()
@@ -134,7 +134,9 @@ test "a stroke that's missing the start of its first packet reports nothing fals
   }
 }
 
-test "a stroke that's missing the start of its first packet loses at most eight" (seed: Int) {
+test "a stroke that's missing the start of its first packet loses at most eight packets" (
+  seed: Int,
+) {
   listing = each(Listing.all)
   var rng = random.new(seed)
   for _ in 0..200 {

@@ -49,19 +49,19 @@ fn Desk.check_end(edit self, moves: Size, input: [Event]) {
   expect buttons_and_formats_in(@events) == input
 }
 
-test "left is clicked as right, and right as left" {
+test "with the swap on, left is clicked as right, and right as left" {
   var desk = Desk.new(is_swapped: true)
   desk.send([0x08, 0x09, 0x08, 0x0a, 0x08])
   desk.check_end(moves: 25, clicks([:right, :left]))
 }
 
-test "the other buttons aren't swapped" {
+test "the middle, back and forward buttons aren't swapped" {
   var desk = Desk.new(is_swapped: true)
   desk.send([0x08, 0x0c, 0x08, 0x18, 0x08, 0x28, 0x08])
   desk.check_end(moves: 35, clicks([:middle, :back, :forward]))
 }
 
-test "left is still reported before right" {
+test "with the swap on, left is still reported before right" {
   var desk = Desk.new(is_swapped: true)
   desk.send([0x08, 0x0b, 0x08])
   desk.check_end(moves: 15, [:press(:left), :press(:right), :release(:left), :release(:right)])
@@ -151,7 +151,7 @@ test "a drag outlasts a change of the swap, and ends as the button that it began
   )
 }
 
-test "a loss releases such a drag, and its button has to be seen up whatever it's now called" {
+test "a loss ends a drag from before the swap, and its button has to be seen up under any name" {
   (was_swapped, before, after) = each(left_and_right)
   var desk = changed_in_drag(was_swapped)
   stream = desk.stream([0x09], times: 20)
@@ -162,7 +162,7 @@ test "a loss releases such a drag, and its button has to be seen up whatever it'
   desk.check_end(moves: 42, clicks([before, after]))
 }
 
-test "a press that takes the name of such a drag ends it, and the drag's button presses no more" {
+test "a press ends a drag from before the swap by taking its name, and that button presses no more" {
   (was_swapped, before, after) = each(left_and_right)
   var desk = changed_in_drag(was_swapped)
   desk.send([0x0b])
