@@ -1,10 +1,10 @@
 // Scores every way of reading a short run of bytes: each listed format, at each alignment.
 //
 // A score is the evidence, in bits, that the run is such packets and not noise. One wrong fixed bit
-// rules a reading out. A reading's whole state is two bits and three bytes, and the bytes of one
-// format's readings share a word, so that a single addition updates them all.
+// rules a reading out. A reading's whole state is two bits and three bytes, which lanes.stet packs.
 
 import ../formats { Format, PacketSize, max_packet_size, built_in }
+import ./lanes { Boundary, Lane, Lanes, Tally, lane_of, row_of }
 import ./plausibility { Worth, described_points, for_each_byte, worth }
 import ./roster { Listed, Roster, Row }
 
@@ -24,29 +24,23 @@ pub const pauses_to_overrule = 3
 // A reading whose first packet begins `start` bytes into the run.
 pub data Reading { format: Listed, start: Int } where 0 <= start < format.size
 
-// A reading's number, which is `8 * format.row + start`.
-type Lane = Int where 0 <= it < 32
-
-// A word for each format, with a byte for each of its readings. No run is long enough to fill a
-// byte, so the arithmetic on these words needs no test for overflow.
-type Rows = [u64; 4]
-
 pub type Scores {
   pub readonly size: Size = 0,
 
-  // A bit for each lane of a listed format, of a described one, and that isn't ruled out.
-  listed: u32,
-  described: u32,
-  alive: u32,
-  points: Rows = [0; 4],
-  pauses: Rows = [0; 4],
+  // The readings of all the listed formats, those of the described ones, and those that aren't
+  // ruled out.
+  listed: Lanes,
+  described: Lanes,
+  alive: Lanes,
+  points: Tally = Tally {},
+  pauses: Tally = Tally {},
 
   // Whether every byte has followed a pause, and the counts of just the long ones.
   pub readonly is_slow_line: Bool = true,
-  long_pauses: Rows = [0; 4],
+  long_pauses: Tally = Tally {},
 
   // The lanes that were alive before the tracker's latest packet.
-  were_alive: u32,
+  were_alive: Lanes,
 
   // The last eight bytes, with the latest lowest. They may be from before the run. Only a described
   // format needs the eight before those.
@@ -55,21 +49,15 @@ pub type Scores {
 } where size <= max_run
 
 pub fn Scores.new(roster: Roster) -> Scores {
-  var listed = u32(0), described = u32(0)
-  for row in roster.rows {
-    format = row else continue
-    lanes = ((u32(1) << format.size) - 1) << (8 * format.row)
-    listed |= lanes
-    if roster.format(format) is :described(_) { described |= lanes }
-  }
-
+  listed = Lanes.of_formats(roster, _ => true)
+  described = Lanes.of_formats(roster, format => format is :described(_))
   Scores { listed, described, alive: listed, were_alive: listed }
 }
 
 // Begins a new run, in which every reading is possible again.
 pub fn Scores.restart(edit self) {
-  (@size, @alive, @points, @pauses) = (0, @listed, [0; 4], [0; 4])
-  (@is_slow_line, @long_pauses, @were_alive) = (true, [0; 4], @listed)
+  (@size, @alive, @points, @pauses) = (0, @listed, Tally {}, Tally {})
+  (@is_slow_line, @long_pauses, @were_alive) = (true, Tally {}, @listed)
 }
 
 // Says that the tracker is done with its latest packet.
@@ -98,8 +86,9 @@ inline fn Scores.add_to_all_lanes(edit self, byte: u8) {
   require @size < max_run
 
   here = boundaries[@size]
-  @alive &= ~(here.lanes & bad_as_header[byte])
-  @alive &= ~(boundaries[@size + 1].lanes & bad_as_last[byte])
+  @alive = @alive
+    .difference(here.lanes.intersection(bad_as_header[byte]))
+    .difference(boundaries[@size + 1].lanes.intersection(bad_as_last[byte]))
   @add_points(:mouse, 0, byte, here.ones)
   @add_points(:wheel_mouse, 1, byte, here.ones)
   @add_points(:touchpad, 2, byte, here.ones)
@@ -107,10 +96,9 @@ inline fn Scores.add_to_all_lanes(edit self, byte: u8) {
 }
 
 // The byte is a header in one of the format's readings, and data in the rest.
-inline fn Scores.add_points(edit self, format: Format, row: Row, byte: u8, header_ones: Rows) {
+inline fn Scores.add_points(edit self, format: Format, row: Row, byte: u8, headers: Tally) {
   Worth { as_header, as_data } = worth(byte, @byte_before(format.size()))
-  @points[row] +%= (one_in_each_byte *% as_data)
-    +% (header_ones[row] *% (u64(as_header) -% as_data))
+  @points.add_to_row(row, headers, marked: as_header, unmarked: as_data)
 }
 
 // This does the same for any list. Few readings are alive for long, and only those need points.
@@ -119,13 +107,13 @@ fn Scores.add_lane_by_lane(edit self, byte: u8, roster: Roster) {
     format = row else break
     position = @size % format.size
     for start in 0..format.size {
-      lane = 8 * format.row + start
-      if not @is_alive(lane) { continue }
+      lane = lane_of(format, start)
+      if not @alive.has(lane) { continue }
       offset = if start <= position { position - start } else { position - start + format.size }
       if format.allows(offset, byte) {
-        @points[format.row] +%= u64(@points_at(offset, byte, roster.format(format))) <<% (8 * start)
+        @points.add(format, start, @points_at(offset, byte, roster.format(format)))
       } else {
-        @alive &= ~(u32(1) << lane)
+        @alive = @alive.minus(lane)
       }
     }
   }
@@ -159,15 +147,15 @@ fn Scores.byte_before(self, size: PacketSize) -> u8 { u8.wrap(@recent >> (8 * (s
 // A pause suggests that the next byte begins a packet.
 inline fn Scores.count_pause(edit self, roster: Roster) {
   claim every format: Listed {
-    (before, after) = (old @pauses[format.row], @pauses[format.row])
+    (before, after) = (old @pauses.words[format.row], @pauses.words[format.row])
     if roster.has(format) { has_counted(before, after, @size % format.size) }
   }
 
-  spec before = @pauses
-  for row, one in @boundary(roster).ones { @pauses[row] +%= one }
+  spec before = @pauses.words
+  @pauses.add_all(@boundary(roster).ones)
   prove every format: Listed {
     if roster.has(format) {
-      has_counted(before[format.row], @pauses[format.row], @size % format.size)
+      has_counted(before[format.row], @pauses.words[format.row], @size % format.size)
     }
   } by {
     counts_one(before[format.row], @size % format.size)
@@ -176,7 +164,7 @@ inline fn Scores.count_pause(edit self, roster: Roster) {
 
 // A long pause rules out each reading that's partway through a packet.
 pub fn Scores.add_long_pause(edit self, roster: Roster) {
-  @alive &= @boundary(roster).lanes
+  @alive = @alive.intersection(@boundary(roster).lanes)
   @count_pause(roster)
   @count_long_pause(roster)
 }
@@ -185,7 +173,7 @@ pub fn Scores.add_long_pause(edit self, roster: Roster) {
 pub fn Scores.begin_burst(edit self, roster: Roster) { @count_long_pause(roster) }
 
 fn Scores.count_long_pause(edit self, roster: Roster) {
-  for row, one in @boundary(roster).ones { @long_pauses[row] +%= one }
+  @long_pauses.add_all(@boundary(roster).ones)
 }
 
 pub fn Scores.without_short_pauses(self) -> Scores { Scores { ..self, pauses: @long_pauses } }
@@ -202,30 +190,31 @@ inline fn Scores.boundary(self, roster: Roster) -> Boundary {
 // It also has to lead on pauses alone. Movement can look like anything, so it may cast doubt on a
 // reading but never proves one.
 pub fn Scores.confirms(self, format: Listed, head_start: u8, min_score: u8?) -> Bool {
-  lane = 8 * format.row
-  if not @is_alive(lane) { return false }
-  (score, pauses) = (@score(lane), byte_of(@pauses, lane))
+  lane = lane_of(format)
+  if not @alive.has(lane) { return false }
 
-  // Pauses inside its packets count against it, even if they suit no rival that's left, since a
-  // second lost byte can rule out the true reading.
-  inside = largest_byte(@pauses[format.row] >> 8)
-  if inside > pauses { return false }
-  if min_score is some(least) and score - pause_score * inside < least { return false }
+  // Pauses inside its packets count against it, even if they suit no other reading that's left,
+  // since a second lost byte can rule out the true one.
+  in_favor = @pauses_in_favor(format)
+  if in_favor < 0 { return false }
+  if min_score is some(least) and @score_of_bytes(lane) + pause_score * in_favor < least {
+    return false
+  }
 
-  @all_rivals(lane, rival => {
-    lead = @lead_on_pauses(lane, rival) + min(@lead_on_points(lane, rival), 0)
-    if rival / 8 == format.row { return lead >= margin }
+  @others(lane).all(other => {
+    lead = @lead_on_pauses(lane, other) + min(@lead_on_points(lane, other), 0)
+    if row_of(other) == format.row { return lead >= margin }
 
     // Pauses that fall everywhere begin more packets of a short format than of a long one. So the
     // lead over another format is only as many as it has beyond those inside its own packets.
-    min(lead, pause_score * (pauses - inside)) + head_start >= margin
+    min(lead, pause_score * in_favor) + head_start >= margin
   })
 }
 
 // How many more pauses there are between the packets of the reading that begins the run than at any
 // one offset inside them.
 pub fn Scores.pauses_in_favor(self, format: Listed) -> Int {
-  byte_of(@pauses, 8 * format.row) - largest_byte(@pauses[format.row] >> 8)
+  @pauses.at(lane_of(format)) - @pauses.largest_after_first(format)
 }
 
 // Whether the pauses keep falling inside the packets of the reading that begins the run, and
@@ -233,25 +222,24 @@ pub fn Scores.pauses_in_favor(self, format: Listed) -> Int {
 pub fn Scores.is_out_of_step(self, format: Listed) -> Bool {
   claim if @most_inside(format) <= 2 { not result }
 
-  if (@pauses[format.row] >> 8) == 0 { return false }
-  lane = 8 * format.row
-  not @all_rivals(lane, rival => {
-    lead = byte_of(@pauses, rival) - byte_of(@pauses, lane)
-    rival / 8 != format.row or lead < pauses_to_overrule
+  if not @pauses.has_any_after_first(format) { return false }
+  lane = lane_of(format)
+  not @others(lane).all(other => {
+    row_of(other) != format.row or @pauses.at(other) - @pauses.at(lane) < pauses_to_overrule
   })
 }
 
 // The most pauses at any one offset inside the packets of the reading that begins the run.
 pub spec fn Scores.most_inside(self, format: Listed) -> Int {
-  most_above_first(@pauses[format.row])
+  most_above_first(@pauses.words[format.row])
 }
 
 // Whether none of the format's counts of pauses is high enough to spill into the next.
 pub spec fn Scores.has_exact_counts(self, format: Listed) -> Bool {
-  byte_at(@pauses[format.row], 0) <= @size and @most_inside(format) <= @size
+  byte_at(@pauses.words[format.row], 0) <= @size and @most_inside(format) <= @size
 }
 
-pub spec fn Scores.is_fresh(self) -> Bool { @size == 0 and @pauses == [0; 4] }
+pub spec fn Scores.is_fresh(self) -> Bool { @size == 0 and @pauses.words == [0; 4] }
 
 spec fn most_above_first(word: u64) -> Int {
   opaque
@@ -294,124 +282,51 @@ pub fn Scores.leader(self, roster: Roster) -> Reading? {
       and reading.start == @size % reading.format.size
   }
 
-  var candidates = @alive & @boundary(roster).after_packet
-  while candidates != 0 {
-    // This shows that there are at most 32 passes.
-    decreases candidates.count_ones()
-
-    lane = candidates.trailing_zeros()
-    candidates &= candidates - 1
-    format = roster.rows[lane / 8] else continue
-    if @size >= format.size and @leads_all(lane) {
-      return Reading { format, start: @size % format.size }
-    }
-  }
-
-  none
+  candidates = @alive.intersection(@boundary(roster).after_packet)
+  lane = try candidates.first_where(it => @leads_all(it))
+  format = try roster.rows[row_of(lane)]
+  if @size >= format.size { Reading { format, start: @size % format.size } } else { none }
 }
 
 fn Scores.leads_all(self, lane: Lane) -> Bool {
-  @all_rivals(lane, rival => @lead_on_pauses(lane, rival) + @lead_on_points(lane, rival) >= margin)
+  @others(lane).all(other => @lead_on_pauses(lane, other) + @lead_on_points(lane, other) >= margin)
 }
 
-pub fn Scores.rules_out_all(self) -> Bool { @alive == 0 }
+pub fn Scores.rules_out_all(self) -> Bool { @alive.is_empty() }
 
-fn Scores.is_alive(self, lane: Lane) -> Bool { ((@alive >> lane) & 1) == 1 }
+// The other readings that aren't ruled out.
+fn Scores.others(self, lane: Lane) -> Lanes { @alive.minus(lane) }
 
-fn Scores.score(self, lane: Lane) -> Int {
-  byte_of(@points, lane) - @size + pause_score * byte_of(@pauses, lane)
-}
+// A reading's score without its pauses. Each byte's points are one more than its score.
+fn Scores.score_of_bytes(self, lane: Lane) -> Int { @points.at(lane) - @size }
 
 // A described format's points only tell it from noise. They can't be set against another reading's,
 // which may have more bits to score, or see perfect stillness in bytes that are really ignored.
-fn Scores.lead_on_points(self, lane: Lane, rival: Lane) -> Int {
-  if @described != 0 and (((@described >> lane) | (@described >> rival)) & 1) == 1 { return 0 }
-  byte_of(@points, lane) - byte_of(@points, rival)
+fn Scores.lead_on_points(self, lane: Lane, other: Lane) -> Int {
+  if not @described.is_empty() and (@described.has(lane) or @described.has(other)) { return 0 }
+  @points.at(lane) - @points.at(other)
 }
 
-fn Scores.lead_on_pauses(self, lane: Lane, rival: Lane) -> Int {
-  pause_score * (byte_of(@pauses, lane) - byte_of(@pauses, rival))
-}
-
-// Whether the test holds for every other reading that isn't ruled out.
-fn Scores.all_rivals(self, lane: Lane, test: fn(Lane) -> Bool) -> Bool {
-  var rivals = @alive & ~(u32(1) << lane)
-  while rivals != 0 {
-    // This shows that there are at most 32 passes.
-    decreases rivals.count_ones()
-
-    if not test(rivals.trailing_zeros()) { return false }
-    rivals &= rivals - 1
-  }
-
-  true
-}
-
-fn byte_of(rows: Rows, lane: Lane) -> Int { u8.wrap(rows[lane / 8] >> (8 * (lane % 8))) }
-
-fn largest_byte(word: u64) -> Int {
-  var largest = u8(0), rest = word
-  while rest != 0 {
-    // This shows that there are at most 64 passes.
-    decreases 64 - rest.leading_zeros()
-
-    largest = max(largest, u8.wrap(rest))
-    rest >>= 8
-  }
-
-  largest
+fn Scores.lead_on_pauses(self, lane: Lane, other: Lane) -> Int {
+  pause_score * (@pauses.at(lane) - @pauses.at(other))
 }
 
 // The rest of this file is lookup tables for the default list, which are worked out when the
 // program is built.
 
+const default_list = Roster.of(built_in)
+
 // The lanes of the formats in which a byte has the wrong fixed bits.
-const bad_as_header = for_each_byte(byte => lanes_of(format => not format.is_header(byte)))
-const bad_as_last = for_each_byte(byte => lanes_of(format => not format.is_last_byte(byte)))
+const bad_as_header =
+  for_each_byte(byte => Lanes.of_formats(default_list, format => not format.is_header(byte)))
 
-const one_in_each_byte: u64 = 0x0101_0101_0101_0101
+const bad_as_last =
+  for_each_byte(byte => Lanes.of_formats(default_list, format => not format.is_last_byte(byte)))
 
-// The readings in which a packet begins at some position of the run, as bits and as bytes, and
-// those of them that have had a whole packet by then.
-data Boundary { lanes: u32, ones: Rows, after_packet: u32 = 0 }
-
-spec fn Boundary.is_at(self, position: Size, roster: Roster) -> Bool {
-  every format: Listed {
-    if roster.has(format) {
-      @ones[format.row] == u64(1) << (8 * (position % format.size))
-    }
-  }
-}
-
-const boundaries = all_boundaries(Roster.of(built_in))
+const boundaries = all_boundaries(default_list)
 
 fn all_boundaries(roster: Roster) -> [Boundary; max_run + 1] {
-  var all = [Boundary { lanes: 0, ones: [0; 4] }; max_run + 1]
+  var all = [Boundary {}; max_run + 1]
   for position in 0..=max_run { all[position] = Boundary.at(position, roster) }
   all
-}
-
-fn Boundary.at(position: Size, roster: Roster) -> Boundary {
-  claim result.is_at(position, roster)
-
-  var boundary = Boundary { lanes: 0, ones: [0; 4] }
-  for row in roster.rows {
-    format = row else continue
-    start = position % format.size
-    lane = u32(1) << (8 * format.row + start)
-    boundary.lanes |= lane
-    if position >= format.size { boundary.after_packet |= lane }
-    boundary.ones[format.row] = u64(1) << (8 * start)
-  }
-
-  boundary
-}
-
-fn lanes_of(is_chosen: fn(Format) -> Bool) -> u32 {
-  var lanes = u32(0)
-  for row, format in built_in {
-    if is_chosen(format) { lanes |= ((u32(1) << format.size()) - 1) << (8 * row) }
-  }
-
-  lanes
 }

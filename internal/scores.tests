@@ -8,6 +8,8 @@ data NotARun {}
 const mouse = listed(:mouse)
 const touchpad = listed(:touchpad)
 
+fn Scores.score(self, lane: Lane) -> Int { @score_of_bytes(lane) + pause_score * @pauses.at(lane) }
+
 fn scored(hex: Str) -> Scores {
   var scores = Scores.new(all)
   for Sample { byte, follows_pause } in samples_of(hex) {
@@ -64,7 +66,7 @@ test "the leader is found from the middle of a packet" {
   expect scored("00 00 00 00 00 00").rules_out_all()
 }
 
-test "pauses inside a reading's packets count against it, though no rival is left" {
+test "pauses inside a reading's packets count against it, though no other is left" {
   expect scored(", 08 01 02").confirms(mouse, 16, 4)
   expect not scored("08 01 , 02").confirms(mouse, 16, 4)
 }
@@ -172,15 +174,15 @@ fn plain_fits(run: Run, roster: Roster, descriptions: [Description]) -> List<Fit
   })
 }
 
-fn rivals_of(own: Fit, fits: [Fit]) -> List<Fit> {
+fn others_than(own: Fit, fits: [Fit]) -> List<Fit> {
   fits.filter(fit => fit.is_possible and fit.reading != own.reading)
 }
 
-fn plain_lead(own: Fit, rival: Fit) -> Int {
-  if own.is_described or rival.is_described {
-    6 * (own.pauses - rival.pauses)
+fn plain_lead(own: Fit, other: Fit) -> Int {
+  if own.is_described or other.is_described {
+    6 * (own.pauses - other.pauses)
   } else {
-    own.score - rival.score
+    own.score - other.score
   }
 }
 
@@ -192,11 +194,11 @@ fn plain_confirms(own: Fit, fits: [Fit], head_start: Int, min_score: u8?) -> Boo
     fit.pauses <= own.pauses and not is_too_low
   })
 
-  own.is_possible and is_in_step and rivals_of(own, fits).all(rival => {
-    is_same_format = rival.reading.format == format
+  own.is_possible and is_in_step and others_than(own, fits).all(other => {
+    is_same_format = other.reading.format == format
     needed = if is_same_format { 8 } else { 8 - head_start }
-    to_outdo = if is_same_format { [rival] } else { shifted + [rival] }
-    plain_lead(own, rival) >= needed
+    to_outdo = if is_same_format { [other] } else { shifted + [other] }
+    plain_lead(own, other) >= needed
       and to_outdo.all(fit => 6 * (own.pauses - fit.pauses) >= needed)
   })
 }
@@ -207,7 +209,7 @@ fn plain_leader(fits: [Fit], size: Int) -> Reading? {
     fit.is_possible
       and size > start
       and (size - start) % format.size == 0
-      and rivals_of(fit, fits).all(rival => plain_lead(fit, rival) >= 8)
+      and others_than(fit, fits).all(other => plain_lead(fit, other) >= 8)
   })?.reading
 }
 
@@ -262,7 +264,7 @@ test "the scores agree with the plain version" (seed: Int) {
     expect scores.leader(roster) == plain_leader(fits, run.samples.size)
     expect scores.rules_out_all() == fits.all(fit => not fit.is_possible)
     for fit in fits.filter(it => it.is_possible) {
-      expect scores.score(8 * fit.reading.format.row + fit.reading.start) == fit.score
+      expect scores.score(lane_of(fit.reading.format, fit.reading.start)) == fit.score
     }
 
     for own in fits.filter(fit => fit.reading.start == 0) {
@@ -272,8 +274,8 @@ test "the scores agree with the plain version" (seed: Int) {
         expect scores.confirms(format, head_start, min_score) == expected
       }
 
-      expect scores.is_out_of_step(format) == rivals_of(own, fits).any(rival => {
-        rival.reading.format == format and rival.pauses >= own.pauses + 3
+      expect scores.is_out_of_step(format) == others_than(own, fits).any(other => {
+        other.reading.format == format and other.pauses >= own.pauses + 3
       })
     }
   }
