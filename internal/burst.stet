@@ -4,6 +4,17 @@
 // Three hiccups within this many bytes may be taken for a lost byte.
 const crowded_span = 24
 
+// This isn't taken from the decoder, so that a slip there can't change what its claims cover.
+const longest_packet = 6
+
+// A stroke that's missing its start has its first pause within this many bytes, since it opens with
+// less than a whole packet.
+const opening_span = longest_packet
+
+// With this many bytes, such a stroke has got past its opening and two whole packets to its third
+// pause, which shows its format.
+const very_short_span = opening_span + 2 * longest_packet
+
 // A position is the number of bytes that came before the pause. The first two are made up, and too
 // early to matter.
 pub spec data Burst {
@@ -26,7 +37,7 @@ pub spec fn Burst.after(self, follows_pause: Bool, is_header: Bool) -> Burst {
     last_hiccup: @size,
     earlier_hiccup: @last_hiccup,
     is_crowded: @is_crowded or @size - @earlier_hiccup < crowded_span,
-    has_early_hiccup: @has_early_hiccup or @size < 6,
+    has_early_hiccup: @has_early_hiccup or @size < opening_span,
   }
 }
 
@@ -42,8 +53,11 @@ pub spec fn Burst.has_had_at_most(self, hiccups: Int) -> Bool {
     and (hiccups >= 3 or not @is_crowded)
 }
 
-// Whether a burst that ends here could also be a short stroke that's missing its start. NOTES.md
+// Whether a burst that ends here could also be a short stroke that's missing its start. README.md
 // calls this the very short stroke.
 pub spec fn Burst.could_be_damaged(self) -> Bool {
-  @is_new_format and @size < 18 and @has_early_hiccup and not @has_pause_between_packets
+  @is_new_format
+    and @size < very_short_span
+    and @has_early_hiccup
+    and not @has_pause_between_packets
 }

@@ -27,40 +27,45 @@ pub data Streak {
   follows_packet: Bool,
 }
 
-// `follows_packet` says whether the tracker trusts that a packet has just ended, and `is_expected`
-// whether it trusts this byte to be the next one's header too.
-pub fn Rival.after(
-  self,
-  byte: u8,
-  follows_pause: Bool,
-  follows_packet: Bool,
-  is_expected: Bool,
-  roster: Roster,
-) -> Rival {
+// What came just before a byte, and what the tracker makes of it.
+pub type Gap =
+  | no_pause
+
+  // The tracker trusts that a packet has just ended, and that this byte is the next one's header.
+  | expected_pause
+
+  // It trusts that a packet has just ended, but this byte can't begin another of that format.
+  | pause_before_misfit
+
+  // It's partway through a packet, or has no reading that it trusts.
+  | stray_pause
+
+pub fn Gap.is_unexpected_pause(self) -> Bool { self is :pause_before_misfit | :stray_pause }
+
+pub fn Rival.after(self, byte: u8, gap: Gap, roster: Roster) -> Rival {
   // Only a pause that the tracker didn't expect can start a streak.
-  claim if self is not :streak(_) and (is_expected or not follows_pause) {
+  claim if self is not :streak(_) and gap is :no_pause | :expected_pause {
     result is not :streak(_)
   }
 
   claim if @is_among(roster) { result.is_among(roster) }
 
   match self {
-    :opening(Opening { size, bytes }) if size == 0 or not follows_pause => {
+    :opening(Opening { size, bytes }) if size == 0 or gap is :no_pause => {
       if size >= max_packet_size - 1 { return :absent }
       :opening(Opening { size: size + 1, bytes: (bytes <<% 8) | byte })
     }
-    _ if follows_pause => {
-      if is_expected { :absent } else { @after_pause(byte, follows_packet or @is_whole(), roster) }
-    }
-    :streak(streak) if streak.goes_on_with(byte) => {
+    _ if gap.is_unexpected_pause() => @after_pause(byte, gap, roster)
+    :streak(streak) if gap is :no_pause and streak.goes_on_with(byte) => {
       :streak(Streak { ..streak, byte_count: streak.byte_count + 1 })
     }
     else => :absent
   }
 }
 
-fn Rival.after_pause(self, byte: u8, follows_packet: Bool, roster: Roster) -> Rival {
+fn Rival.after_pause(self, byte: u8, gap: Gap, roster: Roster) -> Rival {
   format = roster.with_header(byte) else return :absent
+  follows_packet = gap is :pause_before_misfit or @is_whole()
   if self is :streak(streak) and streak.format == format and streak.is_whole() {
     pauses = min(streak.pauses + 1, pauses_to_overrule)
     return :streak(Streak { ..streak, pauses, byte_count: 1, follows_packet })

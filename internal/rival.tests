@@ -5,7 +5,7 @@ import ./fixtures { Sample, all, listed, samples_of }
 fn rival_after(hex: Str, roster: Roster = all) -> Rival {
   var rival = Rival.opening(Opening {})
   for Sample { byte, follows_pause } in samples_of(hex) {
-    rival = rival.after(byte, follows_pause, follows_packet: false, is_expected: false, roster)
+    rival = rival.after(byte, if follows_pause { :stray_pause } else { :no_pause }, roster)
   }
 
   rival

@@ -21,7 +21,7 @@ import ../formats { Packet, max_packet_size, min_packet_size }
 import ./burst { Burst }
 import ./distance { Distance }
 import ./reporter { Event, Reporter }
-import ./rival { Opening, Rival }
+import ./rival { Gap, Opening, Rival }
 import ./roster { Listed, Roster }
 import ./scores { Reading, Scores, max_run, pauses_to_overrule }
 
@@ -111,9 +111,8 @@ pub fn Tracker.add(edit self, byte: u8, follows_pause: Bool, listener: fn(Event)
   @burst = proof_only(@burst.after(follows_pause, is_header: @byte_count == 0))
 
   // There's usually no rival, and then only a pause that's unexpected can start one.
-  is_expected = follows_pause and @trusts_as_header(byte)
-  if @rival is not :absent or (follows_pause and not is_expected) {
-    @rival = @rival.after(byte, follows_pause, @trusts_boundary(), is_expected, @roster)
+  if @rival is not :absent or @gap_before(byte, follows_pause).is_unexpected_pause() {
+    @rival = @rival.after(byte, @gap_before(byte, follows_pause), @roster)
     prove if stays_clean { @rival.rests_on_hiccups(@burst) }
     prove if stays_clean { @rival.winner() is none }
     if follows_pause and @rival.winner() is some(format) { @yield_to(format, listener) }
@@ -147,12 +146,11 @@ pub fn Tracker.add(edit self, byte: u8, follows_pause: Bool, listener: fn(Event)
   }
 }
 
-fn Tracker.trusts_as_header(self, byte: u8) -> Bool {
-  @trusts_boundary() and @track is some(track) and track.format.is_header(byte)
-}
-
-fn Tracker.trusts_boundary(self) -> Bool {
-  @byte_count == 0 and @track is some(track) and track.trust is not :guessed
+fn Tracker.gap_before(self, byte: u8, follows_pause: Bool) -> Gap {
+  if not follows_pause { return :no_pause }
+  track = @track else return :stray_pause
+  if @byte_count > 0 or track.trust is :guessed { return :stray_pause }
+  if track.format.is_header(byte) { :expected_pause } else { :pause_before_misfit }
 }
 
 // The pauses have shown that the next byte begins a packet of this format.
