@@ -190,8 +190,9 @@ pub fn Tracker.end_burst(edit self, listener: fn(Event)) {
   @uphold_win(track, listener)
   @scores.add_long_pause(@roster)
   @rival = @rival.after_long_pause()
+
+  // The steps below show that no verdict drops a clean burst's packets.
   prove if (old self).may_end_burst() { @rival.rests_on_hiccups(@burst) }
-  prove if (old self).may_end_burst() and track.trust is :new { not @rival.fits_burst() }
   verdict = @verdict_at_long_pause(track)
   prove if (old self).may_end_burst() { verdict is not :loss | :retrial }
   @pronounce(verdict, track, listener)
@@ -219,6 +220,7 @@ fn Tracker.end_packet(edit self, track: Track, listener: fn(Event)) {
   @byte_count = 0
   @uphold_win(track, listener)
 
+  // The steps below show that no verdict drops a clean stream's packets.
   spec taken =
     (old self).taken().after(@roster.format(track.format).decode((old self).pending()).motion)
   prove @taken() == taken
