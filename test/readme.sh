@@ -18,14 +18,8 @@ stet new "$app" tool empty > /dev/null
 cd "$app"
 stet add "$package" local/realigner > /dev/null
 
-block stet 1 > src/main.stet
-stet run src/main.stet > printed
-printf 'move by 3,1\npress left\nrelease left\n' | diff - printed
-
-block stet 2 > src/main.stet
-stet run src/main.stet > printed
-block text 1 | diff - printed
-
-block stet 3 > src/main.stet
-stet run src/main.stet > printed
-block text 2 | diff - printed
+for number in 1 2 3; do
+  block stet $number > src/main.stet
+  stet run src/main.stet > printed
+  block text $number | diff - printed
+done

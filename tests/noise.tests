@@ -46,11 +46,15 @@ test "two wild packets in a new format click nothing, even with a long pause on 
   expect presses_in(decode(sent(wild, :mouse, untimed), each(none, Format.touchpad))).is_empty()
 }
 
+fn any_burst(edit rng: random.Rng) -> List<u8> {
+  rng.bytes([3, 3, 6, rng.between(1, 15)][rng.below(4)])
+}
+
 fn clicks_of_noise(formats: [Format], gap: Duration) -> Size {
   var rng = random.new(1), stream = List<TimedByte>(), now = 0s
   for _ in 0..100_000 {
     now += 1s
-    for byte in rng.bytes([3, 3, 6, rng.between(1, 15)][rng.below(4)]) {
+    for byte in any_burst(edit rng) {
       now += gap
       stream.push(TimedByte { byte, at: now })
     }
@@ -67,4 +71,19 @@ test "bursts of noise click no more often than they did" {
 
   expect clicks_of_noise(formats, 1ms) <= without_pauses
   expect clicks_of_noise(formats, 8ms) <= on_slow_line
+}
+
+fn clicks_of_first_bursts(gap: Duration) -> Int {
+  var rng = random.new(1), count = 0
+  for _ in 0..4000 {
+    burst = any_burst(edit rng)
+    stream = List.filled_by(burst.size, i => TimedByte { byte: burst[i], at: gap * i })
+    count += presses_in(decode(stream, :mouse)).size
+  }
+
+  count
+}
+
+test "a slow line's very first burst of noise clicks as often as it does without pauses" {
+  expect clicks_of_first_bursts(8ms) == 45 and clicks_of_first_bursts(1ms) == 45
 }
