@@ -47,7 +47,7 @@ The decoder goes by the gaps between bytes, and `Timing` sets two lengths for th
 The module `formats` has four invented formats built in: a mouse, a wheel mouse, a touchpad and a fine touchpad. Their packets have 3 to 6 bytes, and 3 or 4 *fixed bits*, which are the same in every packet. The module `simulator` has devices that send those or described ones, and a hand to move those. The demo shows a lost byte and a change of format, packet by packet. To see it, run `stet build demo/main.stet -o tmp/demo && tmp/demo`.
 
 ## Listing and describing formats
-With no list, a decoder reads the four built-in formats. Pass `formats` to list the one to four that your device can send, built-in or described, in any order. It then reads no other, so a lost byte can't turn a mouse into a touchpad. Any other format's packets are noise. If the device goes over to one, the decoder loses its place, and works again when a listed one returns. If you list just one, it's the expected one. This is a PS/2 mouse:
+With no list, a decoder reads the four built-in formats. Pass `formats` to list the one to four that your device can send, built-in or described, in any order. It then reads no other, so a lost byte can't turn a mouse into a touchpad. Any other format causes no doubt, and its packets are noise. If the device goes over to one, the decoder loses its place, and works again when a listed one returns. If you list just one, it's the expected one. This is a PS/2 mouse:
 
 ```stet
 import local/realigner { Decoder }
