@@ -70,6 +70,8 @@ pub fn Scores.leader(self, roster: Roster) -> Reading? {
 
   candidates = @alive.intersection(@boundary(roster).after_packet)
   lane = try candidates.first_where(it => @leads_all(it))
+
+  // Every candidate is listed and has had a whole packet. Asking again is what proves the claim.
   format = try roster.rows[row_of(lane)]
   if @size >= format.size { Reading { format, start: @size % format.size } } else { none }
 }
